@@ -1,0 +1,3 @@
+# placetag
+
+Adds municipality codes to messy Mexican records as they stream.

@@ -1,0 +1,85 @@
+import csv
+
+fn split(input: [u8], chunk_size: Size = 4096) -> List<Record> {
+  var splitter = Splitter.new(none), found = List<Record>()
+  for chunk in input.chunks(chunk_size) {
+    splitter.add(chunk)
+    while splitter.next() is some(record) { found.push(record) }
+  }
+
+  splitter.close()
+  while splitter.next() is some(record) { found.push(record) }
+  found
+}
+
+fn values(input: [u8]) -> List<List<Text>> {
+  split(input).map(record => List.filled_by(record.cells.size, at => record.value(at).utf8_lossy()))
+}
+
+fn rewritten(input: [u8]) -> List<u8> {
+  var out = List<u8>()
+  for record in split(input) { record.write(edit out) }
+  out
+}
+
+expect values("").is_empty()
+expect values("a,b\n1,") == [["a", "b"], ["1", ""]]
+expect values("a,b\r\"x,\"\"y\"\"\nz\",2\r\n") == [["a", "b"], ["x,\"y\"\nz", "2"]]
+
+test "the header settles the separator" {
+  expect values("\na;b\n1,5;2\n") == [[""], ["a", "b"], ["1,5", "2"]]
+  expect values("\"a,b\"\tc\n1|2\t3\n") == [["a,b", "c"], ["1|2", "3"]]
+  expect values("a\n1;2,3\n") == [["a"], ["1;2", "3"]]
+}
+
+test "a stray quote is text, and swallows no rows" {
+  expect values("\"a,b\nc,d\n") == [["\"a", "b"], ["c", "d"]]
+  expect values("\"a,b\n\"c\",d\n") == [["\"a", "b"], ["c", "d"]]
+  expect values("\"El Sol\" ejido,5\" pipe\n") == [["\"El Sol\" ejido", "5\" pipe"]]
+  expect rewritten("\"a,b\n") == "\"\"\"a\",b\n".bytes
+}
+
+test "needless quotes, other encodings and line endings are kept" {
+  input = concat(["\"a\",b\r\nJu", [0xe1], "rez, 007 \n\n"])
+  expect rewritten(input) == input
+}
+
+table Piece | text: Str {
+  letter    | "á"
+  comma     | ","
+  quote     | "\""
+  lf        | "\n"
+  crlf      | "\r\n"
+  cr        | "\r"
+}
+
+fn text_of(pieces: [Piece]) -> Text { pieces.map(piece => piece.text).join("") }
+
+test "where the chunks end makes no difference" (pieces: List<Piece>, size: u8) {
+  input = text_of(pieces)
+  expect split(input, size % 4 + 1) == split(input)
+}
+
+test "what's written reads back the same, however damaged the input" (pieces: List<Piece>) {
+  input = text_of(pieces)
+  expect values(rewritten(input)) == values(input)
+}
+
+test "agrees with the csv library" (pairs: List<(List<Piece>, List<Piece>)>) {
+  rows: List<List<Text>> = pairs.map(((left, right)) => [text_of(left), text_of(right)])
+  var input = ""
+  for row in rows { csv.add_exact_row(edit input, row, ',') }
+  expect values(input) == rows
+  expect rewritten(input) == input.bytes
+}
+
+test "added cells line up in short and long records" {
+  var out = List<u8>()
+  for record in take split("a,b\n1\n1,2,3\n") {
+    var wider = record
+    wider.insert(2, [cell_for("x,y", ',')])
+    wider.write(edit out)
+  }
+
+  expect out == "a,b,\"x,y\"\n1,,\"x,y\"\n1,2,\"x,y\",3\n".bytes
+}
