@@ -1,0 +1,87 @@
+// The 32 states, and the ways that people write them.
+import ./words
+
+// In INEGI's order, so a state's number is its position plus one.
+pub table State       | title: Str            | other_names: Str {
+  aguascalientes      | "Aguascalientes"      | "ags"
+  baja_california     | "Baja California"     | "bc, bcn, baja california norte"
+  baja_california_sur | "Baja California Sur" | "bcs, baja california s"
+  campeche            | "Campeche"            | "camp"
+  coahuila            | "Coahuila"            | "coah, coahuila de zaragoza"
+  colima              | "Colima"              | "col"
+  chiapas             | "Chiapas"             | "chis"
+  chihuahua           | "Chihuahua"           | "chih"
+  mexico_city         | "Ciudad de Mexico"    | "cdmx, df, distrito federal, cd de mexico, mexico df, mexico city"
+  durango             | "Durango"             | "dgo"
+  guanajuato          | "Guanajuato"          | "gto"
+  guerrero            | "Guerrero"            | "gro"
+  hidalgo             | "Hidalgo"             | "hgo"
+  jalisco             | "Jalisco"             | "jal"
+  mexico              | "Estado de Mexico"    | "mexico, mex, edomex"
+  michoacan           | "Michoacan"           | "mich, michoacan de ocampo"
+  morelos             | "Morelos"             | "mor"
+  nayarit             | "Nayarit"             | "nay"
+  nuevo_leon          | "Nuevo Leon"          | "nl, n leon, nvo leon"
+  oaxaca              | "Oaxaca"              | "oax"
+  puebla              | "Puebla"              | "pue"
+  queretaro           | "Queretaro"           | "qro, queretaro de arteaga, queretaro arteaga"
+  quintana_roo        | "Quintana Roo"        | "q roo, qr"
+  san_luis_potosi     | "San Luis Potosi"     | "slp"
+  sinaloa             | "Sinaloa"             | "sin"
+  sonora              | "Sonora"              | "son"
+  tabasco             | "Tabasco"             | "tab"
+  tamaulipas          | "Tamaulipas"          | "tamps, tamp, tams"
+  tlaxcala            | "Tlaxcala"            | "tlax"
+  veracruz            | "Veracruz"            | "ver, veracruz de ignacio de la llave, veracruz llave"
+  yucatan             | "Yucatan"             | "yuc"
+  zacatecas           | "Zacatecas"           | "zac"
+}
+
+// The names have no spaces here, so that "S.L.P." and "SLP" are the same.
+const by_name: Map<Text, State> = index_names()
+
+fn index_names() -> Map<Text, State> {
+  var index = Map<Text, State>()
+  for state in State.all {
+    index[words.join(words.split(state.title), "")] = state
+    for name in state.other_names.split(',') { index[name.replace(" ", "")] = state }
+  }
+
+  index
+}
+
+const labels = ["entidad federativa", "estado de", "estado", "edo de", "edo", "entidad", "state of"]
+
+// Returns what follows a label such as "Estado de", or none if there's no label.
+pub fn after_label(written: [words.Word]) -> [words.Word]? {
+  for label in labels {
+    size = label.count(" ") + 1
+    if written.size > size and words.join(written[..size], " ") == label { return written[size..] }
+  }
+
+  none
+}
+
+fn bare_name(written: [words.Word]) -> Text { words.join(after_label(written) else written, "") }
+
+// Reads a state's name or abbreviation, which has to be spelled right.
+pub fn named(written: [words.Word]) -> State? { by_name.get(bare_name(written)) }
+
+// Like `named`, but also takes a name that's one letter off from one state only.
+pub fn roughly_named(written: [words.Word]) -> State? {
+  if named(written) is some(state) { return state }
+  name = bare_name(written)
+  near = Set.of(by_name.filter_map((known, state) => {
+    if known.size >= 6 and words.edit_distance(name, known, 1) is not none { state } else { none }
+  }))
+
+  if near.size == 1 { near.keys()[0] } else { none }
+}
+
+// Reads a cell that holds a state's name, its INEGI number, or both.
+pub fn read(text: Str) -> State? {
+  written = words.split(text)
+  number = (try written.first()).text.to_int() else return roughly_named(written)
+  state = try State.all.get(number - 1)
+  if written.size == 1 or roughly_named(written[1..]) == state { state } else { none }
+}
