@@ -1,0 +1,83 @@
+// Dates as people write them. Many name just a year or a month, so each is read as the period that
+// it may stand for.
+import time { Date }
+import ./words
+
+pub data Period { first: Date, last: Date } where first <= last
+
+// Returns the date as exactly as it's known: 2020, 2020-02 or 2020-02-27.
+pub fn Period.label(self) -> Text {
+  day = "{@first}"
+  if @first == @last { day } else if @first.month == @last.month { day[..7] } else { day[..4] }
+}
+
+type Part = number(value: Int, digits: Size) | month(Int)
+
+const month_names = [
+  "enero january",
+  "febrero february",
+  "marzo march",
+  "abril april",
+  "mayo",
+  "junio june",
+  "julio july",
+  "agosto august",
+  "septiembre setiembre september",
+  "octubre october",
+  "noviembre november",
+  "diciembre december",
+]
+
+fn read_part(word: Str) -> Part? {
+  if word.to_int() is some(value) { return :number(value, word.size) }
+  if word.size < 3 { return none }
+  at = try month_names.find_where(names => names.words().any(name => name.starts_with(word)))
+  :month(at + 1)
+}
+
+// Drops a time of day, from "2020-03-05T10:00" or "5/3/2020 10:00 a. m.".
+fn without_time(text: Str) -> Str {
+  colon = text.find(':') else return text
+  start = text.bytes[..colon].find_last_where(byte => byte is ' ' | 'T') else return text
+  text[..start]
+}
+
+// Reads a day, a month or a year. Unless the year comes first, the day comes before the month.
+pub fn read(text: Str) -> Period? {
+  var parts = List<Part>()
+  for word in words.split(without_time(text)) {
+    if word.text is not "de" | "del" { parts.push(try read_part(word.text)) }
+  }
+
+  match parts {
+    [:number(year, 4)] => Period { first: try Date.of(year, 1, 1), last: try Date.of(year, 12, 31) }
+    [:number(packed, 8)] => one_day(packed / 10_000, packed / 100 % 100, packed % 100)
+    [:number(year, 4), month] | [month, :number(year, 4)] => whole_month(year, month_number(month))
+    [:number(year, 4), month, :number(day, _)] => one_day(year, month_number(month), day)
+    [:number(day, _), month, :number(year, 4)] => one_day(year, month_number(month), day)
+    [:month(month), :number(day, _), :number(year, 4)] => one_day(year, month, day)
+
+    // A year of two digits could be in either century.
+    [:number(day, _), month, :number(year, 2)] if 0 <= year <= 99 => {
+      last = try Date.of(2000 + year, month_number(month), day)
+      Period { first: Date.of(1900 + year, month_number(month), day) else last, last }
+    }
+    else => none
+  }
+}
+
+fn month_number(part: Part) -> Int {
+  match part {
+    :number(value, _) | :month(value) => value
+  }
+}
+
+fn one_day(year: Int, month: Int, day: Int) -> Period? {
+  date = try Date.of(year, month, day)
+  Period { first: date, last: date }
+}
+
+fn whole_month(year: Int, month: Int) -> Period? {
+  first = try Date.of(year, month, 1)
+  Period { first, last: first.with_day(31) }
+}
