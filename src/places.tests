@@ -1,0 +1,32 @@
+import ./samples { sample_places }
+
+fn refusal(rows: Str) -> Text {
+  _ = load("code,name,state,founded\n{rows}") catch e { return e.message }
+  "accepted"
+}
+
+test "reads names, aliases and founding dates" {
+  place = sample_places().first_where(place => place.code == "15058") else panic("it's listed")
+  expect place.name == "Nezahualcóyotl" and place.state == :mexico
+  expect place.aliases == ["Neza", "Ciudad Neza"]
+  expect place.founded?.label() == "1963-04-23"
+}
+
+test "reads a list as Excel saves it" {
+  file = concat(["Name;Code;Notes;State;Founded\r\nTorre", [0xf3], "n;05035;x;Coah.;\r\n;;;;\r\n"])
+  expect load(file) == [Place { code: "05035", name: "Torreón", state: :coahuila }]
+  expect load("\u{feff}code,name,state,founded\n1,Naco,Son,\n").size == 1
+}
+
+test "a mistake refuses the list, and says where" {
+  expect refusal("") == "there are no places"
+  expect refusal("1,Naco,Arizona,") == "line 2: state \"Arizona\" isn't a Mexican state"
+  expect refusal("1,?,Son,") == "line 2: name \"?\" is empty"
+  expect refusal("{each("", "=1", "-1")},Naco,Son,").contains("has to be letters")
+  expect refusal("1,Naco,Son,{each("1937?-38", "5/3/37")}").contains("isn't a date")
+  expect refusal("1,Naco,Son,\n1,Altar,Son,").starts_with("line 3: code \"1\" is also on line 2")
+  expect refusal("1,Naco").contains("line 2")
+  expect load("code,name,state,fundado\n") fails BadList {
+    message: "there's no column \"founded\"",
+  }
+}
