@@ -1,0 +1,57 @@
+fn likeness(written: Str, listed: Str) -> Likeness? {
+  compare(Name(words.split(written)), Name(words.split(listed)))
+}
+
+fn verdict(written: Str, listed: Str) -> Text { likeness(written, listed)?.label() else "no" }
+
+test "case, accents, spaces and the usual abbreviations make no difference" {
+  expect verdict("PENON BLANCO", "Peñón Blanco") == "exact"
+  expect verdict("Aguas Calientes", "Aguascalientes") == "exact"
+  expect verdict("Sta. Ma. del Oro", "Santa María del Oro") == "exact"
+  expect verdict("General Escobedo", "Gral. Escobedo") == "exact"
+  expect verdict("Carmen", "El Carmen") == "reworded"
+}
+
+test "abbreviations" {
+  expect verdict("B. Juárez", "Benito Juárez") == "abbreviated"
+  expect verdict("Tuxtla Gtz", "Tuxtla Gutiérrez") == "abbreviated"
+  expect verdict("Mty", "Monterrey") == "abbreviated"
+  expect verdict("Dolores Hgo.", "Dolores Hidalgo") == "abbreviated"
+  expect verdict("Tlaq.", "San Pedro Tlaquepaque") == "abbreviated"
+  expect verdict("SAN CRISTOBAL DE LAS CAS", "San Cristóbal de las Casas") == "abbreviated"
+  expect verdict("Tula", "Tulancingo de Bravo") == "no"
+  expect verdict("Tula.", "Tuxtla") == "no"
+  expect verdict("B. J.", "Benito Juárez") == "no"
+}
+
+test "a shortened name needs a word that identifies the place" {
+  expect verdict("Acapulco", "Acapulco de Juárez") == "shortened"
+  expect verdict("Tlaxiaco", "Heroica Ciudad de Tlaxiaco") == "shortened"
+  expect verdict("Juárez", "Acapulco de Juárez") == "no"
+  expect verdict(each("San", "de", ""), "San Juan de los Lagos") == "no"
+  expect verdict("Chico Tuxtla", "Tuxtla Chico") == "no"
+}
+
+test "misspellings" {
+  expect likeness("Sakatekas", "Zacatecas") == Likeness { typos: 0 }
+  expect likeness("Jalapa", "Xalapa") == Likeness { typos: 0 }
+  expect likeness("Tecete", "Tecate") == Likeness { typos: 1 }
+  expect likeness("Tijauna", "Tijuana") == Likeness { typos: 1 }
+  expect likeness("Ju?rez", "Juárez") == Likeness { typos: 1 }
+  expect likeness("Guadlajra", "Guadalajara") == Likeness { typos: 2 }
+  expect likeness("Ecatepc", "Ecatepec de Morelos") == Likeness { is_shortened: true, typos: 1 }
+  expect verdict("Nava", "Naco") == "no" and verdict("Tala", "Tula") == "no"
+  expect verdict("San Marcos", "San Carlos") == "no"
+}
+
+test "closer spellings rank first" {
+  distances = ["El Rosario", "Rosario", "El Ros.", "El Rozario", "El Rosaro"].map(
+    written => likeness(written, "El Rosario")?.distance() else panic("they all match")
+  )
+  expect every at in 0..4 { distances[at] < distances[at + 1] }
+}
+
+test "any name matches itself exactly, and any two can be compared" (one: Text, other: Text) {
+  expect verdict(one, one) == "exact"
+  _ = verdict(one, other)
+}
