@@ -64,6 +64,21 @@ pub type Name {
   pub readonly key: Text,  // The words with spaces between them, as they'd be sorted.
   whole: Letters,
   terms: List<Term>,
+  typo_limit: Int,
+  all_letters: LetterSet,   // Those in any of its forms, spelled or heard.
+  sure_letters: LetterSet,  // Those that are there however it's compared.
+}
+
+// A bit for each letter.
+type LetterSet = u32
+
+fn letter_set(text: Str) -> LetterSet {
+  var set: LetterSet = 0
+  for letter in text.bytes {
+    if letter is 'a'..='z' { set |= u32(1) << (letter - 'a') }
+  }
+
+  set
 }
 
 pub fn Name.new(written: [Word]) -> Name {
@@ -80,7 +95,16 @@ pub fn Name.new(written: [Word]) -> Name {
     terms.push(Term { letters: letters_of(text), has_dot: word.has_dot, is_core })
   }
 
-  Name { key: spelled_out.join(" "), whole: letters_of(spelled_out.join("")), terms }
+  whole = letters_of(spelled_out.join(""))
+  var all_letters = letter_set(whole.text) | letter_set(whole.sound), sure_letters: LetterSet = 0
+  for term in terms {
+    all_letters |= letter_set(term.letters.sound)
+    sure_letters |= letter_set(term.letters.text) & letter_set(term.letters.sound)
+  }
+
+  sure_letters &= letter_set(whole.sound)
+  typo_limit = typos_in_name(Size(terms.sum(term => term.letters.text.size)))
+  Name { key: spelled_out.join(" "), whole, terms, typo_limit, all_letters, sure_letters }
 }
 
 // Spells a word so that letters that Mexican Spanish confuses are the same.
@@ -131,8 +155,14 @@ fn Name.typo_limit(self) -> Int {
 
 // Returns none if the written name can't be taken for the listed one.
 pub fn compare(written: Name, listed: Name) -> Likeness? {
+  // Each letter that the listed name lacks costs a typo, which rules most names out at once.
+  missing = (written.sure_letters & ~listed.all_letters).count_ones()
+  if missing > written.typo_limit { none } else { compare_in_full(written, listed) }
+}
+
+fn compare_in_full(written: Name, listed: Name) -> Likeness? {
   if written.whole.text == listed.whole.text { return Likeness {} }
-  limit = written.typo_limit()
+  limit = written.typo_limit
   by_word = align(written.terms, listed.terms, Likeness {}, false, limit)
     .map(found => if found == Likeness {} { Likeness { is_reworded: true } } else { found })
 

@@ -55,3 +55,31 @@ test "any name matches itself exactly, and any two can be compared" (one: Text, 
   expect verdict(one, one) == "exact"
   _ = verdict(one, other)
 }
+
+// These change each other's sounds, even across a space.
+table Piece | text: Str {
+  c         | "c"
+  h         | "h"
+  e         | "e"
+  l         | "l"
+  qu        | "qu"
+  ga        | "ga"
+  xi        | "xi"
+  san       | "san"
+  de        | " de "
+  dot       | ". "
+  space     | " "
+}
+
+fn name_of(pieces: [Piece]) -> Name { Name(words.split(pieces.map(piece => piece.text).join(""))) }
+
+test "the shortcut loses no match" (
+  start: [Piece; 3],
+  one: Piece?,
+  other: Piece?,
+  end: [Piece; 3],
+) {
+  written = name_of(start[..] + [one else :space] + end[..])
+  listed = name_of(start[..] + [other else :space] + end[..])
+  expect compare(written, listed) == compare_in_full(written, listed)
+}

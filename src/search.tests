@@ -1,0 +1,35 @@
+import ./samples { sample_places }
+
+fn found(text: Str) -> Text {
+  Index(sample_places())
+    .candidates(words.split(text))
+    .map(candidate => "{candidate.place.code} {candidate.likeness.label()}")
+    .join(", ")
+}
+
+fn suggested(text: Str) -> Text? {
+  Index(sample_places()).lookalikes(words.split(text)).first()?.name
+}
+
+expect found("Tonalá") == "07097 exact, 14101 exact, 14102 misspelled, 14103 misspelled"
+expect found("Cancun") == "23005 exact"
+expect found("Springfield") == ""
+
+test "a place is found once, by its closest name" {
+  expect found("Neza") == "15058 exact"
+  expect found("Ciudad Nesa") == "15058 misspelled"
+}
+
+test "labels and titles may come before a name" {
+  expect found(each("Municipio de Tepic", "Mpio. Tepic")) == "18017 exact"
+  expect found("Cd. Delicias") == "08021 reworded"
+  expect found("Cd. Juárez").contains("07048 reworded, 08037 exact")
+  expect found("Cd. Tlaquepaque") == ""
+}
+
+test "lookalikes cover what's too far off to match" {
+  expect suggested("Tepc") == "Tepic"
+  expect suggested("Tulancin") == "Tulancingo de Bravo"
+  expect suggested("Saltillo Centro") == "Saltillo"
+  expect suggested("Springfield") is none
+}
