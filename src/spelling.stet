@@ -149,10 +149,6 @@ table typos_in_word(letter_count: Size) -> Int {
   else  => 2
 }
 
-fn Name.typo_limit(self) -> Int {
-  typos_in_name(Size(@terms.sum(term => term.letters.text.size)))
-}
-
 // Returns none if the written name can't be taken for the listed one.
 pub fn compare(written: Name, listed: Name) -> Likeness? {
   // Each letter that the listed name lacks costs a typo, which rules most names out at once.
