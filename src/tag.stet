@@ -1,0 +1,110 @@
+// The three cells that a row is given.
+import ./contest { Contest, Facts }
+import ./places { Place }
+import ./search { Candidate }
+import ./words
+
+pub const column_names = ["place_code", "place_reason", "place_shortlist"]
+
+// A shortlist names this many places at most, of which only a few may be lookalikes.
+const shortlist_size = 10
+const lookalike_count = 3
+
+pub type Tag {
+  pub readonly code: Text = "",
+  pub readonly reason: Text,
+  pub readonly shortlist: Text = "",
+}
+  claim not @reason.is_empty()
+
+// For a row that has no town to look up.
+pub fn Tag.remark(reason: Str) -> Tag {
+  require not reason.is_empty()
+  claim result.code.is_empty()
+
+  Tag { reason }
+}
+
+// What the list has for a row's town, in any state and at any date.
+pub data Findings { candidates: List<Candidate>, lookalikes: List<Frozen<Place>> }
+
+// Where a row's scope came from.
+pub table Basis | label: Str {
+  nothing       | ""
+  stated        | "stated state"
+  unreadable    | "unreadable state"
+}
+
+pub fn Tag.new(decided: Contest, basis: Basis, findings: Findings) -> Tag {
+  claim if decided.winner() is some(chosen) {
+    result.code == chosen.place.code
+  } else {
+    result.code.is_empty()
+  }
+
+  if decided.winner() is some(chosen) {
+    return Tag { code: chosen.place.code, reason: why_chosen(chosen, decided, basis) }
+  }
+
+  shortlist = if decided.finalists.is_empty() {
+    fallbacks(decided.facts, findings)
+  } else {
+    decided.finalists.map(finalist => finalist.place)
+  }
+
+  Tag { reason: why_unsettled(decided, basis), shortlist: list_text(shortlist) }
+}
+
+fn why_chosen(chosen: Candidate, decided: Contest, basis: Basis) -> Text {
+  var reason = "{chosen.likeness.label()}"
+  if chosen.is_alias { reason += " alias" }
+  reason += ": {name_of(chosen.place)}"
+  if basis is not :nothing { reason += "; {basis.label}" }
+  for clue in decided.clues { reason += "; {clue.label}" }
+  reason
+}
+
+fn why_unsettled(decided: Contest, basis: Basis) -> Text {
+  if decided.finalists.size > 1 {
+    return "tie: {decided.finalists.size} places fit equally well"
+  }
+
+  if decided.finalists.first() is some(only) {
+    problem = if decided.facts.date is :unreadable { "unreadable date" } else { "vague date" }
+    return "{problem}: {founding_of(only.place)}"
+  }
+
+  if decided.too_young.first() is some(young) { return "too early: {founding_of(young.place)}" }
+  match decided.facts.scope {
+    :anywhere => "no match"
+    :within([]) => "no state: {basis.label}"
+    :within(allowed) => "no match: not in {allowed.map(state => state.title).join(" or ")}"
+  }
+}
+
+// With no finalists, a reporter gets the lookalikes in the row's state, and then the best matches
+// in other states, in case it's the state that's wrong.
+fn fallbacks(facts: Facts, findings: Findings) -> List<Frozen<Place>> {
+  possible =
+    findings.lookalikes.filter(place => contest.age(place.founded, facts.date) is not :too_young)
+  var found =
+    copy possible.filter(place => facts.scope.allows(place.state)).first_items(lookalike_count)
+  for finalist in Contest(findings.candidates, Facts { date: facts.date }).finalists {
+    if not found.any(place => place.code == finalist.place.code) { found.push(finalist.place) }
+  }
+
+  if found.is_empty() { copy possible.first_items(lookalike_count) } else { found }
+}
+
+fn list_text(shortlist: [Frozen<Place>]) -> Text {
+  var items = shortlist.first_items(shortlist_size).map(place => "{place.code} {name_of(place)}")
+  if shortlist.size > shortlist_size { items.push("and {shortlist.size - shortlist_size} more") }
+  items.join(" | ")
+}
+
+fn name_of(place: Place) -> Text { "{words.to_ascii(place.name)} ({place.state.title})" }
+
+fn founding_of(place: Place) -> Text {
+  founded = place.founded else panic("only a place with a founding date can be too young")
+  "{place.code} {name_of(place)} was founded {founded.label()}"
+}
