@@ -1,0 +1,88 @@
+// Finds which of a table's columns hold the town and the other evidence.
+import ./tag
+import ./words
+
+// A column takes a role if its header has one of the role's words. The option has the role's name.
+pub table Role | header_words: Str {
+  town         | "municipio mun mpio alcaldia localidad lugar ciudad municipality town place city"
+  state        | "estado edo entidad ent state"
+  date         | "fecha ano anio date year"
+}
+
+pub type Columns { pub readonly header: List<Text>, by_role: Map<Role, Size> }
+
+pub data BadHeader { message: Text }
+
+// `chosen` has the headers that the user named. An empty one says that no column has that role.
+pub fn Columns.new(take header: List<Text>, chosen: Map<Role, Text>) -> Columns {
+  for name in tag.column_names {
+    if header.has(name) {
+      fail BadHeader { message: "the table already has a column \"{name}\"" }
+    }
+  }
+
+  var by_role = Map<Role, Size>()
+  for role, name in chosen {
+    if name.is_empty() { continue }
+    by_role[role] = only_one(header, named(header, name), role)
+      else fail BadHeader { message: "--{role.name}: the table has no column \"{name}\"" }
+  }
+
+  for role in Role.all {
+    if chosen.has(role) { continue }
+    free = positions(header, name => suits(name, role)).filter(at => not by_role.values().has(at))
+    if only_one(header, free, role) is some(at) { by_role[role] = at }
+  }
+
+  if header.size == 1 and by_role.is_empty() { by_role[:town] = 0 }
+  if not by_role.has(:town) {
+    fail BadHeader { message: "can't tell which column has the towns; name it with --town" }
+  }
+
+  Columns { header, by_role }
+}
+
+fn named(header: [Text], wanted: Str) -> List<Size> {
+  exact = positions(header, name => name == wanted)
+  if exact.is_empty() {
+    positions(header, name => words.key(name) == words.key(wanted))
+  } else {
+    exact
+  }
+}
+
+fn suits(name: Str, role: Role) -> Bool {
+  words.split(name).any(word => role.header_words.words().has(word.text))
+}
+
+fn positions(header: [Text], is_wanted: fn(Str) -> Bool) -> List<Size> {
+  var found = List<Size>()
+  for at, name in header {
+    if is_wanted(name) { found.push(at) }
+  }
+
+  found
+}
+
+// Guessing between two dates or two states could break a rule without anyone noticing.
+fn only_one(header: [Text], found: [Size], role: Role) -> Size? {
+  if found.size > 1 {
+    names = found.map(at => "\"{header[at]}\"").join(" or ")
+    fail BadHeader { message: "the {role.name} could be in {names}; choose with --{role.name}" }
+  }
+
+  found.first()
+}
+
+pub fn Columns.position(self, role: Role) -> Size? { @by_role.get(role) }
+
+// Says which columns are used, so that the user can see when one was missed.
+pub fn Columns.describe(self) -> Text {
+  Role.all
+    .map(role => if @position(role) is some(at) {
+      "{role.name} from \"{@header[at]}\""
+    } else {
+      "no {role.name} column"
+    })
+    .join(", ")
+}

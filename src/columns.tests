@@ -1,0 +1,27 @@
+fn found(header: Str, chosen: List<(Role, Text)> = []) -> Text {
+  columns = Columns(header.split(',').map(name => copy name), Map.of_pairs(chosen)) catch e {
+    return e.message
+  }
+
+  Role.all.filter_map(role => columns.position(role).map(at => "{role.name}={at}")).join(" ")
+}
+
+test "columns are found by the words in their headers" {
+  expect found("Entidad federativa,NOM_MUN,Año,total") == "town=1 state=0 date=2"
+  expect found("fecha_hechos,Municipio y estado") == "town=1 date=0"
+  expect found("nombre") == "town=0"
+}
+
+test "an option names a column, or turns one off" {
+  expect found("Dónde,municipio", [(:town, "donde")]) == "town=0"
+  expect found("town,estado civil", [(:state, "")]) == "town=0"
+  expect found("town,lugar_edo", [(:state, "lugar_edo")]) == "town=0 state=1"
+}
+
+test "a header that leaves a doubt is refused" {
+  expect found("town,fecha,year")
+    == "the date could be in \"fecha\" or \"year\"; choose with --date"
+  expect found("a,b") == "can't tell which column has the towns; name it with --town"
+  expect found("town", [(:date, "when")]) == "--date: the table has no column \"when\""
+  expect found("town,place_code") == "the table already has a column \"place_code\""
+}
