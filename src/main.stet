@@ -2,17 +2,47 @@
 import cli
 import io
 import system
-import ./records { Splitter }
+import ./columns { BadHeader, Role }
+import ./places { BadList }
+import ./records { Record, Splitter }
+import ./search { Index }
+import ./tagger { Tagger }
 
 const byte_order_mark = "\u{feff}"
 
 // Adds municipality codes to a table of Mexican records, and prints it.
 data Options {
   file: cli.FileOrDash?,  // the table, as CSV with a header (default: standard input)
-  separator: Separator?,  // what separates its fields (default: the first one in the header)
+  places: cli.File,       // the list of places, as CSV with code, name, state, founded and aliases
+  town: Text?,            // the column of towns (default: found by its header)
+  state: Text?,           // the column of states, or "" for none
+  date: Text?,            // the column of dates, or "" for none
+  separator: Separator?,  // what separates the fields (default: the first one in the header)
 }
 
-Options is cli.Cli { file as "FILE", separator as "--separator" }
+Options is cli.Cli {
+  file as "FILE",
+  places as "-p --places LIST",
+  town as "--town COLUMN",
+  state as "--state COLUMN",
+  date as "--date COLUMN",
+  separator as "--separator"
+}
+
+fn Options.chosen_columns(self) -> Map<Role, Text> {
+  var chosen = Map<Role, Text>()
+  for role in Role.all {
+    option = match role {
+      :town => @town
+      :state => @state
+      :date => @date
+    }
+
+    if option is some(name) { chosen[role] = name }
+  }
+
+  chosen
+}
 
 table Separator | byte: u8 {
   comma         | ','
@@ -21,7 +51,9 @@ table Separator | byte: u8 {
   bar           | '|'
 }
 
-fn tag_table(options: Options, print: fn([u8]) fails io.Error) {
+// Prints the tagged table, and returns the tagger for its counts.
+fn tag_table(options: Options, print: fn([u8]) fails io.Error) -> Tagger {
+  index = Index(places.load(io.read(options.places.path())))
   var reader = io.reader_or_stdin(options.file?.path())
   var splitter = Splitter.new(options.separator?.byte), out = List<u8>()
 
@@ -32,14 +64,42 @@ fn tag_table(options: Options, print: fn([u8]) fails io.Error) {
     out.extend(byte_order_mark)
   }
 
+  header = read_header(edit reader, edit splitter, edit out)
+  var tagger = Tagger.start(index, header, options.chosen_columns(), edit out)
   loop {
-    chunk = reader.next()
-    if chunk is some(bytes) { splitter.add(bytes) } else { splitter.close() }
-    while splitter.next() is some(record) { record.write(edit out) }
+    while splitter.next() is some(record) { tagger.add(record, edit out) }
     print(out)
     out.clear()
-    if chunk is none { return }
+    if splitter.is_closed { return tagger }
+    read_more(edit reader, edit splitter)
   }
+}
+
+// Passes on any blank lines that come before the header.
+fn read_header(edit reader: io.Reader, edit splitter: Splitter, edit out: List<u8>) -> Record {
+  loop {
+    while splitter.next() is some(record) {
+      if not record.is_blank_line() { return record }
+      record.write(edit out)
+    }
+
+    if splitter.is_closed { fail BadHeader { message: "the table is empty" } }
+    read_more(edit reader, edit splitter)
+  }
+}
+
+fn read_more(edit reader: io.Reader, edit splitter: Splitter) {
+  if reader.next() is some(chunk) { splitter.add(chunk) } else { splitter.close() }
+}
+
+fn run(options: Options) -> Text {
+  var summary = ""
+  io.with_stdout(print => {
+    tagger = tag_table(options, print)
+    summary = "{tagger.coded} coded, {tagger.unsettled} unsettled; {tagger.columns.describe()}"
+  })
+
+  summary
 }
 
 fn report(exit_code: u8, message: Str) -> u8 {
@@ -48,6 +108,13 @@ fn report(exit_code: u8, message: Str) -> u8 {
 
 fn main() -> u8 {
   options = cli.read<Options>("placetag") catch e { return cli.report(e) }
-  io.with_stdout(print => tag_table(options, print)) catch e { return report(2, "{e}") }
-  0
+  summary = run(options) catch e {
+    return match e {
+      BadList(problem) => report(1, "{options.places.text()}: {problem.message}")
+      BadHeader(problem) => report(1, problem.message)
+      io.Error(problem) => report(2, "{problem}")
+    }
+  }
+
+  report(0, summary)
 }

@@ -1,24 +1,62 @@
 // These tests run the real main on a simulated machine.
-import server/scenarios { CommandResult, becomes_true, run_command, start_command }
+import server/scenarios { CommandResult, becomes_true, run_command, start_command, write_file }
+import ./samples { list_file }
+
+const added = "place_code,place_reason,place_shortlist"
 
 fn with_tool(scene: fn()) {
-  scenarios.run(main, autostart: false, files: [("in", "town\nTepic\n")], scene)
+  scenarios.run(main, autostart: false, files: [("in", "town\nTepic\n")], () => {
+    write_file("list", list_file)
+    scene()
+  })
 }
 
-test "reads a file or standard input" with scenarios {
+test "tags a file or standard input" with scenarios {
   with_tool(() => {
-    expect run_command("in") == CommandResult { stdout: "town\nTepic\n" }
-    expect run_command("", input: "\u{feff}\"town\"\r\n").stdout == "\u{feff}\"town\"\r\n"
-    expect run_command("x")
+    expected = CommandResult {
+      stdout: "town,{added}\nTepic,18017,exact: Tepic (Nayarit),\n",
+      stderr: "placetag: 1 coded, 0 unsettled; town from \"town\", no state column, no date column\n",
+    }
+
+    expect run_command("-p list in") == expected
+    expect run_command("--places list", input: "town\nTepic") == expected
+  })
+}
+
+test "options choose the columns and the separator" with scenarios {
+  with_tool(() => {
+    input = "a,b|c|estado\nTuxpan|Nay.|activo\n"
+    expect run_command("-p list --separator bar --town a,b --state c", input).stdout
+      .contains("|18018|")
+    expect run_command("-p list --state ''", "town,estado\nTepic,activo\n").stdout
+      .contains(",18017,")
+  })
+}
+
+test "a byte-order mark, blank lines, quotes and line endings go through" with scenarios {
+  with_tool(() => {
+    expect run_command("-p list", input: "\u{feff}\r\n\"town\"\r\n\r\n\"-\"\r\n").stdout
+      == "\u{feff}\r\n\"town\",{added}\r\n\r\n\"-\",,no town,\r\n"
+  })
+}
+
+test "each failure has its message and exit code, and prints no rows" with scenarios {
+  with_tool(() => {
+    expect run_command("-p list x")
       == CommandResult { exit_code: 2, stderr: "placetag: \"x\": no such file or folder\n" }
+    expect run_command("-p in in")
+      == CommandResult { exit_code: 1, stderr: "placetag: in: there's no column \"code\"\n" }
+    expect run_command("-p list")
+      == CommandResult { exit_code: 1, stderr: "placetag: the table is empty\n" }
+    expect run_command("in").exit_code == 2
   })
 }
 
 test "a row comes out before the input ends" with scenarios {
   with_tool(() => {
-    process = start_command("")
+    process = start_command("-p list")
     process.type_text("town\nTepic\n")
-    expect becomes_true(1s, () => process.stdout().contains("Tepic"))
+    expect becomes_true(1s, () => process.stdout().contains("Tepic,18017"))
     process.close_input()
     expect process.wait_for_exit(1m) == 0
   })
@@ -26,7 +64,7 @@ test "a row comes out before the input ends" with scenarios {
 
 test "a reader that goes away ends the tool with 141" with scenarios {
   with_tool(() => {
-    process = start_command("in")
+    process = start_command("-p list in")
     process.close_output()
     expect process.wait_for_exit(1m) == 141
   })

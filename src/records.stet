@@ -65,7 +65,7 @@ pub type Splitter {
   stage: Stage = :start,
   cells: List<Cell> = [],
   ending: Ending = :lf,  // The latest one seen, which also serves a last line that has none.
-  is_closed: Bool = false,
+  pub readonly is_closed: Bool = false,
 }
 
 pub fn Splitter.new(separator: u8?) -> Splitter { Splitter { separator } }

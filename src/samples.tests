@@ -1,6 +1,33 @@
-// The example list, which the tests share.
+// The example list and the helpers that the tests share.
+import csv
 import ./places { Place }
+import ./records { Splitter }
+import ./search { Index }
+import ./tagger { Tagger }
 
 pub const list_file: [u8] = embed "../example/places.csv"
 
 pub fn sample_places() -> List<Place> { places.load(list_file) }
+
+// Returns the whole output for a table.
+pub fn tagged(input: [u8], listed: List<Place> = sample_places()) -> List<u8> {
+  var splitter = Splitter(none), out = List<u8>()
+  splitter.add(input)
+  splitter.close()
+  header = splitter.next() else panic("the table has a header")
+  var tagger = Tagger.start(Index(listed), header, Map(), edit out)
+  while splitter.next() is some(record) { tagger.add(record, edit out) }
+  out
+}
+
+// Returns each row's code, or its reason if it has none.
+pub fn outcomes(input: Str, listed: List<Place> = sample_places()) -> List<Text> {
+  output = tagged(input, listed).utf8_lossy()
+  var reader = csv.named_reader(output, ','), found = List<Text>()
+  while reader.next() {
+    [.., code, reason, _] = reader.row else panic("every row has a tag")
+    found.push(if code.is_empty() { reason } else { code })
+  }
+
+  found
+}

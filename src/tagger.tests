@@ -1,0 +1,31 @@
+import ./samples { outcomes, tagged }
+
+test "a state column separates namesakes, and outranks a closer spelling" {
+  expect outcomes("town,state\nJuarez,Chih.\nJuarez,19\nTonila,Chiapas\nTonila,\nTepic,Sonora\n")
+    == ["08037", "19031", "07097", "14103", "no match: not in Sonora"]
+}
+
+test "a state that can't be read isn't ignored" {
+  expect outcomes("town,state\nTepic,Texas\nTepic,N/D\n") == ["no state: unreadable state", "18017"]
+}
+
+test "a date column rules out younger places" {
+  found = outcomes(
+    "town,fecha\nEmiliano Zapata,3/1/2005\nSan Quintin,s/f\nSan Quintin,ayer\nTepic,ayer\n"
+  )
+  expect found.map(text => text.cut(':').0) == ["17008", "02006", "unreadable date", "18017"]
+}
+
+test "short and long rows go through with the tag in its columns" {
+  expect tagged("town,n\nTepic\nTepic,1,\nTepic, Nay.,1\n").utf8_lossy().lines()[1..] == [
+    "Tepic,,18017,exact: Tepic (Nayarit),",
+    "Tepic,1,18017,exact: Tepic (Nayarit),,",
+    "Tepic, Nay.,,too many fields,,1",
+  ]
+}
+
+test "a Latin-1 table stays in Latin-1" {
+  row = concat(["Torre", [0xf3], "n"])
+  expect tagged(concat(["town\n", row]))
+    .ends_with(concat([row, ",05035,exact: Torreon (Coahuila),\n"]))
+}
