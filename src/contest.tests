@@ -7,7 +7,7 @@ fn on(date: Str) -> Facts { Facts { date: :during(period(date)) } }
 
 fn candidate(code: Str, state: State, typos: Int? = none, founded: Str = "") -> Candidate {
   place = Place { code, name: "Town", state, founded: dates.read(founded) }
-  Candidate { place: Frozen.of(place), likeness: Likeness { typos } }
+  Candidate { place: Frozen.of(place), listed_key: "town", likeness: Likeness { typos } }
 }
 
 // The winner's code, or else the finalists' in brackets.

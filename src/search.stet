@@ -3,7 +3,12 @@ import ./places { Place }
 import ./spelling { Likeness, Name }
 import ./words { Word }
 
-pub data Candidate { place: Frozen<Place>, likeness: Likeness, is_alias: Bool = false }
+pub data Candidate {
+  place: Frozen<Place>,
+  listed_key: Text,  // The name or the alias that matched, as plain words.
+  likeness: Likeness,
+  is_alias: Bool = false,
+}
 
 // One of a place's names.
 data Entry { name: Name, pairs: LetterPairs, place: Frozen<Place>, is_alias: Bool }
@@ -37,6 +42,7 @@ pub fn Index.candidates(self, written: [Word]) -> List<Candidate> {
     if likeness is some(alike) {
       keep_closest(edit found, Candidate {
         place: entry.place,
+        listed_key: entry.name.key,
         likeness: alike,
         is_alias: entry.is_alias,
       })

@@ -2,6 +2,7 @@
 import ./contest { Contest, Facts }
 import ./places { Place }
 import ./search { Candidate }
+import ./town { Town }
 import ./words
 
 pub const column_names = ["place_code", "place_reason", "place_shortlist"]
@@ -25,17 +26,15 @@ pub fn Tag.remark(reason: Str) -> Tag {
   Tag { reason }
 }
 
-// What the list has for a row's town, in any state and at any date.
-pub data Findings { candidates: List<Candidate>, lookalikes: List<Frozen<Place>> }
-
 // Where a row's scope came from.
 pub table Basis | label: Str {
   nothing       | ""
   stated        | "stated state"
   unreadable    | "unreadable state"
+  conflicting   | "conflicting states"
 }
 
-pub fn Tag.new(decided: Contest, basis: Basis, findings: Findings) -> Tag {
+pub fn Tag.new(decided: Contest, basis: Basis, town: Town) -> Tag {
   claim if decided.winner() is some(chosen) {
     result.code == chosen.place.code
   } else {
@@ -47,7 +46,7 @@ pub fn Tag.new(decided: Contest, basis: Basis, findings: Findings) -> Tag {
   }
 
   shortlist = if decided.finalists.is_empty() {
-    fallbacks(decided.facts, findings)
+    fallbacks(decided.facts, town)
   } else {
     decided.finalists.map(finalist => finalist.place)
   }
@@ -84,12 +83,12 @@ fn why_unsettled(decided: Contest, basis: Basis) -> Text {
 
 // With no finalists, a reporter gets the lookalikes in the row's state, and then the best matches
 // in other states, in case it's the state that's wrong.
-fn fallbacks(facts: Facts, findings: Findings) -> List<Frozen<Place>> {
+fn fallbacks(facts: Facts, town: Town) -> List<Frozen<Place>> {
   possible =
-    findings.lookalikes.filter(place => contest.age(place.founded, facts.date) is not :too_young)
+    town.lookalikes.filter(place => contest.age(place.founded, facts.date) is not :too_young)
   var found =
     copy possible.filter(place => facts.scope.allows(place.state)).first_items(lookalike_count)
-  for finalist in Contest(findings.candidates, Facts { date: facts.date }).finalists {
+  for finalist in Contest(town.candidates, Facts { date: facts.date }).finalists {
     if not found.any(place => place.code == finalist.place.code) { found.push(finalist.place) }
   }
 

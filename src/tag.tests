@@ -3,15 +3,10 @@ import ./samples { sample_places }
 import ./search { Index }
 import ./states { State }
 
-fn cells(town: Str, facts: Facts = Facts {}, listed: List<Place> = sample_places()) -> List<Text> {
-  (index, written) = (Index(listed), words.split(town))
-  findings = Findings {
-    candidates: index.candidates(written),
-    lookalikes: index.lookalikes(written),
-  }
-
+fn cells(text: Str, facts: Facts = Facts {}, listed: List<Place> = sample_places()) -> List<Text> {
+  found = town.read(text, Index(listed))
   basis: Basis = if facts.scope is :anywhere { :nothing } else { :stated }
-  tag = Tag(Contest(findings.candidates, facts), basis, findings)
+  tag = Tag(Contest(found.candidates, facts), basis, found)
   [tag.code, tag.reason, tag.shortlist]
 }
 

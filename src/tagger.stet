@@ -4,8 +4,9 @@ import ./contest { Contest, Facts, RowDate, Scope }
 import ./dates
 import ./records { Record }
 import ./search { Index }
-import ./states
-import ./tag { Basis, Findings, Tag }
+import ./states { State }
+import ./tag { Basis, Tag }
+import ./town { Town }
 import ./words
 
 // Tables repeat their towns, so searches are remembered. This bounds the memory that it takes.
@@ -14,7 +15,7 @@ const remembered_towns = 20_000
 pub type Tagger {
   index: Index,
   pub readonly columns: Columns,
-  remembered: Map<Text, Frozen<Findings>> = Map(),
+  remembered: Map<Text, Frozen<Town>> = Map(),
   pub readonly coded: Int = 0,
   pub readonly unsettled: Int = 0,
 }
@@ -54,11 +55,10 @@ fn Tagger.judge(edit self, row: [Text]) -> Tag {
     return Tag.remark("too many fields")
   }
 
-  town = @field(row, :town) else return Tag.remark("no town")
-  findings = @search(town)
-  (scope, basis) = read_state(@field(row, :state))
+  found = @search(@field(row, :town) else return Tag.remark("no town"))
+  (scope, basis) = read_state(@field(row, :state), found.stated_state)
   facts = Facts { scope, date: read_date(@field(row, :date)) }
-  Tag(Contest(findings.candidates, facts), basis, findings)
+  Tag(Contest(found.candidates, facts), basis, found)
 }
 
 // Returns none if there's no such column, or if the row says nothing in it.
@@ -67,23 +67,26 @@ fn Tagger.field(self, row: [Text], role: Role) -> Text? {
   if words.says_nothing(text) { none } else { text }
 }
 
-fn Tagger.search(edit self, town: Str) -> Frozen<Findings> {
-  if @remembered.get(town) is some(known) { return known }
+fn Tagger.search(edit self, text: Str) -> Frozen<Town> {
+  if @remembered.get(text) is some(known) { return known }
   if @remembered.size >= remembered_towns { @remembered.clear() }
-  written = words.split(town)
-  findings = Frozen.of(Findings {
-    candidates: @index.candidates(written),
-    lookalikes: @index.lookalikes(written),
-  })
-
-  @remembered[town] = findings
-  findings
+  found = Frozen.of(town.read(text, @index))
+  @remembered[text] = found
+  found
 }
 
-// A state that can't be read is still a stated state, so it allows no place at all.
-fn read_state(field: Text?) -> (Scope, Basis) {
-  text = field else return (:anywhere, :nothing)
+// A state that can't be read, or that contradicts another, is still stated. It allows no place.
+fn read_state(field: Text?, after_town: State?) -> (Scope, Basis) {
+  text = field else {
+    return if after_town is some(state) {
+      (:within([state]), :stated)
+    } else {
+      (:anywhere, :nothing)
+    }
+  }
+
   state = states.read(text) else return (:within([]), :unreadable)
+  if after_town is some(other) and other != state { return (:within([]), :conflicting) }
   (:within([state]), :stated)
 }
 

@@ -1,0 +1,72 @@
+// Reads a town cell, which may end in a state, as "Juárez, Chih." does.
+import ./places { Place }
+import ./search { Candidate, Index }
+import ./states { State }
+import ./words { Word }
+
+// What the list has for the cell, in any state and at any date.
+pub data Town { stated_state: State?, candidates: List<Candidate>, lookalikes: List<Frozen<Place>> }
+
+pub fn read(text: Str, index: Index) -> Town {
+  if state_after_punctuation(text) is some((name, state)) { return look_up(name, state, index) }
+  written = words.split(text)
+  whole = look_up(written, none, index)
+  (name_size, state) = state_in_last_words(written) else return whole
+
+  // The last word of "Vicente Guerrero" is no state, but that of "Iguala Guerrero" is.
+  last_words = words.join(written[name_size..], " ")
+  namesakes = whole.candidates.filter(candidate => {
+    candidate.listed_key.ends_with(last_words)
+      or candidate.listed_key.ends_with(words.key(state.title))
+  })
+
+  if namesakes.any(candidate => candidate.likeness.distance() == 0) { return whole }
+  split = look_up(written[..name_size], state, index)
+  is_in_state = split.candidates.any(candidate => candidate.place.state == state)
+  if is_in_state or namesakes.is_empty() { split } else { whole }
+}
+
+fn look_up(name: [Word], stated_state: State?, index: Index) -> Town {
+  var candidates = index.candidates(name)
+
+  // "Jalisco" means the state, and isn't a misspelling of Xalisco in Nayarit.
+  if states.named(name) is some(state) and stated_state is none {
+    candidates.retain(
+      each_one => each_one.likeness.distance() == 0 or each_one.place.state == state
+    )
+  }
+
+  Town { stated_state, candidates, lookalikes: index.lookalikes(name) }
+}
+
+// Returns the name and the state in "Juárez, Chih.", "Juárez (Chihuahua)" or "Juárez, Chih.,
+// México".
+fn state_after_punctuation(text: Str) -> (List<Word>, State)? {
+  breaks = ascii_set(",;(/")
+  parts = text.split_in(breaks).map(part => words.split(part)).filter(part => not part.is_empty())
+  [.., last] = parts else return none
+  if parts.size >= 3 {
+    (name, next_to_last) = (parts[..parts.size - 2].flat_map(part => part), parts[parts.size - 2])
+    if states.named(next_to_last + last) is some(state) { return (name, state) }
+    is_country = words.join(last, " ") is "mexico" | "mex" | "mx"
+    if is_country and states.roughly_named(next_to_last) is some(state) { return (name, state) }
+  }
+
+  if parts.size < 2 { return none }
+  (parts[..parts.size - 1].flat_map(part => part), try states.roughly_named(last))
+}
+
+// "Estado de Veracruz de Ignacio de la Llave"
+const most_words_in_state = 8
+
+// Returns how many words come before a state at the end, and that state. After "de", as in
+// "Ecatepec de Morelos", it's part of the name.
+fn state_in_last_words(written: [Word]) -> (Size, State)? {
+  if states.named(written) is not none { return none }
+  for start in max(1, written.size - most_words_in_state)..written.size {
+    if written[start - 1].text is "de" | "del" { continue }
+    if states.named(written[start..]) is some(state) { return (start, state) }
+  }
+
+  none
+}

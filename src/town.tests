@@ -1,0 +1,38 @@
+import ./samples { outcomes, sample_places }
+
+fn stated(text: Str) -> State? { read(text, Index(sample_places())).stated_state }
+
+test "a state may follow the town" {
+  text = each(
+    "Juárez, Chih.",
+    "Juarez (Chihuhua)",
+    "JUAREZ CHIH",
+    "Cd. Juárez-Chihuahua",
+    "Juárez, Chih., México",
+  )
+  expect outcomes("town\n\"{text}\"\n") == ["08037"]
+}
+
+expect stated("Benito Juárez, México, D.F.") == :mexico_city
+expect stated("Neza Estado de México") == :mexico
+expect stated("Loreto Baja California Sur") == :baja_california_sur
+expect stated("Hidalgo, Coah.") == :coahuila
+
+test "a name that ends like a state keeps its last word" {
+  expect stated(each("Puerto Morelos", "Puerto Mor.", "Ecatepec de Morelos", "Ecatepec Morelos"))
+    is none
+  expect stated(each("Emiliano Zapata Morelos", "Ecatepec, Morelos")) == :morelos
+}
+
+test "a state after the town outranks a closer spelling elsewhere" {
+  expect outcomes("town\nTonila Chis.\nTepic Sonora\n") == ["07097", "no match: not in Sonora"]
+}
+
+test "two stated states have to agree" {
+  expect outcomes("town,state\nJuarez NL,Nuevo León\nJuarez NL,Coahuila\n")
+    == ["19031", "no state: conflicting states"]
+}
+
+test "a state's name isn't a misspelled town" {
+  expect outcomes("town,n\nJalisco,1\nJalisco Nay.,1\nOaxaca,1\n") == ["no match", "18008", "20067"]
+}
