@@ -7,6 +7,7 @@ pub table Role | header_words: Str {
   town         | "municipio mun mpio alcaldia localidad lugar ciudad municipality town place city"
   state        | "estado edo entidad ent state"
   date         | "fecha ano anio date year"
+  postal       | "postal cp zip postcode"
 }
 
 pub type Columns { pub readonly header: List<Text>, by_role: Map<Role, Size> }
@@ -52,7 +53,10 @@ fn named(header: [Text], wanted: Str) -> List<Size> {
 }
 
 fn suits(name: Str, role: Role) -> Bool {
-  words.split(name).any(word => role.header_words.words().has(word.text))
+  // Without its dots, "C.P." is one word.
+  (words.split(name) + words.split(name.replace(".", ""))).any(
+    word => role.header_words.words().has(word.text)
+  )
 }
 
 fn positions(header: [Text], is_wanted: fn(Str) -> Bool) -> List<Size> {

@@ -9,6 +9,7 @@ fn found(header: Str, chosen: List<(Role, Text)> = []) -> Text {
 test "columns are found by the words in their headers" {
   expect found("Entidad federativa,NOM_MUN,Año,total") == "town=1 state=0 date=2"
   expect found("fecha_hechos,Municipio y estado") == "town=1 date=0"
+  expect found("town,{each("C.P.", "Código postal")}") == "town=0 postal=1"
   expect found("nombre") == "town=0"
 }
 

@@ -1,23 +1,39 @@
 // Decides between a row's candidates. A row's code can only come from `Contest.winner`.
 import time { Date }
 import ./dates { Period }
+import ./places { Place }
+import ./postal { PostalCode }
 import ./search { Candidate }
 import ./states { State }
 
 // The states that a row's place may be in.
 pub type Scope = anywhere | within(List<State>)
 
-pub fn Scope.allows(self, state: State) -> Bool {
-  match self {
-    :anywhere => true
-    :within(allowed) => allowed.has(state)
-  }
-}
-
 pub type RowDate = undated | during(Period) | unreadable
 
 // What a row says, apart from its town.
-pub data Facts { scope: Scope = :anywhere, date: RowDate = :undated }
+pub data Facts {
+  scope: Scope = :anywhere,
+  date: RowDate = :undated,
+  postal_code: PostalCode? = none,
+}
+
+pub fn Facts.postal_state(self) -> State? { postal.state_of(try @postal_code) }
+
+// Returns 2 if the postal code is one of the place's own, 1 if it's from the place's state, or 0.
+fn Facts.postal_fit(self, place: Place) -> Int {
+  code = @postal_code else return 0
+  if place.postal_codes.any(range => range.has(code)) { return 2 }
+  if @postal_state() == place.state { 1 } else { 0 }
+}
+
+// A stated state has the last word. Only without one does a postal code rule places out.
+pub fn Facts.allows(self, place: Place) -> Bool {
+  match @scope {
+    :within(allowed) => allowed.has(place.state)
+    :anywhere => @postal_state() is none or @postal_fit(place) > 0
+  }
+}
 
 // A place whose age is `unsure` can't win, but it's still a rival to the others.
 pub type Age = old_enough | unsure | too_young
@@ -33,9 +49,11 @@ pub fn age(founded: Period?, date: RowDate) -> Age {
   }
 }
 
-// What ruled out a rival, other than the state and the spelling.
-pub table Clue | label: Str {
-  founding     | "founding date"
+// What a reporter should know about a decision, apart from the state and the spelling.
+pub table Clue      | label: Str {
+  postal_code       | "postal code"
+  wrong_postal_code | "postal code disagrees"
+  founding          | "founding date"
 }
 
 pub type Contest {
@@ -44,46 +62,69 @@ pub type Contest {
   pub readonly too_young: List<Candidate>,  // Those that only their age keeps from being finalists.
   pub readonly clues: List<Clue>,
 }
-  claim every finalist in @finalists { @facts.scope.allows(finalist.place.state) }
+  claim every finalist in @finalists { @facts.allows(finalist.place) }
 
 // The date is applied last. If the town that a row plainly names didn't exist yet, the row has to
 // go to a reporter, and not to an older town that's spelled a bit like it.
 pub fn Contest.new(candidates: [Candidate], facts: Facts) -> Contest {
   claim result.facts == facts
 
-  // The finalists are the closest spellings in the row's states, unless they're too young.
+  // The finalists are the best of those that the row allows, unless they're too young.
   claim every finalist in result.finalists {
-    candidates.has(finalist) and is_closest(finalist, candidates, facts)
+    candidates.has(finalist) and is_best(finalist, candidates, facts)
   }
 
   claim every candidate in candidates {
-    if is_closest(candidate, candidates, facts)
+    if is_best(candidate, candidates, facts)
         and age(candidate.place.founded, facts.date) is not :too_young {
       result.finalists.has(candidate)
     }
   }
 
-  in_scope = candidates.filter(candidate => facts.scope.allows(candidate.place.state))
-  closest = closest_spellings(in_scope)
-  finalists = closest.filter(each_one => age(each_one.place.founded, facts.date) is not :too_young)
-  too_young = closest.filter(each_one => age(each_one.place.founded, facts.date) is :too_young)
+  allowed = candidates.filter(candidate => facts.allows(candidate.place))
+  best =
+    lowest(lowest(allowed, one => -facts.postal_fit(one.place)), one => one.likeness.distance())
+  finalists = best.filter(one => age(one.place.founded, facts.date) is not :too_young)
+  too_young = best.filter(one => age(one.place.founded, facts.date) is :too_young)
 
   var clues = List<Clue>()
+  if best.first() is some(leader) and postal_clue(leader, candidates, facts) is some(clue) {
+    clues.push(clue)
+  }
+
   if not too_young.is_empty() { clues.push(:founding) }
   Contest { facts, finalists, too_young, clues }
 }
 
-spec fn is_closest(candidate: Candidate, candidates: [Candidate], facts: Facts) -> Bool {
-  facts.scope.allows(candidate.place.state) and every rival in candidates {
-    if facts.scope.allows(rival.place.state) {
-      candidate.likeness.distance() <= rival.likeness.distance()
+// No allowed rival fits the postal code better, or as well and with a closer spelling.
+spec fn is_best(candidate: Candidate, candidates: [Candidate], facts: Facts) -> Bool {
+  fit = facts.postal_fit(candidate.place)
+  facts.allows(candidate.place) and every rival in candidates {
+    if facts.allows(rival.place) {
+      rival_fit = facts.postal_fit(rival.place)
+      fit > rival_fit
+        or (fit == rival_fit and candidate.likeness.distance() <= rival.likeness.distance())
     }
   }
 }
 
-fn closest_spellings(candidates: [Candidate]) -> List<Candidate> {
-  best = candidates.min_by(candidate => candidate.likeness.distance()) else return []
-  candidates.filter(candidate => candidate.likeness.distance() == best.likeness.distance())
+fn lowest(candidates: [Candidate], score: fn(Candidate) -> Int) -> List<Candidate> {
+  best = candidates.min_by(score) else return []
+  candidates.filter(candidate => score(candidate) == score(best))
+}
+
+// Says whether the postal code is against the leader, or helped it past a rival.
+fn postal_clue(leader: Candidate, candidates: [Candidate], facts: Facts) -> Clue? {
+  fit = facts.postal_fit(leader.place)
+  if fit == 0 and facts.postal_state() is not none { return :wrong_postal_code }
+  without_code = Facts { ..facts, postal_code: none }
+  has_helped = candidates.any(rival => {
+    without_code.allows(rival.place)
+      and facts.postal_fit(rival.place) < fit
+      and rival.likeness.distance() <= leader.likeness.distance()
+  })
+
+  if has_helped { :postal_code } else { none }
 }
 
 pub fn Contest.winner(self) -> Candidate? {

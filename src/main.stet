@@ -13,10 +13,11 @@ const byte_order_mark = "\u{feff}"
 // Adds municipality codes to a table of Mexican records, and prints it.
 data Options {
   file: cli.FileOrDash?,  // the table, as CSV with a header (default: standard input)
-  places: cli.File,       // the list of places, as CSV with code, name, state, founded and aliases
+  places: cli.File,       // the list of places, as CSV
   town: Text?,            // the column of towns (default: found by its header)
   state: Text?,           // the column of states, or "" for none
   date: Text?,            // the column of dates, or "" for none
+  postal: Text?,          // the column of postal codes, or "" for none
   separator: Separator?,  // what separates the fields (default: the first one in the header)
 }
 
@@ -26,6 +27,7 @@ Options is cli.Cli {
   town as "--town COLUMN",
   state as "--state COLUMN",
   date as "--date COLUMN",
+  postal as "--postal COLUMN",
   separator as "--separator"
 }
 
@@ -36,6 +38,7 @@ fn Options.chosen_columns(self) -> Map<Role, Text> {
       :town => @town
       :state => @state
       :date => @date
+      :postal => @postal
     }
 
     if option is some(name) { chosen[role] = name }

@@ -15,7 +15,7 @@ test "tags a file or standard input" with scenarios {
   with_tool(() => {
     expected = CommandResult {
       stdout: "town,{added}\nTepic,18017,exact: Tepic (Nayarit),\n",
-      stderr: "placetag: 1 coded, 0 unsettled; town from \"town\", no state column, no date column\n",
+      stderr: "placetag: 1 coded, 0 unsettled; town from \"town\", no state column, no date column, no postal column\n",
     }
 
     expect run_command("-p list in") == expected

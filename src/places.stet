@@ -1,6 +1,7 @@
 // The newsroom's list of municipalities.
 import csv
 import ./dates { Period }
+import ./postal { PostalRange }
 import ./states { State }
 import ./words
 
@@ -19,6 +20,7 @@ pub data Place {
   state: State,
   founded: Period? = none,  // With none, it's older than any row.
   aliases: List<Text> = [],
+  postal_codes: List<PostalRange> = [],
 }
 
 pub data BadList { message: Text }
@@ -63,7 +65,15 @@ fn read_place(row: csv.Reader) -> Place {
   name = cell(row, "name")
   if words.split(name).is_empty() { fail bad_row(row, "name", "is empty") }
 
-  Place { code, name, state, founded: read_founding(row), aliases: items(row, "aliases") }
+  var postal_codes = List<PostalRange>()
+  for item in items(row, "postal_codes") {
+    range =
+      postal.read_range(item) else fail bad_row(row, "postal_codes", "isn't like 44100|45400-45429")
+    postal_codes.push(range)
+  }
+
+  aliases = items(row, "aliases")
+  Place { code, name, state, founded: read_founding(row), aliases, postal_codes }
 }
 
 fn read_founding(row: csv.Reader) -> Period? {

@@ -25,6 +25,7 @@ test "a mistake refuses the list, and says where" {
   expect refusal("{each("", "=1", "-1")},Naco,Son,").contains("has to be letters")
   expect refusal("1,Naco,Son,{each("1937?-38", "5/3/37")}").contains("isn't a date")
   expect refusal("1,Naco,Son,\n1,Altar,Son,").starts_with("line 3: code \"1\" is also on line 2")
+  expect load("code,name,state,founded,postal_codes\n1,Naco,Son,,841\n") fails BadList { .. }
   expect refusal("1,Naco").contains("line 2")
   expect load("code,name,state,fundado\n") fails BadList {
     message: "there's no column \"founded\"",

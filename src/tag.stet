@@ -75,6 +75,8 @@ fn why_unsettled(decided: Contest, basis: Basis) -> Text {
 
   if decided.too_young.first() is some(young) { return "too early: {founding_of(young.place)}" }
   match decided.facts.scope {
+    :anywhere if decided.facts.postal_state() is some(state) =>
+      "no match: the postal code is in {state.title}"
     :anywhere => "no match"
     :within([]) => "no state: {basis.label}"
     :within(allowed) => "no match: not in {allowed.map(state => state.title).join(" or ")}"
@@ -86,8 +88,7 @@ fn why_unsettled(decided: Contest, basis: Basis) -> Text {
 fn fallbacks(facts: Facts, town: Town) -> List<Frozen<Place>> {
   possible =
     town.lookalikes.filter(place => contest.age(place.founded, facts.date) is not :too_young)
-  var found =
-    copy possible.filter(place => facts.scope.allows(place.state)).first_items(lookalike_count)
+  var found = copy possible.filter(place => facts.allows(place)).first_items(lookalike_count)
   for finalist in Contest(town.candidates, Facts { date: facts.date }).finalists {
     if not found.any(place => place.code == finalist.place.code) { found.push(finalist.place) }
   }

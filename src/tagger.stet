@@ -2,6 +2,7 @@
 import ./columns { Columns, Role }
 import ./contest { Contest, Facts, RowDate, Scope }
 import ./dates
+import ./postal
 import ./records { Record }
 import ./search { Index }
 import ./states { State }
@@ -57,7 +58,12 @@ fn Tagger.judge(edit self, row: [Text]) -> Tag {
 
   found = @search(@field(row, :town) else return Tag.remark("no town"))
   (scope, basis) = read_state(@field(row, :state), found.stated_state)
-  facts = Facts { scope, date: read_date(@field(row, :date)) }
+  facts = Facts {
+    scope,
+    date: read_date(@field(row, :date)),
+    postal_code: postal.read(@field(row, :postal) else ""),
+  }
+
   Tag(Contest(found.candidates, facts), basis, found)
 }
 
