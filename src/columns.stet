@@ -80,6 +80,17 @@ fn only_one(header: [Text], found: [Size], role: Role) -> Size? {
 
 pub fn Columns.position(self, role: Role) -> Size? { @by_role.get(role) }
 
+// Returns none if there's no such column, or if the row says nothing in it.
+pub fn Columns.field(self, row: [Text], role: Role) -> Text? {
+  text = try row.get(try @position(role))
+  if words.says_nothing(text) { none } else { text }
+}
+
+// Returns whether there are columns, such as dates or figures, that a record would usually fill.
+pub fn Columns.has_more_than_places(self) -> Bool {
+  @header.size > @by_role.count((role, _) => role is not :date)
+}
+
 // Says which columns are used, so that the user can see when one was missed.
 pub fn Columns.describe(self) -> Text {
   Role.all

@@ -6,7 +6,7 @@ import ./columns { BadHeader, Role }
 import ./places { BadList }
 import ./records { Record, Splitter }
 import ./search { Index }
-import ./tagger { Tagger }
+import ./tagger { Settings, Tagger }
 
 const byte_order_mark = "\u{feff}"
 
@@ -18,6 +18,7 @@ data Options {
   state: Text?,           // the column of states, or "" for none
   date: Text?,            // the column of dates, or "" for none
   postal: Text?,          // the column of postal codes, or "" for none
+  no_headings: Bool,      // never take a row for a state heading
   separator: Separator?,  // what separates the fields (default: the first one in the header)
 }
 
@@ -31,7 +32,7 @@ Options is cli.Cli {
   separator as "--separator"
 }
 
-fn Options.chosen_columns(self) -> Map<Role, Text> {
+fn Options.settings(self) -> Settings {
   var chosen = Map<Role, Text>()
   for role in Role.all {
     option = match role {
@@ -44,7 +45,7 @@ fn Options.chosen_columns(self) -> Map<Role, Text> {
     if option is some(name) { chosen[role] = name }
   }
 
-  chosen
+  Settings { chosen_columns: chosen, has_headings: not @no_headings }
 }
 
 table Separator | byte: u8 {
@@ -68,7 +69,7 @@ fn tag_table(options: Options, print: fn([u8]) fails io.Error) -> Tagger {
   }
 
   header = read_header(edit reader, edit splitter, edit out)
-  var tagger = Tagger.start(index, header, options.chosen_columns(), edit out)
+  var tagger = Tagger.start(index, header, options.settings(), edit out)
   loop {
     while splitter.next() is some(record) { tagger.add(record, edit out) }
     print(out)
@@ -99,7 +100,8 @@ fn run(options: Options) -> Text {
   var summary = ""
   io.with_stdout(print => {
     tagger = tag_table(options, print)
-    summary = "{tagger.coded} coded, {tagger.unsettled} unsettled; {tagger.columns.describe()}"
+    counts = "{tagger.coded} coded, {tagger.unsettled} unsettled"
+    summary = "{counts}, {tagger.heading_count.with_noun("heading", "headings")}; {tagger.columns.describe()}"
   })
 
   summary

@@ -15,7 +15,7 @@ test "tags a file or standard input" with scenarios {
   with_tool(() => {
     expected = CommandResult {
       stdout: "town,{added}\nTepic,18017,exact: Tepic (Nayarit),\n",
-      stderr: "placetag: 1 coded, 0 unsettled; town from \"town\", no state column, no date column, no postal column\n",
+      stderr: "placetag: 1 coded, 0 unsettled, 0 headings; town from \"town\", no state column, no date column, no postal column\n",
     }
 
     expect run_command("-p list in") == expected
@@ -30,6 +30,14 @@ test "options choose the columns and the separator" with scenarios {
       .contains("|18018|")
     expect run_command("-p list --state ''", "town,estado\nTepic,activo\n").stdout
       .contains(",18017,")
+  })
+}
+
+test "headings can be turned off" with scenarios {
+  with_tool(() => {
+    input = "town\nCHIHUAHUA\nTEPIC\n"
+    expect run_command("-p list", input).stderr.contains("0 coded, 1 unsettled, 1 heading;")
+    expect run_command("-p list --no-headings", input).stderr.contains("2 coded, 0 unsettled")
   })
 }
 

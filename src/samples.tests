@@ -3,7 +3,7 @@ import csv
 import ./places { Place }
 import ./records { Splitter }
 import ./search { Index }
-import ./tagger { Tagger }
+import ./tagger { Settings, Tagger }
 
 pub const list_file: [u8] = embed "../example/places.csv"
 
@@ -15,7 +15,7 @@ pub fn tagged(input: [u8], listed: List<Place> = sample_places()) -> List<u8> {
   splitter.add(input)
   splitter.close()
   header = splitter.next() else panic("the table has a header")
-  var tagger = Tagger.start(Index(listed), header, Map(), edit out)
+  var tagger = Tagger.start(Index(listed), header, Settings {}, edit out)
   while splitter.next() is some(record) { tagger.add(record, edit out) }
   out
 }

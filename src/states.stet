@@ -4,8 +4,8 @@ import ./words
 // In INEGI's order, so a state's number is its position plus one.
 pub table State       | title: Str            | other_names: Str {
   aguascalientes      | "Aguascalientes"      | "ags"
-  baja_california     | "Baja California"     | "bc, bcn, baja california norte"
-  baja_california_sur | "Baja California Sur" | "bcs, baja california s"
+  baja_california     | "Baja California"     | "bc, bcn, b california, baja california norte"
+  baja_california_sur | "Baja California Sur" | "bcs, b california sur, baja california s"
   campeche            | "Campeche"            | "camp"
   coahuila            | "Coahuila"            | "coah, coahuila de zaragoza"
   colima              | "Colima"              | "col"

@@ -2,6 +2,7 @@
 import ./contest { Contest, Facts }
 import ./places { Place }
 import ./search { Candidate }
+import ./states { State }
 import ./town { Town }
 import ./words
 
@@ -26,12 +27,24 @@ pub fn Tag.remark(reason: Str) -> Tag {
   Tag { reason }
 }
 
+// For a row that may be a heading or a town.
+pub fn Tag.doubt(state: State, namesakes: [Candidate]) -> Tag {
+  claim result.code.is_empty()
+
+  Tag {
+    reason: "heading or town: {state.title}",
+    shortlist: list_text(namesakes.map(one => one.place)),
+  }
+}
+
 // Where a row's scope came from.
-pub table Basis | label: Str {
-  nothing       | ""
-  stated        | "stated state"
-  unreadable    | "unreadable state"
-  conflicting   | "conflicting states"
+pub table Basis      | label: Str {
+  nothing            | ""
+  stated             | "stated state"
+  heading            | "state heading"
+  unreadable_heading | "unreadable heading"
+  unreadable         | "unreadable state"
+  conflicting        | "conflicting states"
 }
 
 pub fn Tag.new(decided: Contest, basis: Basis, town: Town) -> Tag {
@@ -79,7 +92,8 @@ fn why_unsettled(decided: Contest, basis: Basis) -> Text {
       "no match: the postal code is in {state.title}"
     :anywhere => "no match"
     :within([]) => "no state: {basis.label}"
-    :within(allowed) => "no match: not in {allowed.map(state => state.title).join(" or ")}"
+    :within(allowed) =>
+      "no match: not in {allowed.map(state => state.title).join(" or ")}; {basis.label}"
   }
 }
 

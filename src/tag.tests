@@ -30,7 +30,7 @@ test "a row without a code says why, and what it might be" {
   expect cells("Tepc") == ["", "no match", "18017 Tepic (Nayarit)"]
   expect cells("Springfield") == ["", "no match", ""]
   expect cells("Tepic", in_state(:sonora))
-    == ["", "no match: not in Sonora", "18017 Tepic (Nayarit)"]
+    == ["", "no match: not in Sonora; stated state", "18017 Tepic (Nayarit)"]
 }
 
 test "a place that didn't exist yet is named in the reason, and not on the shortlist" {

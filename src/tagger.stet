@@ -2,6 +2,7 @@
 import ./columns { Columns, Role }
 import ./contest { Contest, Facts, RowDate, Scope }
 import ./dates
+import ./headings { Headings }
 import ./postal
 import ./records { Record }
 import ./search { Index }
@@ -13,22 +14,31 @@ import ./words
 // Tables repeat their towns, so searches are remembered. This bounds the memory that it takes.
 const remembered_towns = 20_000
 
+pub data Settings { chosen_columns: Map<Role, Text> = Map(), has_headings: Bool = true }
+
 pub type Tagger {
   index: Index,
   pub readonly columns: Columns,
+  headings: Headings?,  // With none, no row is taken for a heading.
   remembered: Map<Text, Frozen<Town>> = Map(),
   pub readonly coded: Int = 0,
   pub readonly unsettled: Int = 0,
+  pub readonly heading_count: Int = 0,
 }
 
 // Reads the header, and writes it out with the new columns' names.
 pub fn Tagger.start(
   take index: Index,
   take header: Record,
-  chosen: Map<Role, Text>,
+  settings: Settings,
   edit out: List<u8>,
 ) -> Tagger {
-  tagger = Tagger { index, columns: Columns(texts_of(header), chosen) }
+  tagger = Tagger {
+    index,
+    columns: Columns(texts_of(header), settings.chosen_columns),
+    headings: if settings.has_headings { Headings() } else { none },
+  }
+
   tagger.write(header, tag.column_names, edit out)
   tagger
 }
@@ -40,7 +50,6 @@ fn texts_of(record: Record) -> List<Text> {
 pub fn Tagger.add(edit self, take record: Record, edit out: List<u8>) {
   if record.is_blank_line() { return record.write(edit out) }
   given = @judge(texts_of(record))
-  if given.code.is_empty() { @unsettled += 1 } else { @coded += 1 }
   @write(record, [given.code, given.reason, given.shortlist], edit out)
 }
 
@@ -50,27 +59,48 @@ fn Tagger.write(self, take record: Record, added: [Str], edit out: List<u8>) {
 }
 
 fn Tagger.judge(edit self, row: [Text]) -> Tag {
+  found = if @columns.field(row, :town) is some(text) { @search(text) } else { none }
+  line = if edit @headings is some(seen) {
+    seen.read(row, @columns, found?.value)
+  } else {
+    :ordinary
+  }
+
+  given = match line {
+    :heading(state) => {
+      @heading_count += 1
+      return Tag.remark("heading: {state.title}")
+    }
+    :unreadable_heading => Tag.remark("unreadable heading")
+    :heading_or_town(state) => {
+      namesakes = found else panic("only a town can be mistaken for a heading")
+      Tag.doubt(state, Contest(namesakes.candidates, Facts { scope: @heading_scope() }).finalists)
+    }
+    :ordinary => @judge_record(row, found)
+  }
+
+  if given.code.is_empty() { @unsettled += 1 } else { @coded += 1 }
+  given
+}
+
+fn Tagger.heading_scope(self) -> Scope { @headings?.scope else :anywhere }
+
+fn Tagger.judge_record(self, row: [Text], searched: Frozen<Town>?) -> Tag {
   // A separator inside a field has probably moved the others out of their columns.
-  if row.size > @columns.header.size
-      and row[@columns.header.size..].any(text => not text.is_blank()) {
+  width = @columns.header.size
+  if row.size > width and row[width..].any(text => not text.is_blank()) {
     return Tag.remark("too many fields")
   }
 
-  found = @search(@field(row, :town) else return Tag.remark("no town"))
-  (scope, basis) = read_state(@field(row, :state), found.stated_state)
+  found = searched else return Tag.remark("no town")
+  (scope, basis) = scope_of(@columns.field(row, :state), found.stated_state, @heading_scope())
   facts = Facts {
     scope,
-    date: read_date(@field(row, :date)),
-    postal_code: postal.read(@field(row, :postal) else ""),
+    date: read_date(@columns.field(row, :date)),
+    postal_code: postal.read(@columns.field(row, :postal) else ""),
   }
 
   Tag(Contest(found.candidates, facts), basis, found)
-}
-
-// Returns none if there's no such column, or if the row says nothing in it.
-fn Tagger.field(self, row: [Text], role: Role) -> Text? {
-  text = try row.get(try @columns.position(role))
-  if words.says_nothing(text) { none } else { text }
 }
 
 fn Tagger.search(edit self, text: Str) -> Frozen<Town> {
@@ -82,18 +112,30 @@ fn Tagger.search(edit self, text: Str) -> Frozen<Town> {
 }
 
 // A state that can't be read, or that contradicts another, is still stated. It allows no place.
-fn read_state(field: Text?, after_town: State?) -> (Scope, Basis) {
-  text = field else {
-    return if after_town is some(state) {
-      (:within([state]), :stated)
-    } else {
-      (:anywhere, :nothing)
-    }
+fn scope_of(state_field: Text?, after_town: State?, heading: Scope) -> (Scope, Basis) {
+  // No state is allowed but the one that the row states, or if it states none, the heading's.
+  claim if state_field is some(text) {
+    result.0 is :within(allowed) and every state in allowed { states.read(text) == state }
   }
 
-  state = states.read(text) else return (:within([]), :unreadable)
-  if after_town is some(other) and other != state { return (:within([]), :conflicting) }
-  (:within([state]), :stated)
+  claim if after_town is some(stated) {
+    result.0 is :within(allowed) and every state in allowed { state == stated }
+  }
+
+  claim if state_field is none and after_town is none { result.0 == heading }
+
+  if state_field is some(text) {
+    state = states.read(text) else return (:within([]), :unreadable)
+    if after_town is some(other) and other != state { return (:within([]), :conflicting) }
+    return (:within([state]), :stated)
+  }
+
+  if after_town is some(state) { return (:within([state]), :stated) }
+  match heading {
+    :anywhere => (heading, :nothing)
+    :within([]) => (heading, :unreadable_heading)
+    :within(_) => (heading, :heading)
+  }
 }
 
 fn read_date(field: Text?) -> RowDate {

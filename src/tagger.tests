@@ -2,7 +2,7 @@ import ./samples { outcomes, tagged }
 
 test "a state column separates namesakes, and outranks a closer spelling" {
   expect outcomes("town,state\nJuarez,Chih.\nJuarez,19\nTonila,Chiapas\nTonila,\nTepic,Sonora\n")
-    == ["08037", "19031", "07097", "14103", "no match: not in Sonora"]
+    == ["08037", "19031", "07097", "14103", "no match: not in Sonora; stated state"]
 }
 
 test "a state that can't be read isn't ignored" {

@@ -25,7 +25,8 @@ test "a name that ends like a state keeps its last word" {
 }
 
 test "a state after the town outranks a closer spelling elsewhere" {
-  expect outcomes("town\nTonila Chis.\nTepic Sonora\n") == ["07097", "no match: not in Sonora"]
+  expect outcomes("town\nTonila Chis.\nTepic Sonora\n")
+    == ["07097", "no match: not in Sonora; stated state"]
 }
 
 test "two stated states have to agree" {

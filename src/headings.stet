@@ -1,0 +1,119 @@
+// Follows a table's state headings, which are rows that hold a state and nothing else.
+//
+// In the town column that may just be a town: Coahuila has a Guerrero, a Hidalgo and a Morelos. If
+// the table's style doesn't tell which it is, the rows below may be in either state.
+import unicode
+import ./columns { Columns }
+import ./contest { Scope }
+import ./states { State }
+import ./town { Town }
+import ./words
+
+pub type Line = ordinary | heading(State) | heading_or_town(State) | unreadable_heading
+
+pub type Headings {
+  pub readonly scope: Scope = :anywhere,
+  is_from_state_column: Bool = false,
+  heading_in_capitals: Bool? = none,  // How the latest of each was written.
+  town_in_capitals: Bool? = none,
+  has_seen_bare_town: Bool = false,  // Whether a town has been alone in its row.
+}
+
+pub fn Headings.new() -> Headings { Headings {} }
+
+// Takes each row in turn. `found` is what the list has for its town, if it has one.
+pub fn Headings.read(edit self, row: [Text], layout: Columns, found: read Town?) -> Line {
+  // A heading applies from here on, and a doubtful one rules out neither state.
+  claim if result is :heading(state) { @scope == :within([state]) }
+  claim if result is :heading_or_town(state) and old @scope is :within(before) {
+    @scope is :within(after) and after.has(state) and every earlier in before { after.has(earlier) }
+  }
+
+  lone = only_filled_column(row)
+  line = if lone is some(column) {
+    @classify(row[column], column, layout, found)
+  } else {
+    :ordinary
+  }
+
+  match line {
+    :heading(state) => @scope = :within([state])
+    :unreadable_heading => @scope = :within([])
+    :heading_or_town(state) => if edit @scope is :within(allowed) { allowed.push_unique(state) }
+    :ordinary => @note_ordinary(row, layout, lone is not none)
+  }
+
+  if line is :heading(_) | :unreadable_heading and lone is some(column) {
+    @is_from_state_column = layout.position(:state) == column
+    @heading_in_capitals = is_in_capitals(row[column])
+  }
+
+  line
+}
+
+fn only_filled_column(row: [Text]) -> Size? {
+  if row.count(text => not text.is_blank()) == 1 {
+    row.find_where(text => not text.is_blank())
+  } else {
+    none
+  }
+}
+
+fn is_in_capitals(text: Str) -> Bool { not text.chars.any(unicode.is_lower) }
+
+fn Headings.classify(self, text: Str, column: Size, layout: Columns, found: read Town?) -> Line {
+  in_state_column = layout.position(:state) == column
+  if words.says_nothing(text) { return :ordinary }
+  written = words.split(text)
+  is_number = written.all(word => word.text.to_int() is not none)
+  if is_number and not in_state_column { return :ordinary }
+
+  // A heading that can't be read still ends the one before it.
+  state = states.read(text) else {
+    is_labeled = states.after_label(written) is not none
+    return if in_state_column or is_labeled { :unreadable_heading } else { :ordinary }
+  }
+
+  candidates = (found else return :heading(state)).candidates
+
+  // Xalisco is a town, and not a misspelled heading.
+  is_misspelled = states.named(written) is none
+  if is_misspelled and candidates.any(one => one.likeness.distance() == 0) { return :ordinary }
+  could_be_town = candidates.any(one => {
+    if @scope is :within(allowed) { allowed.has(one.place.state) } else { true }
+  })
+
+  if could_be_town { @judge_by_style(state, is_in_capitals(text), layout) } else { :heading(state) }
+}
+
+fn Headings.judge_by_style(self, state: State, in_capitals: Bool, layout: Columns) -> Line {
+  if @scope is :anywhere {
+    opens_table = in_capitals and @town_in_capitals is none
+    lacks_figures = layout.has_more_than_places() and not @has_seen_bare_town
+    return if opens_table or lacks_figures { :heading(state) } else { :heading_or_town(state) }
+  }
+
+  if @heading_in_capitals == true {
+    if not in_capitals { return :ordinary }
+    if @town_in_capitals == false { return :heading(state) }
+  }
+
+  is_capital_city = @scope == :within([state]) and not layout.has_more_than_places()
+  if is_capital_city { :ordinary } else { :heading_or_town(state) }
+}
+
+fn Headings.note_ordinary(edit self, row: [Text], layout: Columns, is_bare: Bool) {
+  if layout.field(row, :town) is some(name) {
+    @town_in_capitals = is_in_capitals(name)
+    if is_bare { @has_seen_bare_town = true }
+  }
+
+  // A heading in the state column lasts until that column says something else. It may only have
+  // been a record that lacked its town.
+  if @is_from_state_column and layout.field(row, :state) is some(text) {
+    if states.read(text).map(state => Scope.within([state])) != @scope {
+      @scope = :anywhere
+      @is_from_state_column = false
+    }
+  }
+}

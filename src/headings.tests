@@ -1,0 +1,49 @@
+import ./samples { outcomes, tagged }
+
+fn brief(input: Str) -> Text { outcomes(input).map(text => text.cut(':').0).join(", ") }
+
+test "a heading holds until the next one" {
+  expect brief("town,n\nCHIAPAS\nJuarez,1\n\nTonila,2\nEstado de Jalisco,\nTonala,3\nTepic,4\n")
+    == "heading, 07048, 07097, heading, 14101, no match"
+  expect tagged("town\nNuevo Leon\nJuarez\n")
+    .ends_with("exact: Juarez (Nuevo Leon); state heading,\n")
+}
+
+test "a heading may be in any column, numbered or misspelled" {
+  heading = each("Chihuahua,,", ",08 Chihuahua,", ",,CHIH.", "Chihuhua", ",Entidad: Chihuahua,")
+  expect brief("id,town,n\n{heading}\n1,Juarez,1\n") == "heading, 08037"
+}
+
+test "a row's own state outranks the heading, which then goes on" {
+  expect brief("town,state\nCHIAPAS,\nJuarez,NL\nJuarez Coah.,\nJuarez,\n")
+    == "heading, 19031, 05015, 07048"
+}
+
+test "a heading in the state column ends when that column changes" {
+  expect brief("state,town\n7,\n,Juarez\nNayarit,Tepic\n,Juarez\n") == "heading, 07048, 18017, tie"
+}
+
+test "an unreadable heading ends the one before" {
+  expect brief("town\nCHIAPAS\nEstado de Nvo. L.\nJuarez\n")
+    == "heading, unreadable heading, no state"
+}
+
+test "a lone number or a town like a state is no heading" {
+  expect brief("town,n\n,7\nXalisco,\nJuarez,1\n") == "no town, 18008, tie"
+}
+
+test "capitals tell a heading from a town of the same name" {
+  expect brief("town\nCOAHUILA\nHidalgo\nJuarez\nHIDALGO\nActopan\n")
+    == "heading, 05013, 05015, heading, 13003"
+  expect brief("town\nCHIHUAHUA\nCHIHUAHUA\nJUAREZ\n") == "heading, 08019, 08037"
+}
+
+test "when nothing tells them apart, the rows below may be in either state" {
+  expect brief("town\nCOAHUILA\nHIDALGO\nJUAREZ\nACTOPAN\nTEPIC\n")
+    == "heading, heading or town, 05015, 13003, no match"
+}
+
+test "a town that's named like a state doesn't capture a plain list" {
+  expect brief("town\nTepic\nChihuahua\nMexicali\n") == "18017, heading or town, 02002"
+  expect brief("town,n\nChihuahua,1\nMexicali,2\n") == "08019, 02002"
+}
