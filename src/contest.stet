@@ -50,10 +50,12 @@ pub fn age(founded: Period?, date: RowDate) -> Age {
 }
 
 // What a reporter should know about a decision, apart from the state and the spelling.
-pub table Clue      | label: Str {
-  postal_code       | "postal code"
-  wrong_postal_code | "postal code disagrees"
-  founding          | "founding date"
+pub table Clue       | label: Str {
+  postal_code        | "postal code"
+  wrong_postal_code  | "postal code disagrees"
+  founding           | "founding date"
+  alphabetical_order | "alphabetical order"
+  neighbors          | "neighboring rows"
 }
 
 pub type Contest {
@@ -125,6 +127,15 @@ fn postal_clue(leader: Candidate, candidates: [Candidate], facts: Facts) -> Clue
   })
 
   if has_helped { :postal_code } else { none }
+}
+
+// Keeps one finalist. It still has to be old enough to win.
+pub fn Contest.break_tie(edit self, at: Size, clue: Clue) {
+  require at < @finalists.size
+  claim @finalists == [(old @finalists)[at]] and @facts == old @facts
+
+  @finalists = [@finalists[at]]
+  @clues.push(clue)
 }
 
 pub fn Contest.winner(self) -> Candidate? {

@@ -1,0 +1,89 @@
+// Breaks a tie by the rows around it.
+//
+// Only anchors count, which are rows that got their code on their own evidence. A code that came
+// from neighbors is never evidence for another, so one bad guess can't spread.
+import ./contest { Clue }
+import ./search { Candidate }
+import ./states { State }
+
+// How many anchors are looked at on each side.
+pub const reach = 4
+
+pub data Anchor { state: State, sort_key: Text }
+
+// `written_key` is the town as the row has it. A table that shortens its names is probably sorted
+// by the short ones.
+pub fn Anchor.new(chosen: Candidate, written_key: Str) -> Anchor {
+  sort_key = if chosen.likeness.is_shortened { copy written_key } else { chosen.listed_key }
+  Anchor { state: chosen.place.state, sort_key }
+}
+
+// The anchors before and after a row, in the table's order.
+pub data Surroundings { before: List<Anchor>, after: List<Anchor>, is_grouped_by_state: Bool }
+
+// Returns the position of the one finalist that the surroundings point to, if there's just one.
+pub fn Surroundings.choose(self, finalists: [Candidate], written_key: Str) -> (Size, Clue)? {
+  if @order() is some(order) {
+    fitting = only_one(finalists, finalist => {
+      state = finalist.place.state
+      @fits(order, Anchor { state, sort_key: finalist.listed_key })
+        or @fits(order, Anchor(finalist, written_key))
+    })
+
+    if fitting is some(at) { return (at, :alphabetical_order) }
+  }
+
+  state = try @shared_state()
+  (try only_one(finalists, finalist => finalist.place.state == state), :neighbors)
+}
+
+fn only_one(finalists: [Candidate], fits: fn(Candidate) -> Bool) -> Size? {
+  if finalists.count(fits) == 1 { finalists.find_where(fits) } else { none }
+}
+
+// A table that's sorted `by_state` starts the alphabet again in each state.
+type Order = by_name | by_state
+
+// It takes two steps up the alphabet, and none down, to show an order.
+fn Surroundings.order(self) -> Order? {
+  anchors = @before + @after
+  var rises = 0, falls = 0, rises_in_state = 0, falls_in_state = 0, changes_of_state = 0
+  for at in 1..anchors.size {
+    (first, second) = (anchors[at - 1], anchors[at])
+    is_one_state = first.state == second.state
+    if not is_one_state { changes_of_state += 1 }
+    if first.sort_key < second.sort_key {
+      rises += 1
+      if is_one_state { rises_in_state += 1 }
+    } else if first.sort_key > second.sort_key {
+      falls += 1
+      if is_one_state { falls_in_state += 1 }
+    }
+  }
+
+  // If both orders would explain it, this takes the one that says less.
+  is_by_name = rises >= 2 and falls == 0
+  if is_by_name and (changes_of_state > 0 or not @is_grouped_by_state) { return :by_name }
+  is_by_state = rises_in_state >= 2 and falls_in_state == 0 and rises_in_state > changes_of_state
+  if is_by_state and @is_grouped_by_state { :by_state } else { none }
+}
+
+// Returns whether the table would still be in order with this in the row's place.
+fn Surroundings.fits(self, order: Order, row: Anchor) -> Bool {
+  (previous, next) = (@before.last(), @after.first())
+  follows = if previous is some(anchor) { anchor.sort_key <= row.sort_key } else { true }
+  precedes = if next is some(anchor) { row.sort_key <= anchor.sort_key } else { true }
+  if order is :by_name { return follows and precedes }
+
+  (with_previous, with_next) = (previous?.state == row.state, next?.state == row.state)
+  (with_previous or with_next) and (follows or not with_previous) and (precedes or not with_next)
+}
+
+// Returns the state of the two nearest anchors on each side, if they agree. One will do on a side
+// that has no more.
+fn Surroundings.shared_state(self) -> State? {
+  if not @is_grouped_by_state or @after.is_empty() { return none }
+  state = (try @before.last()).state
+  nearest = @before.last_items(2) + @after.first_items(2)
+  if nearest.all(anchor => anchor.state == state) { state } else { none }
+}
