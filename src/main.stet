@@ -3,10 +3,11 @@ import cli
 import io
 import system
 import ./columns { BadHeader, Role }
+import ./judge { Settings }
 import ./places { BadList }
 import ./records { Record, Splitter }
 import ./search { Index }
-import ./tagger { Settings, Tagger }
+import ./tagger { Counts, Tagger }
 
 const byte_order_mark = "\u{feff}"
 
@@ -96,15 +97,10 @@ fn read_more(edit reader: io.Reader, edit splitter: Splitter) {
   if reader.next() is some(chunk) { splitter.add(chunk) } else { splitter.close() }
 }
 
-fn run(options: Options) -> Text {
-  var summary = ""
-  io.with_stdout(print => {
-    tagger = tag_table(options, print)
-    counts = "{tagger.coded} coded, {tagger.unsettled} unsettled"
-    summary = "{counts}, {tagger.heading_count.with_noun("heading", "headings")}; {tagger.columns.describe()}"
-  })
-
-  summary
+fn summarize(tagger: Tagger) -> Text {
+  Counts { coded, unsettled, headings } = tagger.counts
+  counts = "{coded} coded, {unsettled} unsettled, {headings.with_noun("heading", "headings")}"
+  "{counts}; {tagger.judge.columns.describe()}"
 }
 
 fn report(exit_code: u8, message: Str) -> u8 {
@@ -113,7 +109,8 @@ fn report(exit_code: u8, message: Str) -> u8 {
 
 fn main() -> u8 {
   options = cli.read<Options>("placetag") catch e { return cli.report(e) }
-  summary = run(options) catch e {
+  var summary = ""
+  io.with_stdout(print => { summary = summarize(tag_table(options, print)) }) catch e {
     return match e {
       BadList(problem) => report(1, "{options.places.text()}: {problem.message}")
       BadHeader(problem) => report(1, problem.message)

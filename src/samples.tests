@@ -1,9 +1,10 @@
 // The example list and the helpers that the tests share.
 import csv
+import ./judge { Settings }
 import ./places { Place }
 import ./records { Splitter }
 import ./search { Index }
-import ./tagger { Settings, Tagger }
+import ./tagger { Tagger }
 
 pub const list_file: [u8] = embed "../example/places.csv"
 
