@@ -73,6 +73,7 @@ fn tag_table(options: Options, print: fn([u8]) fails io.Error) -> Tagger {
   var tagger = Tagger.start(index, header, options.settings(), edit out)
   loop {
     while splitter.next() is some(record) { tagger.add(record, edit out) }
+    if splitter.is_closed { tagger.finish(edit out) }
     print(out)
     out.clear()
     if splitter.is_closed { return tagger }

@@ -70,6 +70,20 @@ test "a row comes out before the input ends" with scenarios {
   })
 }
 
+test "a tied row waits for its neighbors, and no longer" with scenarios {
+  with_tool(() => {
+    process = start_command("-p list")
+    process.type_text("town\nDelicias\nJuarez\nMadera\n")
+    expect becomes_true(1s, () => process.stdout().contains("Delicias,08021"))
+    expect not process.stdout().contains("Madera")
+    process.type_text("Ojinaga\nMonclova\nSaltillo\n")
+    expect becomes_true(1s, () => process.stdout().contains("Saltillo,05030"))
+    expect process.stdout().contains("Juarez,08037")
+    process.close_input()
+    expect process.wait_for_exit(1m) == 0
+  })
+}
+
 test "a reader that goes away ends the tool with 141" with scenarios {
   with_tool(() => {
     process = start_command("-p list in")

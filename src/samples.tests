@@ -18,6 +18,7 @@ pub fn tagged(input: [u8], listed: List<Place> = sample_places()) -> List<u8> {
   header = splitter.next() else panic("the table has a header")
   var tagger = Tagger.start(Index(listed), header, Settings {}, edit out)
   while splitter.next() is some(record) { tagger.add(record, edit out) }
+  tagger.finish(edit out)
   out
 }
 

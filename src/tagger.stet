@@ -1,13 +1,34 @@
 // Takes a table's records one at a time, and gives them back with their tags.
+//
+// A row comes straight out unless it's tied. Then it waits for the rows below it, and they wait
+// behind it.
+import ./contest { Contest }
 import ./judge { Judge, Settings, Verdict }
+import ./neighbors { Anchor }
 import ./records { Record }
 import ./search { Index }
 import ./tag { Tag }
+import ./trail { Trail }
 import ./words
+
+// A tied row makes do with the neighbors that it has once this many rows have followed it.
+const most_rows_waiting = 10_000
+
+// A blank line has no verdict. `position` is the row's place in the trail.
+data Waiting { record: Record, verdict: Verdict?, position: Int }
+
+fn Waiting.is_tied(self) -> Bool {
+  @verdict is some(:contested(decided, _, _)) and decided.finalists.size > 1
+}
 
 pub data Counts { coded: Int = 0, unsettled: Int = 0, headings: Int = 0 }
 
-pub type Tagger { pub readonly judge: Judge, pub readonly counts: Counts = Counts {} }
+pub type Tagger {
+  pub readonly judge: Judge,
+  pub readonly counts: Counts = Counts {},
+  trail: Trail = Trail(),
+  waiting: Deque<Waiting> = Deque(),
+}
 
 // Reads the header, and writes it out with the new columns' names.
 pub fn Tagger.start(
@@ -25,17 +46,72 @@ fn texts_of(record: Record) -> List<Text> {
   List.filled_by(record.cells.size, column => words.decode(record.value(column)))
 }
 
+// Writes every row that's now ready, which may be none.
 pub fn Tagger.add(edit self, take record: Record, edit out: List<u8>) {
-  if record.is_blank_line() { return record.write(edit out) }
-  given = @conclude(@judge.judge(texts_of(record)))
-  @widened(record, [given.code, given.reason, given.shortlist]).write(edit out)
+  @enqueue(record)
+  while @dequeue(is_final: false) is some(ready) { ready.write(edit out) }
 }
 
-fn Tagger.conclude(edit self, take verdict: Verdict) -> Tag {
+// Writes the rows that are still waiting when the table ends.
+pub fn Tagger.finish(edit self, edit out: List<u8>) {
+  claim @waiting.is_empty()
+
+  while @dequeue(is_final: true) is some(ready) { ready.write(edit out) }
+}
+
+fn Tagger.enqueue(edit self, take record: Record) {
+  // The record goes to the back of the queue, and no other moves.
+  claim @waiting.size == (old @waiting).size + 1
+    and @waiting[@waiting.size - 1].record == old record
+  claim every at in 0..(old @waiting).size { @waiting[at].record == (old @waiting)[at].record }
+
+  verdict = if record.is_blank_line() { none } else { @judge.judge(texts_of(record)) }
+  row = Waiting { record, verdict, position: @trail.position() }
+  if row.verdict is some(:heading(_) | :possible_heading(_)) { @trail.add_heading() }
+  if row.is_tied() { @trail.add_tie() }
+  if row.verdict is some(:contested(decided, _, found)) and decided.winner() is some(chosen) {
+    @trail.add_anchor(Anchor(chosen, found.key))
+  }
+
+  @waiting.push_back(row)
+}
+
+fn Tagger.dequeue(edit self, is_final: Bool) -> Record? {
+  // Only the front record leaves, and it has the cells that it came with.
+  spec gone = if result is none { 0 } else { 1 }
+  claim @waiting.size == (old @waiting).size - gone
+  claim every at in 0..@waiting.size { @waiting[at].record == (old @waiting)[at + gone].record }
+  claim if result is some(ready) { keeps_cells(ready, (old @waiting)[0].record, @width()) }
+
+  // No row is held for ever.
+  claim if result is none {
+    @waiting.is_empty() or (not is_final and @waiting.size <= most_rows_waiting)
+  }
+
+  front = try @waiting.first()
+  can_wait = not is_final and @waiting.size <= most_rows_waiting
+  if can_wait and front.is_tied() and @trail.is_open_after(front.position) { return none }
+
+  Waiting { record, verdict, position } = @waiting.pop_front() else panic("it has a front")
+  @trail.advance_to(position)
+  given = @conclude(verdict else return record, position)
+  @widened(record, [given.code, given.reason, given.shortlist])
+}
+
+// The cells under the header are where they were, and any others are at the end.
+spec fn keeps_cells(tagged: Record, original: Record, width: Size) -> Bool {
+  added = tagged.cells.size - original.cells.size
+  added >= 0 and every at, cell in original.cells {
+    tagged.cells[if at < width { at } else { at + added }] == cell
+  }
+}
+
+fn Tagger.conclude(edit self, take verdict: Verdict, position: Int) -> Tag {
   is_heading = verdict is :heading(_)
   given = match take verdict {
     :heading(remark) | :possible_heading(remark) | :skipped(remark) => remark
-    :contested(decided, basis, found) => Tag(decided, basis, found)
+    :contested(decided, basis, found) =>
+      Tag(@ask_neighbors(decided, found.key, position), basis, found)
   }
 
   if is_heading {
@@ -49,8 +125,23 @@ fn Tagger.conclude(edit self, take verdict: Verdict) -> Tag {
   given
 }
 
+fn Tagger.ask_neighbors(self, take decided: Contest, written_key: Str, position: Int) -> Contest {
+  // Neighbors only choose among the finalists, and leave the row's state and date in force.
+  claim result.facts == old decided.facts
+  claim every finalist in result.finalists { (old decided.finalists).has(finalist) }
+
+  if decided.finalists.size < 2 { return decided }
+  if @trail.around(position).choose(decided.finalists, written_key) is some((at, clue)) {
+    decided.break_tie(at, clue)
+  }
+
+  decided
+}
+
+fn Tagger.width(self) -> Size { @judge.columns.header.size }
+
 fn Tagger.widened(self, take record: Record, added: [Str]) -> Record {
   cells = added.map(text => records.cell_for(text, record.separator))
-  record.insert(@judge.columns.header.size, cells)
+  record.insert(@width(), cells)
   record
 }

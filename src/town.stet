@@ -1,11 +1,17 @@
 // Reads a town cell, which may end in a state, as "Juárez, Chih." does.
 import ./places { Place }
 import ./search { Candidate, Index }
+import ./spelling { Name }
 import ./states { State }
 import ./words { Word }
 
 // What the list has for the cell, in any state and at any date.
-pub data Town { stated_state: State?, candidates: List<Candidate>, lookalikes: List<Frozen<Place>> }
+pub data Town {
+  key: Text,  // The name, without its state, as plain words.
+  stated_state: State?,
+  candidates: List<Candidate>,
+  lookalikes: List<Frozen<Place>>,
+}
 
 pub fn read(text: Str, index: Index) -> Town {
   if state_after_punctuation(text) is some((name, state)) { return look_up(name, state, index) }
@@ -36,7 +42,7 @@ fn look_up(name: [Word], stated_state: State?, index: Index) -> Town {
     )
   }
 
-  Town { stated_state, candidates, lookalikes: index.lookalikes(name) }
+  Town { key: Name(name).key, stated_state, candidates, lookalikes: index.lookalikes(name) }
 }
 
 // Returns the name and the state in "Juárez, Chih.", "Juárez (Chihuahua)" or "Juárez, Chih.,

@@ -1,0 +1,115 @@
+// Checks the rules in NOTES.md on whole generated tables. The expected answers come from the tables
+// below, and the output is read with the csv library, so none of the program's code judges itself.
+import csv
+import ./places { Place }
+import ./samples { tagged }
+
+const list_file = """
+  code,name,state,founded
+  son1,Tonala,Sonora,
+  son2,Juarez,Sonora,2000-06-15
+  son3,Altar,Sonora,
+  son4,Naco,Sonora,
+  nay1,Tonila,Nayarit,
+  nay2,Juarez,Nayarit,
+  nay3,Ruiz,Nayarit,2000
+  nay4,Zaragoza,Nayarit,
+  nay5,Zaragoza,Nayarit,
+  """
+
+// The last day on which each young place may have been founded.
+table founding_day(code: Str) -> Int {
+  "son2" => 2000_06_15
+  "nay3" => 2000_12_31
+  else   => 0
+}
+
+table Name | text: Str       | only_code: Str {
+  altar    | "ALTAR"         | "son3"
+  juarez   | "Juárez"        | ""
+  naco     | "Nako"          | "son4"
+  ruiz     | "Ruíz"          | ""
+  tonala   | "Tonalá"        | ""
+  tonela   | "Tonela"        | ""
+  zaragoza | "Zaragoza"      | ""
+  unknown  | "Los \"Pinos\"" | ""
+}
+
+table Region | text: Str | prefix: Str | postal_code: Str {
+  sonora     | "Sonora"  | "son"       | "83000"
+  nayarit    | "NAY."    | "nay"       | "63000"
+}
+
+table When  | text: Str       | first_day: Int {
+  undated   | ""              | 9999_12_31
+  before    | "14/06/2000"    | 2000_06_14
+  that_day  | "2000-06-15"    | 2000_06_15
+  that_year | "2000"          | 2000_01_01
+  later     | "enero de 2001" | 2001_01_01
+  garbled   | "31/31/31"      | 0
+}
+
+data Entry { name: Name, state: Region?, is_state_after_town: Bool, postal: Region?, date: When }
+type Line = heading(Region) | entry(Entry)
+
+fn cells_of(line: Line, number: Int) -> List<Text> {
+  match line {
+    :heading(region) => [region.text, "", "", "", ""]
+    :entry(entry) => {
+      state = entry.state?.text else ""
+      place: List<Text> = if entry.is_state_after_town {
+        ["{entry.name.text}, {state}", ""]
+      } else {
+        [entry.name.text, state]
+      }
+
+      place + [copy (entry.postal?.postal_code else ""), copy entry.date.text, "row\n{number}"]
+    }
+  }
+}
+
+test "every rule holds on any table" (lines: List<Line>) {
+  var input = "town,state,cp,date,note\n"
+  for number, line in lines { csv.add_exact_row(edit input, cells_of(line, number), ',') }
+  rows = csv.rows(tagged(input, places.load(list_file)).utf8_lossy(), ',')
+  expect rows.size == lines.size + 1
+
+  var heading: Region? = none
+  for number, line in lines {
+    row = rows[number + 1]
+    expect row[..5] == cells_of(line, number)
+    [code, reason, shortlist] = row[5..] else panic("a row gets three cells")
+    expect not reason.is_empty()
+    expect code.is_empty() or shortlist.is_empty()
+
+    match line {
+      :heading(region) => {
+        expect code.is_empty()
+        heading = region
+      }
+      :entry(entry) => check_entry(entry, entry.state else heading, code, shortlist)
+    }
+  }
+}
+
+fn check_entry(entry: Entry, stated: Region?, code: Str, shortlist: Str) {
+  if not code.is_empty() {
+    if stated is some(region) { expect code.starts_with(region.prefix) }
+    expect founding_day(code) <= entry.date.first_day
+  }
+
+  // Nothing can separate the two Zaragozas.
+  if entry.name is :zaragoza {
+    expect code.is_empty() and shortlist.contains("nay4") and shortlist.contains("nay5")
+  }
+
+  // Leaving every code empty would keep the rules above, so what's plain has to be coded.
+  is_sonora_allowed = (stated else entry.postal) != :nayarit
+  if is_sonora_allowed and not entry.name.only_code.is_empty() {
+    expect code == entry.name.only_code
+  }
+
+  if stated is some(region) and entry.name is :tonala | :tonela {
+    expect code == "{region.prefix}1"
+  }
+}
