@@ -83,7 +83,10 @@ pub fn Columns.position(self, role: Role) -> Size? { @by_role.get(role) }
 // Returns none if there's no such column, or if the row says nothing in it.
 pub fn Columns.field(self, row: [Text], role: Role) -> Text? {
   text = try row.get(try @position(role))
-  if words.says_nothing(text) { none } else { text }
+  if words.says_nothing(text) { return none }
+
+  // Data frames write a column of whole numbers as 2020.0 if it has gaps.
+  text.trim().trim_suffix(".0")
 }
 
 // Returns whether there are columns, such as dates or figures, that a record would usually fill.

@@ -29,3 +29,8 @@ test "a Latin-1 table stays in Latin-1" {
   expect tagged(concat(["town\n", row]))
     .ends_with(concat([row, ",05035,exact: Torreon (Coahuila),\n"]))
 }
+
+test "a whole number may end in .0" {
+  expect outcomes("town,state,year,cp\nTuxtla,7.0,,29000.0\nEmiliano Zapata,,2005.0,\n")
+    == ["07101", "17008"]
+}

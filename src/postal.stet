@@ -14,9 +14,9 @@ fn from_digits(digits: Str) -> PostalCode? {
   PostalCode.of(try digits.parse_digits(10))
 }
 
-// Reads a row's "44100", "C.P. 44100" or "44100.0". Databases write 99999 for an unknown code.
+// Reads a row's "44100" or "C.P. 44100". Databases write 99999 for an unknown code.
 pub fn read(text: Str) -> PostalCode? {
-  digits = words.join(words.split(text.trim().trim_suffix(".0")), "").trim_prefix("cp")
+  digits = words.join(words.split(text), "").trim_prefix("cp")
   if digits == "99999" { none } else { from_digits(digits) }
 }
 

@@ -1,6 +1,6 @@
 import ./samples { outcomes, tagged }
 
-expect read("C.P. 44100") == 44_100 and read("44100.0") == 44_100
+expect read("C.P. 44100") == 44_100
 expect read("03100") == 3_100 and read("3100") == 3_100
 expect read_range("29000 - 29099") == PostalRange { first: 29_000, last: 29_099 }
 expect read_range("29099-29000") is none and read_range("29000-") is none
