@@ -61,7 +61,7 @@ fn Judge.judge_record(self, row: [Text], searched: Frozen<Town>?) -> Verdict {
   }
 
   found = searched else return :skipped(Tag.remark("no town"))
-  (scope, basis) = scope_of(@columns.field(row, :state), found.stated_state, @heading_scope())
+  (scope, basis) = scope_of(@columns.field(row, :state), found, @heading_scope())
   facts = Facts {
     scope,
     date: read_date(@columns.field(row, :date)),
@@ -80,25 +80,30 @@ fn Judge.search(edit self, text: Str) -> Frozen<Town> {
 }
 
 // A state that can't be read, or that contradicts another, is still stated. It allows no place.
-fn scope_of(state_field: Text?, after_town: State?, heading: Scope) -> (Scope, Basis) {
+fn scope_of(state_field: Text?, found: Town, heading: Scope) -> (Scope, Basis) {
   // No state is allowed but the one that the row states, or if it states none, the heading's.
   claim if state_field is some(text) {
     result.0 is :within(allowed) and every state in allowed { states.read(text) == state }
   }
 
-  claim if after_town is some(stated) {
+  claim if found.stated_state is some(stated) {
     result.0 is :within(allowed) and every state in allowed { state == stated }
   }
 
-  claim if state_field is none and after_town is none { result.0 == heading }
+  claim if state_field is none and found.stated_state is none { result.0 == heading }
 
   if state_field is some(text) {
     state = states.read(text) else return (:within([]), :unreadable)
-    if after_town is some(other) and other != state { return (:within([]), :conflicting) }
+    if found.stated_state is some(other) and other != state { return (:within([]), :conflicting) }
     return (:within([state]), :stated)
   }
 
-  if after_town is some(state) { return (:within([state]), :stated) }
+  if found.stated_state is some(state) {
+    // Under OAXACA, "San Pedro Hidalgo" is as likely a village there as a town in Hidalgo.
+    is_contradicted = found.may_be_surname and heading is :within(above) and not above.has(state)
+    return if is_contradicted { (:within([]), :conflicting) } else { (:within([state]), :stated) }
+  }
+
   match heading {
     :anywhere => (heading, :nothing)
     :within([]) => (heading, :unreadable_heading)

@@ -9,6 +9,7 @@ import ./words { Word }
 pub data Town {
   key: Text,  // The name, without its state, as plain words.
   stated_state: State?,
+  may_be_surname: Bool = false,  // The state may be the end of a village's name.
   candidates: List<Candidate>,
   lookalikes: List<Frozen<Place>>,
 }
@@ -29,7 +30,8 @@ pub fn read(text: Str, index: Index) -> Town {
   if namesakes.any(candidate => candidate.likeness.distance() == 0) { return whole }
   split = look_up(written[..name_size], state, index)
   is_in_state = split.candidates.any(candidate => candidate.place.state == state)
-  if is_in_state or namesakes.is_empty() { split } else { whole }
+  if not is_in_state and not namesakes.is_empty() { return whole }
+  Town { ..split, may_be_surname: last_words is "guerrero" | "hidalgo" | "morelos" }
 }
 
 fn look_up(name: [Word], stated_state: State?, index: Index) -> Town {

@@ -37,3 +37,9 @@ test "two stated states have to agree" {
 test "a state's name isn't a misspelled town" {
   expect outcomes("town,n\nJalisco,1\nJalisco Nay.,1\nOaxaca,1\n") == ["no match", "18008", "20067"]
 }
+
+test "a last word that may be a surname doesn't overrule a heading" {
+  expect outcomes("town\nSONORA\nTula Hidalgo\nTula Hgo.\nTula (Hidalgo)\n")[1..]
+    == ["no state: conflicting states", "13076", "13076"]
+  expect outcomes("town\nTula Hidalgo\n") == ["13076"]
+}
