@@ -6,6 +6,8 @@
   since a wrong code is worse than an empty one. Should a table of whole years get the code?
 - When a stated state has no such town, the row gets no code, and places in other states go on its
   shortlist. Should an exact name elsewhere ever overrule a state that looks mistaken?
+- A heading has to be alone in its row. "CHIHUAHUA,1234" is read as a town, since a state's subtotal
+  looks just like its capital's row. Do the newsroom's tables put figures on their headings?
 
 ## What must always hold
 1. Every row comes out once, in its place, with its fields as I gave them.
@@ -16,3 +18,36 @@
 5. Every code comes with its reason, and every town without a code says why not.
 6. Rows come out while the table is still arriving, and a long table needs no more memory than a
    short one.
+
+## Other rules
+**Fields**
+- The added cells have no accents, so they suit the table's encoding, whichever it is.
+- A short row is filled up with empty fields. A long row's extra fields move behind the tag, and unless they're empty, it gets no code. Blank lines go through untagged.
+- A quote that opens a field and isn't properly closed is taken as text, and that field is written in quotes. The rows below it are held until the next quote or the table's end shows this.
+- "N/D", "s/f", "No especificado" and the like count as empty.
+- If two columns could have the same role, or the table already has a `place_code`, it's refused.
+- A list with a repeated code, or with a state, date or postal code that can't be read, is refused.
+
+**States**
+- A row's own state outranks a heading, which then goes on. But under another state's heading, a bare last word "Hidalgo", "Guerrero" or "Morelos" may be a surname, so the row gets no code.
+- A row gets no code if its state can't be read, or its state column contradicts its town field.
+- "México" is the Estado de México, unless it follows another state.
+- A lone state name that's also a town in the current state is told apart by the table's use of capitals. Failing that, it's marked `heading or town`, and the rows below may be in either state.
+- Before any heading, such a name is a heading if it opens the table in capitals, or if it's the first town to lack the table's other fields. Otherwise it's marked, and restricts nothing.
+- A heading in the state column ends when that column names another state.
+- Below a heading that can't be read, such as "Estado de Snra.", only rows with their own state get codes.
+
+**Spelling**
+- Exact names rank first, then those that differ by an article or "Ciudad", then abbreviated or shortened ones, and then misspelled ones. An alias ranks like a name.
+- A name of 5 letters may have one typo, of 9 two and of 16 three. Letters that sound alike, such as b and v, are free.
+- What follows "de" in a name doesn't identify it: "Juárez" isn't Acapulco de Juárez.
+
+**Dates and postal codes**
+- A place exists from its founding day. If the town that a row names is too young, a worse spelling doesn't get the row.
+- A two-digit year may be 19xx or 20xx, and a date that can't be read may be any day. A row with no date has no limit.
+- Without a state, a postal code rules out other states' places. With one, a postal code from elsewhere is noted and ignored. One that can't be read is ignored.
+
+**Neighbors and shortlists**
+- Neighbors are the four nearest towns on each side that were coded without neighbors' help, and not across a heading. They show an order with two steps up the alphabet and none down.
+- Neighbors' states don't count in a table that keeps returning to states that it has left.
+- A shortlist has the tied places, or else up to three lookalikes and the best matches in other states. It names ten at most, and never a place that's plainly too young.

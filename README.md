@@ -1,3 +1,73 @@
 # placetag
 
-Adds municipality codes to messy Mexican records as they stream.
+Adds municipality codes to messy Mexican records as they stream. It copes with abbreviations,
+misspellings and lost accents, and separates places of the same name by stated states, state
+headings, postal codes, founding dates and the rows nearby. What it can't settle goes through with a
+shortlist for a reporter.
+
+    stet release -o out/placetag
+    out/placetag --places example/places.csv example/reports.csv > tagged.csv
+
+Each row keeps its fields and gets three more. These are some of the example's rows:
+
+| municipio | place_code | place_reason | place_shortlist |
+|-|-|-|-|
+| Juárez | | tie: 4 places fit equally well | 05015 Juarez (Coahuila) \| 07048 Juarez (Chiapas) \| … |
+| Tuxtla | 07101 | shortened: Tuxtla Gutierrez (Chiapas); postal code | |
+| Tonila, Chis. | 07097 | misspelled: Tonala (Chiapas); stated state | |
+| San Quintín | | too early: 02006 San Quintin (Baja California) was founded 2020-02-27 | |
+| JALISCO | | heading: Jalisco | |
+| Tonela | 14103 | misspelled: Tonila (Jalisco); state heading; alphabetical order | |
+| Tepic | | no match: not in Jalisco; state heading | 18017 Tepic (Nayarit) |
+
+A code's reason begins with `exact`, `reworded`, `abbreviated`, `shortened` or `misspelled`. The last
+kind is worth a look, since a village that isn't listed may be one letter from a place that is.
+
+It exits with 0 even if rows are unsettled, with 1 for a mistake in the list or the table's header,
+and with 2 for a wrong option or a file that it can't read.
+
+## The table
+It's a file or standard input, with a header in its first row. Commas, semicolons, tabs or bars
+separate its fields, and it's in UTF-8, Latin-1 or Windows-1252.
+
+Columns are found by words in their headers, such as `municipio`, `estado`, `cp` and `fecha` or
+`año`, and only the towns are needed. **A last line on standard error says which were used.** To
+choose, pass `--town`, `--state`, `--postal` or `--date` with a header, or with `""` for none.
+
+A state may also follow the town, as in `Juárez, Chih.`, or be a heading: a row with a state and
+nothing else. `--no-headings` turns those off. In a date such as 05/03/2020, the day comes first.
+
+## The list
+    code,name,state,founded,aliases,postal_codes
+    15058,Nezahualcóyotl,Estado de México,1963-04-23,Neza|Ciudad Neza,
+    07101,Tuxtla Gutiérrez,Chiapas,,,29000-29099
+
+It has a row for each municipality. `founded` is a year, a month or a day, and if it's empty, the
+place is older than any row. `aliases` and `postal_codes` are optional, with a bar between items. Add
+a municipality's towns as its aliases. example/places.csv is only a sample, not a source to publish
+from.
+
+## How a row is decided
+1. Only places in the row's stated state count, or else those in the heading's.
+2. Those that fit the postal code best are kept, and of those, the closest spellings.
+3. Any that were founded after the row's date are dropped.
+4. If several are left, the rows nearby may choose one: by the table's alphabetical order, or because
+   those on both sides are in one state. Otherwise the code is empty.
+
+NOTES.md has the finer rules.
+
+## What's proved and what's tested
+Proved, for any list and any row, once its fields have been read:
+- A code is never from another state than the one in the row's state column or after its town. If
+  the row states none, it's never from outside the states that the headings above allow.
+- A code's municipality wasn't founded after the row's date, whichever days a vague date stands for.
+- Candidates that rank equally all stay in the running, and there's no code while more than one does.
+  Neighboring rows can only choose among them.
+- Every tag has a reason.
+- Rows leave the queue in the order that they joined it, with the cells that they had. A row waits
+  for 10,000 more at most, and none is left at the end.
+
+Only tested: reading fields, states and dates, recognizing headings, finding and ranking candidates,
+which candidate the neighbors choose, the shortlists, splitting and writing the table, and the code
+that connects the proved steps. Generated tables check the rules from input to output. A made-up
+table of 250,000 messy rows and 2,477 places takes about 5 seconds.
