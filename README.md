@@ -61,8 +61,8 @@ Proved, for any list and any row, once its fields have been read:
 - A code is never from another state than the one in the row's state column or after its town. If
   the row states none, it's never from outside the states that the headings above allow.
 - A code's municipality wasn't founded after the row's date, whichever days a vague date stands for.
-- Candidates that rank equally all stay in the running, and there's no code while more than one does.
-  Neighboring rows can only choose among them.
+- The best candidates all stay in the running unless they're too young, and there's no code while
+  more than one does. Neighboring rows can only choose among them.
 - Every tag has a reason.
 - Rows leave the queue in the order that they joined it, with the cells that they had. A row waits
   for 10,000 more at most, and none is left at the end.

@@ -86,6 +86,11 @@ pub fn Contest.new(candidates: [Candidate], facts: Facts) -> Contest {
   allowed = candidates.filter(candidate => facts.allows(candidate.place))
   best =
     lowest(lowest(allowed, one => -facts.postal_fit(one.place)), one => one.likeness.distance())
+
+  // This spares the prover a long search.
+  prove every one in best { allowed.has(one) }
+  prove every one in best { candidates.has(one) }
+
   finalists = best.filter(one => age(one.place.founded, facts.date) is not :too_young)
   too_young = best.filter(one => age(one.place.founded, facts.date) is :too_young)
 
