@@ -15,6 +15,11 @@ pub data Town {
 }
 
 pub fn read(text: Str, index: Index) -> Town {
+  // A state's name that's spelled right is no misspelling of any place, in any list.
+  claim if states.named(words.split(text)) is not none {
+    every candidate in result.candidates { candidate.likeness.typos is none }
+  }
+
   if state_after_punctuation(text) is some((name, state)) { return look_up(name, state, index) }
   written = words.split(text)
   whole = look_up(written, none, index)
