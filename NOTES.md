@@ -41,6 +41,7 @@
 - Exact names rank first, then those that differ by an article or "Ciudad", then abbreviated or shortened ones, and then misspelled ones. An alias ranks like a name.
 - A name of 5 letters may have one typo, of 9 two and of 16 three. Letters that sound alike, such as b and v, are free.
 - What follows "de" in a name doesn't identify it: "Juárez" isn't Acapulco de Juárez.
+- A town field that's just a state's name, spelled right, is never a misspelling of a place. It may be short for one in that state, as "Oaxaca" is for Oaxaca de Juárez.
 
 **Dates and postal codes**
 - A place exists from its founding day. If the town that a row names is too young, a worse spelling doesn't get the row.

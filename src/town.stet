@@ -20,8 +20,22 @@ pub fn read(text: Str, index: Index) -> Town {
     every candidate in result.candidates { candidate.likeness.typos is none }
   }
 
-  if state_after_punctuation(text) is some((name, state)) { return look_up(name, state, index) }
   written = words.split(text)
+  var found = read_name(text, written, index)
+
+  // "Chiapas" isn't Chiapa de Corzo, nor "Hidalgo" Hidalgo del Parral in another state. But
+  // "Oaxaca" may be Oaxaca de Juárez.
+  if states.named(written) is some(state) {
+    found.candidates.retain(one => {
+      one.likeness.typos is none and (one.likeness.distance() == 0 or one.place.state == state)
+    })
+  }
+
+  found
+}
+
+fn read_name(text: Str, written: [Word], index: Index) -> Town {
+  if state_after_punctuation(text) is some((name, state)) { return look_up(name, state, index) }
   whole = look_up(written, none, index)
   (name_size, state) = state_in_last_words(written) else return whole
 
@@ -40,15 +54,7 @@ pub fn read(text: Str, index: Index) -> Town {
 }
 
 fn look_up(name: [Word], stated_state: State?, index: Index) -> Town {
-  var candidates = index.candidates(name)
-
-  // "Jalisco" means the state, and isn't a misspelling of Xalisco in Nayarit.
-  if states.named(name) is some(state) and stated_state is none {
-    candidates.retain(
-      each_one => each_one.likeness.distance() == 0 or each_one.place.state == state
-    )
-  }
-
+  candidates = index.candidates(name)
   Town { key: Name(name).key, stated_state, candidates, lookalikes: index.lookalikes(name) }
 }
 
