@@ -37,3 +37,13 @@ test "a state's total isn't a misspelling of one of its towns" {
     ]
   expect rows("municipio,casos\nCHIAPAS,120\n")[0].starts_with("CHIAPAS,120,,")
 }
+
+test "the national total and a section's letter are no towns" {
+  expect rows("municipio,casos\nNacional,900\nA,\nPinotepa Nacional,5\n") == [
+    "Nacional,900,,no town,",
+    "A,,,no town,",
+    "Pinotepa Nacional,5,20482,shortened: Santiago Pinotepa Nacional (Oaxaca),",
+  ]
+  expect rows("entidad,municipio,casos\nOaxaca,nacional,5\nCDMX,a,1\n")
+    == ["Oaxaca,nacional,5,,no town,", "CDMX,a,1,,no town,"]
+}
