@@ -1,4 +1,5 @@
 // Official tables, which have totals and section letters among their towns.
+import sim
 import ./places
 import ./samples
 
@@ -23,8 +24,8 @@ const list_file = """
   """
 
 // Returns the output's lines, without the header.
-fn rows(input: Str) -> List<Text> {
-  output = samples.tagged(input, places.load(list_file)).utf8_lossy()
+fn rows(input: Str, list: Str = list_file) -> List<Text> {
+  output = samples.tagged(input, places.load(list)).utf8_lossy()
   output.lines()[1..].map(line => copy line)
 }
 
@@ -46,4 +47,32 @@ test "the national total and a section's letter are no towns" {
   ]
   expect rows("entidad,municipio,casos\nOaxaca,nacional,5\nCDMX,a,1\n")
     == ["Oaxaca,nacional,5,,no town,", "CDMX,a,1,,no town,"]
+}
+
+const dividers =
+  "Nacional NACIONAL nacional A b C D E F G H I J K L M N Ñ O P Q R S T U V W X Y Z Á z."
+
+// A section of a table, whose headings may be in either column.
+table Row         | text: Str {
+  coahuila        | ",COAHUILA,"
+  chihuahua       | ",CHIHUAHUA,"
+  chiapas_column  | "Chiapas,,"
+  hidalgo         | ",Hidalgo,"
+  hidalgo_capital | ",HIDALGO,"
+  juarez          | ",Juárez,1"
+  tonala          | ",TONALA,2"
+}
+
+test "a row that names no town gets nothing, and changes no other row" (table_rows: List<Row>) {
+  divider = sim.one_of(dividers.words().list())
+  added = ",{divider},{sim.one_of(["", "900"])}"
+  at = Sim.below(table_rows.size + 1)
+  var lines = table_rows.map(row => copy row.text)
+
+  // The list has a place that the divider is a word of.
+  list = "{list_file}\n99001,San {divider} Alto,Chiapas,\n"
+  var expected = rows("entidad,municipio,casos\n{lines.join("\n")}", list)
+  lines.insert(at, added)
+  expected.insert(at, "{added},,no town,")
+  expect rows("entidad,municipio,casos\n{lines.join("\n")}", list) == expected
 }
