@@ -25,6 +25,7 @@
 - A short row is filled up with empty fields. A long row's extra fields move behind the tag, and unless they're empty, it gets no code. Blank lines go through untagged.
 - A quote that opens a field and isn't properly closed is taken as text, and that field is written in quotes. The rows below it are held until the next quote or the table's end shows this.
 - "N/D", "s/f", "No especificado" and the like count as empty.
+- A town field that's just "Nacional" or one letter gets `no town`, whatever its case, accents and punctuation. A heading goes on past it, and it says nothing about how the table writes its towns.
 - If two columns could have the same role, or the table already has a `place_code`, it's refused.
 - A list with a repeated code, or with a state, date or postal code that can't be read, is refused.
 

@@ -40,7 +40,7 @@ pub fn Headings.read(edit self, row: [Text], layout: Columns, found: read Town?)
     :heading(state) => @scope = :within([state])
     :unreadable_heading => @scope = :within([])
     :heading_or_town(state) => if edit @scope is :within(allowed) { allowed.push_unique(state) }
-    :ordinary => @note_ordinary(row, layout, lone is not none)
+    :ordinary => @note_ordinary(row, layout, found is not none, lone is not none)
   }
 
   if line is :heading(_) | :unreadable_heading and lone is some(column) {
@@ -102,10 +102,14 @@ fn Headings.judge_by_style(self, state: State, in_capitals: Bool, layout: Column
   if is_capital_city { :ordinary } else { :heading_or_town(state) }
 }
 
-fn Headings.note_ordinary(edit self, row: [Text], layout: Columns, is_bare: Bool) {
+fn Headings.note_ordinary(edit self, row: [Text], layout: Columns, has_town: Bool, is_bare: Bool) {
   if layout.field(row, :town) is some(name) {
-    @town_in_capitals = is_in_capitals(name)
-    if is_bare { @has_seen_bare_town = true }
+    if has_town {
+      @town_in_capitals = is_in_capitals(name)
+      if is_bare { @has_seen_bare_town = true }
+    } else if states.read(layout.field(row, :state) else "") is none {
+      return  // A heading goes on past a divider, even "Nacional,Nacional".
+    }
   }
 
   // A heading in the state column lasts until that column says something else. It may only have

@@ -71,8 +71,10 @@ fn Judge.judge_record(self, row: [Text], searched: Frozen<Town>?) -> Verdict {
   :contested(Contest(found.candidates, facts), basis, found)
 }
 
-fn Judge.search(edit self, text: Str) -> Frozen<Town> {
+// Returns none if the text names no town.
+fn Judge.search(edit self, text: Str) -> Frozen<Town>? {
   if @remembered.get(text) is some(known) { return known }
+  if town.is_divider(text) { return none }
   if @remembered.size >= remembered_towns { @remembered.clear() }
   found = Frozen.of(town.read(text, @index))
   @remembered[text] = found

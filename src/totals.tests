@@ -49,6 +49,11 @@ test "the national total and a section's letter are no towns" {
     == ["Oaxaca,nacional,5,,no town,", "CDMX,a,1,,no town,"]
 }
 
+test "a heading in the state column goes on past them, unless they state another state" {
+  below = rows("entidad,municipio\nChiapas,\nNacional,Nacional\n,Tonalá\nJalisco,T\n,Tonalá\n")
+  expect below[2].starts_with(",Tonalá,07097,") and below[4].starts_with(",Tonalá,,tie")
+}
+
 const dividers =
   "Nacional NACIONAL nacional A b C D E F G H I J K L M N Ñ O P Q R S T U V W X Y Z Á z."
 

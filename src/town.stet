@@ -14,6 +14,12 @@ pub data Town {
   lookalikes: List<Frozen<Place>>,
 }
 
+// Returns whether the cell only labels the national total, or an alphabetical section.
+pub fn is_divider(text: Str) -> Bool {
+  key = words.key(text)
+  key == "nacional" or (key.size == 1 and key[0].is_letter())
+}
+
 pub fn read(text: Str, index: Index) -> Town {
   // A state's name that's spelled right is no misspelling of any place, in any list.
   claim if states.named(words.split(text)) is not none {
