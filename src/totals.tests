@@ -81,3 +81,32 @@ test "a row that names no town gets nothing, and changes no other row" (table_ro
   expected.insert(at, "{added},,no town,")
   expect rows("entidad,municipio,casos\n{lines.join("\n")}", list) == expected
 }
+
+test "the rows below a state's total may be in that state" {
+  expect rows("municipio,casos\nJALISCO,\nTonalá,3\nCHIAPAS,120\nTonalá,5\nPalenque,2\nTepic,1\n")
+    == [
+      "JALISCO,,,heading: Jalisco,",
+      "Tonalá,3,14101,exact: Tonala (Jalisco); state heading,",
+      "CHIAPAS,120,,heading or town: Chiapas,",
+      "Tonalá,5,,tie: 2 places fit equally well,07097 Tonala (Chiapas) | 14101 Tonala (Jalisco)",
+      "Palenque,2,07065,exact: Palenque (Chiapas); state heading,",
+      "Tepic,1,,no match: not in Jalisco or Chiapas; state heading,18017 Tepic (Nayarit)",
+    ]
+  expect rows("municipio,casos\nCOAHUILA,\nA,\nHidalgo,4\nCHIHUAHUA,1234\nJuárez,9\n") == [
+    "COAHUILA,,,heading: Coahuila,",
+    "A,,,no town,",
+    "Hidalgo,4,05013,exact: Hidalgo (Coahuila); state heading,",
+    "CHIHUAHUA,1234,,heading or town: Chihuahua,08019 Chihuahua (Chihuahua)",
+    "Juárez,9,08037,exact: Juarez (Chihuahua); state heading,",
+  ]
+}
+
+test "before any heading, a total restricts nothing, and a town's name is that town" {
+  expect rows("municipio,casos\nNacional,900\nChiapas,120\nTepic,1\nChihuahua,7\nOaxaca,2\n") == [
+    "Nacional,900,,no town,",
+    "Chiapas,120,,heading or town: Chiapas,",
+    "Tepic,1,18017,exact: Tepic (Nayarit),",
+    "Chihuahua,7,08019,exact: Chihuahua (Chihuahua),",
+    "Oaxaca,2,20067,shortened: Oaxaca de Juarez (Oaxaca),",
+  ]
+}
