@@ -110,3 +110,48 @@ test "before any heading, a total restricts nothing, and a town's name is that t
     "Oaxaca,2,20067,shortened: Oaxaca de Juarez (Oaxaca),",
   ]
 }
+
+// Tables are drawn as sections, so each town's true code is known. `spellings` are the headings.
+table Region | spellings: Str                              | towns: Str {
+  chiapas    | "CHIAPAS/Chiapas/Chis./07 Chiapas"          | "Tonalá 07097/Juárez 07048/Palenque 07065"
+  jalisco    | "JALISCO/Jalisco/Estado de Jalisco/JALISOC" | "Tonalá 14101"
+  nayarit    | "NAYARIT/Nayarit/NAY/Entidad: Nayarit"      | "Tepic 18017"
+  coahuila   | "COAHUILA/Coahuila de Zaragoza/05 COAHUILA" | "Saltillo 05030"
+}
+
+data Section { region: Region, spelling: u8, has_total: Bool, towns: List<u8> }
+
+// A row, and the code of the place that it's really about. A heading has none.
+data Known { line: Text, code: Text = "" }
+
+fn pick(choices: Str, number: u8) -> Text {
+  all = choices.split('/').list()
+  copy all[number % all.size]
+}
+
+fn Section.known_rows(self) -> List<Known> {
+  total = if @has_total { "{@towns.size}" } else { "" }
+  var known: List<Known> = [Known { line: "{pick(@region.spellings, @spelling)},{total}" }]
+  for number in @towns {
+    town = pick(@region.towns, number)
+    (name, some(code)) = town.cut(' ') else panic("a town has a code")
+    known.push(Known { line: "{name},1", code })
+  }
+
+  known
+}
+
+test "a town keeps its own state, whichever headings have totals" (sections: List<Section>) {
+  known = sections.flat_map(section => section.known_rows())
+  output = rows("municipio,casos\n{known.map(row => row.line).join("\n")}")
+  expect output.size == known.size
+
+  for at, row in known {
+    // It has its true code, or else it's tied with a namesake and the shortlist has that code.
+    if row.code.is_empty() {
+      expect output[at].starts_with("{row.line},,heading")
+    } else if not output[at].starts_with("{row.line},{row.code},") {
+      expect output[at].starts_with("{row.line},,tie") and output[at].contains(row.code)
+    }
+  }
+}
