@@ -35,8 +35,9 @@
 - "México" is the Estado de México, unless it follows another state.
 - A lone state name that's also a town in the current state is told apart by the table's use of capitals. Failing that, it's marked `heading or town`, and the rows below may be in either state.
 - Before any heading, such a name is a heading if it opens the table in capitals, or if it's the first town to lack the table's other fields. Otherwise it's marked, and restricts nothing.
+- A row with other fields filled, no stated state and just a state's name as its town is that town if the name matches a place that the headings allow. Otherwise it's marked `heading or town`, unless `--no-headings` is given.
 - A heading in the state column ends when that column names another state.
-- Below a heading that can't be read, such as "Estado de Snra.", only rows with their own state get codes.
+- Below a heading that can't be read, such as "Estado de Snra.", only rows with their own state get codes, until a row is marked `heading or town`. Then that row's state is allowed.
 
 **Spelling**
 - Exact names rank first, then those that differ by an article or "Ciudad", then abbreviated or shortened ones, and then misspelled ones. An alias ranks like a name.

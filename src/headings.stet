@@ -1,7 +1,8 @@
 // Follows a table's state headings, which are rows that hold a state and nothing else.
 //
 // In the town column that may just be a town: Coahuila has a Guerrero, a Hidalgo and a Morelos. If
-// the table's style doesn't tell which it is, the rows below may be in either state.
+// the table's style doesn't tell which it is, the rows below may be in either state. So may those
+// below a state's name that has figures beside it, unless it fits a town.
 import unicode
 import ./columns { Columns }
 import ./contest { Scope }
@@ -33,7 +34,7 @@ pub fn Headings.read(edit self, row: [Text], layout: Columns, found: read Town?)
   line = if lone is some(column) {
     @classify(row[column], column, layout, found)
   } else {
-    :ordinary
+    @classify_record(row, layout, found)
   }
 
   match line {
@@ -62,6 +63,11 @@ fn only_filled_column(row: [Text]) -> Size? {
 fn is_in_capitals(text: Str) -> Bool { not text.chars.any(unicode.is_lower) }
 
 fn Headings.classify(self, text: Str, column: Size, layout: Columns, found: read Town?) -> Line {
+  if found is some(cell) and cell.as_state is some(state) {
+    if not @could_be_town(cell) { return :heading(state) }
+    return @judge_by_style(state, is_in_capitals(text), layout)
+  }
+
   in_state_column = layout.position(:state) == column
   if words.says_nothing(text) { return :ordinary }
   written = words.split(text)
@@ -74,16 +80,21 @@ fn Headings.classify(self, text: Str, column: Size, layout: Columns, found: read
     return if in_state_column or is_labeled { :unreadable_heading } else { :ordinary }
   }
 
-  candidates = (found else return :heading(state)).candidates
+  if found is none { :heading(state) } else { :ordinary }
+}
 
-  // Xalisco is a town, and not a misspelled heading.
-  is_misspelled = states.named(written) is none
-  if is_misspelled and candidates.any(one => one.likeness.distance() == 0) { return :ordinary }
-  could_be_town = candidates.any(one => {
+// A row with several fields may be a state's total, if no town fits its name.
+fn Headings.classify_record(self, row: [Text], layout: Columns, found: read Town?) -> Line {
+  cell = found else return :ordinary
+  state = cell.as_state else return :ordinary
+  is_town = layout.field(row, :state) is not none or @could_be_town(cell)
+  if is_town { :ordinary } else { :heading_or_town(state) }
+}
+
+fn Headings.could_be_town(self, cell: Town) -> Bool {
+  cell.candidates.any(one => {
     if @scope is :within(allowed) { allowed.has(one.place.state) } else { true }
   })
-
-  if could_be_town { @judge_by_style(state, is_in_capitals(text), layout) } else { :heading(state) }
 }
 
 fn Headings.judge_by_style(self, state: State, in_capitals: Bool, layout: Columns) -> Line {

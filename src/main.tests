@@ -38,6 +38,7 @@ test "headings can be turned off" with scenarios {
     input = "town\nCHIHUAHUA\nTEPIC\n"
     expect run_command("-p list", input).stderr.contains("0 coded, 1 unsettled, 1 heading;")
     expect run_command("-p list --no-headings", input).stderr.contains("2 coded, 0 unsettled")
+    expect run_command("-p list --no-headings", "town,n\nSONORA,1\n").stdout.contains(",,no match")
   })
 }
 

@@ -111,6 +111,18 @@ test "before any heading, a total restricts nothing, and a town's name is that t
   ]
 }
 
+test "a row that states its state, a number or a town like a state is no total" {
+  below = rows(
+    "municipio,entidad,casos\nJALISCO,,\n{each("Chiapas,Chiapas", "7,", "Nayaris,")},1\nTonalá,,1\n",
+    "{list_file}\n99001,Nayaris,Oaxaca,\n",
+  )
+  expect below[1].contains(",,no match") and below[2].starts_with("Tonalá,,1,14101,")
+}
+
+test "an unreadable heading doesn't shut out the state of a total below it" {
+  expect rows("municipio,casos\nEstado de Snra.,\nCHIAPAS,2\nPalenque,2\n")[2].contains(",07065,")
+}
+
 // Tables are drawn as sections, so each town's true code is known. `spellings` are the headings.
 table Region | spellings: Str                              | towns: Str {
   chiapas    | "CHIAPAS/Chiapas/Chis./07 Chiapas"          | "Tonalá 07097/Juárez 07048/Palenque 07065"

@@ -10,6 +10,7 @@ pub data Town {
   key: Text,  // The name, without its state, as plain words.
   stated_state: State?,
   may_be_surname: Bool = false,  // The state may be the end of a village's name.
+  as_state: State? = none,       // The whole cell can be read as this state's name.
   candidates: List<Candidate>,
   lookalikes: List<Frozen<Place>>,
 }
@@ -35,6 +36,13 @@ pub fn read(text: Str, index: Index) -> Town {
     found.candidates.retain(one => {
       one.likeness.typos is none and (one.likeness.distance() == 0 or one.place.state == state)
     })
+
+    found.as_state = state
+  } else {
+    // A lone number is no state here, and Xalisco is a town and not a misspelled Jalisco.
+    is_number = written.all(word => word.text.to_int() is not none)
+    is_listed = found.candidates.any(one => one.likeness.distance() == 0)
+    if not is_number and not is_listed { found.as_state = states.read(text) }
   }
 
   found

@@ -35,7 +35,8 @@ test "two stated states have to agree" {
 }
 
 test "a state's name isn't a misspelled town" {
-  expect outcomes("town,n\nJalisco,1\nJalisco Nay.,1\nOaxaca,1\n") == ["no match", "18008", "20067"]
+  expect outcomes("town,n\nJalisco,1\nJalisco Nay.,1\nOaxaca,1\n")
+    == ["heading or town: Jalisco", "18008", "20067"]
 }
 
 test "a last word that may be a surname doesn't overrule a heading" {
