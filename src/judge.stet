@@ -12,7 +12,11 @@ import ./town { Town }
 // Tables repeat their towns, so searches are remembered. This bounds the memory that it takes.
 const remembered_towns = 20_000
 
-pub data Settings { chosen_columns: Map<Role, Text> = Map(), has_headings: Bool = true }
+pub data Settings {
+  chosen_columns: Map<Role, Text> = Map(),
+  has_headings: Bool = true,
+  headings_have_totals: Bool = false,
+}
 
 pub type Verdict =
   | heading(Tag)

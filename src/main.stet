@@ -20,8 +20,9 @@ data Options {
   date: Text?,            // the column of dates, or "" for none
   postal: Text?,          // the column of postal codes, or "" for none
   no_headings: Bool,      // never take a row for a state heading
+  heading_totals: Bool,   // the state headings have totals or other fields beside them
   separator: Separator?,  // what separates the fields (default: the first one in the header)
-}
+} where not (heading_totals and no_headings), "--heading-totals can't be used with --no-headings"
 
 Options is cli.Cli {
   file as "FILE",
@@ -46,7 +47,11 @@ fn Options.settings(self) -> Settings {
     if option is some(name) { chosen[role] = name }
   }
 
-  Settings { chosen_columns: chosen, has_headings: not @no_headings }
+  Settings {
+    chosen_columns: chosen,
+    has_headings: not @no_headings,
+    headings_have_totals: @heading_totals,
+  }
 }
 
 table Separator | byte: u8 {

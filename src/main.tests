@@ -42,6 +42,15 @@ test "headings can be turned off" with scenarios {
   })
 }
 
+test "headings can't both have totals and be turned off" with scenarios {
+  with_tool(() => {
+    expect run_command("-p list --heading-totals in").exit_code == 0
+    refused = run_command("-p list --heading-totals --no-headings in")
+    expect refused.exit_code == 2 and refused.stdout.is_empty()
+    expect refused.stderr.contains("--heading-totals can't be used with --no-headings")
+  })
+}
+
 test "a byte-order mark, blank lines, quotes and line endings go through" with scenarios {
   with_tool(() => {
     expect run_command("-p list", input: "\u{feff}\r\n\"town\"\r\n\r\n\"-\"\r\n").stdout
