@@ -11,12 +11,12 @@ pub const list_file: [u8] = embed "../example/places.csv"
 pub fn sample_places() -> List<Place> { places.load(list_file) }
 
 // Returns the whole output for a table.
-pub fn tagged(input: [u8], listed: List<Place> = sample_places()) -> List<u8> {
+pub fn tagged(input: [u8], listed: List<Place> = sample_places(), settings: Settings = Settings {}) -> List<u8> {
   var splitter = Splitter(none), out = List<u8>()
   splitter.add(input)
   splitter.close()
   header = splitter.next() else panic("the table has a header")
-  var tagger = Tagger.start(Index(listed), header, Settings {}, edit out)
+  var tagger = Tagger.start(Index(listed), header, settings, edit out)
   while splitter.next() is some(record) { tagger.add(record, edit out) }
   tagger.finish(edit out)
   out

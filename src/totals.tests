@@ -1,5 +1,6 @@
 // Official tables, which have totals and section letters among their towns.
 import sim
+import ./judge { Settings }
 import ./places
 import ./samples
 
@@ -23,9 +24,11 @@ const list_file = """
   31060,Quintana Roo,Yucatán,
   """
 
+const with_totals = Settings { headings_have_totals: true }
+
 // Returns the output's lines, without the header.
-fn rows(input: Str, list: Str = list_file) -> List<Text> {
-  output = samples.tagged(input, places.load(list)).utf8_lossy()
+fn rows(input: Str, list: Str = list_file, settings: Settings = Settings {}) -> List<Text> {
+  output = samples.tagged(input, places.load(list), settings).utf8_lossy()
   output.lines()[1..].map(line => copy line)
 }
 
@@ -121,6 +124,39 @@ test "a row that states its state, a number or a town like a state is no total" 
 
 test "an unreadable heading doesn't shut out the state of a total below it" {
   expect rows("municipio,casos\nEstado de Snra.,\nCHIAPAS,2\nPalenque,2\n")[2].contains(",07065,")
+}
+
+test "with the option, a total is a heading even if a town has its name" {
+  input = "municipio,casos\nNACIONAL,1434\nCHIAPAS,120\nTonalá,120\nCHIHUAHUA,1234\nChihuahua,700\nJuárez,534\nQUINTANA ROO,80\nCozumel,80\n"
+  expect rows(input, settings: with_totals) == [
+    "NACIONAL,1434,,no town,",
+    "CHIAPAS,120,,heading: Chiapas,",
+    "Tonalá,120,07097,exact: Tonala (Chiapas); state heading,",
+    "CHIHUAHUA,1234,,heading: Chihuahua,",
+    "Chihuahua,700,08019,exact: Chihuahua (Chihuahua); state heading,",
+    "Juárez,534,08037,exact: Juarez (Chihuahua); state heading,",
+    "QUINTANA ROO,80,,heading: Quintana Roo,",
+    "Cozumel,80,23001,exact: Cozumel (Quintana Roo); state heading,",
+  ]
+}
+
+test "with the option, a total may be in the state column" {
+  input = "entidad,municipio,fecha,casos\nBaja California,,2019,2\n,San Quintín,2019,2\nChiapas,,2019,4\n,Tonalá,2019,4\nChihuahua,Chihuahua,2019,1\n"
+  expect rows(input, settings: with_totals) == [
+    "Baja California,,2019,2,,heading: Baja California,",
+    ",San Quintín,2019,2,,too early: 02006 San Quintin (Baja California) was founded 2020-02-27,",
+    "Chiapas,,2019,4,,heading: Chiapas,",
+    ",Tonalá,2019,4,07097,exact: Tonala (Chiapas); state heading,",
+    "Chihuahua,Chihuahua,2019,1,08019,exact: Chihuahua (Chihuahua); stated state,",
+  ]
+}
+
+test "with the option, a name that the table's style doesn't settle is marked" {
+  expect rows("municipio,casos\nCoahuila,30\nHidalgo,4\nSaltillo,26\n", settings: with_totals) == [
+    "Coahuila,30,,heading: Coahuila,",
+    "Hidalgo,4,,heading or town: Hidalgo,05013 Hidalgo (Coahuila)",
+    "Saltillo,26,05030,exact: Saltillo (Coahuila); state heading,",
+  ]
 }
 
 // Tables are drawn as sections, so each town's true code is known. `spellings` are the headings.
