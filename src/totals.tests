@@ -160,11 +160,14 @@ test "with the option, a name that the table's style doesn't settle is marked" {
 }
 
 // Tables are drawn as sections, so each town's true code is known. `spellings` are the headings.
-table Region | spellings: Str                              | towns: Str {
-  chiapas    | "CHIAPAS/Chiapas/Chis./07 Chiapas"          | "Tonalá 07097/Juárez 07048/Palenque 07065"
-  jalisco    | "JALISCO/Jalisco/Estado de Jalisco/JALISOC" | "Tonalá 14101"
-  nayarit    | "NAYARIT/Nayarit/NAY/Entidad: Nayarit"      | "Tepic 18017"
-  coahuila   | "COAHUILA/Coahuila de Zaragoza/05 COAHUILA" | "Saltillo 05030"
+table Region   | spellings: Str                              | towns: Str {
+  chiapas      | "CHIAPAS/Chiapas/Chis./07 Chiapas"          | "Tonalá 07097/Juárez 07048/Palenque 07065"
+  jalisco      | "JALISCO/Jalisco/Estado de Jalisco/JALISOC" | "Tonalá 14101"
+  nayarit      | "NAYARIT/Nayarit/NAY/Entidad: Nayarit"      | "Tepic 18017"
+  coahuila     | "COAHUILA/Coahuila de Zaragoza/05 COAHUILA" | "Saltillo 05030"
+  chihuahua    | "CHIHUAHUA/CHIH."                           | "Chihuahua 08019/Juárez 08037"
+  oaxaca       | "OAXACA"                                    | "Oaxaca 20067/Pinotepa Nacional 20482"
+  quintana_roo | "QUINTANA ROO/Q. ROO"                       | "Cozumel 23001"
 }
 
 data Section { region: Region, spelling: u8, has_total: Bool, towns: List<u8> }
@@ -190,7 +193,10 @@ fn Section.known_rows(self) -> List<Known> {
 }
 
 test "a town keeps its own state, whichever headings have totals" (sections: List<Section>) {
-  known = sections.flat_map(section => section.known_rows())
+  // Without the option, a total under a name that's also a town's is taken for that town.
+  known = sections
+    .filter(section => section.region is not :chihuahua | :oaxaca | :quintana_roo)
+    .flat_map(section => section.known_rows())
   output = rows("municipio,casos\n{known.map(row => row.line).join("\n")}")
   expect output.size == known.size
 
@@ -202,4 +208,11 @@ test "a town keeps its own state, whichever headings have totals" (sections: Lis
       expect output[at].starts_with("{row.line},,tie") and output[at].contains(row.code)
     }
   }
+}
+
+test "with the option, every town gets its code, and no total gets one" (sections: List<Section>) {
+  known = sections.flat_map(section => section.known_rows())
+  output = rows("municipio,casos\n{known.map(row => row.line).join("\n")}", settings: with_totals)
+  expect output.size == known.size
+  for at, row in known { expect output[at].starts_with("{row.line},{row.code},") }
 }
