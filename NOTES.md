@@ -1,13 +1,12 @@
 # Notes
 
 ## Open questions
-- The spec gives no format for the list or the tables. Both are taken to be CSV with a header.
-- A row dated just "2020" may be from before or after a founding in February 2020. It gets no code,
-  since a wrong code is worse than an empty one. Should a table of whole years get the code?
-- When a stated state has no such town, the row gets no code, and places in other states go on its
-  shortlist. Should an exact name elsewhere ever overrule a state that looks mistaken?
-- A heading has to be alone in its row. "CHIHUAHUA,1234" is read as a town, since a state's subtotal
-  looks just like its capital's row. Do the newsroom's tables put figures on their headings?
+- A state's name beside figures is read as a lone heading is: it may be abbreviated, numbered or one
+  letter off. Should a total have to be spelled right?
+- A label that can't be read, as in "Estado de Snra.,120", isn't a state's name, so the heading above
+  it goes on, even with `--heading-totals`. Should it end that heading, as it does without the figure?
+- "Jalisco,A" under a heading in the state column is a section's letter, which a heading goes on past,
+  but it also names another state. It ends the heading, since a wrong code is worse than an empty one.
 
 ## What must always hold
 1. Every row comes out once, in its place, with its fields as I gave them.
@@ -18,6 +17,10 @@
 5. Every code comes with its reason, and every town without a code says why not.
 6. Rows come out while the table is still arriving, and a long table needs no more memory than a
    short one.
+7. A heading, or a row marked as a possible one, never gets a code, and keeps all of its fields, with
+   its figures.
+8. Once a row has been taken for a heading or marked as a possible one, an earlier heading never shuts
+   that row's state out for the rows below it, up to the next heading.
 
 ## Other rules
 **Fields**
@@ -31,11 +34,13 @@
 
 **States**
 - A row's own state outranks a heading, which then goes on. But under another state's heading, a bare last word "Hidalgo", "Guerrero" or "Morelos" may be a surname, so the row gets no code.
+- An exact name elsewhere never overrules a stated state. It only goes on the shortlist.
 - A row gets no code if its state can't be read, or its state column contradicts its town field.
 - "México" is the Estado de México, unless it follows another state.
 - A lone state name that's also a town in the current state is told apart by the table's use of capitals. Failing that, it's marked `heading or town`, and the rows below may be in either state.
 - Before any heading, such a name is a heading if it opens the table in capitals, or if it's the first town to lack the table's other fields. Otherwise it's marked, and restricts nothing.
-- A row with other fields filled, no stated state and just a state's name as its town is that town if the name matches a place that the headings allow. Otherwise it's marked `heading or town`, unless `--no-headings` is given.
+- With `--heading-totals`, a row with a state's name in its town or its state field, and nothing in the other, is judged as if the name were alone in it. If it's a town, its date and postal code count.
+- Without that option, a row with other fields filled, no stated state and just a state's name as its town is that town if the name matches a place that the headings allow. Otherwise it's marked `heading or town`, unless `--no-headings` is given.
 - A heading in the state column ends when that column names another state.
 - Below a heading that can't be read, such as "Estado de Snra.", only rows with their own state get codes, until a row is marked `heading or town`. Then that row's state is allowed.
 
@@ -47,6 +52,7 @@
 
 **Dates and postal codes**
 - A place exists from its founding day. If the town that a row names is too young, a worse spelling doesn't get the row.
+- A date too vague to settle the founding, as "2020" is for one in February 2020, gets no code.
 - A two-digit year may be 19xx or 20xx, and a date that can't be read may be any day. A row with no date has no limit.
 - Without a state, a postal code rules out other states' places. With one, a postal code from elsewhere is noted and ignored. One that can't be read is ignored.
 

@@ -27,7 +27,7 @@ It exits with 0 even if rows are unsettled, with 1 for a mistake in the list or 
 and with 2 for a wrong option or a file that it can't read.
 
 ## The table
-It's a file or standard input, with a header in its first row. Commas, semicolons, tabs or bars
+It's CSV, from a file or standard input, with a header in its first row. Commas, semicolons, tabs or bars
 separate its fields, and it's in UTF-8, Latin-1 or Windows-1252.
 
 Columns are found by words in their headers, such as `municipio`, `estado`, `cp` and `fecha` or
@@ -37,12 +37,30 @@ choose, pass `--town`, `--state`, `--postal` or `--date` with a header, or with 
 A state may also follow the town, as in `Juárez, Chih.`, or be a heading: a row with a state and
 nothing else. `--no-headings` turns those off. In a date such as 05/03/2020, the day comes first.
 
+Official tables often put each state's total on its heading. Say so with `--heading-totals`, which
+can't be used with `--no-headings`:
+
+    out/placetag --places example/places.csv --heading-totals example/totals.csv
+
+| municipio | casos | place_code | place_reason |
+|-|-|-|-|
+| NACIONAL | 1354 | | no town |
+| CHIAPAS | 120 | | heading: Chiapas |
+| Tonalá | 120 | 07097 | exact: Tonala (Chiapas); state heading |
+| CHIHUAHUA | 1234 | | heading: Chihuahua |
+| Chihuahua | 700 | 08019 | exact: Chihuahua (Chihuahua); state heading |
+| Juárez | 534 | 08037 | exact: Juarez (Chihuahua); state heading |
+
+**Without the option, a total under a name that is also a town's is taken for that town,** if the
+headings above allow it, so `CHIHUAHUA,1234` may get the city's code. Other totals are marked
+`heading or town`, and the rows below them may be in that state too.
+
 ## The list
     code,name,state,founded,aliases,postal_codes
     15058,Nezahualcóyotl,Estado de México,1963-04-23,Neza|Ciudad Neza,
     07101,Tuxtla Gutiérrez,Chiapas,,,29000-29099
 
-It has a row for each municipality. `founded` is a year, a month or a day, and if it's empty, the
+It's CSV, with a row for each municipality. `founded` is a year, a month or a day, and if it's empty, the
 place is older than any row. `aliases` and `postal_codes` are optional, with a bar between items. Add
 a municipality's towns as its aliases. example/places.csv is only a sample, not a source to publish
 from.

@@ -1,4 +1,5 @@
-// Follows a table's state headings, which are rows that hold a state and nothing else.
+// Follows a table's state headings, which are rows that hold a state and nothing else, or if the
+// user says so, a state and its totals.
 //
 // In the town column that may just be a town: Coahuila has a Guerrero, a Hidalgo and a Morelos. If
 // the table's style doesn't tell which it is, the rows below may be in either state. So may those
@@ -14,13 +15,14 @@ pub type Line = ordinary | heading(State) | heading_or_town(State) | unreadable_
 
 pub type Headings {
   pub readonly scope: Scope = :anywhere,
+  have_totals: Bool,
   is_from_state_column: Bool = false,
   heading_in_capitals: Bool? = none,  // How the latest of each was written.
   town_in_capitals: Bool? = none,
   has_seen_bare_town: Bool = false,  // Whether a town has been alone in its row.
 }
 
-pub fn Headings.new() -> Headings { Headings {} }
+pub fn Headings.new(have_totals: Bool) -> Headings { Headings { have_totals } }
 
 // Takes each row in turn. `found` is what the list has for its town, if it has one.
 pub fn Headings.read(edit self, row: [Text], layout: Columns, found: read Town?) -> Line {
@@ -30,7 +32,7 @@ pub fn Headings.read(edit self, row: [Text], layout: Columns, found: read Town?)
     @scope is :within(after) and after.has(state) and every earlier in before { after.has(earlier) }
   }
 
-  lone = only_filled_column(row)
+  lone = only_filled_column(row) else @column_beside_totals(row, layout, found)
   line = if lone is some(column) {
     @classify(row[column], column, layout, found)
   } else {
@@ -58,6 +60,18 @@ fn only_filled_column(row: [Text]) -> Size? {
   } else {
     none
   }
+}
+
+// If headings have totals, a state's name counts as alone in its row when it's in the town or the
+// state column, and the other one is empty.
+fn Headings.column_beside_totals(self, row: [Text], layout: Columns, found: read Town?) -> Size? {
+  if not @have_totals { return none }
+  if layout.field(row, :state) is some(text) {
+    is_alone = layout.field(row, :town) is none and states.read(text) is not none
+    return if is_alone { layout.position(:state) } else { none }
+  }
+
+  if found?.as_state is not none { layout.position(:town) } else { none }
 }
 
 fn is_in_capitals(text: Str) -> Bool { not text.chars.any(unicode.is_lower) }

@@ -35,7 +35,7 @@ pub fn Judge.new(take index: Index, take header: List<Text>, settings: Settings)
   Judge {
     index,
     columns: Columns(header, settings.chosen_columns),
-    headings: if settings.has_headings { Headings() } else { none },
+    headings: if settings.has_headings { Headings(settings.headings_have_totals) } else { none },
   }
 }
 

@@ -42,9 +42,10 @@ test "headings can be turned off" with scenarios {
   })
 }
 
-test "headings can't both have totals and be turned off" with scenarios {
+test "headings may have totals, unless they're turned off" with scenarios {
   with_tool(() => {
-    expect run_command("-p list --heading-totals in").exit_code == 0
+    expect run_command("-p list --heading-totals", "town,n\nCHIHUAHUA,2\nJuarez,2\n").stderr
+      .contains("1 coded, 0 unsettled, 1 heading;")
     refused = run_command("-p list --heading-totals --no-headings in")
     expect refused.exit_code == 2 and refused.stdout.is_empty()
     expect refused.stderr.contains("--heading-totals can't be used with --no-headings")

@@ -11,7 +11,11 @@ pub const list_file: [u8] = embed "../example/places.csv"
 pub fn sample_places() -> List<Place> { places.load(list_file) }
 
 // Returns the whole output for a table.
-pub fn tagged(input: [u8], listed: List<Place> = sample_places(), settings: Settings = Settings {}) -> List<u8> {
+pub fn tagged(
+  input: [u8],
+  listed: List<Place> = sample_places(),
+  settings: Settings = Settings {},
+) -> List<u8> {
   var splitter = Splitter(none), out = List<u8>()
   splitter.add(input)
   splitter.close()

@@ -79,10 +79,11 @@ test "a row that names no town gets nothing, and changes no other row" (table_ro
 
   // The list has a place that the divider is a word of.
   list = "{list_file}\n99001,San {divider} Alto,Chiapas,\n"
-  var expected = rows("entidad,municipio,casos\n{lines.join("\n")}", list)
+  settings = Settings { headings_have_totals: Sim.below(2) == 1 }
+  var expected = rows("entidad,municipio,casos\n{lines.join("\n")}", list, settings)
   lines.insert(at, added)
   expected.insert(at, "{added},,no town,")
-  expect rows("entidad,municipio,casos\n{lines.join("\n")}", list) == expected
+  expect rows("entidad,municipio,casos\n{lines.join("\n")}", list, settings) == expected
 }
 
 test "the rows below a state's total may be in that state" {
@@ -142,7 +143,8 @@ test "with the option, a total is a heading even if a town has its name" {
 
 test "with the option, a total may be in the state column" {
   input = "entidad,municipio,fecha,casos\nBaja California,,2019,2\n,San Quintín,2019,2\nChiapas,,2019,4\n,Tonalá,2019,4\nChihuahua,Chihuahua,2019,1\n"
-  expect rows(input, settings: with_totals) == [
+  list = list_file.replace("31060,Quintana Roo,Yucatán,", "")
+  expect rows(input, list, with_totals) == [
     "Baja California,,2019,2,,heading: Baja California,",
     ",San Quintín,2019,2,,too early: 02006 San Quintin (Baja California) was founded 2020-02-27,",
     "Chiapas,,2019,4,,heading: Chiapas,",
@@ -156,6 +158,24 @@ test "with the option, a name that the table's style doesn't settle is marked" {
     "Coahuila,30,,heading: Coahuila,",
     "Hidalgo,4,,heading or town: Hidalgo,05013 Hidalgo (Coahuila)",
     "Saltillo,26,05030,exact: Saltillo (Coahuila); state heading,",
+  ]
+}
+
+test "with the option, a town with a state's name keeps its date and postal code" {
+  input = "municipio,fecha,cp\nCOAHUILA,2000,\nMorelos,2000,\nHidalgo,2000,44100\n"
+  expect rows(input, "{list_file}\n05019,Morelos,Coahuila,2010\n", with_totals)[1..] == [
+    "Morelos,2000,,,too early: 05019 Morelos (Coahuila) was founded 2010,",
+    "Hidalgo,2000,44100,05013,exact: Hidalgo (Coahuila); state heading; postal code disagrees,",
+  ]
+}
+
+test "with the option, the other field may say N/D, but it may not be a divider" {
+  input = "entidad,municipio,casos\nChiapas,N/D,1\nN/D,Jalisco,2\nChiapas,Nacional,3\nTotal,,4\n"
+  expect rows(input, settings: with_totals) == [
+    "Chiapas,N/D,1,,heading: Chiapas,",
+    "N/D,Jalisco,2,,heading: Jalisco,",
+    "Chiapas,Nacional,3,,no town,",
+    "Total,,4,,no town,",
   ]
 }
 
@@ -185,7 +205,7 @@ fn Section.known_rows(self) -> List<Known> {
   var known: List<Known> = [Known { line: "{pick(@region.spellings, @spelling)},{total}" }]
   for number in @towns {
     town = pick(@region.towns, number)
-    (name, some(code)) = town.cut(' ') else panic("a town has a code")
+    (name, some(code)) = town.cut_last(' ') else panic("a town has a code")
     known.push(Known { line: "{name},1", code })
   }
 
