@@ -78,6 +78,11 @@ NOTES.md has the finer rules.
 Proved, for any list and any row, once its fields have been read:
 - A code is never from another state than the one in the row's state column or after its town. If
   the row states none, it's never from outside the states that the headings above allow.
+- A row that's taken for a heading, or marked `heading or town`, has no code. The headings then allow
+  its state for the rows below, up to the next heading.
+- A town field that's been read as a state's name, in a row that states no state, is taken for a
+  heading or marked as a possible one, unless it matches a place that the headings allow.
+- A state's name that's spelled right never has a misspelled place among its candidates.
 - A code's municipality wasn't founded after the row's date, whichever days a vague date stands for.
 - The best candidates all stay in the running unless they're too young, and there's no code while
   more than one does. Neighboring rows can only choose among them.
@@ -85,7 +90,8 @@ Proved, for any list and any row, once its fields have been read:
 - Rows leave the queue in the order that they joined it, with the cells that they had. A row waits
   for 10,000 more at most, and none is left at the end.
 
-Only tested: reading fields, states and dates, recognizing headings, finding and ranking candidates,
-which candidate the neighbors choose, the shortlists, splitting and writing the table, and the code
-that connects the proved steps. Generated tables check the rules from input to output. A made-up
-table of 250,000 messy rows and 2,477 places takes about 5 seconds.
+Only tested: reading fields, states and dates, recognizing headings and rows with no town, telling a
+total from a town of the same name, finding and ranking candidates, which candidate the neighbors
+choose, the shortlists, splitting and writing the table, and the code that connects the proved
+steps. Generated tables check the rules from input to output. A made-up table of 250,000 messy rows
+and 2,477 places takes about 5 seconds.

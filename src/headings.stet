@@ -32,6 +32,24 @@ pub fn Headings.read(edit self, row: [Text], layout: Columns, found: read Town?)
     @scope is :within(after) and after.has(state) and every earlier in before { after.has(earlier) }
   }
 
+  // A state that's allowed stays so until the next heading, and a possible heading's is allowed.
+  claim if result is :heading_or_town(state) { allows(@scope, state) }
+  claim if result is :ordinary | :heading_or_town(_) {
+    every state: State {
+      if allows(old @scope, state) { allows(@scope, state) }
+    }
+  }
+
+  // A state's name isn't passed over unless its row states a state, or it fits a town that's
+  // allowed.
+  claim if found is some(cell)
+      and cell.as_state is some(state)
+      and layout.field(row, :state) is none {
+    result == :heading(state)
+      or result == :heading_or_town(state)
+      or any one in cell.candidates { allows(old @scope, one.place.state) }
+  }
+
   lone = only_filled_column(row) else @column_beside_totals(row, layout, found)
   line = if lone is some(column) {
     @classify(row[column], column, layout, found)
@@ -52,6 +70,10 @@ pub fn Headings.read(edit self, row: [Text], layout: Columns, found: read Town?)
   }
 
   line
+}
+
+spec fn allows(scope: Scope, state: State) -> Bool {
+  if scope is :within(allowed) { allowed.has(state) } else { true }
 }
 
 fn only_filled_column(row: [Text]) -> Size? {

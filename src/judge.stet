@@ -41,6 +41,9 @@ pub fn Judge.new(take index: Index, take header: List<Text>, settings: Settings)
 
 // Takes each of the table's rows in turn.
 pub fn Judge.judge(edit self, row: [Text]) -> Verdict {
+  // A heading, or a row that's marked as a possible one, has no code.
+  claim if result is :heading(given) | :possible_heading(given) { given.code.is_empty() }
+
   found = if @columns.field(row, :town) is some(text) { @search(text) } else { none }
   edit seen = @headings else return @judge_record(row, found)
   match seen.read(row, @columns, found?.value) {

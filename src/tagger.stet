@@ -107,6 +107,9 @@ spec fn keeps_cells(tagged: Record, original: Record, width: Size) -> Bool {
 }
 
 fn Tagger.conclude(edit self, take verdict: Verdict, position: Int) -> Tag {
+  // Neighbors can't give a heading a code either.
+  claim if old verdict is :heading(remark) | :possible_heading(remark) { result == remark }
+
   is_heading = verdict is :heading(_)
   given = match take verdict {
     :heading(remark) | :possible_heading(remark) | :skipped(remark) => remark
