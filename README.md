@@ -52,8 +52,9 @@ can't be used with `--no-headings`:
 | Juárez | 534 | 08037 | exact: Juarez (Chihuahua); state heading |
 
 **Without the option, a total under a name that is also a town's is taken for that town,** if the
-headings above allow it, so `CHIHUAHUA,1234` may get the city's code. Other totals are marked
-`heading or town`, and the rows below them may be in that state too.
+headings above allow it, so `CHIHUAHUA,1234` may get the city's code. Other totals in the town column
+are marked `heading or town`, and the rows below them may be in that state too. A total in the state
+column only gets `no town`.
 
 ## The list
     code,name,state,founded,aliases,postal_codes
@@ -78,10 +79,11 @@ NOTES.md has the finer rules.
 Proved, for any list and any row, once its fields have been read:
 - A code is never from another state than the one in the row's state column or after its town. If
   the row states none, it's never from outside the states that the headings above allow.
-- A row that's taken for a heading, or marked `heading or town`, has no code. The headings then allow
-  its state for the rows below, up to the next heading.
-- A town field that's been read as a state's name, in a row that states no state, is taken for a
-  heading or marked as a possible one, unless it matches a place that the headings allow.
+- A row that's taken for a heading, or marked `heading or town`, has no code. The headings then
+  allow its state for the rows below, up to the next heading.
+- While headings are on, a town field that's been read as a state's name is taken for a heading or
+  marked as a possible one, unless its row states a state, or it matches a place that the headings
+  allow.
 - A state's name that's spelled right never has a misspelled place among its candidates.
 - A code's municipality wasn't founded after the row's date, whichever days a vague date stands for.
 - The best candidates all stay in the running unless they're too young, and there's no code while
