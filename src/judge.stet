@@ -52,8 +52,8 @@ pub fn Judge.judge(edit self, row: [Text]) -> Verdict {
     :unreadable_heading => :possible_heading(Tag.remark("unreadable heading"))
     :heading_or_town(state) => {
       namesakes = found else panic("only a town can be mistaken for a heading")
-      finalists = Contest(namesakes.candidates, Facts { scope: @heading_scope() }).finalists
-      :possible_heading(Tag.doubt(state, finalists))
+      facts = Facts { scope: @heading_scope(), date: read_date(@columns.field(row, :date)) }
+      :possible_heading(Tag.doubt(state, Contest(namesakes.candidates, facts).finalists))
     }
   }
 }

@@ -169,6 +169,17 @@ test "with the option, a town with a state's name keeps its date and postal code
   ]
 }
 
+test "a possible heading's shortlist has no place that's too young" {
+  list = "{list_file}\n05019,Morelos,Coahuila,2010\n"
+  input = "municipio,fecha\nCoahuila,2000\nMorelos,2009\nMorelos,2010\n"
+  expect rows(input, list, with_totals)[1..] == [
+    "Morelos,2009,,heading or town: Morelos,",
+    "Morelos,2010,,heading or town: Morelos,05019 Morelos (Coahuila)",
+  ]
+  expect rows("municipio,fecha\nJALISCO,\nMorelos,2009\n", "{list_file}\n17099,Morelos,Mor.,2010\n")
+    == ["JALISCO,,,heading: Jalisco,", "Morelos,2009,,heading or town: Morelos,"]
+}
+
 test "with the option, the other field may say N/D, but it may not be a divider" {
   input = "entidad,municipio,casos\nChiapas,N/D,1\nN/D,Jalisco,2\nChiapas,Nacional,3\nTotal,,4\n"
   expect rows(input, settings: with_totals) == [
