@@ -40,6 +40,36 @@ pub fn Headings.read(edit self, row: [Text], layout: Columns, found: read Town?)
     }
   }
 
+  // No other state is let in, and an unreadable heading lets in none.
+  claim if result is :unreadable_heading { @scope == :within([]) }
+  claim if result is :heading_or_town(state) and old @scope is :within(before) {
+    @scope is :within(after) and (after == before or after == before + [state])
+  }
+
+  // A record only ends a heading that was in the state column, by saying something else there.
+  claim if result is :ordinary and @scope != old @scope {
+    old @is_from_state_column
+      and layout.field(row, :state) is some(text)
+      and if old @scope is :within([own, ..]) { states.read(text) != own }
+  }
+
+  // A heading is in the state column only if that's filled, or is the town column too.
+  claim if @is_from_state_column {
+    if result is :heading(_) | :unreadable_heading {
+      layout.position(:state) is some(at)
+        and (not row[at].is_blank()
+          or layout.field(row, :state) is not none
+          or layout.position(:town) == at)
+    } else {
+      old @is_from_state_column
+    }
+  }
+
+  // A heading's state is one that its row names.
+  claim if result is :heading(state) | :heading_or_town(state) {
+    found?.as_state == state or any text in row { states.read(text) == state }
+  }
+
   // A state's name isn't passed over unless its row states a state, or it fits a town that's
   // allowed.
   claim if found is some(cell)
@@ -162,9 +192,14 @@ fn Headings.note_ordinary(edit self, row: [Text], layout: Columns, has_town: Boo
   // A heading in the state column lasts until that column says something else. It may only have
   // been a record that lacked its town.
   if @is_from_state_column and layout.field(row, :state) is some(text) {
-    if states.read(text).map(state => Scope.within([state])) != @scope {
+    if not names_heading(text, @scope) {
       @scope = :anywhere
       @is_from_state_column = false
     }
   }
+}
+
+// A heading's own state is the first in its scope. Those of possible headings come after it.
+fn names_heading(text: Str, scope: Scope) -> Bool {
+  scope is :within([own, ..]) and states.read(text) == own
 }

@@ -23,6 +23,13 @@ test "a heading in the state column ends when that column changes" {
   expect brief("state,town\n7,\n,Juarez\nNayarit,Tepic\n,Juarez\n") == "heading, 07048, 18017, tie"
 }
 
+test "a heading in the state column goes on past its own state, even below a possible heading" {
+  expect brief("state,town,n\nChiapas,,\n,Sinaloa,4\nChiapas,Tonala,1\n,Tepic,1\n")
+    == "heading, heading or town, 07097, no match"
+  expect brief("state,town,n\nChiapas,,\n,Sinaloa,4\nJalisco,Tonala,1\n,Tepic,1\n")
+    == "heading, heading or town, 14101, 18017"
+}
+
 test "an unreadable heading ends the one before" {
   expect brief("town\nCHIAPAS\nEstado de Nvo. L.\nJuarez\n")
     == "heading, unreadable heading, no state"
