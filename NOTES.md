@@ -59,4 +59,5 @@
 **Neighbors and shortlists**
 - Neighbors are the four nearest towns on each side that were coded without neighbors' help, and not across a heading. They show an order with two steps up the alphabet and none down.
 - Neighbors' states don't count in a table that keeps returning to states that it has left.
+- If the neighbors choose a place that may be too young, the row gets no code, and that place comes first among the tied ones on its shortlist.
 - A shortlist has the tied places, or else up to three lookalikes and the best matches in other states. It names ten at most, and never a place that's plainly too young.

@@ -62,6 +62,7 @@ pub type Contest {
   pub readonly facts: Facts,
   pub readonly finalists: List<Candidate>,
   pub readonly too_young: List<Candidate>,  // Those that only their age keeps from being finalists.
+  pub readonly passed_over: List<Candidate> = [],  // The finalists that lost a broken tie.
   pub readonly clues: List<Clue>,
 }
   claim every finalist in @finalists { @facts.allows(finalist.place) }
@@ -139,7 +140,8 @@ pub fn Contest.break_tie(edit self, at: Size, clue: Clue) {
   require at < @finalists.size
   claim @finalists == [(old @finalists)[at]] and @facts == old @facts
 
-  @finalists = [@finalists[at]]
+  kept = @finalists.remove(at)
+  @passed_over.append(replace(edit @finalists, [kept]))
   @clues.push(clue)
 }
 

@@ -61,7 +61,8 @@ pub fn Tag.new(decided: Contest, basis: Basis, town: Town) -> Tag {
   shortlist = if decided.finalists.is_empty() {
     fallbacks(decided.facts, town)
   } else {
-    decided.finalists.map(finalist => finalist.place)
+    // If the neighbors' choice may be too young, the row may still mean one of its rivals.
+    (decided.finalists + decided.passed_over).map(finalist => finalist.place)
   }
 
   Tag { reason: why_unsettled(decided, basis), shortlist: list_text(shortlist) }

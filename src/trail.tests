@@ -45,6 +45,11 @@ test "neighbors don't overrule a row's state or date" {
   expect outcomes(zapata)[1].contains("date: 07121 Emiliano Zapata (Chiapas) was founded 2011")
 }
 
+test "if the neighbors' choice may be too young, its rivals stay on the shortlist" {
+  expect tagged("town,date\nPalenque,2011\nEmiliano Zapata,2011\nTapachula,2011\n")
+    .contains(",07121 Emiliano Zapata (Chiapas) | 17008 Emiliano Zapata (Morelos)\n")
+}
+
 test "it keeps only what a later row can ask for" {
   var trail = Trail()
   for count in 0..100 {
