@@ -1,5 +1,6 @@
 // These tests run the real main on a simulated machine.
 import server/scenarios { CommandResult, becomes_true, run_command, start_command, write_file }
+import ./drawn { Drawn }
 import ./samples { list_file }
 
 const added = "place_code,place_reason,place_shortlist"
@@ -49,6 +50,14 @@ test "headings may have totals, unless they're turned off" with scenarios {
     refused = run_command("-p list --heading-totals --no-headings in")
     expect refused.exit_code == 2 and refused.stdout.is_empty()
     expect refused.stderr.contains("--heading-totals can't be used with --no-headings")
+  })
+}
+
+test "the command prints the tags that the model checks" (drawn: Drawn) with scenarios {
+  with_tool(() => {
+    write_file("drawn", drawn.list_file())
+    result = run_command("-p drawn {drawn.mode.option}", input: drawn.table_file())
+    expect result.exit_code == 0 and result.stdout == drawn.tagged()
   })
 }
 

@@ -1,0 +1,137 @@
+// A list of places and a table, both drawn from so few names, states and dates that they collide.
+import csv
+import ./judge { Settings }
+import ./places
+import ./samples
+
+// A place's own postal codes run from `zone` and 000 to `zone` and 099.
+pub table Region | title: Str | short: Str | zone: Str {
+  coahuila       | "Coahuila" | "Coah."    | "25"
+  hidalgo        | "Hidalgo"  | "Hgo."     | "42"
+  sonora         | "Sonora"   | "SON"      | "83"
+}
+
+// A name or an alias on the list.
+pub table Listed | text: Str {
+  tonala         | "Tonala"
+  tonila         | "Tonila"
+  hidalgo        | "Hidalgo"
+  la_tonala      | "La Tonala"
+  tonala_chico   | "Tonala Chico"
+}
+
+// A date, with the first and the last day that it may stand for.
+pub table Founding | text: Str    | first: Int | last: Int {
+  always           | ""           | 0          | 0
+  day              | "2000-06-15" | 2000_06_15 | 2000_06_15
+  year             | "2000"       | 2000_01_01 | 2000_12_31
+  recent           | "2010-02"    | 2010_02_01 | 2010_02_28
+}
+
+pub table When | text: Str       | first: Int | last: Int {
+  day_before   | "14/06/2000"    | 2000_06_14 | 2000_06_14
+  undated      | ""              | 9999_12_31 | 9999_12_31
+  that_day     | "2000-06-15"    | 2000_06_15 | 2000_06_15
+  that_year    | "2000.0"        | 2000_01_01 | 2000_12_31
+  later        | "enero de 2001" | 2001_01_01 | 2001_01_31
+  short_year   | "1/1/05"        | 1905_01_01 | 2005_01_01
+  far_ahead    | "9999"          | 9999_01_01 | 9999_12_31
+  garbled      | "31/31/31"      | 0          | 9999_12_31
+}
+
+pub data Place {
+  name: Listed,
+  aliases: [Listed?; 2],
+  region: Region,
+  founded: Founding,
+  has_postal_codes: Bool,
+}
+
+// What a town field may hold. `names` is the state that it's the name of.
+pub table Written  | text: Str       | names: Region? {
+  tonala           | "TONALÁ"        | none
+  hidalgo          | "Hidalgo"       | :hidalgo
+  tonela           | "Tonela"        | none
+  coahuila         | "COAHUILA"      | :coahuila
+  tonila           | "Tonila"        | none
+  sonora           | "Sonora"        | :sonora
+  hidalgo_capitals | "HIDALGO"       | :hidalgo
+  unlisted         | "Los \"Pinos\"" | none
+  divider          | "Nacional"      | none
+}
+
+pub type Stated = region(Region) | garbled
+pub data Postal { region: Region, is_listed: Bool }
+pub data Extras { date: When, postal: Postal? }
+
+// A heading is just a row with little in it.
+pub data Row {
+  town: Written?,
+  state: Stated?,
+  extras: Extras?,
+  after_town: Region?,
+  is_state_left_out: Bool,
+}
+
+pub table Mode | option: Str {
+  totals       | "--heading-totals"
+  plain        | ""
+  no_headings  | "--no-headings"
+}
+
+// A place's code is its position.
+pub data Drawn { places: [Place; 6], rows: List<Row>, mode: Mode }
+
+pub fn Drawn.list_file(self) -> Text {
+  var file = "code,name,state,founded,aliases,postal_codes\n"
+  for code, place in @places {
+    aliases = place.aliases.filter_map(alias => alias?.text).join("|")
+    zone = place.region.zone
+    postal_codes = if place.has_postal_codes { "{zone}000-{zone}099" } else { "" }
+    file += "{code},{place.name.text},{place.region.title},{place.founded.text},"
+    file += "{aliases},{postal_codes}\n"
+  }
+
+  file
+}
+
+pub fn Drawn.table_file(self) -> Text {
+  var file = "municipio,entidad,fecha,cp,casos\n"
+  for row in @rows { csv.add_exact_row(edit file, row.cells(), ',') }
+  file
+}
+
+pub fn Drawn.tagged(self) -> Text {
+  settings = Settings {
+    has_headings: @mode is not :no_headings,
+    headings_have_totals: @mode is :totals,
+  }
+
+  samples.tagged(@table_file(), places.load(@list_file()), settings).utf8_lossy()
+}
+
+// Many rows leave their state out, so that the headings matter.
+pub fn Row.in_state_column(self) -> Stated? {
+  if @is_state_left_out and @town is not none { none } else { @state }
+}
+
+pub fn Row.state_after_town(self) -> Region? {
+  if @is_state_left_out or @town is none | some(:divider) { none } else { @after_town }
+}
+
+pub fn Row.date(self) -> When { @extras?.date else :undated }
+
+pub fn Row.postal(self) -> Postal? { (try @extras).postal }
+
+pub fn Row.cells(self) -> List<Text> {
+  var town = copy @town?.text else ""
+  if @state_after_town() is some(region) { town += ", {region.short}" }
+  state = match @in_state_column() {
+    some(:region(region)) => region.title
+    some(:garbled) => "Texas"
+    none => ""
+  }
+
+  postal = @postal().map(code => "{code.region.zone}{if code.is_listed { "050" } else { "500" }}")
+  [town, state, @date().text, postal else "", if @extras is none { "" } else { "1,234\n" }]
+}

@@ -1,0 +1,197 @@
+// Compares the program with a plain model of README.md and NOTES.md, on drawn lists and tables. The
+// model uses none of the program's code. It leaves two choices to the program, and checks all that
+// follows from them: what the table's style says of a name that's a town's and a state's, and which
+// tied place the neighbors point to.
+import csv
+import ./drawn { Drawn, Listed, Place, Region, Row, When, Written }
+
+// The best comes first.
+table Rank                 | label: Str {
+  exact                    | "exact"
+  reworded                 | "reworded"
+  shortened                | "shortened"
+  misspelled               | "misspelled"
+  misspelled_and_shortened | "misspelled"
+}
+
+table rank_of(written: Written, listed: Listed) -> Rank? {
+  :hidalgo or :hidalgo_capitals | :hidalgo      => :exact
+  _                             | :hidalgo      => none
+  :tonala                       | :tonala       => :exact
+  :tonila                       | :tonila       => :exact
+  :tonala                       | :la_tonala    => :reworded
+  :tonala                       | :tonala_chico => :shortened
+  :tonila or :tonela            | :tonala_chico => :misspelled_and_shortened
+  :tonala or :tonila or :tonela | _             => :misspelled
+  _                             | _             => none
+}
+
+data Match { code: Text, place: Place, by_name: Listed, rank: Rank }
+
+// Returns each place that the town fits, by its best name. An alias ranks like a name.
+fn matches_of(town: Written, listed: [Place]) -> List<Match> {
+  var found = List<Match>()
+  for code, place in listed {
+    names = [place.name] + place.aliases.filter_map(alias => alias)
+    all = names.filter_map(by_name => {
+      rank_of(town, by_name).map(rank => Match { code: "{code}", place, by_name, rank })
+    })
+
+    if all.min_by(one => Int(one.rank)) is some(best) { found.push(best) }
+  }
+
+  found
+}
+
+fn postal_fit(place: Place, row: Row) -> Int {
+  postal = row.postal() else return 0
+  if postal.region != place.region { return 0 }
+  if postal.is_listed and place.has_postal_codes { 2 } else { 1 }
+}
+
+fn is_too_young(place: Place, date: When) -> Bool { place.founded.first > date.last }
+
+fn is_old_enough(place: Place, date: When) -> Bool { place.founded.last <= date.first }
+
+// The states that the headings allow. With none, there's no heading.
+data Above { regions: List<Region>? = none, is_in_state_column: Bool = false }
+
+fn Above.allows(self, region: Region) -> Bool { @regions?.has(region) else true }
+
+// Steps 1 to 3 of README.md's "How a row is decided".
+fn finalists_of(row: Row, matches: [Match], above: Above) -> List<Match> {
+  (column, after_town) = (row.in_state_column(), row.state_after_town())
+  allowed = matches.filter(one => {
+    region = one.place.region
+    if column is not none or after_town is not none {
+      (column else :region(region)) == :region(region) and (after_town else region) == region
+    } else if above.regions is some(regions) {
+      regions.has(region)
+    } else {
+      (row.postal()?.region else region) == region
+    }
+  })
+
+  scores = allowed.map(one => (-postal_fit(one.place, row), Int(one.rank)))
+  allowed.filter(one => {
+    scores.all(score => (-postal_fit(one.place, row), Int(one.rank)) <= score)
+      and not is_too_young(one.place, row.date())
+  })
+}
+
+type Kind = heading(Region) | marked(Region) | unreadable_heading | no_town | town(Written)
+
+// Returns the ways in which the row may be taken.
+fn kinds_of(row: Row, drawn: Drawn, above: Above) -> List<Kind> {
+  ordinary: Kind = if row.town is some(town) and town is not :divider {
+    :town(town)
+  } else {
+    :no_town
+  }
+
+  if drawn.mode is :no_headings { return [ordinary] }
+
+  is_alone = row.extras is none or drawn.mode is :totals
+  match (row.town, row.in_state_column()) {
+    (none, some(:region(region))) if is_alone => [:heading(region)]
+    (none, some(:garbled)) if row.extras is none => [:unreadable_heading]
+    (some(town), none) if row.state_after_town() is none and town.names is some(region) => {
+      fits_town = matches_of(town, drawn.places).any(one => above.allows(one.place.region))
+      match (fits_town, is_alone) {
+        (false, true) => [:heading(region)]
+        (false, false) => [:marked(region)]
+        (true, true) => [:heading(region), :marked(region), ordinary]
+        (true, false) => [ordinary]
+      }
+    }
+    else => [ordinary]
+  }
+}
+
+fn Above.after(self, row: Row, kind: Kind) -> Above {
+  match kind {
+    :heading(region) => Above { regions: [region], is_in_state_column: row.town is none }
+    :unreadable_heading => Above { regions: [], is_in_state_column: true }
+    :marked(region) => Above { ..self, regions: @regions.map(regions => regions + [region]) }
+    :no_town | :town(_) => {
+      stated = row.in_state_column() else return self
+      is_same = stated is :region(region) and @regions is some([own, ..]) and own == region
+      is_divider = row.town == :divider and stated is :garbled
+      if @is_in_state_column and not is_same and not is_divider { Above {} } else { self }
+    }
+  }
+}
+
+data Given { code: Text, reason: Text, shortlist: List<Text> }
+
+fn Given.is_for(self, kind: Kind) -> Bool {
+  match kind {
+    :heading(region) => @reason == "heading: {region.title}"
+    :marked(region) => @reason == "heading or town: {region.title}"
+    :unreadable_heading => @reason == "unreadable heading"
+    :no_town => @reason == "no town"
+    :town(_) => not @reason.starts_with("heading") and @reason != "no town"
+  }
+}
+
+fn check_town(given: Given, row: Row, finalists: [Match]) {
+  if given.code.is_empty() {
+    if finalists.size == 1 { expect not is_old_enough(finalists[0].place, row.date()) }
+    if not finalists.is_empty() {
+      expect given.shortlist.sorted() == finalists.map(one => one.code)
+    }
+
+    reasons = match finalists.size {
+      0 => "no match/no state/too early"
+      1 => "vague date/unreadable date"
+      else => "tie/vague date/unreadable date"
+    }
+
+    expect reasons.split('/').has(given.reason.cut(':').0)
+    return
+  }
+
+  expect finalists.any(one => one.code == given.code) and given.shortlist.is_empty()
+  chosen = finalists.first_where(one => one.code == given.code) else return
+  place = chosen.place
+  expect is_old_enough(place, row.date())
+  alias = if chosen.by_name == place.name { "" } else { " alias" }
+  expect given.reason.starts_with(
+    "{chosen.rank.label}{alias}: {place.name.text} ({place.region.title})"
+  )
+
+  // Only neighbors break a tie, and never one between namesakes in one state.
+  by_neighbors =
+    ["alphabetical order", "neighboring rows"].any(clue => given.reason.ends_with(clue))
+  expect by_neighbors == (finalists.size > 1)
+  expect finalists.count(one => one.place.region == place.region and one.by_name == chosen.by_name)
+    == 1
+}
+
+test "each row gets the model's tag" (drawn: Drawn) {
+  lines = csv.rows(drawn.tagged(), ',')[1..]
+  expect lines.size == drawn.rows.size
+
+  var above = Above {}
+  for at, row in drawn.rows {
+    expect lines[at][..5] == row.cells()
+    [code, reason, shortlist] = lines[at][5..] else panic("a row gets three cells")
+    items = shortlist.split('|').filter(item => not item.is_empty())
+    given = Given { code, reason, shortlist: items.map(item => copy item.trim().cut(' ').0) }
+
+    // No kind of row has a place on its shortlist that's plainly too young.
+    for position, place in drawn.places {
+      if is_too_young(place, row.date()) { expect not given.shortlist.has("{position}") }
+    }
+
+    kinds = kinds_of(row, drawn, above).filter(kind => given.is_for(kind))
+    expect kinds.size == 1
+    if kinds[0] is :town(town) {
+      check_town(given, row, finalists_of(row, matches_of(town, drawn.places), above))
+    } else {
+      expect code.is_empty()
+    }
+
+    above = above.after(row, kinds[0])
+  }
+}
