@@ -1,6 +1,11 @@
 # Notes
 
 ## Open questions
+- Rules 1 and 6 conflict at a quote that opens a field and is never closed. Only the next quote or the
+  table's end can show that it isn't a field of many lines, so rule 1 wins, and the rows until then are
+  held in memory. Should a field have a limit, such as 10,000 lines, past which its quote is stray?
+- "Chiapas,N/D" in the state and the town column is a record with no town, and not a heading, unless
+  `--heading-totals` is given. So a heading in the town column goes on past it. Should it be one?
 - A state's name beside figures is read as a lone heading is: it may be abbreviated, numbered or one
   letter off. Should a total have to be spelled right?
 - A label that can't be read, as in "Estado de Snra.,120", isn't a state's name, so the heading above

@@ -77,13 +77,21 @@ fn tag_table(options: Options, print: fn([u8]) fails io.Error) -> Tagger {
   header = read_header(edit reader, edit splitter, edit out)
   var tagger = Tagger.start(index, header, options.settings(), edit out)
   loop {
-    while splitter.next() is some(record) { tagger.add(record, edit out) }
-    if splitter.is_closed { tagger.finish(edit out) }
+    // A stray quote can hold back the rest of the table, so each row is printed as it's ready.
     print(out)
     out.clear()
-    if splitter.is_closed { return tagger }
-    read_more(edit reader, edit splitter)
+    if splitter.next() is some(record) {
+      tagger.add(record, edit out)
+    } else if splitter.is_closed {
+      break
+    } else {
+      read_more(edit reader, edit splitter)
+    }
   }
+
+  tagger.finish(edit out)
+  print(out)
+  tagger
 }
 
 // Passes on any blank lines that come before the header.
