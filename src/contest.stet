@@ -39,6 +39,17 @@ pub fn Facts.allows(self, place: Place) -> Bool {
 pub type Age = old_enough | unsure | too_young
 
 pub fn age(founded: Period?, date: RowDate) -> Age {
+  // A place is too young just when its founding is after the row, whichever days they stand for.
+  claim (result is :too_young)
+    == (founded is some(founding)
+      and date is :during(period)
+      and every founding_day: Date, row_day: Date {
+        if founding.first <= founding_day <= founding.last
+            and period.first <= row_day <= period.last {
+          founding_day > row_day
+        }
+      })
+
   founding = founded else return :old_enough
   match date {
     :undated => :old_enough
@@ -66,6 +77,8 @@ pub type Contest {
   pub readonly clues: List<Clue>,
 }
   claim every finalist in @finalists { @facts.allows(finalist.place) }
+  claim every one in @finalists { age(one.place.founded, @facts.date) is not :too_young }
+  claim every one in @passed_over { age(one.place.founded, @facts.date) is not :too_young }
 
 // The date is applied last. If the town that a row plainly names didn't exist yet, the row has to
 // go to a reporter, and not to an older town that's spelled a bit like it.
@@ -139,6 +152,9 @@ fn postal_clue(leader: Candidate, candidates: [Candidate], facts: Facts) -> Clue
 pub fn Contest.break_tie(edit self, at: Size, clue: Clue) {
   require at < @finalists.size
   claim @finalists == [(old @finalists)[at]] and @facts == old @facts
+  claim every one in old @finalists + old @passed_over {
+    @finalists.has(one) or @passed_over.has(one)
+  }
 
   kept = @finalists.remove(at)
   @passed_over.append(replace(edit @finalists, [kept]))

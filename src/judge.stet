@@ -53,7 +53,7 @@ pub fn Judge.judge(edit self, row: [Text]) -> Verdict {
     :heading_or_town(state) => {
       namesakes = found else panic("only a town can be mistaken for a heading")
       facts = Facts { scope: @heading_scope(), date: read_date(@columns.field(row, :date)) }
-      :possible_heading(Tag.doubt(state, Contest(namesakes.candidates, facts).finalists))
+      :possible_heading(Tag.doubt(state, Contest(namesakes.candidates, facts)))
     }
   }
 }

@@ -6,7 +6,7 @@ import ./states { State }
 import ./town { Town }
 import ./words
 
-pub const column_names = ["place_code", "place_reason", "place_shortlist"]
+pub const column_names: List<Text> = ["place_code", "place_reason", "place_shortlist"]
 
 // A shortlist names this many places at most, of which only a few may be lookalikes.
 const shortlist_size = 10
@@ -15,25 +15,31 @@ const lookalike_count = 3
 pub type Tag {
   pub readonly code: Text = "",
   pub readonly reason: Text,
-  pub readonly shortlist: Text = "",
+  pub readonly shortlist: List<Frozen<Place>> = [],
 }
   claim not @reason.is_empty()
+
+// Returns what goes under each of `column_names`.
+pub fn Tag.texts(self) -> List<Text> { [@code, @reason, list_text(@shortlist)] }
 
 // For a row that has no town to look up.
 pub fn Tag.remark(reason: Str) -> Tag {
   require not reason.is_empty()
-  claim result.code.is_empty()
+  claim result.code.is_empty() and result.shortlist.is_empty()
 
   Tag { reason }
 }
 
 // For a row that may be a heading or a town.
-pub fn Tag.doubt(state: State, namesakes: [Candidate]) -> Tag {
+pub fn Tag.doubt(state: State, namesakes: Contest) -> Tag {
   claim result.code.is_empty()
+  claim every place in result.shortlist {
+    contest.age(place.founded, namesakes.facts.date) is not :too_young
+  }
 
   Tag {
     reason: "heading or town: {state.title}",
-    shortlist: list_text(namesakes.map(one => one.place)),
+    shortlist: namesakes.finalists.map(one => one.place),
   }
 }
 
@@ -54,6 +60,15 @@ pub fn Tag.new(decided: Contest, basis: Basis, town: Town) -> Tag {
     result.code.is_empty()
   }
 
+  // Without a code, every finalist is on the shortlist, with any that it was tied with.
+  claim if result.code.is_empty() and not decided.finalists.is_empty() {
+    every one in decided.finalists + decided.passed_over { result.shortlist.has(one.place) }
+  }
+
+  claim every place in result.shortlist {
+    contest.age(place.founded, decided.facts.date) is not :too_young
+  }
+
   if decided.winner() is some(chosen) {
     return Tag { code: chosen.place.code, reason: why_chosen(chosen, decided, basis) }
   }
@@ -65,7 +80,7 @@ pub fn Tag.new(decided: Contest, basis: Basis, town: Town) -> Tag {
     (decided.finalists + decided.passed_over).map(finalist => finalist.place)
   }
 
-  Tag { reason: why_unsettled(decided, basis), shortlist: list_text(shortlist) }
+  Tag { reason: why_unsettled(decided, basis), shortlist }
 }
 
 fn why_chosen(chosen: Candidate, decided: Contest, basis: Basis) -> Text {
@@ -101,6 +116,8 @@ fn why_unsettled(decided: Contest, basis: Basis) -> Text {
 // With no finalists, a reporter gets the lookalikes in the row's state, and then the best matches
 // in other states, in case it's the state that's wrong.
 fn fallbacks(facts: Facts, town: Town) -> List<Frozen<Place>> {
+  claim every place in result { contest.age(place.founded, facts.date) is not :too_young }
+
   possible =
     town.lookalikes.filter(place => contest.age(place.founded, facts.date) is not :too_young)
   var found = copy possible.filter(place => facts.allows(place)).first_items(lookalike_count)

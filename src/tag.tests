@@ -7,7 +7,7 @@ fn cells(text: Str, facts: Facts = Facts {}, listed: List<Place> = sample_places
   found = town.read(text, Index(listed))
   basis: Basis = if facts.scope is :anywhere { :nothing } else { :stated }
   tag = Tag(Contest(found.candidates, facts), basis, found)
-  [tag.code, tag.reason, tag.shortlist]
+  tag.texts()
 }
 
 fn in_state(state: State) -> Facts { Facts { scope: :within([state]) } }

@@ -95,7 +95,7 @@ fn Tagger.dequeue(edit self, is_final: Bool) -> Record? {
   Waiting { record, verdict, position } = @waiting.pop_front() else panic("it has a front")
   @trail.advance_to(position)
   given = @conclude(verdict else return record, position)
-  @widened(record, [given.code, given.reason, given.shortlist])
+  @widened(record, given.texts())
 }
 
 // The cells under the header are where they were, and any others are at the end.
@@ -143,7 +143,7 @@ fn Tagger.ask_neighbors(self, take decided: Contest, written_key: Str, position:
 
 fn Tagger.width(self) -> Size { @judge.columns.header.size }
 
-fn Tagger.widened(self, take record: Record, added: [Str]) -> Record {
+fn Tagger.widened(self, take record: Record, added: [Text]) -> Record {
   cells = added.map(text => records.cell_for(text, record.separator))
   record.insert(@width(), cells)
   record
