@@ -2,8 +2,9 @@
 import ./columns { Columns, Role }
 import ./contest { Contest, Facts, RowDate, Scope }
 import ./dates
-import ./headings { Headings }
+import ./headings { Headings, Line }
 import ./postal
+import ./rules
 import ./search { Index }
 import ./states { State }
 import ./tag { Basis, Tag }
@@ -30,6 +31,9 @@ pub type Judge {
   headings: Headings?,  // With none, no row is taken for a heading.
   remembered: Map<Text, Frozen<Town>> = Map(),
 }
+  // A remembered search is what a new one would find, and there's a limit to them.
+  claim every text, known in @remembered { town_in(text, @index) == known.value }
+  claim @remembered.size <= remembered_towns
 
 pub fn Judge.new(take index: Index, take header: List<Text>, settings: Settings) -> Judge {
   Judge {
@@ -44,10 +48,27 @@ pub fn Judge.judge(edit self, row: [Text]) -> Verdict {
   // A heading, or a row that's marked as a possible one, has no code.
   claim if result is :heading(given) | :possible_heading(given) { given.code.is_empty() }
 
+  // The verdict rests on this row's own fields, and on the headings above it.
+  claim is_verdict_for(result, row, @columns, @town_of(row), old @heading_scope())
+  claim identical(@columns, old @columns) and identical(@index, old @index)
+
+  // The headings read the row once and change in no other way, and the verdict follows them.
+  claim if old @headings is some(before) {
+    (after, line) = after_reading(before, row, @columns, @town_of(row))
+    @headings == after and match line {
+      :heading(_) => result is :heading(_)
+      :heading_or_town(_) | :unreadable_heading => result is :possible_heading(_)
+      :ordinary => result is :contested(_, _, _) | :skipped(_)
+    }
+  } else {
+    @headings is none and result is :contested(_, _, _) | :skipped(_)
+  }
+
   found = if @columns.field(row, :town) is some(text) { @search(text) } else { none }
-  edit seen = @headings else return @judge_record(row, found)
+  above = @heading_scope()
+  edit seen = @headings else return judge_record(row, @columns, found, above)
   match seen.read(row, @columns, found?.value) {
-    :ordinary => @judge_record(row, found)
+    :ordinary => judge_record(row, @columns, found, above)
     :heading(state) => :heading(Tag.remark("heading: {state.title}"))
     :unreadable_heading => :possible_heading(Tag.remark("unreadable heading"))
     :heading_or_town(state) => {
@@ -58,34 +79,109 @@ pub fn Judge.judge(edit self, row: [Text]) -> Verdict {
   }
 }
 
-fn Judge.heading_scope(self) -> Scope { @headings?.scope else :anywhere }
+// `found` is what the list has for the row's town, and `above` is what the headings allow.
+pub spec fn is_verdict_for(
+  verdict: Verdict,
+  row: [Text],
+  layout: Columns,
+  found: Town?,
+  above: Scope,
+) -> Bool {
+  match verdict {
+    :heading(given) | :possible_heading(given) => given.code.is_empty()
+      and every place in given.shortlist { not rules.is_plainly_too_young(place, row, layout) }
+    :skipped(given) => given.code.is_empty()
+      and given.shortlist.is_empty()
+      and (found is none or row.size > layout.header.size)
+    :contested(decided, _, cell) => found == cell.value
+      and is_contest_for(decided, row, layout, cell, above)
+      and keeps_rules(decided, row, layout, cell, above)
+  }
+}
 
-fn Judge.judge_record(self, row: [Text], searched: Frozen<Town>?) -> Verdict {
+pub spec fn is_contest_for(
+  decided: Contest,
+  row: [Text],
+  layout: Columns,
+  found: Town,
+  above: Scope,
+) -> Bool {
+  opaque
+
+  decided.facts.scope == scope_of(layout.field(row, :state), found, above).0
+    and decided.facts.date == read_date(layout.field(row, :date))
+    and decided.facts.postal_code == postal.read(layout.field(row, :postal) else "")
+    and decided == Contest(found.candidates, decided.facts)
+}
+
+// No finalist is from another state, and one that's old enough to win surely existed.
+pub spec fn keeps_rules(
+  decided: Contest,
+  row: [Text],
+  layout: Columns,
+  found: Town,
+  above: Scope,
+) -> Bool {
+  every one in decided.finalists {
+    found.candidates.has(one)
+      and rules.is_in_state(one.place, row, layout, found, above)
+      and if contest.age(one.place.founded, decided.facts.date) is :old_enough {
+        rules.surely_existed(one.place, row, layout)
+      }
+  }
+}
+
+pub spec fn Judge.town_of(self, row: [Text]) -> Town? {
+  town_in(try @columns.field(row, :town), @index)
+}
+
+// Only for claims, which can't call a method that edits.
+fn after_reading(
+  take seen: Headings,
+  row: [Text],
+  layout: Columns,
+  found: Town?,
+) -> (Headings, Line) {
+  line = seen.read(row, layout, found)
+  (seen, line)
+}
+
+pub fn Judge.heading_scope(self) -> Scope { @headings?.scope else :anywhere }
+
+fn judge_record(row: [Text], layout: Columns, searched: Frozen<Town>?, above: Scope) -> Verdict {
+  claim result is :contested(_, _, _) | :skipped(_)
+  claim is_verdict_for(result, row, layout, searched?.value, above)
+
   // A separator inside a field has probably moved the others out of their columns.
-  width = @columns.header.size
+  width = layout.header.size
   if row.size > width and row[width..].any(text => not text.is_blank()) {
     return :skipped(Tag.remark("too many fields"))
   }
 
   found = searched else return :skipped(Tag.remark("no town"))
-  (scope, basis) = scope_of(@columns.field(row, :state), found, @heading_scope())
+  (scope, basis) = scope_of(layout.field(row, :state), found, above)
   facts = Facts {
     scope,
-    date: read_date(@columns.field(row, :date)),
-    postal_code: postal.read(@columns.field(row, :postal) else ""),
+    date: read_date(layout.field(row, :date)),
+    postal_code: postal.read(layout.field(row, :postal) else ""),
   }
 
   :contested(Contest(found.candidates, facts), basis, found)
 }
 
-// Returns none if the text names no town.
 fn Judge.search(edit self, text: Str) -> Frozen<Town>? {
+  claim result?.value == town_in(text, @index)
+
   if @remembered.get(text) is some(known) { return known }
-  if town.is_divider(text) { return none }
+  found = Frozen.of(try town_in(text, @index))
   if @remembered.size >= remembered_towns { @remembered.clear() }
-  found = Frozen.of(town.read(text, @index))
   @remembered[text] = found
   found
+}
+
+// Returns none if the text names no town.
+fn town_in(text: Str, index: Index) -> Town? {
+  if town.is_divider(text) { none } else { town.read(text, index) }
 }
 
 // A state that can't be read, or that contradicts another, is still stated. It allows no place.

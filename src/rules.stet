@@ -1,0 +1,40 @@
+// The rules about a row's tag, in terms of the row's own fields. Only claims use them, and they
+// share no code with what they judge, apart from the readers of fields.
+import ./columns { Columns }
+import ./contest { Scope }
+import ./dates
+import ./places { Place }
+import ./states
+import ./town { Town }
+
+// The place is in every state that the row states, or if it states none, in one of the headings'.
+pub spec fn is_in_state(
+  place: Place,
+  row: [Text],
+  layout: Columns,
+  found: Town,
+  above: Scope,
+) -> Bool {
+  column = layout.field(row, :state)
+  if column is none and found.stated_state is none {
+    return if above is :within(allowed) { allowed.has(place.state) }
+  }
+
+  (if column is some(text) { states.read(text) == place.state })
+    and (if found.stated_state is some(state) { state == place.state })
+}
+
+// The place existed on every day that the row's date may stand for.
+pub spec fn surely_existed(place: Place, row: [Text], layout: Columns) -> Bool {
+  if place.founded is some(founding) and layout.field(row, :date) is some(text) {
+    dates.read(text) is some(period) and founding.last <= period.first
+  }
+}
+
+// The place existed on none of those days.
+pub spec fn is_plainly_too_young(place: Place, row: [Text], layout: Columns) -> Bool {
+  place.founded is some(founding)
+    and layout.field(row, :date) is some(text)
+    and dates.read(text) is some(period)
+    and period.last < founding.first
+}
