@@ -3,6 +3,7 @@ import ./columns { Columns, Role }
 import ./contest { Contest, Facts, RowDate, Scope }
 import ./dates
 import ./headings { Headings, Line }
+import ./places { Place }
 import ./postal
 import ./rules
 import ./search { Index }
@@ -26,7 +27,7 @@ pub type Verdict =
   | contested(Contest, Basis, Frozen<Town>)
 
 pub type Judge {
-  index: Index,
+  pub readonly index: Index,
   pub readonly columns: Columns,
   headings: Headings?,  // With none, no row is taken for a heading.
   remembered: Map<Text, Frozen<Town>> = Map(),
@@ -49,12 +50,12 @@ pub fn Judge.judge(edit self, row: [Text]) -> Verdict {
   claim if result is :heading(given) | :possible_heading(given) { given.code.is_empty() }
 
   // The verdict rests on this row's own fields, and on the headings above it.
-  claim is_verdict_for(result, row, @columns, @town_of(row), old @heading_scope())
+  claim is_verdict_for(result, row, @columns, town_of(row, @columns, @index), old @heading_scope())
   claim identical(@columns, old @columns) and identical(@index, old @index)
 
   // The headings read the row once and change in no other way, and the verdict follows them.
   claim if old @headings is some(before) {
-    (after, line) = after_reading(before, row, @columns, @town_of(row))
+    (after, line) = after_reading(before, row, @columns, town_of(row, @columns, @index))
     @headings == after and match line {
       :heading(_) => result is :heading(_)
       :heading_or_town(_) | :unreadable_heading => result is :possible_heading(_)
@@ -114,7 +115,8 @@ pub spec fn is_contest_for(
     and decided == Contest(found.candidates, decided.facts)
 }
 
-// No finalist is from another state, and one that's old enough to win surely existed.
+// The contest takes a place for too young if it plainly is. No finalist is from another state, and
+// one that's old enough to win surely existed.
 pub spec fn keeps_rules(
   decided: Contest,
   row: [Text],
@@ -122,17 +124,22 @@ pub spec fn keeps_rules(
   found: Town,
   above: Scope,
 ) -> Bool {
-  every one in decided.finalists {
-    found.candidates.has(one)
-      and rules.is_in_state(one.place, row, layout, found, above)
-      and if contest.age(one.place.founded, decided.facts.date) is :old_enough {
-        rules.surely_existed(one.place, row, layout)
-      }
-  }
+  (every place: Place {
+    if rules.is_plainly_too_young(place, row, layout) {
+      contest.age(place.founded, decided.facts.date) is :too_young
+    }
+  })
+    and every one in decided.finalists {
+      found.candidates.has(one)
+        and rules.is_in_state(one.place, row, layout, found, above)
+        and if contest.age(one.place.founded, decided.facts.date) is :old_enough {
+          rules.surely_existed(one.place, row, layout)
+        }
+    }
 }
 
-pub spec fn Judge.town_of(self, row: [Text]) -> Town? {
-  town_in(try @columns.field(row, :town), @index)
+pub spec fn town_of(row: [Text], layout: Columns, index: Index) -> Town? {
+  town_in(try layout.field(row, :town), index)
 }
 
 // Only for claims, which can't call a method that edits.

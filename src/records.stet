@@ -49,6 +49,11 @@ pub fn Record.write(self, edit out: List<u8>) {
 
 // Returns a cell that says `value`, in quotes if it needs them.
 pub fn cell_for(value: [u8], separator: u8) -> Cell {
+  // Plain text, such as a code, is written as it is.
+  claim if every byte in value { byte != separator and byte is not '"' | '\r' | '\n' } {
+    result == value
+  }
+
   needs_quotes = value.any(byte => byte == separator or byte is '"' | '\r' | '\n')
   if needs_quotes { concat(["\"", value.replace("\"", "\"\""), "\""]) } else { copy value }
 }

@@ -5,6 +5,7 @@ import ./contest { Scope }
 import ./dates
 import ./places { Place }
 import ./states
+import ./tag { Tag }
 import ./town { Town }
 
 // The place is in every state that the row states, or if it states none, in one of the headings'.
@@ -37,4 +38,17 @@ pub spec fn is_plainly_too_young(place: Place, row: [Text], layout: Columns) -> 
     and layout.field(row, :date) is some(text)
     and dates.read(text) is some(period)
     and period.last < founding.first
+}
+
+// A code is that of a place that the row's town fits, in the row's state, that existed at its date.
+// A shortlist has none that's plainly too young.
+pub spec fn allow(given: Tag, row: [Text], layout: Columns, found: Town?, above: Scope) -> Bool {
+  (every place in given.shortlist { not is_plainly_too_young(place, row, layout) })
+    and if not given.code.is_empty() {
+      found is some(cell) and any one in cell.candidates {
+        one.place.code == given.code
+          and is_in_state(one.place, row, layout, cell, above)
+          and surely_existed(one.place, row, layout)
+      }
+    }
 }

@@ -20,7 +20,11 @@ pub type Tag {
   claim not @reason.is_empty()
 
 // Returns what goes under each of `column_names`.
-pub fn Tag.texts(self) -> List<Text> { [@code, @reason, list_text(@shortlist)] }
+pub fn Tag.texts(self) -> List<Text> {
+  claim result.size == column_names.size and result[0] == @code and result[1] == @reason
+
+  [@code, @reason, list_text(@shortlist)]
+}
 
 // For a row that has no town to look up.
 pub fn Tag.remark(reason: Str) -> Tag {

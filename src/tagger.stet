@@ -2,20 +2,23 @@
 //
 // A row comes straight out unless it's tied. Then it waits for the rows below it, and they wait
 // behind it.
-import ./contest { Contest }
+import ./contest { Contest, Scope }
 import ./judge { Judge, Settings, Verdict }
 import ./neighbors { Anchor }
 import ./records { Record }
+import ./rules
 import ./search { Index }
 import ./tag { Tag }
 import ./trail { Trail }
 import ./words
+import ./columns { Columns }
 
 // A tied row makes do with the neighbors that it has once this many rows have followed it.
 const most_rows_waiting = 10_000
 
-// A blank line has no verdict. `position` is the row's place in the trail.
-data Waiting { record: Record, verdict: Verdict?, position: Int }
+// A blank line has no verdict. `position` is the row's place in the trail, and `above` is what
+// the headings allowed when it came.
+data Waiting { record: Record, verdict: Verdict?, position: Int, above: ProofOnly<Scope> }
 
 fn Waiting.is_tied(self) -> Bool {
   @verdict is some(:contested(decided, _, _)) and decided.finalists.size > 1
@@ -28,6 +31,23 @@ pub type Tagger {
   pub readonly counts: Counts = Counts {},
   trail: Trail = Trail(),
   waiting: Deque<Waiting> = Deque(),
+}
+  // A verdict stays with the record that it's for.
+  claim every at in 0..@waiting.size { is_judged(@waiting[at], @judge.columns, @judge.index) }
+
+spec fn is_judged(row: Waiting, layout: Columns, index: Index) -> Bool {
+  opaque
+
+  verdict = row.verdict else return row.record.is_blank_line()
+  fields = texts_of(row.record)
+  not row.record.is_blank_line()
+    and judge.is_verdict_for(
+      verdict,
+      fields,
+      layout,
+      judge.town_of(fields, layout, index),
+      row.above,
+    )
 }
 
 // Reads the header, and writes it out with the new columns' names.
@@ -65,8 +85,13 @@ fn Tagger.enqueue(edit self, take record: Record) {
     and @waiting[@waiting.size - 1].record == old record
   claim every at in 0..(old @waiting).size { @waiting[at].record == (old @waiting)[at].record }
 
+  // It's judged under the headings that came before it.
+  claim @waiting[@waiting.size - 1].above == old @judge.heading_scope()
+
+  spec above = @judge.heading_scope()
   verdict = if record.is_blank_line() { none } else { @judge.judge(texts_of(record)) }
-  row = Waiting { record, verdict, position: @trail.position() }
+  row = Waiting { record, verdict, position: @trail.position(), above: proof_only(above) }
+  prove is_judged(row, @judge.columns, @judge.index)
   if row.verdict is some(:heading(_) | :possible_heading(_)) { @trail.add_heading() }
   if row.is_tied() { @trail.add_tie() }
   if row.verdict is some(:contested(decided, _, found)) and decided.winner() is some(chosen) {
@@ -83,6 +108,10 @@ fn Tagger.dequeue(edit self, is_final: Bool) -> Record? {
   claim every at in 0..@waiting.size { @waiting[at].record == (old @waiting)[at + gone].record }
   claim if result is some(ready) { keeps_cells(ready, (old @waiting)[0].record, @width()) }
 
+  claim if result is some(ready) {
+    is_output_for(ready, (old @waiting)[0], @judge.columns, @judge.index)
+  }
+
   // No row is held for ever.
   claim if result is none {
     @waiting.is_empty() or (not is_final and @waiting.size <= most_rows_waiting)
@@ -92,10 +121,73 @@ fn Tagger.dequeue(edit self, is_final: Bool) -> Record? {
   can_wait = not is_final and @waiting.size <= most_rows_waiting
   if can_wait and front.is_tied() and @trail.is_open_after(front.position) { return none }
 
-  Waiting { record, verdict, position } = @waiting.pop_front() else panic("it has a front")
+  spec leaving = front
+  prove is_judged(leaving, @judge.columns, @judge.index)
+  Waiting { record, verdict, position, .. } = @waiting.pop_front() else panic("it has a front")
+  prove every at in 0..@waiting.size { identical(@waiting[at], (old @waiting)[at + 1]) }
   @trail.advance_to(position)
   given = @conclude(verdict else return record, position)
-  @widened(record, given.texts())
+  tagged = @widened(record, given.texts())
+  proof tag_makes_output(tagged, given, leaving, @judge.columns, @judge.index)
+  tagged
+}
+
+// A blank line is as it was. Any other row has a tag in the new columns, which follows from its
+// verdict and keeps the rules.
+spec fn is_output_for(ready: Record, row: Waiting, layout: Columns, index: Index) -> Bool {
+  verdict = row.verdict else return ready == row.record
+  fields = texts_of(row.record)
+  keeps_cells(ready, row.record, layout.header.size) and any given: Tag {
+    has_texts(ready, layout.header.size, given.texts())
+      and follows(given, verdict)
+      and rules.allow(given, fields, layout, judge.town_of(fields, layout, index), row.above)
+  }
+}
+
+proof fn tag_makes_output(ready: Record, given: Tag, row: Waiting, layout: Columns, index: Index) {
+  require is_judged(row, layout, index)
+  require row.verdict is some(verdict) and follows(given, verdict)
+  require keeps_cells(ready, row.record, layout.header.size)
+  require has_texts(ready, layout.header.size, given.texts())
+  claim is_output_for(ready, row, layout, index)
+
+  fields = texts_of(row.record)
+  if row.verdict is some(:contested(decided, _, cell)) {
+    prove judge.town_of(fields, layout, index) == cell.value
+    prove judge.keeps_rules(decided, fields, layout, cell, row.above)
+    prove every place in given.shortlist { not rules.is_plainly_too_young(place, fields, layout) }
+    prove rules.allow(given, fields, layout, cell.value, row.above)
+  }
+
+  prove rules.allow(given, fields, layout, judge.town_of(fields, layout, index), row.above)
+}
+
+spec fn has_texts(tagged: Record, width: Size, texts: [Text]) -> Bool {
+  tagged.cells.size >= width + texts.size and every at, text in texts {
+    tagged.cells[width + at] == records.cell_for(text, tagged.separator)
+  }
+}
+
+// A winner's code is given, and any other code is a finalist's. With no code, the shortlist has
+// them all.
+spec fn follows(given: Tag, verdict: Verdict) -> Bool {
+  match verdict {
+    :heading(remark) | :possible_heading(remark) | :skipped(remark) => given == remark
+    :contested(decided, _, _) => (if decided.winner() is some(chosen) {
+      given.code == chosen.place.code
+    })
+      and (every place in given.shortlist {
+        contest.age(place.founded, decided.facts.date) is not :too_young
+      })
+      and if given.code.is_empty() {
+        every one in decided.finalists { given.shortlist.has(one.place) }
+      } else {
+        any one in decided.finalists {
+          given.code == one.place.code
+            and contest.age(one.place.founded, decided.facts.date) is :old_enough
+        }
+      }
+  }
 }
 
 // The cells under the header are where they were, and any others are at the end.
@@ -109,6 +201,7 @@ spec fn keeps_cells(tagged: Record, original: Record, width: Size) -> Bool {
 fn Tagger.conclude(edit self, take verdict: Verdict, position: Int) -> Tag {
   // Neighbors can't give a heading a code either.
   claim if old verdict is :heading(remark) | :possible_heading(remark) { result == remark }
+  claim follows(result, old verdict)
 
   is_heading = verdict is :heading(_)
   given = match take verdict {
@@ -133,6 +226,15 @@ fn Tagger.ask_neighbors(self, take decided: Contest, written_key: Str, position:
   claim result.facts == old decided.facts
   claim every finalist in result.finalists { (old decided.finalists).has(finalist) }
 
+  // A tie stands unless they point to one place, and the others aren't forgotten.
+  claim result == old decided
+    or ((old decided.finalists).size > 1
+      and @trail.around(position).choose(old decided.finalists, written_key) is some((at, _))
+      and result.finalists == [(old decided.finalists)[at]])
+  claim every one in old decided.finalists {
+    result.finalists.has(one) or result.passed_over.has(one)
+  }
+
   if decided.finalists.size < 2 { return decided }
   if @trail.around(position).choose(decided.finalists, written_key) is some((at, clue)) {
     decided.break_tie(at, clue)
@@ -144,6 +246,8 @@ fn Tagger.ask_neighbors(self, take decided: Contest, written_key: Str, position:
 fn Tagger.width(self) -> Size { @judge.columns.header.size }
 
 fn Tagger.widened(self, take record: Record, added: [Text]) -> Record {
+  claim keeps_cells(result, old record, @width()) and has_texts(result, @width(), added)
+
   cells = added.map(text => records.cell_for(text, record.separator))
   record.insert(@width(), cells)
   record
