@@ -23,6 +23,15 @@ pub data Surroundings { before: List<Anchor>, after: List<Anchor>, is_grouped_by
 
 // Returns the position of the one finalist that the surroundings point to, if there's just one.
 pub fn Surroundings.choose(self, finalists: [Candidate], written_key: Str) -> (Size, Clue)? {
+  // With no neighbors, a tie stands.
+  claim if @before.is_empty() and @after.is_empty() { result is none }
+
+  // So it does between places that have the same name in the same state.
+  claim if result is some((chosen, _)) {
+    chosen < finalists.size
+      and every at, rival in finalists { at == chosen or not are_twins(rival, finalists[chosen]) }
+  }
+
   if @order() is some(order) {
     fitting = only_one(finalists, finalist => {
       state = finalist.place.state
@@ -35,6 +44,12 @@ pub fn Surroundings.choose(self, finalists: [Candidate], written_key: Str) -> (S
 
   state = try @shared_state()
   (try only_one(finalists, finalist => finalist.place.state == state), :neighbors)
+}
+
+spec fn are_twins(one: Candidate, other: Candidate) -> Bool {
+  one.place.state == other.place.state
+    and one.listed_key == other.listed_key
+    and one.likeness == other.likeness
 }
 
 fn only_one(finalists: [Candidate], fits: fn(Candidate) -> Bool) -> Size? {

@@ -38,8 +38,24 @@ pub fn Record.insert(edit self, width: Size, take added: List<Cell>) {
   @cells.append(extra)
 }
 
+// The cells with a separator between each two, and then the line's ending.
+pub spec fn Record.line(self) -> [u8] { joined(@cells, @separator) + @ending.bytes.bytes }
+
+spec fn joined(cells: [Cell], separator: u8) -> [u8] {
+  last = cells.last() else return []
+  if cells.size == 1 {
+    last
+  } else {
+    joined(cells[..cells.size - 1], separator) + [separator] + last
+  }
+}
+
 pub fn Record.write(self, edit out: List<u8>) {
+  claim out == old out + @line()
+
   for column, cell in @cells {
+    invariant out == old out + joined(@cells[..column], @separator)
+
     if column > 0 { out.push(@separator) }
     out.extend(cell)
   }

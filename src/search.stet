@@ -17,6 +17,10 @@ data Entry { name: Name, pairs: LetterPairs, place: Frozen<Place>, is_alias: Boo
 pub type Index { entries: List<Entry> }
 
 pub fn Index.new(listed: [Place]) -> Index {
+  claim every place: Place {
+    if result.lists(place) { listed.has(place) }
+  }
+
   var entries = List<Entry>()
   for each_place in listed {
     place = Frozen.of(each_place)
@@ -29,8 +33,15 @@ pub fn Index.new(listed: [Place]) -> Index {
   Index { entries }
 }
 
+pub spec fn Index.lists(self, place: Place) -> Bool {
+  any entry in @entries { entry.place.value == place }
+}
+
 // Returns each place that the words may mean, once, by its closest name.
 pub fn Index.candidates(self, written: [Word]) -> List<Candidate> {
+  // Whichever name matched, the candidate has the code, the state and the dates of a listed place.
+  claim every candidate in result { @lists(candidate.place) }
+
   town = without_leading(written, labels)
   name = Name(town)
   untitled = without_leading(town, titles)

@@ -31,6 +31,7 @@ pub type Tagger {
   pub readonly counts: Counts = Counts {},
   trail: Trail = Trail(),
   waiting: Deque<Waiting> = Deque(),
+  just_written: ProofOnly<List<Record>> = proof_only([]),  // By the latest `add` or `finish`.
 }
   // A verdict stays with the record that it's for.
   claim every at in 0..@waiting.size { is_judged(@waiting[at], @judge.columns, @judge.index) }
@@ -68,24 +69,63 @@ fn texts_of(record: Record) -> List<Text> {
 
 // Writes every row that's now ready, which may be none.
 pub fn Tagger.add(edit self, take record: Record, edit out: List<u8>) {
+  claim any row: Waiting {
+    row.record == old record
+      and row.above == old @judge.heading_scope()
+      and @has_moved_on((old @waiting).items() + [row])
+  }
+
+  claim out == old out + @just_written.flat_map(ready => ready.line())
+  claim @waiting.size <= most_rows_waiting
+
+  spec earlier = @waiting.items()
   @enqueue(record)
-  while @dequeue(is_final: false) is some(ready) { ready.write(edit out) }
+  spec queue = @waiting.items()
+  prove queue == earlier + [queue[earlier.size]]
+  @write_ready(is_final: false, edit out)
 }
 
 // Writes the rows that are still waiting when the table ends.
 pub fn Tagger.finish(edit self, edit out: List<u8>) {
-  claim @waiting.is_empty()
+  claim @waiting.is_empty() and @has_moved_on((old @waiting).items())
+  claim out == old out + @just_written.flat_map(ready => ready.line())
 
-  while @dequeue(is_final: true) is some(ready) { ready.write(edit out) }
+  @write_ready(is_final: true, edit out)
+}
+
+// The queue's first rows were just written, each once and in order, and the rest are still waiting.
+spec fn Tagger.has_moved_on(self, queue: [Waiting]) -> Bool {
+  gone = @just_written.size
+  gone + @waiting.size == queue.size
+    and (every at in 0..gone {
+      is_output_for(@just_written[at], queue[at], @judge.columns, @judge.index)
+    })
+    and every at in 0..@waiting.size { @waiting[at] == queue[gone + at] }
+}
+
+fn Tagger.write_ready(edit self, is_final: Bool, edit out: List<u8>) {
+  claim @has_moved_on((old @waiting).items())
+  claim out == old out + @just_written.flat_map(ready => ready.line())
+  claim @waiting.is_empty() or (not is_final and @waiting.size <= most_rows_waiting)
+
+  @just_written = proof_only([])
+  while @dequeue(is_final) is some(ready) {
+    invariant @has_moved_on((old @waiting).items())
+    invariant out == old out + @just_written.flat_map(one => one.line())
+
+    ready.write(edit out)
+    @just_written = proof_only(@just_written + [ready])
+  }
 }
 
 fn Tagger.enqueue(edit self, take record: Record) {
   // The record goes to the back of the queue, and no other moves.
   claim @waiting.size == (old @waiting).size + 1
     and @waiting[@waiting.size - 1].record == old record
-  claim every at in 0..(old @waiting).size { @waiting[at].record == (old @waiting)[at].record }
+  claim every at in 0..(old @waiting).size { @waiting[at] == (old @waiting)[at] }
 
-  // It's judged under the headings that came before it.
+  // It's judged once, under the headings that came before it.
+  claim Judge.judge.calls.size == if (old record).is_blank_line() { 0 } else { 1 }
   claim @waiting[@waiting.size - 1].above == old @judge.heading_scope()
 
   spec above = @judge.heading_scope()
@@ -105,7 +145,8 @@ fn Tagger.dequeue(edit self, is_final: Bool) -> Record? {
   // Only the front record leaves, and it has the cells that it came with.
   spec gone = if result is none { 0 } else { 1 }
   claim @waiting.size == (old @waiting).size - gone
-  claim every at in 0..@waiting.size { @waiting[at].record == (old @waiting)[at + gone].record }
+  claim every at in 0..@waiting.size { @waiting[at] == (old @waiting)[at + gone] }
+  claim identical(@judge, old @judge) and @just_written == old @just_written
   claim if result is some(ready) { keeps_cells(ready, (old @waiting)[0].record, @width()) }
 
   claim if result is some(ready) {
@@ -135,6 +176,8 @@ fn Tagger.dequeue(edit self, is_final: Bool) -> Record? {
 // A blank line is as it was. Any other row has a tag in the new columns, which follows from its
 // verdict and keeps the rules.
 spec fn is_output_for(ready: Record, row: Waiting, layout: Columns, index: Index) -> Bool {
+  opaque
+
   verdict = row.verdict else return ready == row.record
   fields = texts_of(row.record)
   keeps_cells(ready, row.record, layout.header.size) and any given: Tag {
@@ -193,15 +236,26 @@ spec fn follows(given: Tag, verdict: Verdict) -> Bool {
 // The cells under the header are where they were, and any others are at the end.
 spec fn keeps_cells(tagged: Record, original: Record, width: Size) -> Bool {
   added = tagged.cells.size - original.cells.size
-  added >= 0 and every at, cell in original.cells {
-    tagged.cells[if at < width { at } else { at + added }] == cell
-  }
+  added >= 0
+    and tagged.separator == original.separator
+    and tagged.ending == original.ending
+    and every at, cell in original.cells {
+      tagged.cells[if at < width { at } else { at + added }] == cell
+    }
 }
 
 fn Tagger.conclude(edit self, take verdict: Verdict, position: Int) -> Tag {
   // Neighbors can't give a heading a code either.
   claim if old verdict is :heading(remark) | :possible_heading(remark) { result == remark }
   claim follows(result, old verdict)
+
+  // A tied row only gets a code if its neighbors point to that place.
+  claim if old verdict is :contested(decided, _, found)
+      and decided.finalists.size > 1
+      and not result.code.is_empty() {
+    @trail.around(position).choose(decided.finalists, found.key) is some((at, _))
+      and result.code == decided.finalists[at].place.code
+  }
 
   is_heading = verdict is :heading(_)
   given = match take verdict {

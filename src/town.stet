@@ -27,6 +27,8 @@ pub fn read(text: Str, index: Index) -> Town {
     every candidate in result.candidates { candidate.likeness.typos is none }
   }
 
+  claim every candidate in result.candidates { index.lists(candidate.place) }
+
   written = words.split(text)
   var found = read_name(text, written, index)
 
