@@ -35,6 +35,11 @@ pub type Tagger {
 }
   // A verdict stays with the record that it's for.
   claim every at in 0..@waiting.size { is_judged(@waiting[at], @judge.columns, @judge.index) }
+  // The trail only has a mark for each waiting row, and a few from before them.
+  claim every at in 0..@waiting.size {
+    0 <= @trail.position() - @waiting[at].position <= @waiting.size - at
+  }
+  claim @trail.size() <= @waiting.size + neighbors.reach + 1
 
 spec fn is_judged(row: Waiting, layout: Columns, index: Index) -> Bool {
   opaque

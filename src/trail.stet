@@ -20,6 +20,8 @@ pub fn Trail.new() -> Trail { Trail {} }
 
 pub fn Trail.position(self) -> Int { @forgotten + @marks.size }
 
+pub spec fn Trail.size(self) -> Int { @marks.size }
+
 pub fn Trail.add_heading(edit self) { @marks.push_back(:heading) }
 
 pub fn Trail.add_tie(edit self) { @has_tie_at_end = true }
@@ -39,6 +41,11 @@ pub fn Trail.add_anchor(edit self, take anchor: Anchor) {
 
 // Says that no row before this position will ask for its surroundings.
 pub fn Trail.advance_to(edit self, position: Int) {
+  spec end = old @forgotten + old @size()
+  claim if position <= end {
+    @forgotten + @size() == end and @size() <= min(old @size(), end - position + reach)
+  }
+
   while @forgotten < position - reach {
     _ = @marks.pop_front()
     @forgotten += 1
