@@ -53,3 +53,39 @@ test "a label reads back as the same period" {
 }
 
 test "any text is read without a panic" (text: Text) { _ = read(text) }
+
+type Year = Int where 1800 <= it <= 2099
+type DayOfYear = Int where 0 <= it <= 364
+
+const months =
+  "enero febrero marzo abril mayo junio julio agosto septiembre octubre noviembre diciembre"
+
+test "any day is read as itself, and lies within its month, its year and its short form" (
+  year: Year,
+  nth: DayOfYear,
+) {
+  date = (Date.of(year, 1, 1) else panic("it's a year")).plus_days(nth) else panic("it's a day")
+  (month, day) = (date.month, date.day)
+  name = months.words().get(month - 1) else panic("it's a month")
+  for text in [
+    "{date}",
+    "{day}/{month}/{year}",
+    "{day} de {name} de {year}",
+    "{day}-{name[..3]}-{year}",
+    "{year}{month.zero_pad(2)}{day.zero_pad(2)}",
+    "{date} 23:59",
+  ] {
+    expect read(text) == Period { first: date, last: date }
+  }
+
+  for text in ["{year}", "{month}/{year}", "{name} {year}"] {
+    expect read(text) is some(period)
+      and period.first <= date <= period.last
+      and period.first.year == period.last.year
+  }
+
+  if year >= 1900 {
+    expect read("{day}/{month}/{(year % 100).zero_pad(2)}") is some(period)
+      and period.first <= date <= period.last
+  }
+}

@@ -34,3 +34,22 @@ test "without a state, a postal code that fits no candidate leaves the row to a 
   expect tagged("town,cp\nTepic,83000\n")
     .contains("Tepic,83000,,no match: the postal code is in Sonora,18017 Tepic (Nayarit)")
 }
+
+// Each state's INEGI number and usual abbreviation, and a postal code in its capital.
+const capitals = """
+  01 Ags. 20000, 02 B.C. 21000, 03 B.C.S. 23000, 04 Camp. 24000, 05 Coah. 25000, 06 Col. 28000,
+  07 Chis. 29000, 08 Chih. 31000, 09 CDMX 06000, 10 Dgo. 34000, 11 Gto. 36000, 12 Gro. 39000,
+  13 Hgo. 42000, 14 Jal. 44100, 15 Méx. 50000, 16 Mich. 58000, 17 Mor. 62000, 18 Nay. 63000,
+  19 N.L. 64000, 20 Oax. 68000, 21 Pue. 72000, 22 Qro. 76000, 23 Q.Roo 77000, 24 S.L.P. 78000,
+  25 Sin. 80000, 26 Son. 83000, 27 Tab. 86000, 28 Tamps. 87000, 29 Tlax. 90000, 30 Ver. 91000,
+  31 Yuc. 97000, 32 Zac. 98000
+  """
+
+test "a state's number, its abbreviation and its capital's postal code agree" {
+  for capital in capitals.split(',') {
+    [number, short, code] = capital.words().list() else panic("it has three words")
+    state = states.read(number) else panic("it's a state")
+    expect states.read(short) == state
+    expect read(code) is some(postal_code) and state_of(postal_code) == state
+  }
+}

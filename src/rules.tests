@@ -1,6 +1,7 @@
 // Checks the rules in NOTES.md on whole generated tables. The expected answers come from the tables
 // below, and the output is read with the csv library, so none of the program's code judges itself.
 import csv
+import sim
 import ./places { Place }
 import ./samples { tagged }
 
@@ -112,4 +113,50 @@ fn check_entry(entry: Entry, stated: Region?, code: Str, shortlist: Str) {
   if stated is some(region) and entry.name is :tonala | :tonela {
     expect code == "{region.prefix}1"
   }
+}
+
+// A cell as it's written. Juárez is tied, so the rows behind it have to wait.
+table Cell    | text: Str {
+  tied        | "Juarez"
+  coded       | " Altar "
+  empty       | ""
+  heading     | "SONORA"
+  latin1      | "Ru?z"
+  quoted      | "\"Naco\""
+  tricky      | "\"a,b;c|d\t\"\"e\"\"\r\nf\""
+  inner_quote | "5\" 007"
+}
+
+fn Cell.bytes(self) -> List<u8> { @text.bytes.replace("?", [0xed]) }
+
+test "every byte of every row comes out in its place, whatever the row's length" (
+  rows: List<List<Cell>>,
+) {
+  separator = sim.one_of([",", ";", "\t", "|"])
+  ending = sim.one_of(["\n", "\r\n", "\r"])
+  lines = rows.map(row => row.map(cell => cell.bytes()))
+  var input = concat(["town", separator, "note", ending])
+  for cells in lines { input += concat([cells.join(separator), ending]) }
+
+  output = tagged(input, places.load(list_file))
+  var rest = output[output.find_bytes(ending) else panic("it has a header")..][ending.size..]
+  for cells in lines {
+    var (before, after) = (List<u8>(), copy ending.bytes)
+    if not cells.join(separator).is_empty() {
+      before = concat([(cells + [[], []])[..2].join(separator), separator])
+      if cells.size > 2 {
+        after = concat([separator, cells[2..].join(separator), ending])
+      }
+    }
+
+    // The tag is what's between them, and is three cells on one line.
+    expect rest.starts_with(before)
+    end = rest[before.size..].find_bytes(after) else panic("the rest of the row is lost")
+    tag = rest[before.size..][..end].utf8_lossy()
+    expect csv.rows(tag, separator[0]).map(row => row.size)
+      == if before.is_empty() { [] } else { [3] }
+    rest = rest[before.size + end + after.size..]
+  }
+
+  expect rest.is_empty()
 }
