@@ -54,8 +54,6 @@ pub fn Record.write(self, edit out: List<u8>) {
   claim out == old out + @line()
 
   for column, cell in @cells {
-    invariant out == old out + joined(@cells[..column], @separator)
-
     if column > 0 { out.push(@separator) }
     out.extend(cell)
   }

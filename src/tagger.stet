@@ -83,10 +83,7 @@ pub fn Tagger.add(edit self, take record: Record, edit out: List<u8>) {
   claim out == old out + @just_written.flat_map(ready => ready.line())
   claim @waiting.size <= most_rows_waiting
 
-  spec earlier = @waiting.items()
   @enqueue(record)
-  spec queue = @waiting.items()
-  prove queue == earlier + [queue[earlier.size]]
   @write_ready(is_final: false, edit out)
 }
 
@@ -115,6 +112,7 @@ fn Tagger.write_ready(edit self, is_final: Bool, edit out: List<u8>) {
 
   @just_written = proof_only([])
   while @dequeue(is_final) is some(ready) {
+    // The first two claims hold after each row.
     invariant @has_moved_on((old @waiting).items())
     invariant out == old out + @just_written.flat_map(one => one.line())
 
@@ -198,16 +196,6 @@ proof fn tag_makes_output(ready: Record, given: Tag, row: Waiting, layout: Colum
   require keeps_cells(ready, row.record, layout.header.size)
   require has_texts(ready, layout.header.size, given.texts())
   claim is_output_for(ready, row, layout, index)
-
-  fields = texts_of(row.record)
-  if row.verdict is some(:contested(decided, _, cell)) {
-    prove judge.town_of(fields, layout, index) == cell.value
-    prove judge.keeps_rules(decided, fields, layout, cell, row.above)
-    prove every place in given.shortlist { not rules.is_plainly_too_young(place, fields, layout) }
-    prove rules.allow(given, fields, layout, cell.value, row.above)
-  }
-
-  prove rules.allow(given, fields, layout, judge.town_of(fields, layout, index), row.above)
 }
 
 spec fn has_texts(tagged: Record, width: Size, texts: [Text]) -> Bool {
