@@ -2,6 +2,7 @@
 //
 // A row comes straight out unless it's tied. Then it waits for the rows below it, and they wait
 // behind it.
+import ./columns { Columns }
 import ./contest { Contest, Scope }
 import ./judge { Judge, Settings, Verdict }
 import ./neighbors { Anchor }
@@ -11,7 +12,6 @@ import ./search { Index }
 import ./tag { Tag }
 import ./trail { Trail }
 import ./words
-import ./columns { Columns }
 
 // A tied row makes do with the neighbors that it has once this many rows have followed it.
 const most_rows_waiting = 10_000
@@ -204,25 +204,25 @@ spec fn has_texts(tagged: Record, width: Size, texts: [Text]) -> Bool {
   }
 }
 
-// A winner's code is given, and any other code is a finalist's. With no code, the shortlist has
-// them all.
 spec fn follows(given: Tag, verdict: Verdict) -> Bool {
   match verdict {
     :heading(remark) | :possible_heading(remark) | :skipped(remark) => given == remark
-    :contested(decided, _, _) => (if decided.winner() is some(chosen) {
-      given.code == chosen.place.code
-    })
-      and (every place in given.shortlist {
-        contest.age(place.founded, decided.facts.date) is not :too_young
-      })
-      and if given.code.is_empty() {
-        every one in decided.finalists { given.shortlist.has(one.place) }
-      } else {
-        any one in decided.finalists {
-          given.code == one.place.code
-            and contest.age(one.place.founded, decided.facts.date) is :old_enough
-        }
-      }
+    :contested(decided, _, _) => follows_contest(given, decided)
+  }
+}
+
+// A winner's code is given, and any other code is a finalist's. With no code, the shortlist has
+// them all.
+spec fn follows_contest(given: Tag, decided: Contest) -> Bool {
+  date = decided.facts.date
+  if decided.winner() is some(chosen) and given.code != chosen.place.code { return false }
+  if given.shortlist.any(place => contest.age(place.founded, date) is :too_young) { return false }
+  if given.code.is_empty() {
+    every one in decided.finalists { given.shortlist.has(one.place) }
+  } else {
+    any one in decided.finalists {
+      given.code == one.place.code and contest.age(one.place.founded, date) is :old_enough
+    }
   }
 }
 
