@@ -76,24 +76,54 @@ from.
 NOTES.md has the finer rules.
 
 ## What's proved and what's tested
-Proved, for any list and any row, once its fields have been read:
-- A code is never from another state than the one in the row's state column or after its town. If
-  the row states none, it's never from outside the states that the headings above allow.
+The proofs start at a row that has been split into cells, and end at the bytes that are handed over to
+be printed. They hold for any list and any row, but take it on trust that a field is read rightly as a
+town, a state, a date or a postal code. They say nothing of a run that crashes.
+
+**Rows**
+- Each row is written once, in the order that it came, with the cells that it had and with its own tag.
+- A row waits for 10,000 more at most, and none is left at the end. The number of neighbors and of
+  searches that are remembered has a fixed limit too, and a remembered search equals a new one.
+- Every tag has a reason.
+
+**Codes**
+- A row is decided by its own town, state, date and postal code, and by the headings above it.
+- A code is that of a listed place that was found for the row's town, by its name or an alias.
+- It's never from another state than the one in the row's state column or after its town. If the row
+  states none, it's never from outside the states that the headings above allow.
+- Its municipality wasn't founded after the row's date, whichever days a vague date stands for.
+- The best candidates all stay in the running unless they're too young. If just one does, and it's
+  surely old enough, the row gets its code. That leaves out headings, possible ones, and rows with
+  more fields than the header.
+- If several do, the row only gets a code if its neighbors point to one of them. They never do if
+  there are none, or if another in the same state matched by the same name in the same way.
+
+**Shortlists,** before they're cut to ten and put into words
+- A town without a code has all that stayed in the running on its shortlist.
+- No row's shortlist has a place that was plainly founded after its date.
+
+**Headings**
 - A row that's taken for a heading, or marked `heading or town`, has no code. The headings then
-  allow its state for the rows below, up to the next heading.
+  allow the state that it names for the rows below, up to the next heading.
+- A heading allows no other state, and one that can't be read allows none. Under a heading, a marked
+  row adds only its own. Other rows change nothing, except that a heading in the state column can end
+  when that column says something else.
 - While headings are on, a town field that's been read as a state's name is taken for a heading or
   marked as a possible one, unless its row states a state, or it matches a place that the headings
   allow.
 - A state's name that's spelled right never has a misspelled place among its candidates.
-- A code's municipality wasn't founded after the row's date, whichever days a vague date stands for.
-- The best candidates all stay in the running unless they're too young, and there's no code while
-  more than one does. Neighboring rows can only choose among them.
-- Every tag has a reason.
-- Rows leave the queue in the order that they joined it, with the cells that they had. A row waits
-  for 10,000 more at most, and none is left at the end.
 
-Only tested: reading fields, states and dates, recognizing headings and rows with no town, telling a
-total from a town of the same name, finding and ranking candidates, which candidate the neighbors
-choose, the shortlists, splitting and writing the table, and the code that connects the proved
-steps. Generated tables check the rules from input to output. A made-up table of 250,000 messy rows
-and 2,477 places takes about 5 seconds.
+**Only tested**
+- Reading the options and the list, finding the columns, splitting the table, writing its header, and
+  the loop that passes its rows on and prints them.
+- Reading fields, states, dates and postal codes, recognizing headings and rows with no town, and
+  telling a total from a town of the same name.
+- Finding and ranking candidates, which rows are neighbors, and which candidate they choose.
+- The words of a reason or a shortlist, quotes around them, and which lookalikes are offered.
+- Memory in bytes. test/memory.py checks that 450,000 rows of several kinds need no more than 50,000
+  do. **There's one exception:** the rows below a quote that opens a field and isn't closed are held in
+  memory until the next quote, or the table's end.
+
+Drawn lists and tables are compared with a plain model of the rules, with aliases, dates, postal codes
+and each option for headings. A made-up table of 250,000 messy rows and 2,477 places takes about 5
+seconds.
