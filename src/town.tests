@@ -44,3 +44,13 @@ test "a last word that may be a surname doesn't overrule a heading" {
     == ["no state: conflicting states", "13076", "13076"]
   expect outcomes("town\nTula Hidalgo\n") == ["13076"]
 }
+
+test "a misspelled name that ends like the row's state doesn't take the row out of that state" {
+  expect outcomes("town\n{each("Ocotepec Morelos", "Ocotepec Mor.")}\n")
+    == ["no match: not in Morelos; stated state"]
+}
+
+test "it may, if the state column or the heading says that the last word is no state" {
+  expect outcomes("town,state\nAcatepec Morelos,Edomex\n") == ["15033"]
+  expect outcomes("town\nEDOMEX\nAcatepec Morelos\n")[1] == "15033"
+}
