@@ -54,3 +54,50 @@ test "it may, if the state column or the heading says that the last word is no s
   expect outcomes("town,state\nAcatepec Morelos,Edomex\n") == ["15033"]
   expect outcomes("town\nEDOMEX\nAcatepec Morelos\n")[1] == "15033"
 }
+
+// No two of these sound alike, and the first three are within a typo or two of each other.
+table Stem | text: Str {
+  ecatepec | "Ecatepec"
+  ocotepec | "Ocotepec"
+  acatepec | "Acatepec"
+  miguel   | "Miguel"
+}
+
+table Region | state: State | short: Str {
+  morelos    | :morelos     | "Mor."
+  hidalgo    | :hidalgo     | "Hgo."
+  tlaxcala   | :tlaxcala    | "Tlax"
+}
+
+// A place that may be named after a state, whichever one it's in.
+data Namesake { stem: Stem, named_after: Region?, has_de: Bool, region: Region }
+
+fn Namesake.name(self) -> Text {
+  honored = @named_after else return @stem.text
+  "{@stem.text} {if @has_de { "de " } else { "" }}{honored.state.title}"
+}
+
+// Returns the row's place. `above` is the heading over it.
+fn place_of(text: Str, above: Region?, drawn: [Namesake]) -> Namesake? {
+  listed = List.filled_by(drawn.size, at => {
+    Place { code: "{at}", name: drawn[at].name(), state: drawn[at].region.state }
+  })
+
+  heading = if above is some(region) { "Estado de {region.state.title}" } else { "" }
+  outcome = outcomes("town\n{heading}\n{text}\n", listed).last() else panic("it has a row")
+  drawn[try outcome.to_int()]
+}
+
+test "only a name that's spelled right, or a heading, takes a row out of the state that it ends in" (
+  drawn: [Namesake; 4],
+  stem: Stem,
+  ending: Region,
+  is_short: Bool,
+  above: Region?,
+) {
+  text = "{stem.text} {if is_short { ending.short } else { ending.state.title }}"
+  place = place_of(text, above, drawn) else return
+  expect place.region == ending
+    or place.region == above
+    or (place.stem == stem and place.named_after == ending)
+}
