@@ -9,6 +9,10 @@ import ./states { State }
 // The states that a row's place may be in.
 pub type Scope = anywhere | within(List<State>)
 
+pub fn Scope.allows(self, state: State) -> Bool {
+  if self is :within(allowed) { allowed.has(state) } else { true }
+}
+
 pub type RowDate = undated | during(Period) | unreadable
 
 // What a row says, apart from its town.

@@ -158,9 +158,7 @@ fn Headings.classify_record(self, row: [Text], layout: Columns, found: read Town
 }
 
 fn Headings.could_be_town(self, cell: Town) -> Bool {
-  cell.candidates.any(one => {
-    if @scope is :within(allowed) { allowed.has(one.place.state) } else { true }
-  })
+  cell.candidates.any(one => @scope.allows(one.place.state))
 }
 
 fn Headings.judge_by_style(self, state: State, in_capitals: Bool, layout: Columns) -> Line {

@@ -202,7 +202,13 @@ fn scope_of(state_field: Text?, found: Town, heading: Scope) -> (Scope, Basis) {
     result.0 is :within(allowed) and every state in allowed { state == stated }
   }
 
-  claim if state_field is none and found.stated_state is none { result.0 == heading }
+  claim if state_field is none and found.stated_state is none {
+    if found.likely_state is some(likely) and heading.allows(likely) {
+      result.0 == :within([likely])
+    } else {
+      result.0 == heading
+    }
+  }
 
   if state_field is some(text) {
     state = states.read(text) else return (:within([]), :unreadable)
@@ -214,6 +220,10 @@ fn scope_of(state_field: Text?, found: Town, heading: Scope) -> (Scope, Basis) {
     // Under OAXACA, "San Pedro Hidalgo" is as likely a village there as a town in Hidalgo.
     is_contradicted = found.may_be_surname and heading is :within(above) and not above.has(state)
     return if is_contradicted { (:within([]), :conflicting) } else { (:within([state]), :stated) }
+  }
+
+  if found.likely_state is some(state) and heading.allows(state) {
+    return (:within([state]), :stated)
   }
 
   match heading {

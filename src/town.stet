@@ -10,6 +10,7 @@ pub data Town {
   key: Text,  // The name, without its state, as plain words.
   stated_state: State?,
   may_be_surname: Bool = false,  // The state may be the end of a village's name.
+  likely_state: State? = none,   // It ends in this state, unless it's a misspelled name.
   as_state: State? = none,       // The whole cell can be read as this state's name.
   candidates: List<Candidate>,
   lookalikes: List<Frozen<Place>>,
@@ -65,7 +66,12 @@ fn read_name(text: Str, written: [Word], index: Index) -> Town {
   if namesakes.any(candidate => candidate.likeness.distance() == 0) { return whole }
   split = look_up(written[..name_size], state, index)
   is_in_state = split.candidates.any(candidate => candidate.place.state == state)
-  if not is_in_state and not namesakes.is_empty() { return whole }
+  if not is_in_state and not namesakes.is_empty() {
+    // "Ocotepec Morelos" is a village in Morelos, though it's two typos from Ecatepec de Morelos.
+    has_typos = namesakes.all(candidate => candidate.likeness.typos is some(1..))
+    return if has_typos { Town { ..whole, likely_state: state } } else { whole }
+  }
+
   Town { ..split, may_be_surname: last_words is "guerrero" | "hidalgo" | "morelos" }
 }
 
