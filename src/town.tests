@@ -101,3 +101,9 @@ test "only a name that's spelled right, or a heading, takes a row out of the sta
     or place.region == above
     or (place.stem == stem and place.named_after == ending)
 }
+
+test "a shortened name keeps a last word that's a state's, as the whole name would" {
+  name = "Dolores Hidalgo Cuna de la Independencia Nacional"
+  listed = [Place { code: "11014", name, state: :guanajuato }]
+  expect outcomes("town,state\nDolores Hidalgo,Gto.\nDolores Hgo.,\n", listed) == ["11014", "11014"]
+}
