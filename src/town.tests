@@ -107,3 +107,13 @@ test "a shortened name keeps a last word that's a state's, as the whole name wou
   listed = [Place { code: "11014", name, state: :guanajuato }]
   expect outcomes("town,state\nDolores Hidalgo,Gto.\nDolores Hgo.,\n", listed) == ["11014", "11014"]
 }
+
+test "a name that's cut off after a state's name, wherever that is in it, finds its place" (
+  place: Namesake,
+) {
+  honored = place.named_after else return
+  name = "{place.name()}{each("", " Cuna de la Independencia", " Viejo")}"
+  listed = [Place { code: "1", name, state: place.region.state }]
+  text = "{place.stem.text} {each(honored.state.title, honored.short)}"
+  expect outcomes("town,state\n{text},\n{text},{place.region.short}\n", listed) == ["1", "1"]
+}
