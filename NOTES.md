@@ -39,7 +39,7 @@
 
 **States**
 - A row's own state outranks a heading, which then goes on. But under another state's heading, a bare last word "Hidalgo", "Guerrero" or "Morelos" may be a surname, so the row gets no code.
-- A listed name may end like a state, as Miguel Hidalgo does. If the town only fits it with a typo, as "Ocotepec Morelos" fits Ecatepec de Morelos, the last word is its state, unless the state column or the heading has another.
+- A listed name may have a state's in it, as Miguel Hidalgo does. If the town only fits it with a typo, as "Ocotepec Morelos" fits Ecatepec de Morelos, the last word is its state, unless the state column or the heading has another.
 - An exact name elsewhere never overrules a stated state. It only goes on the shortlist.
 - A row gets no code if its state can't be read, or its state column contradicts its town field.
 - "México" is the Estado de México, unless it follows another state.

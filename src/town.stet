@@ -56,11 +56,12 @@ fn read_name(text: Str, written: [Word], index: Index) -> Town {
   whole = look_up(written, none, index)
   (name_size, state) = state_in_last_words(written) else return whole
 
-  // The last word of "Vicente Guerrero" is no state, but that of "Iguala Guerrero" is.
+  // The last word of "Vicente Guerrero" is no state, but that of "Iguala Guerrero" is. The listed
+  // name may go on after it, as Dolores Hidalgo's does, or be one word, as Montemorelos is.
   last_words = words.join(written[name_size..], " ")
   namesakes = whole.candidates.filter(candidate => {
-    candidate.listed_key.ends_with(last_words)
-      or candidate.listed_key.ends_with(words.key(state.title))
+    spaced = "{candidate.listed_key} "
+    spaced.contains("{last_words} ") or spaced.contains("{words.key(state.title)} ")
   })
 
   if namesakes.any(candidate => candidate.likeness.distance() == 0) { return whole }
