@@ -54,3 +54,13 @@ test "a town that's named like a state doesn't capture a plain list" {
   expect brief("town\nTepic\nChihuahua\nMexicali\n") == "18017, heading or town, 02002"
   expect brief("town,n\nChihuahua,1\nMexicali,2\n") == "08019, 02002"
 }
+
+test "a heading in the state column goes on past a total, a repeated header or a garbled record" {
+  between = each("Total,,5", "SUBTOTAL ESTATAL,N/D,5", "state,town,n", "Chps.,Palenque,1")
+  expect outcomes("state,town,n\nChiapas,,\n{between}\n,Tonila,1\n")[2] == "07097"
+}
+
+test "other text in its column, with no town, may be the next heading" {
+  expect brief("state,town,n\nChiapas,,\n{each("Chps.", "Total Jalisco")},,5\n,Tonila,1\n")
+    == "heading, unreadable heading, no state"
+}
