@@ -46,11 +46,12 @@ pub fn Headings.read(edit self, row: [Text], layout: Columns, found: read Town?)
     @scope is :within(after) and (after == before or after == before + [state])
   }
 
-  // A record only ends a heading that was in the state column, by saying something else there.
+  // A record only ends a heading that was in the state column, by naming another state there.
   claim if result is :ordinary and @scope != old @scope {
     old @is_from_state_column
       and layout.field(row, :state) is some(text)
-      and if old @scope is :within([own, ..]) { states.read(text) != own }
+      and states.read(text) is some(stated)
+      and if old @scope is :within([own, ..]) { stated != own }
   }
 
   // A heading is in the state column only if that's filled, or is the town column too.

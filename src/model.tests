@@ -94,7 +94,9 @@ fn kinds_of(row: Row, drawn: Drawn, above: Above) -> List<Kind> {
   is_alone = row.extras is none or drawn.mode is :totals
   match (row.town, row.in_state_column()) {
     (none, some(:region(region))) if is_alone => [:heading(region)]
-    (none, some(:garbled)) if row.extras is none => [:unreadable_heading]
+    (none, some(:garbled)) if row.extras is none or above.is_in_state_column => [
+      :unreadable_heading,
+    ]
     (some(town), none) if row.state_after_town() is none and town.names is some(region) => {
       fits_town = matches_of(town, drawn.places).any(one => above.allows(one.place.region))
       match (fits_town, is_alone) {
@@ -114,10 +116,9 @@ fn Above.after(self, row: Row, kind: Kind) -> Above {
     :unreadable_heading => Above { regions: [], is_in_state_column: true }
     :marked(region) => Above { ..self, regions: @regions.map(regions => regions + [region]) }
     :no_town | :town(_) => {
-      stated = row.in_state_column() else return self
-      is_same = stated is :region(region) and @regions is some([own, ..]) and own == region
-      is_divider = row.town == :divider and stated is :garbled
-      if @is_in_state_column and not is_same and not is_divider { Above {} } else { self }
+      some(:region(stated)) = row.in_state_column() else return self
+      is_same = @regions is some([own, ..]) and own == stated
+      if @is_in_state_column and not is_same { Above {} } else { self }
     }
   }
 }
