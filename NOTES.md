@@ -47,7 +47,7 @@
 - Before any heading, such a name is a heading if it opens the table in capitals, or if it's the first town to lack the table's other fields. Otherwise it's marked, and restricts nothing.
 - With `--heading-totals`, a row with a state's name in its town or its state field, and nothing in the other, is judged as if the name were alone in it. If it's a town, its date and postal code count.
 - Without that option, a row with other fields filled, no stated state and just a state's name as its town is that town if the name matches a place that the headings allow. Otherwise it's marked `heading or town`, unless `--no-headings` is given.
-- A heading in the state column ends when that column names another state, or has text that isn't a state, such as "Total".
+- A heading in the state column ends when that column names another state. Text there that isn't a state, in a row with no town, is a heading that can't be read, unless it's a label such as "Total" or "Nacional" with other fields beside it.
 - Below a heading that can't be read, such as "Estado de Snra.", only rows with their own state get codes, until a row is marked `heading or town`. Then that row's state is allowed.
 
 **Spelling**

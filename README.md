@@ -107,7 +107,7 @@ town, a state, a date or a postal code. They say nothing of a run that crashes.
   allow the state that it names for the rows below, up to the next heading.
 - A heading allows no other state, and one that can't be read allows none. Under a heading, a marked
   row adds only its own. Other rows change nothing, except that a heading in the state column can end
-  when that column says something else.
+  when that column names another state.
 - While headings are on, a town field that's been read as a state's name is taken for a heading or
   marked as a possible one, unless its row states a state, or it matches a place that the headings
   allow.

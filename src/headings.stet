@@ -116,15 +116,22 @@ fn only_filled_column(row: [Text]) -> Size? {
 }
 
 // If headings have totals, a state's name counts as alone in its row when it's in the town or the
-// state column, and the other one is empty.
+// state column, and the other one is empty. So does text that can't be read, in the column that the
+// last heading was in, since it may be the next one.
 fn Headings.column_beside_totals(self, row: [Text], layout: Columns, found: read Town?) -> Size? {
-  if not @have_totals { return none }
   if layout.field(row, :state) is some(text) {
-    is_alone = layout.field(row, :town) is none and states.read(text) is not none
-    return if is_alone { layout.position(:state) } else { none }
+    if layout.field(row, :town) is not none or labels_total(text) { return none }
+    is_heading = if states.read(text) is none { @is_from_state_column } else { @have_totals }
+    return if is_heading { layout.position(:state) } else { none }
   }
 
-  if found?.as_state is not none { layout.position(:town) } else { none }
+  if @have_totals and found?.as_state is not none { layout.position(:town) } else { none }
+}
+
+fn labels_total(text: Str) -> Bool {
+  words.split(text).all(word => {
+    word.text is "total" | "totales" | "subtotal" | "suma" | "nacional" | "estatal" | "general"
+  })
 }
 
 fn is_in_capitals(text: Str) -> Bool { not text.chars.any(unicode.is_lower) }
@@ -179,26 +186,21 @@ fn Headings.judge_by_style(self, state: State, in_capitals: Bool, layout: Column
 }
 
 fn Headings.note_ordinary(edit self, row: [Text], layout: Columns, has_town: Bool, is_bare: Bool) {
-  if layout.field(row, :town) is some(name) {
-    if has_town {
-      @town_in_capitals = is_in_capitals(name)
-      if is_bare { @has_seen_bare_town = true }
-    } else if states.read(layout.field(row, :state) else "") is none {
-      return  // A heading goes on past a divider, even "Nacional,Nacional".
-    }
+  if has_town and layout.field(row, :town) is some(name) {
+    @town_in_capitals = is_in_capitals(name)
+    if is_bare { @has_seen_bare_town = true }
   }
 
-  // A heading in the state column lasts until that column says something else. It may only have
+  // A heading in the state column lasts until that column names another state. It may only have
   // been a record that lacked its town.
-  if @is_from_state_column and layout.field(row, :state) is some(text) {
-    if not names_heading(text, @scope) {
-      @scope = :anywhere
-      @is_from_state_column = false
-    }
+  if @is_from_state_column
+      and layout.field(row, :state) is some(text)
+      and states.read(text) is some(state)
+      and not is_headed_by(@scope, state) {
+    @scope = :anywhere
+    @is_from_state_column = false
   }
 }
 
 // A heading's own state is the first in its scope. Those of possible headings come after it.
-fn names_heading(text: Str, scope: Scope) -> Bool {
-  scope is :within([own, ..]) and states.read(text) == own
-}
+fn is_headed_by(scope: Scope, state: State) -> Bool { scope is :within([own, ..]) and own == state }
