@@ -247,3 +247,21 @@ test "with the option, every town gets its code, and no total gets one" (section
   expect output.size == known.size
   for at, row in known { expect output[at].starts_with("{row.line},{row.code},") }
 }
+
+test "with the option, a total that can't be read ends the heading above it" {
+  garbled = each(",Estado de Chps.,5", "Chps.,,5")
+  expect rows(
+    "entidad,municipio,casos\n,JALISCO,3\n{garbled}\n,Tonalá,5\n",
+    settings: with_totals,
+  )[1..]
+    == [
+      "{garbled},,unreadable heading,",
+      ",Tonalá,5,,no state: unreadable heading,07097 Tonala (Chiapas) | 14101 Tonala (Jalisco)",
+    ]
+}
+
+test "with the option, a repeated header is no heading, though it begins like one" {
+  header = "Entidad y municipio,casos"
+  expect rows("{header}\nJALISCO,3\n{header}\nTonalá,3\n", settings: with_totals)[2]
+    .contains(",14101,")
+}
