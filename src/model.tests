@@ -94,9 +94,7 @@ fn kinds_of(row: Row, drawn: Drawn, above: Above) -> List<Kind> {
   is_alone = row.extras is none or drawn.mode is :totals
   match (row.town, row.in_state_column()) {
     (none, some(:region(region))) if is_alone => [:heading(region)]
-    (none, some(:garbled)) if row.extras is none or above.is_in_state_column => [
-      :unreadable_heading,
-    ]
+    (none, some(:garbled)) if is_alone or above.is_in_state_column => [:unreadable_heading]
     (some(town), none) if row.state_after_town() is none and town.names is some(region) => {
       fits_town = matches_of(town, drawn.places).any(one => above.allows(one.place.region))
       match (fits_town, is_alone) {

@@ -265,3 +265,26 @@ test "with the option, a repeated header is no heading, though it begins like on
   expect rows("{header}\nJALISCO,3\n{header}\nTonalá,3\n", settings: with_totals)[2]
     .contains(",14101,")
 }
+
+// The state and the town field of a row that may have a figure.
+table Named      | text: Str {
+  jalisco        | ",JALISCO"
+  chihuahua      | ",Chihuahua"
+  garbled        | ",Edo. de Chps."
+  chiapas_column | "Chiapas,"
+  garbled_column | "Chps.,"
+  tonala         | ",Tonalá"
+  stated         | "Chihuahua,Juárez"
+}
+
+test "with the option, a figure on a heading changes no row's tag, even if it can't be read" (
+  named: List<Named>,
+) {
+  tags = ["", "5"].map(figure => {
+    lines = named.map(row => "{row.text},{if row is :tonala | :stated { "1" } else { figure }}")
+    rows("entidad,municipio,casos\n{lines.join("\n")}", settings: with_totals)
+      .map(line => line.split(',').list()[3..].join(","))
+  })
+
+  expect tags[0] == tags[1]
+}
