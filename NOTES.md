@@ -8,8 +8,8 @@
   `--heading-totals` is given. So a heading in the town column goes on past it. Should it be one?
 - A state's name beside figures is read as a lone heading is: it may be abbreviated, numbered or one
   letter off. Should a total have to be spelled right?
-- A label that can't be read, as in "Estado de Snra.,120", isn't a state's name, so the heading above
-  it goes on, even with `--heading-totals`. Should it end that heading, as it does without the figure?
+- Without `--heading-totals`, "Estado de Snra.,120" is a town with no match, so the heading above it
+  goes on. Should it end that heading, as it does with the option or without the figure?
 - "Jalisco,A" under a heading in the state column is a section's letter, which a heading goes on past,
   but it also names another state. It ends the heading, since a wrong code is worse than an empty one.
 
@@ -45,7 +45,7 @@
 - "México" is the Estado de México, unless it follows another state.
 - A lone state name that's also a town in the current state is told apart by the table's use of capitals. Failing that, it's marked `heading or town`, and the rows below may be in either state.
 - Before any heading, such a name is a heading if it opens the table in capitals, or if it's the first town to lack the table's other fields. Otherwise it's marked, and restricts nothing.
-- With `--heading-totals`, a row with a state's name in its town or its state field, and nothing in the other, is judged as if the name were alone in it. If it's a town, its date and postal code count.
+- With `--heading-totals`, a row with a state's name in its town or its state field, and nothing in the other, is judged as if the name were alone in it. So is one with a heading that can't be read, apart from a label such as "Total" and a repeat of the header. If it's a town, its date and postal code count.
 - Without that option, a row with other fields filled, no stated state and just a state's name as its town is that town if the name matches a place that the headings allow. Otherwise it's marked `heading or town`, unless `--no-headings` is given.
 - A heading in the state column ends when that column names another state. Text there that isn't a state, in a row with no town, is a heading that can't be read, unless it's a label such as "Total" or "Nacional" with other fields beside it.
 - Below a heading that can't be read, such as "Estado de Snra.", only rows with their own state get codes, until a row is marked `heading or town`. Then that row's state is allowed.

@@ -115,18 +115,25 @@ fn only_filled_column(row: [Text]) -> Size? {
   }
 }
 
-// If headings have totals, a state's name counts as alone in its row when it's in the town or the
-// state column, and the other one is empty. So does text that can't be read, in the column that the
-// last heading was in, since it may be the next one.
+// If headings have totals, what may be one counts as alone in its row when it's in the town or the
+// state column, and the other one is empty. Even if they don't, so does text that can't be read in
+// the state column below a heading there, since it may be the next one.
 fn Headings.column_beside_totals(self, row: [Text], layout: Columns, found: read Town?) -> Size? {
   if layout.field(row, :state) is some(text) {
     if layout.field(row, :town) is not none or labels_total(text) { return none }
-    is_heading = if states.read(text) is none { @is_from_state_column } else { @have_totals }
+    is_heading = @have_totals or (@is_from_state_column and states.read(text) is none)
     return if is_heading { layout.position(:state) } else { none }
   }
 
-  if @have_totals and found?.as_state is not none { layout.position(:town) } else { none }
+  if not @have_totals { return none }
+
+  // A page's header, such as "Entidad y municipio", may be repeated among the rows.
+  name = try layout.field(row, :town)
+  is_heading = found?.as_state is not none or (has_state_label(name) and row != layout.header)
+  if is_heading { layout.position(:town) } else { none }
 }
+
+fn has_state_label(text: Str) -> Bool { states.after_label(words.split(text)) is not none }
 
 fn labels_total(text: Str) -> Bool {
   words.split(text).all(word => {
@@ -144,14 +151,12 @@ fn Headings.classify(self, text: Str, column: Size, layout: Columns, found: read
 
   in_state_column = layout.position(:state) == column
   if words.says_nothing(text) { return :ordinary }
-  written = words.split(text)
-  is_number = written.all(word => word.text.to_int() is not none)
+  is_number = words.split(text).all(word => word.text.to_int() is not none)
   if is_number and not in_state_column { return :ordinary }
 
   // A heading that can't be read still ends the one before it.
   state = states.read(text) else {
-    is_labeled = states.after_label(written) is not none
-    return if in_state_column or is_labeled { :unreadable_heading } else { :ordinary }
+    return if in_state_column or has_state_label(text) { :unreadable_heading } else { :ordinary }
   }
 
   if found is none { :heading(state) } else { :ordinary }
