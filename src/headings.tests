@@ -64,3 +64,18 @@ test "other text in its column, with no town, may be the next heading" {
   expect brief("state,town,n\nChiapas,,\n{each("Chps.", "Total Jalisco")},,5\n,Tonila,1\n")
     == "heading, unreadable heading, no state"
 }
+
+test "a heading's number needn't be INEGI's, or come first" {
+  heading = each("5. Chiapas", "VII.- CHIAPAS", "Chiapas (07)")
+  expect brief("town,n\nJALISCO,\n{heading},\nTonala,1\n") == "heading, heading, 07097"
+}
+
+test "a state's number is a heading as a data frame writes it" {
+  expect brief("state,town\n7.0,\n,Tonala\n") == "heading, 07097"
+}
+
+test "a town with its code or a street number is no heading" {
+  expect brief(
+    "town,n\nJALISCO,\n{each("05012 Guerrero", "019 Morelos", "Morelos 25")},\nTonala,1\n"
+  ).ends_with(", 14101")
+}
