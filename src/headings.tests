@@ -1,3 +1,4 @@
+import ./places { Place }
 import ./samples { outcomes, tagged }
 
 fn brief(input: Str) -> Text { outcomes(input).map(text => text.cut(':').0).join(", ") }
@@ -78,4 +79,33 @@ test "a town with its code or a street number is no heading" {
   expect brief(
     "town,n\nJALISCO,\n{each("05012 Guerrero", "019 Morelos", "Morelos 25")},\nTonala,1\n"
   ).ends_with(", 14101")
+}
+
+type Ordinal = Int where 1 <= it <= 32
+
+fn roman(number: Ordinal) -> Text {
+  "X".repeat(number / 10)
+    + ["", "I", "II", "III", "IV", "V", "VI", "VII", "VIII", "IX"][number % 10]
+}
+
+test "any state is a heading in any column, however the table numbers it" (
+  state: State,
+  ordinal: Ordinal,
+) {
+  (name, inegi) = (state.title, Int(state) + 1)
+  listed = [Place { code: "1", name: "Tonala", state }]
+  var lines: List<Text> = [",{inegi},", ",{inegi}.0,"]
+  for text in [
+    "{ordinal}. {name}",
+    "{ordinal.zero_pad(2)} {name}",
+    "{roman(ordinal)}.- {name}",
+    "{name} ({inegi.zero_pad(2)})",
+  ] {
+    lines += ["{text},,", ",{text},", ",,{text}"]
+  }
+
+  for line in lines {
+    expect outcomes("town,state,n\nEstado de Snra.,,\n{line}\nTonala,,1\n", listed)[1..]
+      == ["heading: {name}", "1"]
+  }
 }
