@@ -43,6 +43,7 @@
 - An exact name elsewhere never overrules a stated state. It only goes on the shortlist.
 - A row gets no code if its state can't be read, or its state column contradicts its town field.
 - "México" is the Estado de México, unless it follows another state.
+- A heading may have any number of up to two digits or a Roman one before its state, or INEGI's after it.
 - A lone state name that's also a town in the current state is told apart by the table's use of capitals. Failing that, it's marked `heading or town`, and the rows below may be in either state.
 - Before any heading, such a name is a heading if it opens the table in capitals, or if it's the first town to lack the table's other fields. Otherwise it's marked, and restricts nothing.
 - With `--heading-totals`, a row with a state's name in its town or its state field, and nothing in the other, is judged as if the name were alone in it. So is one with a heading that can't be read, apart from a label such as "Total" and a repeat of the header. If it's a town, its date and postal code count.

@@ -84,9 +84,7 @@ pub fn Columns.position(self, role: Role) -> Size? { @by_role.get(role) }
 pub fn Columns.field(self, row: [Text], role: Role) -> Text? {
   text = try row.get(try @position(role))
   if words.says_nothing(text) { return none }
-
-  // Data frames write a column of whole numbers as 2020.0 if it has gaps.
-  text.trim().trim_suffix(".0")
+  words.without_point_zero(text)
 }
 
 // Returns whether there are columns, such as dates or figures, that a record would usually fill.

@@ -68,7 +68,7 @@ pub fn Headings.read(edit self, row: [Text], layout: Columns, found: read Town?)
 
   // A heading's state is one that its row names.
   claim if result is :heading(state) | :heading_or_town(state) {
-    found?.as_state == state or any text in row { states.read(text) == state }
+    found?.as_state == state or any text in row { states.read_heading(text) == state }
   }
 
   // A state's name isn't passed over unless its row states a state, or it fits a town that's
@@ -155,7 +155,7 @@ fn Headings.classify(self, text: Str, column: Size, layout: Columns, found: read
   if is_number and not in_state_column { return :ordinary }
 
   // A heading that can't be read still ends the one before it.
-  state = states.read(text) else {
+  state = states.read_heading(text) else {
     return if in_state_column or has_state_label(text) { :unreadable_heading } else { :ordinary }
   }
 

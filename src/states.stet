@@ -85,3 +85,18 @@ pub fn read(text: Str) -> State? {
   state = try State.all.get(number - 1)
   if written.size == 1 or roughly_named(written[1..]) == state { state } else { none }
 }
+
+// Like `read`, but a heading may have the table's own number before it, as in "5. Chiapas" or "VII.
+// Chiapas", or INEGI's after it.
+pub fn read_heading(text: Str) -> State? {
+  if read(words.without_point_zero(text)) is some(state) { return state }
+  written = words.split(text)
+  if is_ordinal((try written.first()).text) { return roughly_named(written[1..]) }
+  state = try roughly_named(written[..written.size - 1])
+  if written[written.size - 1].text.to_int() == Int(state) + 1 { state } else { none }
+}
+
+// A longer number is likelier a town's code, as in "019 Morelos".
+fn is_ordinal(word: Str) -> Bool {
+  (word.size <= 2 and word.to_int() is not none) or word.bytes.all(byte => byte is 'i' | 'v' | 'x')
+}

@@ -45,7 +45,7 @@ pub fn read(text: Str, index: Index) -> Town {
     // A lone number is no state here, and Xalisco is a town and not a misspelled Jalisco.
     is_number = written.all(word => word.text.to_int() is not none)
     is_listed = found.candidates.any(one => one.likeness.distance() == 0)
-    if not is_number and not is_listed { found.as_state = states.read(text) }
+    if not is_number and not is_listed { found.as_state = states.read_heading(text) }
   }
 
   found

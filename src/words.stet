@@ -46,6 +46,9 @@ const placeholders: Set<Text> = Set.of([
 // Returns whether a cell is empty, or only says that its value is unknown.
 pub fn says_nothing(text: Str) -> Bool { placeholders.has(key(text)) }
 
+// Data frames write a column of whole numbers as 2020.0 if it has gaps.
+pub fn without_point_zero(text: Str) -> Str { text.trim().trim_suffix(".0") }
+
 // Drops the accents and keeps the case. ASCII reads the same in every encoding that a table may
 // have, so this is how names are written into one.
 pub fn to_ascii(text: Str) -> Text {
