@@ -34,3 +34,8 @@ test "a whole number may end in .0" {
   expect outcomes("town,state,year,cp\nTuxtla,7.0,,29000.0\nEmiliano Zapata,,2005.0,\n")
     == ["07101", "17008"]
 }
+
+test "a state that an unquoted comma split from its town isn't lost when the last field is empty" {
+  expect tagged("town,n,note\nTonila, Chis.,2,\n").utf8_lossy().lines()[1]
+    == "Tonila, Chis.,2,,too many fields,,"
+}
