@@ -39,3 +39,18 @@ test "a state that an unquoted comma split from its town isn't lost when the las
   expect tagged("town,n,note\nTonila, Chis.,2,\n").utf8_lossy().lines()[1]
     == "Tonila, Chis.,2,,too many fields,,"
 }
+
+test "a town that's split from its state gets no code, whichever other fields are filled" (
+  state: State,
+  is_filled: [Bool; 3],
+) {
+  [id, number, note] = is_filled.map(has_text => if has_text { "1" } else { "" }) else return
+  for name in [state.title] + state.other_names.split(',').list() {
+    expect tagged("id,town,n,note\n{id},Tepic, {name},{number},{note}\n")
+      .contains(",,too many fields,")
+  }
+
+  // A trailing comma does no harm, even if the state's own column is next to the town's.
+  expect tagged("id,town,n,note\n{id},Tepic,{number},{note},\n").contains(",18017,")
+  expect tagged("id,town,state,note\n{id},Tepic,Nay.,{note},\n").contains(",18017,")
+}
