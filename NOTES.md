@@ -30,7 +30,7 @@
 ## Other rules
 **Fields**
 - The added cells have no accents, so they suit the table's encoding, whichever it is.
-- A short row is filled up with empty fields. A long row's extra fields move behind the tag, and unless they're empty, it gets no code. Blank lines go through untagged.
+- A short row is filled up with empty fields. A long row's extra fields move behind the tag, and unless they're empty, it gets no code. Nor does it if a state is in the field after its town, and that isn't the state column. Blank lines go through untagged.
 - A quote that opens a field and isn't properly closed is taken as text, and that field is written in quotes. The rows below it are held until the next quote or the table's end shows this.
 - "N/D", "s/f", "No especificado" and the like count as empty.
 - A town field that's just "Nacional" or one letter gets `no town`, whatever its case, accents and punctuation. A heading goes on past it, and it says nothing about how the table writes its towns.

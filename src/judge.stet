@@ -10,6 +10,7 @@ import ./search { Index }
 import ./states { State }
 import ./tag { Basis, Tag }
 import ./town { Town }
+import ./words
 
 // Tables repeat their towns, so searches are remembered. This bounds the memory that it takes.
 const remembered_towns = 20_000
@@ -159,12 +160,7 @@ fn judge_record(row: [Text], layout: Columns, searched: Frozen<Town>?, above: Sc
   claim result is :contested(_, _, _) | :skipped(_)
   claim is_verdict_for(result, row, layout, searched?.value, above)
 
-  // A separator inside a field has probably moved the others out of their columns.
-  width = layout.header.size
-  if row.size > width and row[width..].any(text => not text.is_blank()) {
-    return :skipped(Tag.remark("too many fields"))
-  }
-
+  if has_split_field(row, layout) { return :skipped(Tag.remark("too many fields")) }
   found = searched else return :skipped(Tag.remark("no town"))
   (scope, basis) = scope_of(layout.field(row, :state), found, above)
   facts = Facts {
@@ -174,6 +170,18 @@ fn judge_record(row: [Text], layout: Columns, searched: Frozen<Town>?, above: Sc
   }
 
   :contested(Contest(found.candidates, facts), basis, found)
+}
+
+// Returns whether a separator inside a field has probably moved the others out of their columns.
+// Empty extra fields may only be trailing separators, unless a state seems cut off from its town.
+fn has_split_field(row: [Text], layout: Columns) -> Bool {
+  claim if result { row.size > layout.header.size }
+
+  width = layout.header.size
+  if row.size <= width { return false }
+  if row[width..].any(text => not text.is_blank()) { return true }
+  next = (layout.position(:town) else panic("every table has a town column")) + 1
+  layout.position(:state) != next and states.roughly_named(words.split(row[next])) is not none
 }
 
 fn Judge.search(edit self, text: Str) -> Frozen<Town>? {
