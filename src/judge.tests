@@ -54,3 +54,8 @@ test "a town that's split from its state gets no code, whichever other fields ar
   expect tagged("id,town,n,note\n{id},Tepic,{number},{note},\n").contains(",18017,")
   expect tagged("id,town,state,note\n{id},Tepic,Nay.,{note},\n").contains(",18017,")
 }
+
+test "a date that's only a bound doesn't show that a place existed" {
+  expect outcomes("town,fecha\nSan Quintin,{each("<2021", "antes de 2021")}\n")[0]
+    .starts_with("unreadable date")
+}
