@@ -89,3 +89,9 @@ test "any day is read as itself, and lies within its month, its year and its sho
       and period.first <= date <= period.last
   }
 }
+
+test "no date is read as itself if a sign makes it a bound" (year: Year) {
+  date = each("{year}", "{year}-03", "5/3/{year}", "marzo de {year}", "{year}-03-05 10:00")
+  sign = each("<", "<=", "≤", ">", ">=", "≥")
+  for text in ["{sign}{date}", "{sign} {date}", "{date}{sign}"] { expect read(text) is none }
+}
