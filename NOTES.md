@@ -35,7 +35,7 @@
 - "N/D", "s/f", "No especificado" and the like count as empty.
 - A town field that's just "Nacional" or one letter gets `no town`, whatever its case, accents and punctuation. A heading goes on past it, and it says nothing about how the table writes its towns.
 - If two columns could have the same role, or the table already has a `place_code`, it's refused.
-- A list with a repeated code, or with a state, date or postal code that can't be read, is refused.
+- A list with a repeated code, or with a state, date or postal code that can't be read, is refused. So is one with a bound for a date, such as "<1900".
 
 **States**
 - A row's own state outranks a heading, which then goes on. But under another state's heading, a bare last word "Hidalgo", "Guerrero" or "Morelos" may be a surname, so the row gets no code.
@@ -60,7 +60,7 @@
 **Dates and postal codes**
 - A place exists from its founding day. If the town that a row names is too young, a worse spelling doesn't get the row.
 - A date too vague to settle the founding, as "2020" is for one in February 2020, gets no code.
-- A two-digit year may be 19xx or 20xx, and a date that can't be read may be any day. A row with no date has no limit.
+- A two-digit year may be 19xx or 20xx, and a date that can't be read, or is only a bound such as "<2021", may be any day. A row with no date has no limit.
 - Without a state, a postal code rules out other states' places. With one, a postal code from elsewhere is noted and ignored. One that can't be read is ignored.
 
 **Neighbors and shortlists**

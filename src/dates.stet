@@ -43,7 +43,10 @@ fn without_time(text: Str) -> Str {
 }
 
 // Reads a day, a month or a year. Unless the year comes first, the day comes before the month.
+// A bound, such as "<2021", is none of those.
 pub fn read(text: Str) -> Period? {
+  if text.chars.any(char => char is '<' | '>' | '≤' | '≥') { return none }
+
   var parts = List<Part>()
   for word in words.split(without_time(text)) {
     if word.text is not "de" | "del" { parts.push(try read_part(word.text)) }
