@@ -117,3 +117,9 @@ test "a name that's cut off after a state's name, wherever that is in it, finds 
   text = "{place.stem.text} {each(honored.state.title, honored.short)}"
   expect outcomes("town,state\n{text},\n{text},{place.region.short}\n", listed) == ["1", "1"]
 }
+
+test "a town that's called a pueblo isn't in Puebla" {
+  listed = sample_places() + [Place { code: "21003", name: "Acatlán", state: :puebla }]
+  expect outcomes("town\nEstado de Hidalgo\nAcatlán (pueblo)\n", listed)[1]
+    == "no match: not in Hidalgo; state heading"
+}
