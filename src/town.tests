@@ -123,3 +123,22 @@ test "a town that's called a pueblo isn't in Puebla" {
   expect outcomes("town\nEstado de Hidalgo\nAcatlán (pueblo)\n", listed)[1]
     == "no match: not in Hidalgo; state heading"
 }
+
+// INEGI's and the post office's kinds of settlement, and the usual remarks on one.
+const kinds = """
+  aldea ampliacion barrio cabecera campamento campo canton capital caserio centro ciudad colonia
+  comunidad condominio congregacion delegacion ejido estacion finca fraccionamiento granja hacienda
+  localidad municipio paraje poblado pueblo puerto rancheria rancho region rural sector urbano villa
+  zona
+  """
+
+test "no word for a kind of place is taken for the state after a town" {
+  index = Index(sample_places())
+  for kind in kinds.words() {
+    for text in ["Acatlán ({kind})", "Acatlán, {kind}", "Acatlán {kind}"] {
+      expect read(text, index).stated_state is none
+    }
+
+    expect read("Acatlán, {kind}, Méx.", index).stated_state == :mexico
+  }
+}
