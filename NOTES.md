@@ -42,7 +42,7 @@
 - A listed name may have a state's in it, as Miguel Hidalgo does. If the town only fits it with a typo, as "Ocotepec Morelos" fits Ecatepec de Morelos, the last word is its state, unless the state column or the heading has another.
 - An exact name elsewhere never overrules a stated state. It only goes on the shortlist.
 - A row gets no code if its state can't be read, or its state column contradicts its town field.
-- "México" is the Estado de México, unless it follows another state.
+- "México" is the Estado de México, unless it follows a town and another state, each set off by punctuation. "Pueblo" after a town isn't Puebla.
 - A heading may have any number of up to two digits or a Roman one before its state, or INEGI's after it.
 - A lone state name that's also a town in the current state is told apart by the table's use of capitals. Failing that, it's marked `heading or town`, and the rows below may be in either state.
 - Before any heading, such a name is a heading if it opens the table in capitals, or if it's the first town to lack the table's other fields. Otherwise it's marked, and restricts nothing.

@@ -91,11 +91,16 @@ fn state_after_punctuation(text: Str) -> (List<Word>, State)? {
     (name, next_to_last) = (parts[..parts.size - 2].flat_map(part => part), parts[parts.size - 2])
     if states.named(next_to_last + last) is some(state) { return (name, state) }
     is_country = words.join(last, " ") is "mexico" | "mex" | "mx"
-    if is_country and states.roughly_named(next_to_last) is some(state) { return (name, state) }
+    if is_country and state_in_part(next_to_last) is some(state) { return (name, state) }
   }
 
   if parts.size < 2 { return none }
-  (parts[..parts.size - 1].flat_map(part => part), try states.roughly_named(last))
+  (parts[..parts.size - 1].flat_map(part => part), try state_in_part(last))
+}
+
+// After a town, "pueblo" says what kind of place it is, and isn't a misspelling of Puebla.
+fn state_in_part(part: [Word]) -> State? {
+  if words.join(part, " ") == "pueblo" { none } else { states.roughly_named(part) }
 }
 
 // "Estado de Veracruz de Ignacio de la Llave"
