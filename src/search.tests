@@ -33,3 +33,11 @@ test "lookalikes cover what's too far off to match" {
   expect suggested("Saltillo Centro") == "Saltillo"
   expect suggested("Springfield") is none
 }
+
+test "the H. of \"Heroica\" is no misspelling, so it leaves no tie with a name that sounds the same" {
+  listed = [
+    Place { code: "27009", name: "Jalapa", state: :tabasco },
+    Place { code: "30087", name: "Xalapa", state: :veracruz },
+  ]
+  expect samples.outcomes("town\nH. Xalapa\n", listed) == ["30087"]
+}
