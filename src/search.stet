@@ -49,7 +49,10 @@ pub fn Index.candidates(self, written: [Word]) -> List<Candidate> {
 
   var found = List<Candidate>()
   for entry in @entries {
-    likeness = spelling.compare(name, entry.name) else compare_untitled(untitled_name, entry.name)
+    likeness = spelling.closer(
+      spelling.compare(name, entry.name),
+      compare_untitled(untitled_name, entry.name),
+    )
     if likeness is some(alike) {
       keep_closest(edit found, Candidate {
         place: entry.place,

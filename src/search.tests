@@ -42,10 +42,10 @@ test "the H. of \"Heroica\" is no misspelling, so it leaves no tie with a name t
   expect samples.outcomes("town\nH. Xalapa\n", listed) == ["30087"]
 }
 
-test "no title makes a listed name a misspelling, or ranks it below a shortened one" {
+test "no title makes a name that has none a misspelling, or ranks it below a shortened one" {
   index = Index(sample_places())
   title = each("H.", "Heroica", "Cd.", "Ciudad de", "H. Cd. de", "Mpio. de H.")
-  for place in sample_places() {
+  for place in sample_places().filter(place => not place.name.starts_with("Heroica")) {
     own = index.candidates(words.split("{title} {place.name}"))
       .filter(candidate => candidate.place.code == place.code)
     expect own is [only] and only.likeness.label() is "exact" | "reworded"

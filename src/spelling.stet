@@ -167,7 +167,7 @@ fn compare_in_full(written: Name, listed: Name) -> Likeness? {
   closer(by_word, as_whole.map(typos => Likeness { typos }))
 }
 
-fn closer(first: Likeness?, second: Likeness?) -> Likeness? {
+pub fn closer(first: Likeness?, second: Likeness?) -> Likeness? {
   (some(one), some(other)) = (first, second) else return first else second
   if other.distance() < one.distance() { other } else { one }
 }
