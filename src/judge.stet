@@ -116,8 +116,8 @@ pub spec fn is_contest_for(
     and decided == Contest(found.candidates, decided.facts)
 }
 
-// The contest takes a place for too young if it plainly is. No finalist is from another state, and
-// one that's old enough to win surely existed.
+// The contest takes a place for too young just if it plainly is, and for old enough just if it
+// surely existed. No finalist is from another state.
 pub spec fn keeps_rules(
   decided: Contest,
   row: [Text],
@@ -126,16 +126,12 @@ pub spec fn keeps_rules(
   above: Scope,
 ) -> Bool {
   (every place: Place {
-    if rules.is_plainly_too_young(place, row, layout) {
-      contest.age(place.founded, decided.facts.date) is :too_young
-    }
+    age = contest.age(place.founded, decided.facts.date)
+    (age is :too_young) == rules.is_plainly_too_young(place, row, layout)
+      and (age is :old_enough) == rules.surely_existed(place, row, layout)
   })
     and every one in decided.finalists {
-      found.candidates.has(one)
-        and rules.is_in_state(one.place, row, layout, found, above)
-        and if contest.age(one.place.founded, decided.facts.date) is :old_enough {
-          rules.surely_existed(one.place, row, layout)
-        }
+      found.candidates.has(one) and rules.is_in_state(one.place, row, layout, found, above)
     }
 }
 
@@ -216,6 +212,15 @@ fn scope_of(state_field: Text?, found: Town, heading: Scope) -> (Scope, Basis) {
     } else {
       result.0 == heading
     }
+  }
+
+  // A state that the row states is allowed, unless something contradicts it.
+  claim if state_field is some(text) and states.read(text) is some(state) {
+    if (found.stated_state else state) == state { result.0 == :within([state]) }
+  }
+
+  claim if state_field is none and found.stated_state is some(state) {
+    if heading.allows(state) or not found.may_be_surname { result.0 == :within([state]) }
   }
 
   if state_field is some(text) {

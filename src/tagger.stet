@@ -150,7 +150,10 @@ fn Tagger.dequeue(edit self, is_final: Bool) -> Record? {
   claim @waiting.size == (old @waiting).size - gone
   claim every at in 0..@waiting.size { @waiting[at] == (old @waiting)[at + gone] }
   claim identical(@judge, old @judge) and @just_written == old @just_written
-  claim if result is some(ready) { keeps_cells(ready, (old @waiting)[0].record, @width()) }
+  claim if result is some(ready) {
+    came = (old @waiting)[0].record
+    if came.is_blank_line() { ready == came } else { keeps_cells(ready, came, @width()) }
+  }
 
   claim if result is some(ready) {
     is_output_for(ready, (old @waiting)[0], @judge.columns, @judge.index)
@@ -226,10 +229,12 @@ spec fn follows_contest(given: Tag, decided: Contest) -> Bool {
   }
 }
 
-// The cells under the header are where they were, and any others are at the end.
+// The cells under the header are where they were, and any others are at the end. Nothing is added
+// but the tag's cells, and the empty ones that fill up a short row.
 spec fn keeps_cells(tagged: Record, original: Record, width: Size) -> Bool {
   added = tagged.cells.size - original.cells.size
-  added >= 0
+  tagged.cells.size == max(original.cells.size, width) + tag.column_names.size
+    and (every at in original.cells.size..width { tagged.cells[at].is_empty() })
     and tagged.separator == original.separator
     and tagged.ending == original.ending
     and every at, cell in original.cells {
@@ -293,6 +298,7 @@ fn Tagger.ask_neighbors(self, take decided: Contest, written_key: Str, position:
 fn Tagger.width(self) -> Size { @judge.columns.header.size }
 
 fn Tagger.widened(self, take record: Record, added: [Text]) -> Record {
+  require added.size == tag.column_names.size
   claim keeps_cells(result, old record, @width()) and has_texts(result, @width(), added)
 
   cells = added.map(text => records.cell_for(text, record.separator))
