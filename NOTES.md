@@ -4,8 +4,19 @@
 - Rules 1 and 6 conflict at a quote that opens a field and is never closed. Only the next quote or the
   table's end can show that it isn't a field of many lines, so rule 1 wins, and the rows until then are
   held in memory. Should a field have a limit, such as 10,000 lines, past which its quote is stray?
-- "Chiapas,N/D" in the state and the town column is a record with no town, and not a heading, unless
-  `--heading-totals` is given. So a heading in the town column goes on past it. Should it be one?
+- "Chiapas,N/D" or "Chiapas,,120" in the state and the town column is a record with no town, and not a
+  heading, unless `--heading-totals` is given. So a heading in the town column goes on past it, and a
+  Tonalá below may get that earlier state's code. Should it be marked `heading or town`, as a total in
+  the town column is?
+- A state with other words, as in "Municipios de Chiapas", "Chiapas, México" or "Chiapas 2020", is no
+  heading, so the one above it goes on. Should it end that heading? A village's name may look the same.
+- Headers such as "Estados", "Años" or "FechaHechos" aren't recognized, so rules 2 and 3 aren't applied
+  to those columns, and only the last line on standard error says so. Should they be? "Años" may be ages.
+- A row with one field too many gets a code if that field is empty, since it may be a trailing comma. If
+  an unquoted comma has moved its date out of its column, the date is lost. Should it get no code?
+- "V. Guerrero" or "M. Hidalgo" is one letter from a state, so alone in its row it's judged as "Guerrero"
+  is, and may be taken for a heading or marked. Should an initial always make it a town? "V." may be a
+  heading's number.
 - A state's name beside figures is read as a lone heading is: it may be abbreviated, numbered or one
   letter off. Should a total have to be spelled right?
 - Without `--heading-totals`, "Estado de Snra.,120" is a town with no match, so the heading above it

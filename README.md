@@ -53,8 +53,8 @@ can't be used with `--no-headings`:
 
 **Without the option, a total under a name that is also a town's is taken for that town,** if the
 headings above allow it, so `CHIHUAHUA,1234` may get the city's code. Other totals in the town column
-are marked `heading or town`, and the rows below them may be in that state too. A total in the state
-column only gets `no town`.
+are marked `heading or town`, and the rows below them may be in that state too. A state's total in the
+state column only gets `no town`.
 
 ## The list
     code,name,state,founded,aliases,postal_codes
@@ -82,6 +82,7 @@ town, a state, a date or a postal code. They say nothing of a run that crashes.
 
 **Rows**
 - Each row is written once, in the order that it came, with the cells that it had and with its own tag.
+  Nothing else is added, apart from empty cells that fill up a short row.
 - A row waits for 10,000 more at most, and none is left at the end. The number of neighbors and of
   searches that are remembered has a fixed limit too, and a remembered search equals a new one.
 - Every tag has a reason.
@@ -91,6 +92,8 @@ town, a state, a date or a postal code. They say nothing of a run that crashes.
 - A code is that of a listed place that was found for the row's town, by its name or an alias.
 - It's never from another state than the one in the row's state column or after its town. If the row
   states none, it's never from outside the states that the headings above allow.
+- A state that the row states is allowed, unless the row states two, or the state may be a surname and
+  the heading has another.
 - Its municipality wasn't founded after the row's date, whichever days a vague date stands for.
 - The best candidates all stay in the running unless they're too young. If just one does, and it's
   surely old enough, the row gets its code. That leaves out headings, possible ones, and rows with
@@ -118,7 +121,10 @@ town, a state, a date or a postal code. They say nothing of a run that crashes.
   the loop that passes its rows on and prints them.
 - Reading fields, states, dates and postal codes, recognizing headings and rows with no town, and
   telling a total from a town of the same name.
-- Finding and ranking candidates, which rows are neighbors, and which candidate they choose.
+- Whether a town's last word is its state or part of its name, and whether a row with more fields than
+  the header is skipped.
+- Finding and ranking candidates, which of them a postal code rules out, which rows are neighbors, and
+  which candidate they choose.
 - The words of a reason or a shortlist, quotes around them, and which lookalikes are offered.
 - Memory in bytes. test/memory.py checks that 450,000 rows of several kinds need no more than 50,000
   do. **There's one exception:** the rows below a quote that opens a field and isn't closed are held in
