@@ -1,3 +1,5 @@
+import ./samples { tagged_rows }
+
 fn found(header: Str, chosen: List<(Role, Text)> = []) -> Text {
   columns = Columns(header.split(',').map(name => copy name), Map.of_pairs(chosen)) catch e {
     return e.message
@@ -25,4 +27,23 @@ test "a header that leaves a doubt is refused" {
   expect found("a,b") == "can't tell which column has the towns; name it with --town"
   expect found("town", [(:date, "when")]) == "--date: the table has no column \"when\""
   expect found("town,place_code") == "the table already has a column \"place_code\""
+}
+
+test "a header may be a plural, or have its words run together" {
+  input = """
+    Estados,NomMun,FechaHechos,Años,Localidades
+    Chiapas,Tonila,2019,34,1
+    Baja California,San Quintín,2019-05-01,20,2
+    Baja California,San Quintín,2021-05-01,20,2
+    """
+  expect tagged_rows(input) == [
+    "Chiapas,Tonila,2019,34,1,07097,misspelled: Tonala (Chiapas); stated state,",
+    "Baja California,San Quintín,2019-05-01,20,2,,too early: 02006 San Quintin (Baja California) was founded 2020-02-27,",
+    "Baja California,San Quintín,2021-05-01,20,2,02006,exact: San Quintin (Baja California); stated state,",
+  ]
+}
+
+test "a state and a date count under such headers" {
+  expect tagged_rows("Estados,Municipio,FechaHechos\nChiapas,Tonila,2019\n")
+    == ["Chiapas,Tonila,2019,07097,misspelled: Tonala (Chiapas); stated state,"]
 }

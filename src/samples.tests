@@ -37,3 +37,31 @@ pub fn outcomes(input: Str, listed: List<Place> = sample_places()) -> List<Text>
 
   found
 }
+
+// The owner's list for reports of wrong codes.
+pub const short_list = """
+  code,name,state,founded
+  02006,San Quintín,Baja California,2020-02-27
+  07048,Juárez,Chiapas,
+  07097,Tonalá,Chiapas,
+  07101,Tuxtla Gutiérrez,Chiapas,
+  07102,Tuxtla Chico,Chiapas,
+  08019,Chihuahua,Chihuahua,
+  08037,Juárez,Chihuahua,
+  09007,Iztapalapa,CDMX,
+  09014,Benito Juárez,CDMX,
+  09016,Miguel Hidalgo,CDMX,
+  14101,Tonalá,Jalisco,
+  14103,Tonila,Jalisco,
+  15056,Morelos,Estado de México,
+  23005,Benito Juárez,Quintana Roo,
+  """
+
+// Returns the output's lines, without the header.
+pub fn tagged_rows(
+  input: Str,
+  list: Str = short_list,
+  settings: Settings = Settings {},
+) -> List<Text> {
+  tagged(input, places.load(list), settings).utf8_lossy().lines()[1..].map(line => copy line)
+}
