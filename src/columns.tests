@@ -47,3 +47,86 @@ test "a state and a date count under such headers" {
   expect tagged_rows("Estados,Municipio,FechaHechos\nChiapas,Tonila,2019\n")
     == ["Chiapas,Tonila,2019,07097,misspelled: Tonala (Chiapas); stated state,"]
 }
+
+table Noun     | role: Role | singular: Str  | plural: Str {
+  municipio    | :town      | "Municipio"    | "Municipios"
+  mun          | :town      | "Mun"          | "Muns"
+  mpio         | :town      | "Mpio"         | "Mpios"
+  alcaldia     | :town      | "Alcaldía"     | "Alcaldías"
+  localidad    | :town      | "Localidad"    | "Localidades"
+  lugar        | :town      | "Lugar"        | "Lugares"
+  ciudad       | :town      | "Ciudad"       | "Ciudades"
+  municipality | :town      | "Municipality" | "Municipalities"
+  town         | :town      | "Town"         | "Towns"
+  place        | :town      | "Place"        | "Places"
+  city         | :town      | "City"         | "Cities"
+  estado       | :state     | "Estado"       | "Estados"
+  edo          | :state     | "Edo"          | "Edos"
+  entidad      | :state     | "Entidad"      | "Entidades"
+  ent          | :state     | "Ent"          | "Ents"
+  state        | :state     | "State"        | "States"
+  fecha        | :date      | "Fecha"        | "Fechas"
+  date         | :date      | "Date"         | "Dates"
+  ano          | :date      | "Año"          | "Años"
+  anio         | :date      | "Anio"         | "Anios"
+  year         | :date      | "Year"         | "Years"
+  postal       | :postal    | "Postal"       | "Postales"
+  cp           | :postal    | "Cp"           | "Cps"
+  zip          | :postal    | "Zip"          | "Zips"
+  postcode     | :postal    | "Postcode"     | "Postcodes"
+}
+
+table Frame   | before: Str      | after: Str {
+  alone       | ""               | ""
+  spaced      | "nombre de "     | " 2020"
+  underscored | "NOM_"           | "_hechos"
+  camel       | "nom"            | "Hechos"
+  accented    | "Ocurrió"        | "Última"
+  decomposed  | "Ocurrio\u{301}" | "U\u{301}ltima"
+}
+
+data Heading { noun: Noun, is_plural: Bool, frame: Frame }
+
+fn Heading.text(self) -> Text {
+  "{@frame.before}{if @is_plural { @noun.plural } else { @noun.singular }}{@frame.after}"
+}
+
+// Checks that each role goes to its one singular, or else its one plural, and that two are refused.
+fn check_header(header: [Heading]) {
+  given = found("{header.map(one => one.text()).join(",")},casos")
+  var expected = List<Text>()
+  for role in Role.all {
+    suited = header.filter(one => {
+      one.noun.role == role and not (one.is_plural and one.noun is :ano | :anio | :year)
+    })
+
+    best = suited.filter(one => not one.is_plural or suited.all(other => other.is_plural))
+    if best.size > 1 {
+      expect given.contains(" could be in ")
+      return
+    }
+
+    if best.first() is some(one) and header.find(one) is some(at) {
+      expected.push("{role.name}={at}")
+    }
+  }
+
+  if expected.any(text => text.starts_with("town")) {
+    expect given == expected.join(" ")
+  } else {
+    expect given.starts_with("can't tell")
+  }
+}
+
+test "every word for a role counts, in either number and however it's joined to others" {
+  towns = Heading { noun: :town, is_plural: true, frame: :alone }
+  for noun in Noun.all {
+    for frame in Frame.all {
+      for is_plural in [false, true] { check_header([towns, Heading { noun, is_plural, frame }]) }
+    }
+  }
+}
+
+test "a singular outranks a plural, and two of a kind are refused" (header: [Heading; 4]) {
+  check_header(header)
+}
