@@ -10,8 +10,6 @@
   the town column is?
 - A state with other words, as in "Municipios de Chiapas", "Chiapas, México" or "Chiapas 2020", is no
   heading, so the one above it goes on. Should it end that heading? A village's name may look the same.
-- Headers such as "Estados", "Años" or "FechaHechos" aren't recognized, so rules 2 and 3 aren't applied
-  to those columns, and only the last line on standard error says so. Should they be? "Años" may be ages.
 - A row with one field too many gets a code if that field is empty, since it may be a trailing comma. If
   an unquoted comma has moved its date out of its column, the date is lost. Should it get no code?
 - "V. Guerrero" or "M. Hidalgo" is one letter from a state, so alone in its row it's judged as "Guerrero"
@@ -45,6 +43,7 @@
 - A quote that opens a field and isn't properly closed is taken as text, and that field is written in quotes. The rows below it are held until the next quote or the table's end shows this.
 - "N/D", "s/f", "No especificado" and the like count as empty.
 - A town field that's just "Nacional" or one letter gets `no town`, whatever its case, accents and punctuation. A heading goes on past it, and it says nothing about how the table writes its towns.
+- A header with a plural for one role and a singular for another takes the singular's, unless it has the only towns, as "Municipios del estado" may.
 - If two columns could have the same role, or the table already has a `place_code`, it's refused.
 - A list with a repeated code, or with a state, date or postal code that can't be read, is refused. So is one with a bound for a date, such as "<1900".
 

@@ -30,10 +30,25 @@ and with 2 for a wrong option or a file that it can't read.
 It's CSV, from a file or standard input, with a header in its first row. Commas, semicolons, tabs or bars
 separate its fields, and it's in UTF-8, Latin-1 or Windows-1252.
 
-Columns are found by words in their headers, such as `municipio`, `estado`, `cp` and `fecha` or
-`año`, and only the towns are needed. **A last line on standard error says which were used.** To
-choose, pass `--town`, `--state`, `--postal` or `--date` with a header, or with `""` for none.
+### Columns
+Columns are found by these words in their headers, and only the towns are needed:
 
+| Option | Words |
+|-|-|
+| `--town` | municipio, mun, mpio, alcaldía, localidad, lugar, ciudad, municipality, town, place, city |
+| `--state` | estado, edo, entidad, ent, state |
+| `--date` | fecha, año, anio, date, year |
+| `--postal` | postal, cp, zip, postcode |
+
+Punctuation starts a new word, and so does a capital after a small letter, as in `FechaHechos`. A
+plural counts if no singular does, except the words for years, since `Años` may be ages. Two columns
+for one role are refused.
+
+Other headers, such as `FECHAHECHOS` or `Periodo`, aren't known, and their states and dates restrict
+nothing. **A last line on standard error says which columns were used.** To choose, pass the option
+with a header, or with `""` for none.
+
+### Headings
 A state may also follow the town, as in `Juárez, Chih.`, or be a heading: a row with a state and
 nothing else. `--no-headings` turns those off. In a date such as 05/03/2020, the day comes first.
 

@@ -10,6 +10,27 @@ pub table Role | header_words: Str {
   postal       | "postal cp zip postcode"
 }
 
+// These count if no singular does. The words for years have none, since "Años" may be ages.
+table plural_words(role: Role) -> Str {
+  :town   => "municipios muns mpios alcaldias localidades lugares ciudades municipalities towns places cities"
+  :state  => "estados edos entidades ents states"
+  :date   => "fechas dates"
+  :postal => "postales postals cps zips postcodes"
+}
+
+// The order in which the roles choose their columns, and the words that they look for. A plural
+// takes no column from another role's singular, unless the table would be left with no towns.
+const searches: List<(Role, Text)> = [
+  (:town, Role.town.header_words),
+  (:town, plural_words(:town)),
+  (:state, Role.state.header_words),
+  (:date, Role.date.header_words),
+  (:postal, Role.postal.header_words),
+  (:state, plural_words(:state)),
+  (:date, plural_words(:date)),
+  (:postal, plural_words(:postal)),
+]
+
 pub type Columns { pub readonly header: List<Text>, by_role: Map<Role, Size> }
 
 pub data BadHeader { message: Text }
@@ -29,9 +50,10 @@ pub fn Columns.new(take header: List<Text>, chosen: Map<Role, Text>) -> Columns 
       else fail BadHeader { message: "--{role.name}: the table has no column \"{name}\"" }
   }
 
-  for role in Role.all {
-    if chosen.has(role) { continue }
-    free = positions(header, name => suits(name, role)).filter(at => not by_role.values().has(at))
+  for (role, wanted) in searches {
+    if chosen.has(role) or by_role.has(role) { continue }
+    free =
+      positions(header, name => has_any(name, wanted)).filter(at => not by_role.values().has(at))
     if only_one(header, free, role) is some(at) { by_role[role] = at }
   }
 
@@ -52,11 +74,21 @@ fn named(header: [Text], wanted: Str) -> List<Size> {
   }
 }
 
-fn suits(name: Str, role: Role) -> Bool {
-  // Without its dots, "C.P." is one word.
-  (words.split(name) + words.split(name.replace(".", ""))).any(
-    word => role.header_words.words().has(word.text)
-  )
+fn has_any(name: Str, wanted: Str) -> Bool {
+  // "FechaHechos" is two words and "PostCode" is one. Without its dots, so is "C.P.".
+  both_ways = "{split_at_capitals(name)} {name}"
+  words.split("{both_ways} {both_ways.replace(".", "")}").any(word => wanted.words().has(word.text))
+}
+
+// Puts a space before each capital that follows a small letter.
+fn split_at_capitals(name: Str) -> Text {
+  var spaced = ""
+  for byte in words.without_accents(name).bytes {
+    if byte is 'A'..='Z' and spaced.bytes.last() is some('a'..='z') { spaced.push(' ') }
+    spaced.push(byte)
+  }
+
+  spaced
 }
 
 fn positions(header: [Text], is_wanted: fn(Str) -> Bool) -> List<Size> {

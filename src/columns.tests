@@ -130,3 +130,12 @@ test "every word for a role counts, in either number and however it's joined to 
 test "a singular outranks a plural, and two of a kind are refused" (header: [Heading; 4]) {
   check_header(header)
 }
+
+test "a plural takes no column from another role, unless it has the only towns" {
+  expect found("town,Fecha de los estados") == "town=0 date=1"
+  expect found("Municipios del estado,casos") == "town=0"
+}
+
+test "a word with a capital inside it still counts" {
+  expect found("town,{each("PostCode", "domicilioC.P.")}") == "town=0 postal=1"
+}

@@ -60,6 +60,17 @@ pub fn to_ascii(text: Str) -> Text {
   plain
 }
 
+// Drops the accents and keeps the case. Anything else that isn't ASCII becomes a space.
+pub fn without_accents(text: Str) -> Text {
+  var plain = ""
+  for char in unicode.nfkd(text).chars {
+    if char is '\u{300}'..='\u{36f}' { continue }
+    plain.push_char(if char is ' '..='~' { char } else { ' ' })
+  }
+
+  plain
+}
+
 // Returns how many letters have to be added, dropped, changed or swapped with the next to turn one
 // text into the other, or none if that's more than `limit`.
 pub fn edit_distance(from: [u8], to: [u8], limit: Int) -> Int? {
