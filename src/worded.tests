@@ -1,6 +1,8 @@
 // Headings and totals that have other words beside the state's name.
+import csv
 import ./judge { Settings }
-import ./samples { tagged_rows }
+import ./samples { short_list, tagged_rows }
+import ./states { State }
 
 test "a heading may have other words" {
   input = """
@@ -68,4 +70,99 @@ test "with the option, a total with other words is a heading" {
     "Total Chiapas,5,,heading: Chiapas,",
     "Tonalá,5,07097,exact: Tonala (Chiapas); state heading,",
   ]
+}
+
+table Wording | before: Str      | after: Str {
+  total       | "Total "         | ""
+  loud_total  | "TOTAL: "        | ""
+  towns_of    | "Municipios de " | ""
+  year        | ""               | " 2020"
+  years       | ""               | ", 1995–2000"
+  count       | ""               | " (124 municipios)"
+  footnote    | ""               | " (a)"
+  number      | ""               | " (99)"
+  remark      | ""               | " [ver nota, sin datos]"
+  country     | ""               | ", México"
+  several     | "Total "         | " (parte), MEXICO 2020"
+}
+
+// Coahuila has a Hidalgo, and Chihuahua a Chihuahua.
+table Name        | text: Str           | state: State {
+  chiapas         | "CHIAPAS"           | :chiapas
+  chihuahua       | "Chihuahua"         | :chihuahua
+  loud_chihuahua  | "CHIHUAHUA"         | :chihuahua
+  short_chihuahua | "Chih."             | :chihuahua
+  coahuila        | "COAHUILA"          | :coahuila
+  hidalgo         | "Hidalgo"           | :hidalgo
+  labeled         | "Estado de Jalisco" | :jalisco
+  numbered        | "07 Chiapas"        | :chiapas
+  misspelled      | "Chihuhua"          | :chihuahua
+}
+
+type Column = state | town | other
+data Named { name: Name, column: Column, has_figure: Bool }
+type Row = named(Named) | juarez | tonala
+
+const list = "{short_list}\n05013,Hidalgo,Coahuila,\n18008,Xalisco,Nayarit,\n"
+
+fn Column.line(self, text: Str, has_figure: Bool) -> Text {
+  figure = if has_figure { "5" } else { "" }
+  match self {
+    :state => "\"{text}\",,,{figure}"
+    :town => ",\"{text}\",,{figure}"
+    :other => ",,\"{text}\",{figure}"
+  }
+}
+
+fn Named.line(self, text: Str) -> Text { @column.line(text, @has_figure) }
+
+fn Row.line(self) -> Text {
+  match self {
+    :named(named) => named.line(named.name.text)
+    :juarez => ",Juárez,,1"
+    :tonala => ",TONALA,,1"
+  }
+}
+
+// Returns each row's three new cells.
+fn tags(lines: [Text], have_totals: Bool) -> List<List<Text>> {
+  settings = Settings { headings_have_totals: have_totals }
+  output = tagged_rows("entidad,municipio,nota,casos\n{lines.join("\n")}", list, settings)
+  csv.rows(output.join("\n"), ',').map(row => copy row[4..])
+}
+
+test "other words change no row's tag, unless the bare name would be a town" (
+  above: List<Row>,
+  named: Named,
+  wording: Wording,
+  below: [Row; 3],
+  have_totals: Bool,
+) {
+  name = named.name
+  [bare, worded] = [copy name.text, "{wording.before}{name.text}{wording.after}"].map(text => {
+    tags(
+      above.map(row => row.line()) + [named.line(text)] + below.map(row => row.line()),
+      have_totals,
+    )
+  }) else return
+
+  [code, reason, _] = bare[above.size] else panic("a row gets three cells")
+  if reason.starts_with("heading") or reason == "no town" {
+    expect worded == bare
+  } else {
+    marked = worded[above.size]
+    expect marked[..2] == ["", "heading or town: {name.state.title}"] and marked[2].contains(code)
+  }
+}
+
+test "every state is a heading in every wording and column" {
+  for state in State.all {
+    for wording in Wording.all {
+      text = "{wording.before}{state.title}{wording.after}"
+      lines = Column.all.flat_map(column => [",Estado de Snra.,,", column.line(text, false)])
+      is_listed = state is :morelos and wording is :country
+      expect tags(lines, false).count(cells => cells[1] == "heading: {state.title}")
+        == if is_listed { 0 } else { 3 }
+    }
+  }
 }
