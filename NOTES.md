@@ -8,8 +8,6 @@
   heading, unless `--heading-totals` is given. So a heading in the town column goes on past it, and a
   Tonalá below may get that earlier state's code. Should it be marked `heading or town`, as a total in
   the town column is?
-- A state with other words, as in "Municipios de Chiapas", "Chiapas, México" or "Chiapas 2020", is no
-  heading, so the one above it goes on. Should it end that heading? A village's name may look the same.
 - A row with one field too many gets a code if that field is empty, since it may be a trailing comma. If
   an unquoted comma has moved its date out of its column, the date is lost. Should it get no code?
 - "V. Guerrero" or "M. Hidalgo" is one letter from a state, so alone in its row it's judged as "Guerrero"
@@ -54,6 +52,9 @@
 - A row gets no code if its state can't be read, or its state column contradicts its town field.
 - "México" is the Estado de México, unless it follows a town and another state, each set off by punctuation. "Pueblo" after a town isn't Puebla.
 - A heading may have any number of up to two digits or a Roman one before its state, or INEGI's after it.
+- A state's name with other words is judged by the capitals of the name alone. It may have an opening and up to four endings, as in "Total Chiapas (parte) 2020". A year is from 1800 to 2099, and brackets are round or square.
+- Brackets have a state in them if that's all there is in them, or between their commas, so "Chiapas (sin datos)" is a heading. "Chiapas (07)" and "Baja California (Sur)" are bare names.
+- "Morelos, México" only matches a place in the Estado de México, so "Chihuahua, México" is no town.
 - A lone state name that's also a town in the current state is told apart by the table's use of capitals. Failing that, it's marked `heading or town`, and the rows below may be in either state.
 - Before any heading, such a name is a heading if it opens the table in capitals, or if it's the first town to lack the table's other fields. Otherwise it's marked, and restricts nothing.
 - With `--heading-totals`, a row with a state's name in its town or its state field, and nothing in the other, is judged as if the name were alone in it. So is one with a heading that can't be read, apart from a label such as "Total" and a repeat of the header. If it's a town, its date and postal code count.

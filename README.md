@@ -71,6 +71,18 @@ headings above allow it, so `CHIHUAHUA,1234` may get the city's code. Other tota
 are marked `heading or town`, and the rows below them may be in that state too. A state's total in the
 state column only gets `no town`.
 
+These are the known forms of a heading or a total:
+- A state's name, which may be abbreviated, numbered or one letter off, or follow a label such as
+  `Estado de` or `Entidad:`.
+- That name after `Total` or `Municipios de`, or before a year, a note in brackets or `, México`. Such
+  a row never gets a code: where the bare name would be a town, it's marked `heading or town`. But a
+  field is no heading if it has a state in its brackets, as `Hidalgo (Coah.)` does, or matches a listed
+  place with no typo, as `Morelos, México` may.
+
+**Any other form doesn't end the heading above it,** so the towns below may get that earlier state's
+codes. `Subtotal Chiapas`, `Total de Chiapas` and `Municipios de Chps.` are some. Look for them among
+the rows that got `no match` or `no town`.
+
 ## The list
     code,name,state,founded,aliases,postal_codes
     15058,Nezahualcóyotl,Estado de México,1963-04-23,Neza|Ciudad Neza,

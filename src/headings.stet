@@ -4,9 +4,12 @@
 // In the town column that may just be a town: Coahuila has a Guerrero, a Hidalgo and a Morelos. If
 // the table's style doesn't tell which it is, the rows below may be in either state. So may those
 // below a state's name that has figures beside it, unless it fits a town.
+//
+// A name with other words, such as "Total Hidalgo", is judged as the bare name is, but is no town.
 import unicode
 import ./columns { Columns }
 import ./contest { Scope }
+import ./search { Index }
 import ./states { State }
 import ./town { Town }
 import ./words
@@ -25,7 +28,13 @@ pub type Headings {
 pub fn Headings.new(have_totals: Bool) -> Headings { Headings { have_totals } }
 
 // Takes each row in turn. `found` is what the list has for its town, if it has one.
-pub fn Headings.read(edit self, row: [Text], layout: Columns, found: read Town?) -> Line {
+pub fn Headings.read(
+  edit self,
+  row: [Text],
+  layout: Columns,
+  found: read Town?,
+  index: Index,
+) -> Line {
   // A heading applies from here on, and a doubtful one rules out neither state.
   claim if result is :heading(state) { @scope == :within([state]) }
   claim if result is :heading_or_town(state) and old @scope is :within(before) {
@@ -49,7 +58,7 @@ pub fn Headings.read(edit self, row: [Text], layout: Columns, found: read Town?)
   // A record only ends a heading that was in the state column, by naming another state there.
   claim if result is :ordinary and @scope != old @scope {
     old @is_from_state_column
-      and layout.field(row, :state) is some(text)
+      and state_field(row, layout, index) is some(text)
       and states.read(text) is some(stated)
       and if old @scope is :within([own, ..]) { stated != own }
   }
@@ -68,7 +77,8 @@ pub fn Headings.read(edit self, row: [Text], layout: Columns, found: read Town?)
 
   // A heading's state is one that its row names.
   claim if result is :heading(state) | :heading_or_town(state) {
-    found?.as_state == state or any text in row { states.read_heading(text) == state }
+    found?.as_state == state
+      or any text in row { states.read_heading(bare_text(text, found, index)) == state }
   }
 
   // A state's name isn't passed over unless its row states a state, or it fits a town that's
@@ -81,9 +91,18 @@ pub fn Headings.read(edit self, row: [Text], layout: Columns, found: read Town?)
       or any one in cell.candidates { allows(old @scope, one.place.state) }
   }
 
-  lone = only_filled_column(row) else @column_beside_totals(row, layout, found)
-  line = if lone is some(column) {
-    @classify(row[column], column, layout, found)
+  // With other words beside it, it's never passed over for a town.
+  claim if found is some(cell)
+      and cell.as_state is some(state)
+      and cell.bare_name is not none
+      and layout.field(row, :state) is none {
+    result == :heading(state) or result == :heading_or_town(state)
+  }
+
+  lone = only_filled_column(row) else @column_beside_totals(row, layout, found, index)
+  lone_text = lone.map(column => bare_text(row[column], found, index))
+  line = if (lone, lone_text) is (some(column), some(text)) {
+    @classify(text, column, layout, found)
   } else {
     @classify_record(row, layout, found)
   }
@@ -92,12 +111,12 @@ pub fn Headings.read(edit self, row: [Text], layout: Columns, found: read Town?)
     :heading(state) => @scope = :within([state])
     :unreadable_heading => @scope = :within([])
     :heading_or_town(state) => if edit @scope is :within(allowed) { allowed.push_unique(state) }
-    :ordinary => @note_ordinary(row, layout, found is not none, lone is not none)
+    :ordinary => @note_ordinary(row, layout, index, found is not none, lone is not none)
   }
 
   if line is :heading(_) | :unreadable_heading and lone is some(column) {
     @is_from_state_column = layout.position(:state) == column
-    @heading_in_capitals = is_in_capitals(row[column])
+    @heading_in_capitals = lone_text.map(text => is_in_capitals(text))
   }
 
   line
@@ -105,6 +124,19 @@ pub fn Headings.read(edit self, row: [Text], layout: Columns, found: read Town?)
 
 spec fn allows(scope: Scope, state: State) -> Bool {
   if scope is :within(allowed) { allowed.has(state) } else { true }
+}
+
+// Returns a field without any other words beside a state's name. It's the town field, or else its
+// row has no town.
+fn bare_text(text: Str, found: read Town?, index: Index) -> Text {
+  name = if found is some(cell) { cell.bare_name?.text } else { town.bare_name(text, index) }
+  name else text
+}
+
+// In a row with no town, the state column may hold a total.
+fn state_field(row: [Text], layout: Columns, index: Index) -> Text? {
+  text = try layout.field(row, :state)
+  if layout.field(row, :town) is none { bare_text(text, none, index) } else { text }
 }
 
 fn only_filled_column(row: [Text]) -> Size? {
@@ -118,10 +150,17 @@ fn only_filled_column(row: [Text]) -> Size? {
 // If headings have totals, what may be one counts as alone in its row when it's in the town or the
 // state column, and the other one is empty. Even if they don't, so does text that can't be read in
 // the state column below a heading there, since it may be the next one.
-fn Headings.column_beside_totals(self, row: [Text], layout: Columns, found: read Town?) -> Size? {
+fn Headings.column_beside_totals(
+  self,
+  row: [Text],
+  layout: Columns,
+  found: read Town?,
+  index: Index,
+) -> Size? {
   if layout.field(row, :state) is some(text) {
     if layout.field(row, :town) is not none or labels_total(text) { return none }
-    is_heading = @have_totals or (@is_from_state_column and states.read(text) is none)
+    is_heading =
+      @have_totals or (@is_from_state_column and states.read(bare_text(text, none, index)) is none)
     return if is_heading { layout.position(:state) } else { none }
   }
 
@@ -146,7 +185,8 @@ fn is_in_capitals(text: Str) -> Bool { not text.chars.any(unicode.is_lower) }
 fn Headings.classify(self, text: Str, column: Size, layout: Columns, found: read Town?) -> Line {
   if found is some(cell) and cell.as_state is some(state) {
     if not @could_be_town(cell) { return :heading(state) }
-    return @judge_by_style(state, is_in_capitals(text), layout)
+    line = @judge_by_style(state, is_in_capitals(text), layout)
+    return if line is :ordinary { as_town(cell, state) } else { line }
   }
 
   in_state_column = layout.position(:state) == column
@@ -166,12 +206,17 @@ fn Headings.classify(self, text: Str, column: Size, layout: Columns, found: read
 fn Headings.classify_record(self, row: [Text], layout: Columns, found: read Town?) -> Line {
   cell = found else return :ordinary
   state = cell.as_state else return :ordinary
-  is_town = layout.field(row, :state) is not none or @could_be_town(cell)
-  if is_town { :ordinary } else { :heading_or_town(state) }
+  if layout.field(row, :state) is not none { return :ordinary }
+  if @could_be_town(cell) { as_town(cell, state) } else { :heading_or_town(state) }
+}
+
+// A state's name that would be taken for a town is only marked if it has other words.
+fn as_town(cell: Town, state: State) -> Line {
+  if cell.bare_name is none { :ordinary } else { :heading_or_town(state) }
 }
 
 fn Headings.could_be_town(self, cell: Town) -> Bool {
-  cell.candidates.any(one => @scope.allows(one.place.state))
+  cell.namesakes().any(one => @scope.allows(one.place.state))
 }
 
 fn Headings.judge_by_style(self, state: State, in_capitals: Bool, layout: Columns) -> Line {
@@ -190,7 +235,14 @@ fn Headings.judge_by_style(self, state: State, in_capitals: Bool, layout: Column
   if is_capital_city { :ordinary } else { :heading_or_town(state) }
 }
 
-fn Headings.note_ordinary(edit self, row: [Text], layout: Columns, has_town: Bool, is_bare: Bool) {
+fn Headings.note_ordinary(
+  edit self,
+  row: [Text],
+  layout: Columns,
+  index: Index,
+  has_town: Bool,
+  is_bare: Bool,
+) {
   if has_town and layout.field(row, :town) is some(name) {
     @town_in_capitals = is_in_capitals(name)
     if is_bare { @has_seen_bare_town = true }
@@ -199,7 +251,7 @@ fn Headings.note_ordinary(edit self, row: [Text], layout: Columns, has_town: Boo
   // A heading in the state column lasts until that column names another state. It may only have
   // been a record that lacked its town.
   if @is_from_state_column
-      and layout.field(row, :state) is some(text)
+      and state_field(row, layout, index) is some(text)
       and states.read(text) is some(state)
       and not is_headed_by(@scope, state) {
     @scope = :anywhere

@@ -62,7 +62,7 @@ test "a heading in the state column goes on past a total, a repeated header or a
 }
 
 test "other text in its column, with no town, may be the next heading" {
-  expect brief("state,town,n\nChiapas,,\n{each("Chps.", "Total Jalisco")},,5\n,Tonila,1\n")
+  expect brief("state,town,n\nChiapas,,\n{each("Chps.", "Total Chps.")},,5\n,Tonila,1\n")
     == "heading, unreadable heading, no state"
 }
 

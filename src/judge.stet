@@ -56,7 +56,7 @@ pub fn Judge.judge(edit self, row: [Text]) -> Verdict {
 
   // The headings read the row once and change in no other way, and the verdict follows them.
   claim if old @headings is some(before) {
-    (after, line) = after_reading(before, row, @columns, town_of(row, @columns, @index))
+    (after, line) = after_reading(before, row, @columns, town_of(row, @columns, @index), @index)
     @headings == after and match line {
       :heading(_) => result is :heading(_)
       :heading_or_town(_) | :unreadable_heading => result is :possible_heading(_)
@@ -69,14 +69,14 @@ pub fn Judge.judge(edit self, row: [Text]) -> Verdict {
   found = if @columns.field(row, :town) is some(text) { @search(text) } else { none }
   above = @heading_scope()
   edit seen = @headings else return judge_record(row, @columns, found, above)
-  match seen.read(row, @columns, found?.value) {
+  match seen.read(row, @columns, found?.value, @index) {
     :ordinary => judge_record(row, @columns, found, above)
     :heading(state) => :heading(Tag.remark("heading: {state.title}"))
     :unreadable_heading => :possible_heading(Tag.remark("unreadable heading"))
     :heading_or_town(state) => {
-      namesakes = found else panic("only a town can be mistaken for a heading")
+      cell = found else panic("only a town can be mistaken for a heading")
       facts = Facts { scope: @heading_scope(), date: read_date(@columns.field(row, :date)) }
-      :possible_heading(Tag.doubt(state, Contest(namesakes.candidates, facts)))
+      :possible_heading(Tag.doubt(state, Contest(cell.namesakes(), facts)))
     }
   }
 }
@@ -145,8 +145,9 @@ fn after_reading(
   row: [Text],
   layout: Columns,
   found: Town?,
+  index: Index,
 ) -> (Headings, Line) {
-  line = seen.read(row, layout, found)
+  line = seen.read(row, layout, found, index)
   (seen, line)
 }
 

@@ -78,6 +78,11 @@ pub fn roughly_named(written: [words.Word]) -> State? {
   if near.size == 1 { near.keys()[0] } else { none }
 }
 
+// After a town, "pueblo" says what kind of place it is, and isn't a misspelling of Puebla.
+pub fn after_town(part: [words.Word]) -> State? {
+  if words.join(part, " ") == "pueblo" { none } else { roughly_named(part) }
+}
+
 // Reads a cell that holds a state's name, its INEGI number, or both.
 pub fn read(text: Str) -> State? {
   written = words.split(text)
@@ -92,8 +97,14 @@ pub fn read_heading(text: Str) -> State? {
   if read(words.without_point_zero(text)) is some(state) { return state }
   written = words.split(text)
   if is_ordinal((try written.first()).text) { return roughly_named(written[1..]) }
+  before_own_number(written)
+}
+
+// Reads a state that's followed by INEGI's number for it.
+pub fn before_own_number(written: [words.Word]) -> State? {
+  number = try (try written.last()).text.to_int()
   state = try roughly_named(written[..written.size - 1])
-  if written[written.size - 1].text.to_int() == Int(state) + 1 { state } else { none }
+  if number == Int(state) + 1 { state } else { none }
 }
 
 // A longer number is likelier a town's code, as in "019 Morelos".

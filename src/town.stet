@@ -3,6 +3,7 @@ import ./places { Place }
 import ./search { Candidate, Index }
 import ./spelling { Name }
 import ./states { State }
+import ./worded
 import ./words { Word }
 
 // What the list has for the cell, in any state and at any date.
@@ -12,8 +13,24 @@ pub data Town {
   may_be_surname: Bool = false,  // The state may be the end of a village's name.
   likely_state: State? = none,   // It ends in this state, unless it's a misspelled name.
   as_state: State? = none,       // The whole cell can be read as this state's name.
+  bare_name: BareName? = none,   // That name has other words beside it, as in "Total Chiapas".
   candidates: List<Candidate>,
   lookalikes: List<Frozen<Place>>,
+}
+
+// A state's name without the other words, and what the list has for that.
+pub data BareName { text: Text, candidates: List<Candidate> }
+
+// Returns the places that a possible heading may be.
+pub fn Town.namesakes(self) -> [Candidate] {
+  if @bare_name is some(name) { name.candidates } else { @candidates }
+}
+
+// Returns whether the whole cell, with any state in it, matches a place with no typo.
+fn Town.is_listed(self) -> Bool {
+  @candidates.any(one => {
+    one.likeness.typos is not some(1..) and (@stated_state else one.place.state) == one.place.state
+  })
 }
 
 // Returns whether the cell only labels the national total, or an alphabetical section.
@@ -30,6 +47,26 @@ pub fn read(text: Str, index: Index) -> Town {
 
   claim every candidate in result.candidates { index.lists(candidate.place) }
 
+  var found = read_as_written(text, index)
+  if bare_name(text, index) is some(name) {
+    bare = read_as_written(name, index)
+    if bare.as_state is not none {
+      found.as_state = bare.as_state
+      found.bare_name = BareName { text: name, candidates: bare.candidates }
+    }
+  }
+
+  found
+}
+
+// Returns the state's name in a field of any column that has other words beside one. "Morelos,
+// México" has none if that's a listed place.
+pub fn bare_name(text: Str, index: Index) -> Text? {
+  name = try worded.bare_name(text)
+  if read_as_written(text, index).is_listed() { none } else { name }
+}
+
+fn read_as_written(text: Str, index: Index) -> Town {
   written = words.split(text)
   var found = read_name(text, written, index)
 
@@ -44,8 +81,8 @@ pub fn read(text: Str, index: Index) -> Town {
   } else {
     // A lone number is no state here, and Xalisco is a town and not a misspelled Jalisco.
     is_number = written.all(word => word.text.to_int() is not none)
-    is_listed = found.candidates.any(one => one.likeness.distance() == 0)
-    if not is_number and not is_listed { found.as_state = states.read_heading(text) }
+    is_exact = found.candidates.any(one => one.likeness.distance() == 0)
+    if not is_number and not is_exact { found.as_state = states.read_heading(text) }
   }
 
   found
@@ -91,16 +128,11 @@ fn state_after_punctuation(text: Str) -> (List<Word>, State)? {
     (name, next_to_last) = (parts[..parts.size - 2].flat_map(part => part), parts[parts.size - 2])
     if states.named(next_to_last + last) is some(state) { return (name, state) }
     is_country = words.join(last, " ") is "mexico" | "mex" | "mx"
-    if is_country and state_in_part(next_to_last) is some(state) { return (name, state) }
+    if is_country and states.after_town(next_to_last) is some(state) { return (name, state) }
   }
 
   if parts.size < 2 { return none }
-  (parts[..parts.size - 1].flat_map(part => part), try state_in_part(last))
-}
-
-// After a town, "pueblo" says what kind of place it is, and isn't a misspelling of Puebla.
-fn state_in_part(part: [Word]) -> State? {
-  if words.join(part, " ") == "pueblo" { none } else { states.roughly_named(part) }
+  (parts[..parts.size - 1].flat_map(part => part), try states.after_town(last))
 }
 
 // "Estado de Veracruz de Ignacio de la Llave"

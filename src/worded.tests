@@ -166,3 +166,50 @@ test "every state is a heading in every wording and column" {
     }
   }
 }
+
+test "a total in the state column ends another state's heading there, as its bare name does" {
+  lines: List<Text> = [
+    "Chiapas,,,", "Total Chiapas,,,5", ",Tonila,,1", "Total Jalisco,,,5", ",Tonila,,1",
+  ]
+  expect tags(lines, false).map(cells => cells[1])[1..] == [
+    "no town",
+    "misspelled: Tonala (Chiapas); state heading",
+    "no town",
+    "exact: Tonila (Jalisco)",
+  ]
+}
+
+test "where a bare name is no heading, a field with other words is read whole" {
+  expect tags(["Chihuahua,Total Chihuahua,,7", "Chiapas 2020,Tonalá,,1"], false)
+      .map(cells => cells[1])
+    == ["no match: not in Chihuahua; stated state", "no state: unreadable state"]
+  expect tagged_rows("municipio\nTotal Chihuahua\n", settings: Settings { has_headings: false })
+    == ["Total Chihuahua,,no match: not in Chihuahua; stated state,"]
+}
+
+test "a listed place is no heading, though it's like a state with other words" {
+  listed = "{list}\n08032,Hidalgo del Parral,Chihuahua,\n"
+  expect tagged_rows("municipio\nHidalgo (Parral)\nXalisco 2020\n", listed) == [
+    "Hidalgo (Parral),08032,reworded: Hidalgo del Parral (Chihuahua),",
+    "Xalisco 2020,,no match,18008 Xalisco (Nayarit)",
+  ]
+}
+
+test bare_name {
+  "Total Baja California (Sur)"     => " Baja California (Sur)"
+  "Chiapas (07) 2020"               => "Chiapas (07) "
+  "CHIAPAS (124 municipios (2020))" => "CHIAPAS "
+  "Baja California (Sur)"           => none
+  "Chiapas (07)"                    => none
+  "Hidalgo (Coah.)"                 => none
+  "Hidalgo [centro, Coahuila] 2020" => none
+  "Hidalgo (centro) Coah."          => none
+  "Hidalgo México"                  => none
+  "Hidalgo 5013"                    => none
+  "Totalmente Chiapas"              => none
+  "Total 7"                         => none
+  "Total"                           => none
+  ""                                => none
+}
+
+test "no text makes the search for a name panic" (text: Text) { _ = bare_name(text) }
