@@ -288,3 +288,21 @@ test "with the option, a figure on a heading changes no row's tag, even if it ca
 
   expect tags[0] == tags[1]
 }
+
+test "without the option too, a total that can't be read ends the heading above it" {
+  input = """
+    municipio,casos
+    JALISCO,
+    Tonalá,3
+    Estado de Snra.,120
+    Iztapalapa,5
+    "Tonalá, Chis.",2
+    """
+  expect samples.tagged_rows(input) == [
+    "JALISCO,,,heading: Jalisco,",
+    "Tonalá,3,14101,exact: Tonala (Jalisco); state heading,",
+    "Estado de Snra.,120,,unreadable heading,",
+    "Iztapalapa,5,,no state: unreadable heading,09007 Iztapalapa (Ciudad de Mexico)",
+    "\"Tonalá, Chis.\",2,07097,exact: Tonala (Chiapas); stated state,",
+  ]
+}
