@@ -57,6 +57,7 @@ pub table Written  | text: Str       | names: Region? {
   sonora           | "Sonora"        | :sonora
   hidalgo_capitals | "HIDALGO"       | :hidalgo
   unlisted         | "Los \"Pinos\"" | none
+  garbled_heading  | "Edo. de Snra." | none
   divider          | "Nacional"      | none
 }
 

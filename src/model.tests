@@ -95,6 +95,7 @@ fn kinds_of(row: Row, drawn: Drawn, above: Above) -> List<Kind> {
   match (row.town, row.in_state_column()) {
     (none, some(:region(region))) if is_alone => [:heading(region)]
     (none, some(:garbled)) if is_alone or above.is_in_state_column => [:unreadable_heading]
+    (some(:garbled_heading), none) => [:unreadable_heading]
     (some(town), none) if row.state_after_town() is none and town.names is some(region) => {
       fits_town = matches_of(town, drawn.places).any(one => above.allows(one.place.region))
       match (fits_town, is_alone) {
@@ -111,7 +112,7 @@ fn kinds_of(row: Row, drawn: Drawn, above: Above) -> List<Kind> {
 fn Above.after(self, row: Row, kind: Kind) -> Above {
   match kind {
     :heading(region) => Above { regions: [region], is_in_state_column: row.town is none }
-    :unreadable_heading => Above { regions: [], is_in_state_column: true }
+    :unreadable_heading => Above { regions: [], is_in_state_column: row.town is none }
     :marked(region) => Above { ..self, regions: @regions.map(regions => regions + [region]) }
     :no_town | :town(_) => {
       some(:region(stated)) = row.in_state_column() else return self

@@ -306,3 +306,18 @@ test "without the option too, a total that can't be read ends the heading above 
     "\"Tonalá, Chis.\",2,07097,exact: Tonala (Chiapas); stated state,",
   ]
 }
+
+test "no town gets a code from above a total in the town column that can't be read" {
+  for label in [
+    "Estado de", "ESTADO:", "Edo.", "Edo. de", "Entidad", "Entidad federativa", "State of",
+  ] {
+    for figures in ["120,", ",2019", "N/D,", "1,200,2019"] {
+      input = "municipio,casos,fecha\nJALISCO,,\n{label} Snra.,{figures}\nTonalá,1,\n"
+      for settings in [Settings {}, with_totals] {
+        below = rows(input, settings: settings)
+        expect below[1].contains(",,unreadable heading,")
+        expect below[2].starts_with("Tonalá,1,,,no state: unreadable heading,")
+      }
+    }
+  }
+}
