@@ -15,8 +15,6 @@
   heading's number.
 - A state's name beside figures is read as a lone heading is: it may be abbreviated, numbered or one
   letter off. Should a total have to be spelled right?
-- Without `--heading-totals`, "Estado de Snra.,120" is a town with no match, so the heading above it
-  goes on. Should it end that heading, as it does with the option or without the figure?
 - "Jalisco,A" under a heading in the state column is a section's letter, which a heading goes on past,
   but it also names another state. It ends the heading, since a wrong code is worse than an empty one.
 
@@ -59,6 +57,7 @@
 - Before any heading, such a name is a heading if it opens the table in capitals, or if it's the first town to lack the table's other fields. Otherwise it's marked, and restricts nothing.
 - With `--heading-totals`, a row with a state's name in its town or its state field, and nothing in the other, is judged as if the name were alone in it. So is one with a heading that can't be read, apart from a label such as "Total" and a repeat of the header. If it's a town, its date and postal code count.
 - Without that option, a row with other fields filled, no stated state and just a state's name as its town is that town if the name matches a place that the headings allow. Otherwise it's marked `heading or town`, unless `--no-headings` is given.
+- Without the option too, a town field with a label such as "Estado de" and no state that can be read is an unreadable heading, whatever is beside it, unless the state column is filled or the row repeats the header. But beside other fields it's a town if it fits a place in its own state or one that the headings allow, as "Edo. Neri" may fit Eduardo Neri.
 - A heading in the state column ends when that column names another state. Text there that isn't a state, in a row with no town, is a heading that can't be read, unless it's a label such as "Total" or "Nacional" with other fields beside it.
 - Below a heading that can't be read, such as "Estado de Snra.", only rows with their own state get codes, until a row is marked `heading or town`. Then that row's state is allowed.
 

@@ -78,6 +78,8 @@ These are the known forms of a heading or a total:
   a row never gets a code: where the bare name would be a town, it's marked `heading or town`. But a
   field is no heading if it has a state in its brackets, as `Hidalgo (Coah.)` does, or matches a listed
   place with no typo, as `Morelos, México` may.
+- A label and a name that can't be read, as in `Estado de Snra.`. That's an `unreadable heading`, in the
+  town column even with a total beside it, and the towns below need a state of their own.
 
 **Any other form doesn't end the heading above it,** so the towns below may get that earlier state's
 codes. `Subtotal Chiapas`, `Total de Chiapas` and `Municipios de Chps.` are some. Look for them among

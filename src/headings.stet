@@ -148,8 +148,9 @@ fn only_filled_column(row: [Text]) -> Size? {
 }
 
 // If headings have totals, what may be one counts as alone in its row when it's in the town or the
-// state column, and the other one is empty. Even if they don't, so does text that can't be read in
-// the state column below a heading there, since it may be the next one.
+// state column, and the other one is empty. Even if they don't, so does what may be a heading that
+// can't be read: a state's label in the town column, or any text in the state column below a
+// heading there.
 fn Headings.column_beside_totals(
   self,
   row: [Text],
@@ -164,12 +165,22 @@ fn Headings.column_beside_totals(
     return if is_heading { layout.position(:state) } else { none }
   }
 
-  if not @have_totals { return none }
+  cell = try found
+  is_heading = if cell.as_state is not none {
+    @have_totals
+  } else {
+    // A page's header, such as "Entidad y municipio", may be repeated among the rows. And "Edo.
+    // Neri" is Eduardo Neri.
+    has_state_label(try layout.field(row, :town))
+      and row != layout.header
+      and (@have_totals or not @fits_place(cell))
+  }
 
-  // A page's header, such as "Entidad y municipio", may be repeated among the rows.
-  name = try layout.field(row, :town)
-  is_heading = found?.as_state is not none or (has_state_label(name) and row != layout.header)
   if is_heading { layout.position(:town) } else { none }
+}
+
+fn Headings.fits_place(self, cell: Town) -> Bool {
+  @could_be_town(cell) or cell.candidates.any(one => cell.stated_state == one.place.state)
 }
 
 fn has_state_label(text: Str) -> Bool { states.after_label(words.split(text)) is not none }

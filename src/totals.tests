@@ -321,3 +321,19 @@ test "no town gets a code from above a total in the town column that can't be re
     }
   }
 }
+
+test "without the option, a repeated header or a town that begins like a label ends no heading" {
+  header = "Entidad y municipio,casos"
+  expect rows("{header}\nJALISCO,\n{header}\nTonalá,3\n")[2].contains(",14101,")
+
+  list = "{list_file}\n12075,Eduardo Neri,Guerrero,\n"
+  below = rows("municipio,casos\nEdo. Neri,1\nJALISCO,\nEdo. Neri (Gro.),2\nTonalá,3\n", list)
+  expect below[0].contains(",12075,") and below[2].contains(",12075,")
+  expect below[3].contains(",14101,")
+}
+
+test "with headings off, a total that can't be read is a town with no match" {
+  input = "municipio,casos\nEstado de Snra.,120\nTepic,1\n"
+  expect rows(input, settings: Settings { has_headings: false })
+    == ["Estado de Snra.,120,,no match,", "Tepic,1,18017,exact: Tepic (Nayarit),"]
+}
