@@ -1,5 +1,5 @@
 import ./places { Place }
-import ./samples { outcomes, tagged }
+import ./samples { outcomes, tagged, tagged_rows }
 
 fn brief(input: Str) -> Text { outcomes(input).map(text => text.cut(':').0).join(", ") }
 
@@ -108,4 +108,24 @@ test "any state is a heading in any column, however the table numbers it" (
     expect outcomes("town,state,n\nEstado de Snra.,,\n{line}\nTonala,,1\n", listed)[1..]
       == ["heading: {name}", "1"]
   }
+}
+
+test "an initial and a surname are no heading" {
+  input = """
+    municipio,casos
+    CDMX,
+    Iztapalapa,1
+    M. HIDALGO,
+    Benito Juárez,3
+    V. GUERRERO,
+    Iztapalapa,2
+    """
+  expect tagged_rows(input) == [
+    "CDMX,,,heading: Ciudad de Mexico,",
+    "Iztapalapa,1,09007,exact: Iztapalapa (Ciudad de Mexico); state heading,",
+    "M. HIDALGO,,09016,abbreviated: Miguel Hidalgo (Ciudad de Mexico); state heading,",
+    "Benito Juárez,3,09014,exact: Benito Juarez (Ciudad de Mexico); state heading,",
+    "V. GUERRERO,,,heading or town: Guerrero,",
+    "Iztapalapa,2,09007,exact: Iztapalapa (Ciudad de Mexico); state heading,",
+  ]
 }
