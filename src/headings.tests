@@ -1,3 +1,4 @@
+import ./judge { Settings }
 import ./places { Place }
 import ./samples { outcomes, tagged, tagged_rows }
 
@@ -104,6 +105,11 @@ test "any state is a heading in any column, however the table numbers it" (
     lines += ["{text},,", ",{text},", ",,{text}"]
   }
 
+  // In the town column, a Roman number of one letter may be an initial.
+  if ordinal is 1 | 5 | 10 and state is :guerrero | :hidalgo | :morelos {
+    lines.retain(line => line != "{roman(ordinal)}.- {name},,")
+  }
+
   for line in lines {
     expect outcomes("town,state,n\nEstado de Snra.,,\n{line}\nTonala,,1\n", listed)[1..]
       == ["heading: {name}", "1"]
@@ -128,4 +134,43 @@ test "an initial and a surname are no heading" {
     "V. GUERRERO,,,heading or town: Guerrero,",
     "Iztapalapa,2,09007,exact: Iztapalapa (Ciudad de Mexico); state heading,",
   ]
+}
+
+const people = """
+  code,name,state,founded
+  1,Miguel Hidalgo,CDMX,
+  2,Vicente Guerrero,CDMX,
+  3,José María Morelos,CDMX,
+  4,Tonalá,CDMX,
+  5,Tonalá,Jalisco,
+  6,Guerrero,Jalisco,
+  7,Hidalgo,Jalisco,
+  8,Morelos,Jalisco,
+  """
+
+table short_for(initial: Str, surname: Str) -> Str {
+  "M"        | "Hidalgo"  => "1"
+  "V"        | "Guerrero" => "2"
+  "J" or "M" | "Morelos"  => "3"
+  _          | _          => ""
+}
+
+const initials = "A B C D E F G H I J K L M N Ñ O P Q R S T U V W X Y Z"
+
+test "a letter and a surname are the allowed town that they're short for, or else are marked" {
+  (heading, town_code) = each(("CDMX", "4"), ("JALISCO", "5"))
+  surname = each("Guerrero", "Hidalgo", "Morelos")
+  settings = Settings { headings_have_totals: each(false, true) }
+  for initial in initials.words() {
+    code = if heading == "CDMX" { short_for(initial, surname) } else { "" }
+    tag = if code.is_empty() { ",heading or town: {surname}," } else { "{code},abbreviated" }
+    for line in [
+      "{initial}. {surname},",
+      "{initial} {surname.upper_ascii()},",
+      "{initial}.{surname},5",
+    ] {
+      below = tagged_rows("town,n\n{heading},\n{line}\nTonalá,1\n", people, settings)
+      expect below[1].starts_with("{line},{tag}") and below[2].starts_with("Tonalá,1,{town_code},")
+    }
+  }
 }
