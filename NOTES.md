@@ -10,9 +10,6 @@
   the town column is?
 - A row with one field too many gets a code if that field is empty, since it may be a trailing comma. If
   an unquoted comma has moved its date out of its column, the date is lost. Should it get no code?
-- "V. Guerrero" or "M. Hidalgo" is one letter from a state, so alone in its row it's judged as "Guerrero"
-  is, and may be taken for a heading or marked. Should an initial always make it a town? "V." may be a
-  heading's number.
 - A state's name beside figures is read as a lone heading is: it may be abbreviated, numbered or one
   letter off. Should a total have to be spelled right?
 - "Jalisco,A" under a heading in the state column is a section's letter, which a heading goes on past,
@@ -54,7 +51,8 @@
 - Brackets have a state in them if that's all there is in them, or between their commas, so "Chiapas (sin datos)" is a heading. "Chiapas (07)" and "Baja California (Sur)" are bare names.
 - "Morelos, México" only matches a place in the Estado de México, so "Chihuahua, México" is no town.
 - A lone state name that's also a town in the current state is told apart by the table's use of capitals. Failing that, it's marked `heading or town`, and the rows below may be in either state.
-- Before any heading, such a name is a heading if it opens the table in capitals, or if it's the first town to lack the table's other fields. Otherwise it's marked, and restricts nothing.
+- In the town column, one letter before "Guerrero", "Hidalgo" or "Morelos" is never a heading, even as a Roman number. It's a town if it's short for a place that the headings allow, and a misspelling of one doesn't count. Otherwise it's marked `heading or town`, unless its row states a state.
+- Before any heading, a state's name that's also a town's is a heading if it opens the table in capitals, or if it's the first town to lack the table's other fields. Otherwise it's marked, and restricts nothing.
 - With `--heading-totals`, a row with a state's name in its town or its state field, and nothing in the other, is judged as if the name were alone in it. So is one with a heading that can't be read, apart from a label such as "Total" and a repeat of the header. If it's a town, its date and postal code count.
 - Without that option, a row with other fields filled, no stated state and just a state's name as its town is that town if the name matches a place that the headings allow. Otherwise it's marked `heading or town`, unless `--no-headings` is given.
 - Without the option too, a town field with a label such as "Estado de" and no state that can be read is an unreadable heading, whatever is beside it, unless the state column is filled or the row repeats the header. But beside other fields it's a town if it fits a place in its own state or one that the headings allow, as "Edo. Neri" may fit Eduardo Neri.

@@ -81,6 +81,10 @@ These are the known forms of a heading or a total:
 - A label and a name that can't be read, as in `Estado de Snra.`. That's an `unreadable heading`, in the
   town column even with a total beside it, and the towns below need a state of their own.
 
+In the town column, one letter before Guerrero, Hidalgo or Morelos, written out and spelled right, never
+makes a heading. `M. HIDALGO` is a town if it's short for one that the headings allow, and is otherwise
+marked `heading or town`.
+
 **Any other form doesn't end the heading above it,** so the towns below may get that earlier state's
 codes. `Subtotal Chiapas`, `Total de Chiapas` and `Municipios de Chps.` are some. Look for them among
 the rows that got `no match` or `no town`.

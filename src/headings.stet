@@ -6,6 +6,7 @@
 // below a state's name that has figures beside it, unless it fits a town.
 //
 // A name with other words, such as "Total Hidalgo", is judged as the bare name is, but is no town.
+// One with an initial, such as "M. Hidalgo", is no heading.
 import unicode
 import ./columns { Columns }
 import ./contest { Scope }
@@ -97,6 +98,11 @@ pub fn Headings.read(
       and cell.bare_name is not none
       and layout.field(row, :state) is none {
     result == :heading(state) or result == :heading_or_town(state)
+  }
+
+  // With an initial, it's never a heading.
+  claim if found is some(cell) and cell.as_state is not none and cell.has_initial {
+    result is :ordinary | :heading_or_town(_)
   }
 
   lone = only_filled_column(row) else @column_beside_totals(row, layout, found, index)
@@ -195,6 +201,7 @@ fn is_in_capitals(text: Str) -> Bool { not text.chars.any(unicode.is_lower) }
 
 fn Headings.classify(self, text: Str, column: Size, layout: Columns, found: read Town?) -> Line {
   if found is some(cell) and cell.as_state is some(state) {
+    if cell.has_initial { return @town_or_doubt(cell, state) }
     if not @could_be_town(cell) { return :heading(state) }
     line = @judge_by_style(state, is_in_capitals(text), layout)
     return if line is :ordinary { as_town(cell, state) } else { line }
@@ -217,7 +224,10 @@ fn Headings.classify(self, text: Str, column: Size, layout: Columns, found: read
 fn Headings.classify_record(self, row: [Text], layout: Columns, found: read Town?) -> Line {
   cell = found else return :ordinary
   state = cell.as_state else return :ordinary
-  if layout.field(row, :state) is not none { return :ordinary }
+  if layout.field(row, :state) is none { @town_or_doubt(cell, state) } else { :ordinary }
+}
+
+fn Headings.town_or_doubt(self, cell: Town, state: State) -> Line {
   if @could_be_town(cell) { as_town(cell, state) } else { :heading_or_town(state) }
 }
 
@@ -227,7 +237,10 @@ fn as_town(cell: Town, state: State) -> Line {
 }
 
 fn Headings.could_be_town(self, cell: Town) -> Bool {
-  cell.namesakes().any(one => @scope.allows(one.place.state))
+  // "V. Guerrero" is short for Vicente Guerrero, but is no misspelling of a Guerrero.
+  cell.namesakes().any(one => {
+    @scope.allows(one.place.state) and (not cell.has_initial or one.likeness.fits_initial())
+  })
 }
 
 fn Headings.judge_by_style(self, state: State, in_capitals: Bool, layout: Columns) -> Line {

@@ -174,3 +174,14 @@ test "a letter and a surname are the allowed town that they're short for, or els
     }
   }
 }
+
+test "a letter and a surname are read as a town if the row states a state, or headings are off" {
+  expect tagged_rows("state,town\nJalisco,V. Guerrero\n", people)[0].contains(",6,misspelled")
+  expect tagged_rows("town\nA. Morelos\n", settings: Settings { has_headings: false })[0]
+    .contains(",,no match")
+}
+
+test "with other words, a letter and a surname are marked" {
+  expect brief("town,n\nCDMX,\n{each("Total M. Hidalgo", "V. Guerrero 2020")},\nIztapalapa,1\n")
+    == "heading, heading or town, 09007"
+}

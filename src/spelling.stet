@@ -19,6 +19,11 @@ pub fn Likeness.distance(self) -> Int {
   total
 }
 
+// Returns whether a name with an initial is the listed one, or is short for it.
+pub fn Likeness.fits_initial(self) -> Bool {
+  @typos is none and (@is_abbreviated or @distance() == 0)
+}
+
 pub fn Likeness.label(self) -> Str {
   if @typos is not none { return "misspelled" }
   if @is_abbreviated { return "abbreviated" }

@@ -14,6 +14,7 @@ pub data Town {
   likely_state: State? = none,   // It ends in this state, unless it's a misspelled name.
   as_state: State? = none,       // The whole cell can be read as this state's name.
   bare_name: BareName? = none,   // That name has other words beside it, as in "Total Chiapas".
+  has_initial: Bool = false,     // That name is a surname after one letter, as in "M. Hidalgo".
   candidates: List<Candidate>,
   lookalikes: List<Frozen<Place>>,
 }
@@ -36,8 +37,13 @@ fn Town.is_listed(self) -> Bool {
 // Returns whether the cell only labels the national total, or an alphabetical section.
 pub fn is_divider(text: Str) -> Bool {
   key = words.key(text)
-  key == "nacional" or (key.size == 1 and key[0].is_letter())
+  key == "nacional" or is_one_letter(key)
 }
+
+fn is_one_letter(key: Str) -> Bool { key.size == 1 and key[0].is_letter() }
+
+// Many towns are named after the same people as these states.
+fn is_surname(key: Str) -> Bool { key is "guerrero" | "hidalgo" | "morelos" }
 
 pub fn read(text: Str, index: Index) -> Town {
   // A state's name that's spelled right is no misspelling of any place, in any list.
@@ -52,6 +58,7 @@ pub fn read(text: Str, index: Index) -> Town {
     bare = read_as_written(name, index)
     if bare.as_state is not none {
       found.as_state = bare.as_state
+      found.has_initial = bare.has_initial
       found.bare_name = BareName { text: name, candidates: bare.candidates }
     }
   }
@@ -78,6 +85,9 @@ fn read_as_written(text: Str, index: Index) -> Town {
     })
 
     found.as_state = state
+  } else if written is [first, last] and is_one_letter(first.text) and is_surname(last.text) {
+    found.as_state = states.named(written[1..])
+    found.has_initial = true
   } else {
     // A lone number is no state here, and Xalisco is a town and not a misspelled Jalisco.
     is_number = written.all(word => word.text.to_int() is not none)
@@ -110,7 +120,7 @@ fn read_name(text: Str, written: [Word], index: Index) -> Town {
     return if has_typos { Town { ..whole, likely_state: state } } else { whole }
   }
 
-  Town { ..split, may_be_surname: last_words is "guerrero" | "hidalgo" | "morelos" }
+  Town { ..split, may_be_surname: is_surname(last_words) }
 }
 
 fn look_up(name: [Word], stated_state: State?, index: Index) -> Town {
