@@ -83,3 +83,10 @@ test "added cells line up in short and long records" {
 
   expect out == "a,b,\"x,y\"\n1,,\"x,y\"\n1,2,\"x,y\",3\n".bytes
 }
+
+test "the rows below a quote that's never closed come out before the table ends" {
+  var splitter = Splitter.new(none), count = 0
+  splitter.add("\"Tepic,1\n{"Tepic,2\n".repeat(20_000)}")
+  while splitter.next() is not none { count += 1 }
+  expect count == 20_001
+}
