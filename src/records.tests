@@ -90,3 +90,32 @@ test "the rows below a quote that's never closed come out before the table ends"
   while splitter.next() is not none { count += 1 }
   expect count == 20_001
 }
+
+// Returns a field of this many lines, which has quotes of its own in it.
+fn long_field(lines: Size, ending: Ending) -> Text {
+  "\"a,\"\"{"{ending.bytes}b".repeat(lines - 1)}\""
+}
+
+test "a field may have 10,000 lines, however they end and wherever the chunks do" {
+  (ending, chunk_size) = (each(Ending.all), each(1, 4096))
+  field = long_field(10_000, ending)
+  expect split("{field},{field}{ending.bytes}", chunk_size).map(record => record.cells)
+    == [[copy field.bytes, copy field.bytes]]
+
+  longer = split(long_field(10_001, ending), chunk_size)
+  expect longer.size == 10_001 and longer[0].value(0) == "\"a".bytes
+}
+
+test "the splitter never holds more than 10,000 lines, whatever opens the table" (
+  opening: [Piece; 4],
+  ending: Ending,
+) {
+  var splitter = Splitter.new(none)
+  splitter.add(text_of(opening))
+  line = "x,\"\"{ending.bytes}"
+  for _ in 0..12 {
+    splitter.add(line.repeat(1000))
+    while splitter.next() is not none {}
+    expect splitter.buffer.size - splitter.cell_start <= 10_001 * line.size
+  }
+}

@@ -19,8 +19,8 @@ LIST = """code,name,state,founded
 18017,Tepic,Nayarit,
 """
 
-# The heading ends any tie's wait, and the quote shows that any open one was stray.
-LAST_ROWS = 'COLIMA,\n"the end",1\n'
+# The heading ends any tie's wait.
+LAST_ROWS = "COLIMA,\nthe end,1\n"
 
 
 def peak_so_far(pid):
@@ -34,7 +34,7 @@ def peak_so_far(pid):
 def has_printed_last_row():
     with open("out.csv", "rb") as out:
         out.seek(max(0, os.path.getsize("out.csv") - 100))
-        return b'"the end",1,' in out.read()
+        return b"the end,1," in out.read()
 
 
 def peak_for(table):
@@ -51,12 +51,12 @@ def peak_for(table):
     return peak
 
 
-def check(name, rows, first_row="", copies_held=0):
+def check(name, rows, first_row=""):
     lines = [row.format(number) + "\n" for number, row in zip(range(LONG), itertools.cycle(rows))]
     tables = [f"town,n\n{first_row}\n{''.join(lines[:size])}{LAST_ROWS}" for size in (SHORT, LONG)]
     short, long = map(peak_for, tables)
     print(f"{name}: {short // 1000} kB, then {long // 1000} kB")
-    assert long <= short + SLACK + copies_held * len(tables[1]), name
+    assert long <= short + SLACK, name
 
 
 if peak_so_far(os.getpid()) is None:
@@ -75,6 +75,5 @@ check("headings", ["CHIAPAS,", "Juarez,{}", "NAYARIT,", "Tepic,{}"])
 check("possible headings", ["Sonora,{}", "Sinaloa,{}"], first_row="JALISCO,")
 check("blank lines behind ties", ["Juarez,{}"] + [""] * 999)
 check("fields with line breaks", ['"Tepic","""{}""\n"'])
-
-# The rows below a stray quote have to be held, in a buffer that doubles, but their tags needn't be.
-check("a stray quote", ["Tepic,{}"], first_row='"Tepic,1', copies_held=2)
+check("a stray quote", ["Tepic,{}"], first_row='"Tepic,1')
+check("a stray quote above empty quoted fields", ['Tepic,""'], first_row='"Tepic,1')
