@@ -1,9 +1,6 @@
 # Notes
 
 ## Open questions
-- Rules 1 and 6 conflict at a quote that opens a field and is never closed. Only the next quote or the
-  table's end can show that it isn't a field of many lines, so rule 1 wins, and the rows until then are
-  held in memory. Should a field have a limit, such as 10,000 lines, past which its quote is stray?
 - "Chiapas,N/D" or "Chiapas,,120" in the state and the town column is a record with no town, and not a
   heading, unless `--heading-totals` is given. So a heading in the town column goes on past it, and a
   Tonalá below may get that earlier state's code. Should it be marked `heading or town`, as a total in
@@ -23,7 +20,7 @@
 4. When two places are equally good, the code is empty and the shortlist has them.
 5. Every code comes with its reason, and every town without a code says why not.
 6. Rows come out while the table is still arriving, and a long table needs no more memory than a
-   short one.
+   short one, even below a stray quote.
 7. A heading, or a row marked as a possible one, never gets a code, and keeps all of its fields, with
    its figures.
 8. Once a row has been taken for a heading or marked as a possible one, an earlier heading never shuts
@@ -33,7 +30,7 @@
 **Fields**
 - The added cells have no accents, so they suit the table's encoding, whichever it is.
 - A short row is filled up with empty fields. A long row's extra fields move behind the tag, and unless they're empty, it gets no code. Nor does it if a state is in the field after its town, and that isn't the state column. Blank lines go through untagged.
-- A quote that opens a field and isn't properly closed is taken as text, and that field is written in quotes. The rows below it are held until the next quote or the table's end shows this.
+- A quote that opens a field and isn't properly closed within 10,000 lines, counting its own, is taken as text, and that field is written in quotes. The rows below it are held until the next quote, that limit or the table's end shows this.
 - "N/D", "s/f", "No especificado" and the like count as empty.
 - A town field that's just "Nacional" or one letter gets `no town`, whatever its case, accents and punctuation. A heading goes on past it, and it says nothing about how the table writes its towns.
 - A header with a plural for one role and a singular for another takes the singular's, unless it has the only towns, as "Municipios del estado" may.

@@ -30,6 +30,10 @@ and with 2 for a wrong option or a file that it can't read.
 It's CSV, from a file or standard input, with a header in its first row. Commas, semicolons, tabs or bars
 separate its fields, and it's in UTF-8, Latin-1 or Windows-1252.
 
+A field in quotes may have up to 10,000 lines. A quote that isn't closed by then is taken as text, and
+the lines below it as rows. But one that's closed by chance within them, as by `12",`, makes those rows
+one field.
+
 ### Columns
 Columns are found by these words in their headers, and only the towns are needed:
 
@@ -160,8 +164,7 @@ town, a state, a date or a postal code. They say nothing of a run that crashes.
   which candidate they choose.
 - The words of a reason or a shortlist, quotes around them, and which lookalikes are offered.
 - Memory in bytes. test/memory.py checks that 450,000 rows of several kinds need no more than 50,000
-  do. **There's one exception:** the rows below a quote that opens a field and isn't closed are held in
-  memory until the next quote, or the table's end.
+  do, even below a quote that's never closed.
 
 Drawn lists and tables are compared with a plain model of the rules, with aliases, dates, postal codes
 and each option for headings. A made-up table of 250,000 messy rows and 2,477 places takes about 5

@@ -77,7 +77,7 @@ fn tag_table(options: Options, print: fn([u8]) fails io.Error) -> Tagger {
   header = read_header(edit reader, edit splitter, edit out)
   var tagger = Tagger.start(index, header, options.settings(), edit out)
   loop {
-    // A stray quote can hold back the rest of the table, so each row is printed as it's ready.
+    // A stray quote can hold back thousands of rows, so each row is printed as it's ready.
     print(out)
     out.clear()
     if splitter.next() is some(record) {

@@ -76,12 +76,18 @@ pub fn cell_for(value: [u8], separator: u8) -> Cell {
 // properly. That quote is then taken as text, so that it can't swallow the rows below.
 type Stage = start | in_quotes | plain | stray
 
+// A quote has to be closed within this many lines, counting its own. Until then they're all held.
+const most_quoted_lines = 10_000
+
+const quote_or_break = ascii_set("\"\r\n")
+
 pub type Splitter {
   separator: u8?,  // If it's none, the first one in the header settles it.
   buffer: List<u8> = [],
   cell_start: Size = 0,
   scanned: Size = 0,
   stage: Stage = :start,
+  quoted_lines: Size = 0,  // How many lines have ended since the cell's quote was opened.
   cells: List<Cell> = [],
   ending: Ending = :lf,  // The latest one seen, which also serves a last line that has none.
   pub readonly is_closed: Bool = false,
@@ -135,6 +141,7 @@ pub fn Splitter.next(edit self) -> Record? {
 fn Splitter.start_cell(edit self, at: Size) {
   @cell_start = at
   @scanned = at
+  @quoted_lines = 0
 }
 
 fn Splitter.ends_cell(self, byte: u8) -> Bool {
@@ -159,7 +166,15 @@ fn Splitter.find_cell_end(edit self) -> Size? {
 // Returns the stage that follows the quotes, or none if it takes more input to tell.
 fn Splitter.leave_quotes(edit self) -> Stage? {
   loop {
-    @scanned += @buffer[@scanned..].find_or_end('"')
+    rest = @buffer[@scanned..]
+    @scanned += rest.find_in(quote_or_break) else rest.size
+    if @buffer.get(@scanned) is some('\r' | '\n') {
+      if @buffer[@scanned - 1..=@scanned] != "\r\n".bytes { @quoted_lines += 1 }
+      if @quoted_lines == most_quoted_lines { break }
+      @scanned += 1
+      continue
+    }
+
     if @scanned + 1 >= @buffer.size and not @is_closed { return none }
     if @scanned == @buffer.size { break }
 
