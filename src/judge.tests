@@ -1,4 +1,4 @@
-import ./samples { outcomes, tagged }
+import ./samples { outcomes, tagged, tagged_rows }
 
 test "a state column separates namesakes, and outranks a closer spelling" {
   expect outcomes("town,state\nJuarez,Chih.\nJuarez,19\nTonila,Chiapas\nTonila,\nTepic,Sonora\n")
@@ -58,4 +58,18 @@ test "a town that's split from its state gets no code, whichever other fields ar
 test "a date that's only a bound doesn't show that a place existed" {
   expect outcomes("town,fecha\nSan Quintin,{each("<2021", "antes de 2021")}\n")[0]
     .starts_with("unreadable date")
+}
+
+test "a long row whose date may have been moved gets no code" {
+  input = """
+    municipio,casos,nota,fecha,obs
+    San Quintín,1,200,,2019-05-01,
+    San Quintín,7,,2021-05-01,,
+    San Quintín,7,,,
+    """
+  expect tagged_rows(input) == [
+    "San Quintín,1,200,,2019-05-01,,too many fields,,",
+    "San Quintín,7,,2021-05-01,,02006,exact: San Quintin (Baja California),,",
+    "San Quintín,7,,,,02006,exact: San Quintin (Baja California),",
+  ]
 }
