@@ -96,6 +96,7 @@ pub spec fn is_verdict_for(
       and given.shortlist.is_empty()
       and (found is none or row.size > layout.header.size)
     :contested(decided, _, cell) => found == cell.value
+      and not rules.may_have_lost_field(row, layout)
       and is_contest_for(decided, row, layout, cell, above)
       and keeps_rules(decided, row, layout, cell, above)
   }

@@ -73,3 +73,22 @@ test "a long row whose date may have been moved gets no code" {
     "San Quintín,7,,,,02006,exact: San Quintin (Baja California),",
   ]
 }
+
+test "a comma that moves an empty field into the state or the date column loses neither" {
+  (column, value) = each(("fecha", "2019"), ("estado", "Sonora"))
+  empty = each("", " ", "N/D")
+  for (header, row) in [
+    ("town,n,note,{column},last", "San Quintín,1,200,{empty},{value},"),
+    ("n,note,{column},other,town,last", "1,200,{empty},{value},San Quintín,,"),
+    ("town,n,a,b,{column},c,d", "San Quintín,1,200,300,{empty},,{value},,"),
+  ] {
+    expect tagged_rows("{header}\n{row}\n")[0].contains(",,too many fields,")
+  }
+}
+
+test "a long row is still a heading, and a spare comma on the header lets the others through" {
+  input = "CHIAPAS,,,\nTonalá,,1,\n"
+  expect tagged_rows("town,fecha,n\n{input}")
+    == ["CHIAPAS,,,,heading: Chiapas,,", "Tonalá,,1,,too many fields,,"]
+  expect tagged_rows("town,fecha,n,\n{input}")[1].contains(",07097,")
+}

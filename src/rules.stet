@@ -1,6 +1,6 @@
 // The rules about a row's tag, in terms of the row's own fields. Only claims use them, and they
 // share no code with what they judge, apart from the readers of fields.
-import ./columns { Columns }
+import ./columns { Columns, Role }
 import ./contest { Scope }
 import ./dates
 import ./places { Place }
@@ -40,12 +40,19 @@ pub spec fn is_plainly_too_young(place: Place, row: [Text], layout: Columns) -> 
     and period.last < founding.first
 }
 
+// The row has more fields than the header, and its state or its date may be in the wrong column.
+pub spec fn may_have_lost_field(row: [Text], layout: Columns) -> Bool {
+  row.size > layout.header.size and any role: Role {
+    role is :state | :date and layout.position(role) is not none and layout.field(row, role) is none
+  }
+}
+
 // A code is that of a place that the row's town fits, in the row's state, that existed at its date.
 // A shortlist has none that's plainly too young.
 pub spec fn allow(given: Tag, row: [Text], layout: Columns, found: Town?, above: Scope) -> Bool {
   (every place in given.shortlist { not is_plainly_too_young(place, row, layout) })
     and if not given.code.is_empty() {
-      found is some(cell) and any one in cell.candidates {
+      not may_have_lost_field(row, layout) and found is some(cell) and any one in cell.candidates {
         one.place.code == given.code
           and is_in_state(one.place, row, layout, cell, above)
           and surely_existed(one.place, row, layout)
