@@ -5,8 +5,6 @@
   heading, unless `--heading-totals` is given. So a heading in the town column goes on past it, and a
   Tonalá below may get that earlier state's code. Should it be marked `heading or town`, as a total in
   the town column is?
-- A row with one field too many gets a code if that field is empty, since it may be a trailing comma. If
-  an unquoted comma has moved its date out of its column, the date is lost. Should it get no code?
 - A state's name beside figures is read as a lone heading is: it may be abbreviated, numbered or one
   letter off. Should a total have to be spelled right?
 - "Jalisco,A" under a heading in the state column is a section's letter, which a heading goes on past,
@@ -29,7 +27,7 @@
 ## Other rules
 **Fields**
 - The added cells have no accents, so they suit the table's encoding, whichever it is.
-- A short row is filled up with empty fields. A long row's extra fields move behind the tag, and unless they're empty, it gets no code. Nor does it if a state is in the field after its town, and that isn't the state column. Blank lines go through untagged.
+- A short row is filled up with empty fields. A long row's extra fields move behind the tag, and unless they're empty, it gets no code. Nor does it if it leaves a state or a date column empty, or if a state is in the field after its town, and that isn't the state column. It may still be a heading. Blank lines go through untagged.
 - A quote that opens a field and isn't properly closed within 10,000 lines, counting its own, is taken as text, and that field is written in quotes. The rows below it are held until the next quote, that limit or the table's end shows this.
 - "N/D", "s/f", "No especificado" and the like count as empty.
 - A town field that's just "Nacional" or one letter gets `no town`, whatever its case, accents and punctuation. A heading goes on past it, and it says nothing about how the table writes its towns.

@@ -34,6 +34,11 @@ A field in quotes may have up to 10,000 lines. A quote that isn't closed by then
 the lines below it as rows. But one that's closed by chance within them, as by `12",`, makes those rows
 one field.
 
+A row with more fields than the header gets `too many fields` and no code if its extra fields aren't
+empty, or if it leaves the state or the date column empty, since a comma as in `1,200` may have moved
+them. A comma that moves some other value into those columns may go unnoticed. **If every row ends in a
+spare comma, add one to the header too,** or the rows with no state or no date will get no code.
+
 ### Columns
 Columns are found by these words in their headers, and only the towns are needed:
 

@@ -119,6 +119,11 @@ pub fn Columns.field(self, row: [Text], role: Role) -> Text? {
   words.without_point_zero(text)
 }
 
+// Returns whether there's such a column, and the row says nothing in it.
+pub fn Columns.lacks(self, row: [Text], role: Role) -> Bool {
+  @position(role) is not none and @field(row, role) is none
+}
+
 // Returns whether there are columns, such as dates or figures, that a record would usually fill.
 pub fn Columns.has_more_than_places(self) -> Bool {
   @header.size > @by_role.count((role, _) => role is not :date)

@@ -171,13 +171,15 @@ fn judge_record(row: [Text], layout: Columns, searched: Frozen<Town>?, above: Sc
 }
 
 // Returns whether a separator inside a field has probably moved the others out of their columns.
-// Empty extra fields may only be trailing separators, unless a state seems cut off from its town.
+// Empty extra fields may only be trailing separators, unless the state or the date is missing, or a
+// state seems cut off from its town.
 fn has_split_field(row: [Text], layout: Columns) -> Bool {
   claim if result { row.size > layout.header.size }
 
   width = layout.header.size
   if row.size <= width { return false }
   if row[width..].any(text => not text.is_blank()) { return true }
+  if layout.lacks(row, :state) or layout.lacks(row, :date) { return true }
   next = (layout.position(:town) else panic("every table has a town column")) + 1
   layout.position(:state) != next and states.roughly_named(words.split(row[next])) is not none
 }
