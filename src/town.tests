@@ -1,4 +1,4 @@
-import ./samples { outcomes, sample_places }
+import ./samples { outcomes, sample_places, tagged_rows }
 
 fn stated(text: Str) -> State? { read(text, Index(sample_places())).stated_state }
 
@@ -141,4 +141,22 @@ test "no word for a kind of place is taken for the state after a town" {
 
     expect read("Acatlán, {kind}, Méx.", index).stated_state == :mexico
   }
+}
+
+test "the start of a state's name after a town is a state that can't be read" {
+  input = """
+    municipio,casos
+    "Tuxtla, Chi.",1
+    Tuxtla (Ch.),2
+    "Tuxtla, Chis.",3
+    "Tuxtla, Gtz.",4
+    Tuxtla Chi.,5
+    """
+  expect tagged_rows(input) == [
+    "\"Tuxtla, Chi.\",1,,no state: unreadable state,07101 Tuxtla Gutierrez (Chiapas) | 07102 Tuxtla Chico (Chiapas)",
+    "Tuxtla (Ch.),2,,no state: unreadable state,07101 Tuxtla Gutierrez (Chiapas) | 07102 Tuxtla Chico (Chiapas)",
+    "\"Tuxtla, Chis.\",3,,tie: 2 places fit equally well,07101 Tuxtla Gutierrez (Chiapas) | 07102 Tuxtla Chico (Chiapas)",
+    "\"Tuxtla, Gtz.\",4,07101,abbreviated: Tuxtla Gutierrez (Chiapas),",
+    "Tuxtla Chi.,5,07102,abbreviated: Tuxtla Chico (Chiapas),",
+  ]
 }
