@@ -70,7 +70,7 @@ pub data Row {
   town: Written?,
   state: Stated?,
   extras: Extras?,
-  after_town: Region?,
+  after_town: Stated?,
   is_state_left_out: Bool,
 }
 
@@ -116,7 +116,7 @@ pub fn Row.in_state_column(self) -> Stated? {
   if @is_state_left_out and @town is not none { none } else { @state }
 }
 
-pub fn Row.state_after_town(self) -> Region? {
+pub fn Row.state_after_town(self) -> Stated? {
   if @is_state_left_out or @town is none | some(:divider) { none } else { @after_town }
 }
 
@@ -126,7 +126,8 @@ pub fn Row.postal(self) -> Postal? { (try @extras).postal }
 
 pub fn Row.cells(self) -> List<Text> {
   var town = copy @town?.text else ""
-  if @state_after_town() is some(region) { town += ", {region.short}" }
+  if @state_after_town() is some(:region(region)) { town += ", {region.short}" }
+  if @state_after_town() is some(:garbled) { town += ", Chi." }
   state = match @in_state_column() {
     some(:region(region)) => region.title
     some(:garbled) => "Texas"

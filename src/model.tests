@@ -64,7 +64,7 @@ fn finalists_of(row: Row, matches: [Match], above: Above) -> List<Match> {
   allowed = matches.filter(one => {
     region = one.place.region
     if column is not none or after_town is not none {
-      (column else :region(region)) == :region(region) and (after_town else region) == region
+      [column, after_town].all(stated => (stated else :region(region)) == :region(region))
     } else if above.regions is some(regions) {
       regions.has(region)
     } else {

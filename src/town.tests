@@ -160,3 +160,29 @@ test "the start of a state's name after a town is a state that can't be read" {
     "Tuxtla Chi.,5,07102,abbreviated: Tuxtla Chico (Chiapas),",
   ]
 }
+
+test "any start of a state's name gives the same tag after a town as in the state column" {
+  title = each(State.all).title
+  for size in 2..title.size {
+    start = title[..size]
+
+    // In the state column, "Na" says that there's no data. And "Estado, México" is a whole name.
+    if start == "Na" { continue }
+    country = if start.trim() is "Estado" | "Estado de" | "Ciudad de" { "" } else { ", México" }
+
+    var input = "town,state\nTonala,{start}.\n"
+    for text in [
+      "Tonala, {start}.",
+      "Tonala ({start})",
+      "Tonala [{start}]",
+      "Tonala, {start}{country}",
+    ] {
+      input += "\"{text}\",\n"
+    }
+
+    // The list has a place that the town and those letters are short for.
+    list = "code,name,state,founded\n1,Tonala {start}ote,Sonora,\n2,Tonala,{title},\n"
+    given = outcomes(input, places.load(list))
+    expect given.all(outcome => outcome == given[0])
+  }
+}
