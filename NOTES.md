@@ -27,7 +27,7 @@
 ## Other rules
 **Fields**
 - The added cells have no accents, so they suit the table's encoding, whichever it is.
-- A short row is filled up with empty fields. A long row's extra fields move behind the tag, and unless they're empty, it gets no code. Nor does it if it leaves a state or a date column empty, or if a state is in the field after its town, and that isn't the state column. It may still be a heading. Blank lines go through untagged.
+- A short row is filled up with empty fields. A long row's extra fields move behind the tag, and unless they're empty, it gets no code. Nor does it if it leaves a state or a date column empty, or if a state is in the field after its town, and that isn't the state column. Half a state counts there if it has a space before it or a dot after it. The row may still be a heading. Blank lines go through untagged.
 - A quote that opens a field and isn't properly closed within 10,000 lines, counting its own, is taken as text, and that field is written in quotes. The rows below it are held until the next quote, that limit or the table's end shows this.
 - "N/D", "s/f", "No especificado" and the like count as empty.
 - A town field that's just "Nacional" or one letter gets `no town`, whatever its case, accents and punctuation. A heading goes on past it, and it says nothing about how the table writes its towns.
@@ -40,10 +40,11 @@
 - A listed name may have a state's in it, as Miguel Hidalgo does. If the town only fits it with a typo, as "Ocotepec Morelos" fits Ecatepec de Morelos, the last word is its state, unless the state column or the heading has another.
 - An exact name elsewhere never overrules a stated state. It only goes on the shortlist.
 - A row gets no code if its state can't be read, or its state column contradicts its town field.
+- After a town, behind a comma or in brackets, two letters or more that only begin a state's name are a state that can't be read, even before ", México", under a heading or beside a state column. The start of an abbreviation, such as "Gt.", isn't.
 - "México" is the Estado de México, unless it follows a town and another state, each set off by punctuation. "Pueblo" after a town isn't Puebla.
 - A heading may have any number of up to two digits or a Roman one before its state, or INEGI's after it.
 - A state's name with other words is judged by the capitals of the name alone. It may have an opening and up to four endings, as in "Total Chiapas (parte) 2020". A year is from 1800 to 2099, and brackets are round or square.
-- Brackets have a state in them if that's all there is in them, or between their commas, so "Chiapas (sin datos)" is a heading. "Chiapas (07)" and "Baja California (Sur)" are bare names.
+- Brackets have a state in them if that's all there is in them, or between their commas, so "Chiapas (sin datos)" is a heading. Half a state counts, but "(estado)" and "(ciudad)" are notes. "Chiapas (07)" and "Baja California (Sur)" are bare names.
 - "Morelos, México" only matches a place in the Estado de México, so "Chihuahua, México" is no town.
 - A lone state name that's also a town in the current state is told apart by the table's use of capitals. Failing that, it's marked `heading or town`, and the rows below may be in either state.
 - In the town column, one letter before "Guerrero", "Hidalgo" or "Morelos" is never a heading, even as a Roman number. It's a town if it's short for a place that the headings allow, and a misspelling of one doesn't count. Otherwise it's marked `heading or town`, unless its row states a state.

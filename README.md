@@ -57,9 +57,14 @@ Other headers, such as `FECHAHECHOS` or `Periodo`, aren't known, and their state
 nothing. **A last line on standard error says which columns were used.** To choose, pass the option
 with a header, or with `""` for none.
 
+In a date such as 05/03/2020, the day comes first.
+
+A state may also follow the town, as in `Juárez, Chih.`. Behind a comma or in brackets, the mere start
+of a state's name, as in `Tuxtla, Chi.`, is a state that can't be read, and the row gets no code. Other
+unknown abbreviations are taken for part of the town's name, and so is the end of `Tuxtla Chi.`.
+
 ### Headings
-A state may also follow the town, as in `Juárez, Chih.`, or be a heading: a row with a state and
-nothing else. `--no-headings` turns those off. In a date such as 05/03/2020, the day comes first.
+A heading is a row with a state and nothing else. `--no-headings` turns off all of this section.
 
 Official tables often put each state's total on its heading. Say so with `--heading-totals`, which
 can't be used with `--no-headings`:

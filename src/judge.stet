@@ -181,7 +181,14 @@ fn has_split_field(row: [Text], layout: Columns) -> Bool {
   if row[width..].any(text => not text.is_blank()) { return true }
   if layout.lacks(row, :state) or layout.lacks(row, :date) { return true }
   next = (layout.position(:town) else panic("every table has a town column")) + 1
-  layout.position(:state) != next and states.roughly_named(words.split(row[next])) is not none
+  layout.position(:state) != next and seems_cut_from_town(row[next])
+}
+
+// Half a state only counts if it's written as it would be after a town, since "Sí" begins Sinaloa.
+fn seems_cut_from_town(field: Str) -> Bool {
+  written = words.split(field)
+  states.roughly_named(written) is not none
+    or ((field.starts_with(" ") or field.ends_with(".")) and states.is_cut_short(written))
 }
 
 fn Judge.search(edit self, text: Str) -> Frozen<Town>? {
@@ -210,7 +217,8 @@ fn scope_of(state_field: Text?, found: Town, heading: Scope) -> (Scope, Basis) {
     result.0 is :within(allowed) and every state in allowed { state == stated }
   }
 
-  claim if state_field is none and found.stated_state is none {
+  claim if found.has_unreadable_state { result.0 == :within([]) }
+  claim if state_field is none and found.stated_state is none and not found.has_unreadable_state {
     if found.likely_state is some(likely) and heading.allows(likely) {
       result.0 == :within([likely])
     } else {
@@ -219,14 +227,19 @@ fn scope_of(state_field: Text?, found: Town, heading: Scope) -> (Scope, Basis) {
   }
 
   // A state that the row states is allowed, unless something contradicts it.
-  claim if state_field is some(text) and states.read(text) is some(state) {
+  claim if state_field is some(text)
+      and states.read(text) is some(state)
+      and not found.has_unreadable_state {
     if (found.stated_state else state) == state { result.0 == :within([state]) }
   }
 
-  claim if state_field is none and found.stated_state is some(state) {
+  claim if state_field is none
+      and found.stated_state is some(state)
+      and not found.has_unreadable_state {
     if heading.allows(state) or not found.may_be_surname { result.0 == :within([state]) }
   }
 
+  if found.has_unreadable_state { return (:within([]), :unreadable) }
   if state_field is some(text) {
     state = states.read(text) else return (:within([]), :unreadable)
     if found.stated_state is some(other) and other != state { return (:within([]), :conflicting) }

@@ -92,3 +92,8 @@ test "a long row is still a heading, and a spare comma on the header lets the ot
     == ["CHIAPAS,,,,heading: Chiapas,,", "Tonalá,,1,,too many fields,,"]
   expect tagged_rows("town,fecha,n,\n{input}")[1].contains(",07097,")
 }
+
+test "half a state that's split from its town isn't lost either" {
+  expect tagged_rows("town,n,note\nTonila, Chi.,2,\nTonila,Sí,2,\n")
+    == ["Tonila, Chi.,2,,too many fields,,", "Tonila,Sí,2,14103,exact: Tonila (Jalisco),,"]
+}

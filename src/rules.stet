@@ -9,6 +9,7 @@ import ./tag { Tag }
 import ./town { Town }
 
 // The place is in every state that the row states, or if it states none, in one of the headings'.
+// No place is in a state that can't be read.
 pub spec fn is_in_state(
   place: Place,
   row: [Text],
@@ -16,6 +17,7 @@ pub spec fn is_in_state(
   found: Town,
   above: Scope,
 ) -> Bool {
+  if found.has_unreadable_state { return false }
   column = layout.field(row, :state)
   if column is none and found.stated_state is none {
     return if above is :within(allowed) { allowed.has(place.state) }

@@ -50,6 +50,9 @@ fn index_names() -> Map<Text, State> {
   index
 }
 
+// The shorter ones are abbreviations.
+fn is_written_out(name: Str) -> Bool { name.size >= 6 }
+
 const labels = ["entidad federativa", "estado de", "estado", "edo de", "edo", "entidad", "state of"]
 
 // Returns what follows a label such as "Estado de", or none if there's no label.
@@ -72,10 +75,24 @@ pub fn roughly_named(written: [words.Word]) -> State? {
   if named(written) is some(state) { return state }
   name = bare_name(written)
   near = Set.of(by_name.filter_map((known, state) => {
-    if known.size >= 6 and words.edit_distance(name, known, 1) is not none { state } else { none }
+    if is_written_out(known) and words.edit_distance(name, known, 1) is not none {
+      state
+    } else {
+      none
+    }
   }))
 
   if near.size == 1 { near.keys()[0] } else { none }
+}
+
+// Returns whether the words are two letters or more that only begin a state's name, as "Chi." does.
+pub fn is_cut_short(written: [words.Word]) -> Bool {
+  begins_name = [words.join(written, ""), bare_name(written)].any(start => {
+    start.size >= 2
+      and by_name.any((known, _) => is_written_out(known) and known.starts_with(start))
+  })
+
+  begins_name and roughly_named(written) is none
 }
 
 // After a town, "pueblo" says what kind of place it is, and isn't a misspelling of Puebla.

@@ -10,11 +10,12 @@ import ./words { Word }
 pub data Town {
   key: Text,  // The name, without its state, as plain words.
   stated_state: State?,
+  has_unreadable_state: Bool = false,  // It ends in half a state, as "Tuxtla, Chi." does.
   may_be_surname: Bool = false,  // The state may be the end of a village's name.
-  likely_state: State? = none,   // It ends in this state, unless it's a misspelled name.
-  as_state: State? = none,       // The whole cell can be read as this state's name.
-  bare_name: BareName? = none,   // That name has other words beside it, as in "Total Chiapas".
-  has_initial: Bool = false,     // That name is a surname after one letter, as in "M. Hidalgo".
+  likely_state: State? = none,  // It ends in this state, unless it's a misspelled name.
+  as_state: State? = none,  // The whole cell can be read as this state's name.
+  bare_name: BareName? = none,  // That name has other words beside it, as in "Total Chiapas".
+  has_initial: Bool = false,  // That name is a surname after one letter, as in "M. Hidalgo".
   candidates: List<Candidate>,
   lookalikes: List<Frozen<Place>>,
 }
@@ -29,7 +30,7 @@ pub fn Town.namesakes(self) -> [Candidate] {
 
 // Returns whether the whole cell, with any state in it, matches a place with no typo.
 fn Town.is_listed(self) -> Bool {
-  @candidates.any(one => {
+  not @has_unreadable_state and @candidates.any(one => {
     one.likeness.typos is not some(1..) and (@stated_state else one.place.state) == one.place.state
   })
 }
@@ -99,6 +100,10 @@ fn read_as_written(text: Str, index: Index) -> Town {
 }
 
 fn read_name(text: Str, written: [Word], index: Index) -> Town {
+  if before_half_a_state(text) is some(name) {
+    return Town { ..look_up(name, none, index), has_unreadable_state: true }
+  }
+
   if state_after_punctuation(text) is some((name, state)) { return look_up(name, state, index) }
   whole = look_up(written, none, index)
   (name_size, state) = state_in_last_words(written) else return whole
@@ -131,19 +136,39 @@ fn look_up(name: [Word], stated_state: State?, index: Index) -> Town {
 // Returns the name and the state in "Juárez, Chih.", "Juárez (Chihuahua)" or "Juárez, Chih.,
 // México".
 fn state_after_punctuation(text: Str) -> (List<Word>, State)? {
-  breaks = ascii_set(",;(/")
-  parts = text.split_in(breaks).map(part => words.split(part)).filter(part => not part.is_empty())
+  parts = parts_of(text, ascii_set(",;([/"))
   [.., last] = parts else return none
   if parts.size >= 3 {
     (name, next_to_last) = (parts[..parts.size - 2].flat_map(part => part), parts[parts.size - 2])
     if states.named(next_to_last + last) is some(state) { return (name, state) }
-    is_country = words.join(last, " ") is "mexico" | "mex" | "mx"
-    if is_country and states.after_town(next_to_last) is some(state) { return (name, state) }
+    if is_country(last) and states.after_town(next_to_last) is some(state) { return (name, state) }
   }
 
   if parts.size < 2 { return none }
   (parts[..parts.size - 1].flat_map(part => part), try states.after_town(last))
 }
+
+// Returns the name in "Tuxtla, Chi.", "Tuxtla (Ch.)" or "Tuxtla, Chi., México".
+fn before_half_a_state(text: Str) -> List<Word>? {
+  var parts = parts_of(text, ascii_set(",(["))
+  if parts is [_, .., next_to_last, last] {
+    if states.named(next_to_last + last) is not none { return none }
+    if is_country(last) { _ = parts.pop() }
+  }
+
+  state = try parts.pop()
+  if not parts.is_empty() and states.is_cut_short(state) {
+    parts.flat_map(part => part)
+  } else {
+    none
+  }
+}
+
+fn parts_of(text: Str, breaks: AsciiSet) -> List<List<Word>> {
+  text.split_in(breaks).map(part => words.split(part)).filter(part => not part.is_empty())
+}
+
+fn is_country(part: [Word]) -> Bool { words.join(part, " ") is "mexico" | "mex" | "mx" }
 
 // "Estado de Veracruz de Ignacio de la Llave"
 const most_words_in_state = 8

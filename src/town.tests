@@ -139,7 +139,13 @@ test "no word for a kind of place is taken for the state after a town" {
       expect read(text, index).stated_state is none
     }
 
-    expect read("Acatlán, {kind}, Méx.", index).stated_state == :mexico
+    // "Ciudad" begins a state's name.
+    in_mexico = read("Acatlán, {kind}, Méx.", index)
+    expect if kind == "ciudad" {
+      in_mexico.has_unreadable_state
+    } else {
+      in_mexico.stated_state == :mexico
+    }
   }
 }
 
@@ -185,4 +191,13 @@ test "any start of a state's name gives the same tag after a town as in the stat
     given = outcomes(input, places.load(list))
     expect given.all(outcome => outcome == given[0])
   }
+}
+
+test "half a state isn't made up for by a heading or the state column" {
+  expect outcomes("town,state\nCHIAPAS,\nTonalá (Ch.),\nTonalá (Ch.),Chiapas\nTonalá,\n")[1..]
+    == ["no state: unreadable state", "no state: unreadable state", "07097"]
+}
+
+test "one letter, or the start of an abbreviation, is part of the name" {
+  expect outcomes("town\nTuxtla ({each("G.", "Gt.")})\n") == ["07101"]
 }

@@ -57,7 +57,13 @@ fn without_ending(text: Str) -> Str? {
   if is_year or is_country { before } else { none }
 }
 
-// "Hidalgo (Coah.)" is a town. A word of a longer note is no state, as "sin" isn't in "sin datos".
+// "Hidalgo (Coah.)" and "Hidalgo (Coa.)" are towns. A word of a longer note is no state, as "sin"
+// isn't in "sin datos".
 fn has_state(note: Str) -> Bool {
-  note.split_in(ascii_set(",;/")).any(part => states.after_town(words.split(part)) is not none)
+  note.split_in(ascii_set(",;/")).any(part => {
+    // In "Chihuahua (estado)", the note says what kind of place it is, and begins no other name.
+    is_kind = words.key(part) is "estado" | "edo" | "est" | "ciudad" | "cd"
+    written = words.split(part)
+    states.after_town(written) is not none or (states.is_cut_short(written) and not is_kind)
+  })
 }

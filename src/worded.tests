@@ -82,6 +82,7 @@ table Wording | before: Str      | after: Str {
   footnote    | ""               | " (a)"
   number      | ""               | " (99)"
   remark      | ""               | " [ver nota, sin datos]"
+  kind        | ""               | " (estado)"
   country     | ""               | ", México"
   several     | "Total "         | " (parte), MEXICO 2020"
 }
@@ -201,6 +202,7 @@ test bare_name {
   "CHIAPAS (124 municipios (2020))" => "CHIAPAS "
   "Baja California (Sur)"           => none
   "Chiapas (07)"                    => none
+  "Hidalgo (Coa.)"                  => none
   "Hidalgo (Coah.)"                 => none
   "Hidalgo [centro, Coahuila] 2020" => none
   "Hidalgo (centro) Coah."          => none
