@@ -18,6 +18,7 @@ pub table Listed | text: Str {
   hidalgo        | "Hidalgo"
   la_tonala      | "La Tonala"
   tonala_chico   | "Tonala Chico"
+  miguel_hidalgo | "Miguel Hidalgo"
 }
 
 // A date, with the first and the last day that it may stand for.
@@ -47,18 +48,28 @@ pub data Place {
   has_postal_codes: Bool,
 }
 
-// What a town field may hold. `names` is the state that it's the name of.
-pub table Written  | text: Str       | names: Region? {
-  tonala           | "TONALÁ"        | none
-  hidalgo          | "Hidalgo"       | :hidalgo
-  tonela           | "Tonela"        | none
-  coahuila         | "COAHUILA"      | :coahuila
-  tonila           | "Tonila"        | none
-  sonora           | "Sonora"        | :sonora
-  hidalgo_capitals | "HIDALGO"       | :hidalgo
-  unlisted         | "Los \"Pinos\"" | none
-  garbled_heading  | "Edo. de Snra." | none
-  divider          | "Nacional"      | none
+// What a town field may hold. `names` is the state that it may stand for.
+pub table Written  | text: Str                | names: Region? {
+  tonala           | "TONALÁ"                 | none
+  hidalgo          | "Hidalgo"                | :hidalgo
+  tonela           | "Tonela"                 | none
+  coahuila         | "COAHUILA"               | :coahuila
+  tonila           | "Tonila"                 | none
+  sonora           | "Sonora"                 | :sonora
+  hidalgo_capitals | "HIDALGO"                | :hidalgo
+  unlisted         | "Los \"Pinos\""          | none
+  total_hidalgo    | "Total Hidalgo"          | :hidalgo
+  sonora_noted     | "SONORA (72 municipios)" | :sonora
+  initial          | "M. Hidalgo"             | :hidalgo
+  garbled_heading  | "Edo. de Snra."          | none
+  divider          | "Nacional"               | none
+}
+
+// Returns the field without the other words beside a state's name.
+pub table bare(written: Written) -> Written {
+  :total_hidalgo => :hidalgo
+  :sonora_noted  => :sonora
+  else           => written
 }
 
 pub type Stated = region(Region) | garbled

@@ -3,33 +3,37 @@
 // follows from them: what the table's style says of a name that's a town's and a state's, and which
 // tied place the neighbors point to.
 import csv
-import ./drawn { Drawn, Listed, Place, Region, Row, When, Written }
+import ./drawn { Drawn, Listed, Place, Region, Row, When, Written, bare }
 
 // The best comes first.
 table Rank                 | label: Str {
   exact                    | "exact"
   reworded                 | "reworded"
+  abbreviated              | "abbreviated"
   shortened                | "shortened"
   misspelled               | "misspelled"
   misspelled_and_shortened | "misspelled"
 }
 
 table rank_of(written: Written, listed: Listed) -> Rank? {
-  :hidalgo or :hidalgo_capitals | :hidalgo      => :exact
-  _                             | :hidalgo      => none
-  :tonala                       | :tonala       => :exact
-  :tonila                       | :tonila       => :exact
-  :tonala                       | :la_tonala    => :reworded
-  :tonala                       | :tonala_chico => :shortened
-  :tonila or :tonela            | :tonala_chico => :misspelled_and_shortened
-  :tonala or :tonila or :tonela | _             => :misspelled
-  _                             | _             => none
+  :hidalgo or :hidalgo_capitals | :hidalgo                    => :exact
+  :hidalgo or :hidalgo_capitals | :miguel_hidalgo             => :shortened
+  :initial                      | :hidalgo                    => :misspelled
+  :initial                      | :miguel_hidalgo             => :abbreviated
+  _                             | :hidalgo or :miguel_hidalgo => none
+  :tonala                       | :tonala                     => :exact
+  :tonila                       | :tonila                     => :exact
+  :tonala                       | :la_tonala                  => :reworded
+  :tonala                       | :tonala_chico               => :shortened
+  :tonila or :tonela            | :tonala_chico               => :misspelled_and_shortened
+  :tonala or :tonila or :tonela | _                           => :misspelled
+  _                             | _                           => none
 }
 
 data Match { code: Text, place: Place, by_name: Listed, rank: Rank }
 
 // Returns each place that the town fits, by its best name. An alias ranks like a name.
-fn matches_of(town: Written, listed: [Place]) -> List<Match> {
+fn matches_of(town: Written, row: Row, listed: [Place]) -> List<Match> {
   var found = List<Match>()
   for code, place in listed {
     names = [place.name] + place.aliases.filter_map(alias => alias)
@@ -40,7 +44,9 @@ fn matches_of(town: Written, listed: [Place]) -> List<Match> {
     if all.min_by(one => Int(one.rank)) is some(best) { found.push(best) }
   }
 
-  found
+  // A state's name is only short for a place in that state.
+  own = if row.state_after_town() is none { town.names } else { none }
+  found.filter(one => one.rank is not :shortened or (own else one.place.region) == one.place.region)
 }
 
 fn postal_fit(place: Place, row: Row) -> Int {
@@ -61,10 +67,13 @@ fn Above.allows(self, region: Region) -> Bool { @regions?.has(region) else true 
 // Steps 1 to 3 of README.md's "How a row is decided".
 fn finalists_of(row: Row, matches: [Match], above: Above) -> List<Match> {
   (column, after_town) = (row.in_state_column(), row.state_after_town())
+  ends_in_state = row.town is some(:initial) and matches.all(one => one.rank is :misspelled)
   allowed = matches.filter(one => {
     region = one.place.region
     if column is not none or after_town is not none {
       [column, after_town].all(stated => (stated else :region(region)) == :region(region))
+    } else if ends_in_state and above.allows(:hidalgo) {
+      region == :hidalgo
     } else if above.regions is some(regions) {
       regions.has(region)
     } else {
@@ -97,12 +106,17 @@ fn kinds_of(row: Row, drawn: Drawn, above: Above) -> List<Kind> {
     (none, some(:garbled)) if is_alone or above.is_in_state_column => [:unreadable_heading]
     (some(:garbled_heading), none) => [:unreadable_heading]
     (some(town), none) if row.state_after_town() is none and town.names is some(region) => {
-      fits_town = matches_of(town, drawn.places).any(one => above.allows(one.place.region))
-      match (fits_town, is_alone) {
+      fits_town = matches_of(bare(town), row, drawn.places).any(one => {
+        above.allows(one.place.region) and one.rank is not :misspelled
+      })
+
+      // A name with other words is never a town, and one with an initial is never a heading.
+      as_town: Kind = if bare(town) == town { ordinary } else { :marked(region) }
+      match (fits_town, is_alone and town is not :initial) {
         (false, true) => [:heading(region)]
         (false, false) => [:marked(region)]
-        (true, true) => [:heading(region), :marked(region), ordinary]
-        (true, false) => [ordinary]
+        (true, true) => [:heading(region), :marked(region), as_town]
+        (true, false) => [as_town]
       }
     }
     else => [ordinary]
@@ -184,10 +198,11 @@ test "each row gets the model's tag" (drawn: Drawn) {
       if is_too_young(place, row.date()) { expect not given.shortlist.has("{position}") }
     }
 
-    kinds = kinds_of(row, drawn, above).filter(kind => given.is_for(kind))
+    var kinds = kinds_of(row, drawn, above).filter(kind => given.is_for(kind))
+    kinds.dedup()
     expect kinds.size == 1
     if kinds[0] is :town(town) {
-      check_town(given, row, finalists_of(row, matches_of(town, drawn.places), above))
+      check_town(given, row, finalists_of(row, matches_of(town, row, drawn.places), above))
     } else {
       expect code.is_empty()
     }
