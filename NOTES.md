@@ -45,7 +45,7 @@
 - A heading may have any number of up to two digits or a Roman one before its state, or INEGI's after it.
 - A state's name with other words is judged by the capitals of the name alone. It may have an opening and up to four endings, as in "Total Chiapas (parte) 2020". A year is from 1800 to 2099, and brackets are round or square.
 - Brackets have a state in them if that's all there is in them, or between their commas, so "Chiapas (sin datos)" is a heading. Half a state counts, but "(estado)" and "(ciudad)" are notes. "Chiapas (07)" and "Baja California (Sur)" are bare names.
-- "Morelos, México" only matches a place in the Estado de México, so "Chihuahua, México" is no town.
+- "Morelos, México" only matches a place in the Estado de México, so "Chihuahua, México" is no town. Nor is a field with other words that only sounds like a place, as "Chihuahua (a)" does.
 - A lone state name that's also a town in the current state is told apart by the table's use of capitals. Failing that, it's marked `heading or town`, and the rows below may be in either state.
 - In the town column, one letter before "Guerrero", "Hidalgo" or "Morelos" is never a heading, even as a Roman number. It's a town if it's short for a place that the headings allow, and a misspelling of one doesn't count. Otherwise it's marked `heading or town`, unless its row states a state.
 - Before any heading, a state's name that's also a town's is a heading if it opens the table in capitals, or if it's the first town to lack the table's other fields. Otherwise it's marked, and restricts nothing.

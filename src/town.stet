@@ -28,10 +28,10 @@ pub fn Town.namesakes(self) -> [Candidate] {
   if @bare_name is some(name) { name.candidates } else { @candidates }
 }
 
-// Returns whether the whole cell, with any state in it, matches a place with no typo.
+// Returns whether the whole cell, with any state in it, matches a place and isn't misspelled.
 fn Town.is_listed(self) -> Bool {
   not @has_unreadable_state and @candidates.any(one => {
-    one.likeness.typos is not some(1..) and (@stated_state else one.place.state) == one.place.state
+    one.likeness.typos is none and (@stated_state else one.place.state) == one.place.state
   })
 }
 

@@ -196,6 +196,11 @@ test "a listed place is no heading, though it's like a state with other words" {
   ]
 }
 
+test "a footnote's letter is no misspelling of a town, though it sounds like one" {
+  expect tagged_rows("municipio,casos\nCHIHUAHUA (a),5\n")
+    == ["CHIHUAHUA (a),5,,heading or town: Chihuahua,08019 Chihuahua (Chihuahua)"]
+}
+
 test bare_name {
   "Total Baja California (Sur)"     => " Baja California (Sur)"
   "Chiapas (07) 2020"               => "Chiapas (07) "
