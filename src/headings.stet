@@ -10,7 +10,6 @@
 import unicode
 import ./columns { Columns }
 import ./contest { Scope }
-import ./search { Index }
 import ./states { State }
 import ./town { Town }
 import ./words
@@ -28,13 +27,14 @@ pub type Headings {
 
 pub fn Headings.new(have_totals: Bool) -> Headings { Headings { have_totals } }
 
-// Takes each row in turn. `found` is what the list has for its town, if it has one.
+// Takes each row in turn. `found` is what the list has for its town, if it has one. `bare_name` is
+// the state's name in its `field_without_town`, if that has other words.
 pub fn Headings.read(
   edit self,
   row: [Text],
   layout: Columns,
   found: read Town?,
-  index: Index,
+  bare_name: Text?,
 ) -> Line {
   // A heading applies from here on, and a doubtful one rules out neither state.
   claim if result is :heading(state) { @scope == :within([state]) }
@@ -59,8 +59,7 @@ pub fn Headings.read(
   // A record only ends a heading that was in the state column, by naming another state there.
   claim if result is :ordinary and @scope != old @scope {
     old @is_from_state_column
-      and state_field(row, layout, index) is some(text)
-      and states.read(text) is some(stated)
+      and state_in_column(row, layout, bare_name) is some(stated)
       and if old @scope is :within([own, ..]) { stated != own }
   }
 
@@ -79,7 +78,7 @@ pub fn Headings.read(
   // A heading's state is one that its row names.
   claim if result is :heading(state) | :heading_or_town(state) {
     found?.as_state == state
-      or any text in row { states.read_heading(bare_text(text, found, index)) == state }
+      or any text in row { states.read_heading(bare_name else text) == state }
   }
 
   // A state's name isn't passed over unless its row states a state, or it fits a town that's
@@ -105,10 +104,10 @@ pub fn Headings.read(
     result is :ordinary | :heading_or_town(_)
   }
 
-  lone = only_filled_column(row) else @column_beside_totals(row, layout, found, index)
-  lone_text = lone.map(column => bare_text(row[column], found, index))
-  line = if (lone, lone_text) is (some(column), some(text)) {
-    @classify(text, column, layout, found)
+  lone = only_filled_column(row) else @column_beside_totals(row, layout, found, bare_name)
+  name = found?.bare_name?.text else bare_name
+  line = if lone is some(column) {
+    @classify(name else row[column], column, layout, found)
   } else {
     @classify_record(row, layout, found)
   }
@@ -117,12 +116,12 @@ pub fn Headings.read(
     :heading(state) => @scope = :within([state])
     :unreadable_heading => @scope = :within([])
     :heading_or_town(state) => if edit @scope is :within(allowed) { allowed.push_unique(state) }
-    :ordinary => @note_ordinary(row, layout, index, found is not none, lone is not none)
+    :ordinary => @note_ordinary(row, layout, bare_name, found is not none, lone is not none)
   }
 
   if line is :heading(_) | :unreadable_heading and lone is some(column) {
     @is_from_state_column = layout.position(:state) == column
-    @heading_in_capitals = lone_text.map(text => is_in_capitals(text))
+    @heading_in_capitals = is_in_capitals(name else row[column])
   }
 
   line
@@ -132,17 +131,15 @@ spec fn allows(scope: Scope, state: State) -> Bool {
   if scope is :within(allowed) { allowed.has(state) } else { true }
 }
 
-// Returns a field without any other words beside a state's name. It's the town field, or else its
-// row has no town.
-fn bare_text(text: Str, found: read Town?, index: Index) -> Text {
-  name = if found is some(cell) { cell.bare_name?.text } else { town.bare_name(text, index) }
-  name else text
+// Returns the field that may be a heading or a total in a row that has no town.
+pub fn field_without_town(row: [Text], layout: Columns) -> Text? {
+  if layout.field(row, :town) is not none { return none }
+  if only_filled_column(row) is some(column) { row[column] } else { layout.field(row, :state) }
 }
 
-// In a row with no town, the state column may hold a total.
-fn state_field(row: [Text], layout: Columns, index: Index) -> Text? {
+fn state_in_column(row: [Text], layout: Columns, bare_name: Text?) -> State? {
   text = try layout.field(row, :state)
-  if layout.field(row, :town) is none { bare_text(text, none, index) } else { text }
+  states.read(bare_name else text)
 }
 
 fn only_filled_column(row: [Text]) -> Size? {
@@ -162,24 +159,22 @@ fn Headings.column_beside_totals(
   row: [Text],
   layout: Columns,
   found: read Town?,
-  index: Index,
+  bare_name: Text?,
 ) -> Size? {
   if layout.field(row, :state) is some(text) {
     if layout.field(row, :town) is not none or labels_total(text) { return none }
     is_heading =
-      @have_totals or (@is_from_state_column and states.read(bare_text(text, none, index)) is none)
+      @have_totals or (@is_from_state_column and state_in_column(row, layout, bare_name) is none)
     return if is_heading { layout.position(:state) } else { none }
   }
 
-  cell = try found
+  (name, cell) = (try layout.field(row, :town), try found)
   is_heading = if cell.as_state is not none {
     @have_totals
   } else {
     // A page's header, such as "Entidad y municipio", may be repeated among the rows. And "Edo.
     // Neri" is Eduardo Neri.
-    has_state_label(try layout.field(row, :town))
-      and row != layout.header
-      and (@have_totals or not @fits_place(cell))
+    has_state_label(name) and row != layout.header and (@have_totals or not @fits_place(cell))
   }
 
   if is_heading { layout.position(:town) } else { none }
@@ -263,10 +258,18 @@ fn Headings.note_ordinary(
   edit self,
   row: [Text],
   layout: Columns,
-  index: Index,
+  bare_name: Text?,
   has_town: Bool,
   is_bare: Bool,
 ) {
+  claim if @is_from_state_column { old @is_from_state_column }
+  claim if @scope != old @scope {
+    @scope is :anywhere
+      and old @is_from_state_column
+      and state_in_column(row, layout, bare_name) is some(stated)
+      and not is_headed_by(old @scope, stated)
+  }
+
   if has_town and layout.field(row, :town) is some(name) {
     @town_in_capitals = is_in_capitals(name)
     if is_bare { @has_seen_bare_town = true }
@@ -275,8 +278,7 @@ fn Headings.note_ordinary(
   // A heading in the state column lasts until that column names another state. It may only have
   // been a record that lacked its town.
   if @is_from_state_column
-      and state_field(row, layout, index) is some(text)
-      and states.read(text) is some(state)
+      and state_in_column(row, layout, bare_name) is some(state)
       and not is_headed_by(@scope, state) {
     @scope = :anywhere
     @is_from_state_column = false

@@ -10,6 +10,7 @@ import ./search { Index }
 import ./states { State }
 import ./tag { Basis, Tag }
 import ./town { Town }
+import ./worded
 import ./words
 
 // Tables repeat their towns, so searches are remembered. This bounds the memory that it takes.
@@ -56,7 +57,13 @@ pub fn Judge.judge(edit self, row: [Text]) -> Verdict {
 
   // The headings read the row once and change in no other way, and the verdict follows them.
   claim if old @headings is some(before) {
-    (after, line) = after_reading(before, row, @columns, town_of(row, @columns, @index), @index)
+    (after, line) = after_reading(
+      before,
+      row,
+      @columns,
+      town_of(row, @columns, @index),
+      bare_name_of(row, @columns, @index),
+    )
     @headings == after and match line {
       :heading(_) => result is :heading(_)
       :heading_or_town(_) | :unreadable_heading => result is :possible_heading(_)
@@ -67,9 +74,10 @@ pub fn Judge.judge(edit self, row: [Text]) -> Verdict {
   }
 
   found = if @columns.field(row, :town) is some(text) { @search(text) } else { none }
+  bare_name = if @headings is none { none } else { @find_bare_name(row) }
   above = @heading_scope()
   edit seen = @headings else return judge_record(row, @columns, found, above)
-  match seen.read(row, @columns, found?.value, @index) {
+  match seen.read(row, @columns, found?.value, bare_name) {
     :ordinary => judge_record(row, @columns, found, above)
     :heading(state) => :heading(Tag.remark("heading: {state.title}"))
     :unreadable_heading => :possible_heading(Tag.remark("unreadable heading"))
@@ -140,15 +148,21 @@ pub spec fn town_of(row: [Text], layout: Columns, index: Index) -> Town? {
   town_in(try layout.field(row, :town), index)
 }
 
+spec fn bare_name_of(row: [Text], layout: Columns, index: Index) -> Text? {
+  text = try headings.field_without_town(row, layout)
+  name = try worded.bare_name(text)
+  if town_in(text, index) is some(cell) and cell.is_listed() { none } else { name }
+}
+
 // Only for claims, which can't call a method that edits.
 fn after_reading(
   take seen: Headings,
   row: [Text],
   layout: Columns,
   found: Town?,
-  index: Index,
+  bare_name: Text?,
 ) -> (Headings, Line) {
-  line = seen.read(row, layout, found, index)
+  line = seen.read(row, layout, found, bare_name)
   (seen, line)
 }
 
@@ -189,6 +203,15 @@ fn seems_cut_from_town(field: Str) -> Bool {
   written = words.split(field)
   states.roughly_named(written) is not none
     or ((field.starts_with(" ") or field.ends_with(".")) and states.is_cut_short(written))
+}
+
+// Returns the state's name in a row with no town, if it has other words and isn't a listed place.
+fn Judge.find_bare_name(edit self, row: [Text]) -> Text? {
+  claim result == bare_name_of(row, @columns, @index)
+
+  text = try headings.field_without_town(row, @columns)
+  name = try worded.bare_name(text)
+  if @search(text) is some(cell) and cell.is_listed() { none } else { name }
 }
 
 fn Judge.search(edit self, text: Str) -> Frozen<Town>? {

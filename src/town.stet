@@ -28,8 +28,9 @@ pub fn Town.namesakes(self) -> [Candidate] {
   if @bare_name is some(name) { name.candidates } else { @candidates }
 }
 
-// Returns whether the whole cell, with any state in it, matches a place and isn't misspelled.
-fn Town.is_listed(self) -> Bool {
+// Returns whether the whole cell, with any state in it, matches a place and isn't misspelled. Then
+// it's no heading with other words, as "Morelos, México" may not be.
+pub fn Town.is_listed(self) -> Bool {
   not @has_unreadable_state and @candidates.any(one => {
     one.likeness.typos is none and (@stated_state else one.place.state) == one.place.state
   })
@@ -55,7 +56,7 @@ pub fn read(text: Str, index: Index) -> Town {
   claim every candidate in result.candidates { index.lists(candidate.place) }
 
   var found = read_as_written(text, index)
-  if bare_name(text, index) is some(name) {
+  if worded.bare_name(text) is some(name) and not found.is_listed() {
     bare = read_as_written(name, index)
     if bare.as_state is not none {
       found.as_state = bare.as_state
@@ -65,13 +66,6 @@ pub fn read(text: Str, index: Index) -> Town {
   }
 
   found
-}
-
-// Returns the state's name in a field of any column that has other words beside one. "Morelos,
-// México" has none if that's a listed place.
-pub fn bare_name(text: Str, index: Index) -> Text? {
-  name = try worded.bare_name(text)
-  if read_as_written(text, index).is_listed() { none } else { name }
 }
 
 fn read_as_written(text: Str, index: Index) -> Town {
