@@ -1,14 +1,11 @@
 # Notes
 
 ## Open questions
-- "Chiapas,N/D" or "Chiapas,,120" in the state and the town column is a record with no town, and not a
-  heading, unless `--heading-totals` is given. So a heading in the town column goes on past it, and a
-  Tonalá below may get that earlier state's code. Should it be marked `heading or town`, as a total in
-  the town column is?
-- A state's name beside figures is read as a lone heading is: it may be abbreviated, numbered or one
-  letter off. Should a total have to be spelled right?
-- "Jalisco,A" under a heading in the state column is a section's letter, which a heading goes on past,
-  but it also names another state. It ends the heading, since a wrong code is worse than an empty one.
+- "Total de Chiapas", "Subtotal Chiapas" and "Municipios del Estado de Chiapas" aren't among the known
+  forms, so the heading above goes on past them. Should they be?
+- A field that matches a listed place is no heading in any column. So "Morelos, México" is an unreadable
+  heading in the state column, and no heading in a column of notes. Should that only apply to the town
+  column?
 
 ## What must always hold
 1. Every row comes out once, in its place, with its fields as I gave them.
@@ -52,7 +49,8 @@
 - With `--heading-totals`, a row with a state's name in its town or its state field, and nothing in the other, is judged as if the name were alone in it. So is one with a heading that can't be read, apart from a label such as "Total" and a repeat of the header. If it's a town, its date and postal code count.
 - Without that option, a row with other fields filled, no stated state and just a state's name as its town is that town if the name matches a place that the headings allow. Otherwise it's marked `heading or town`, unless `--no-headings` is given.
 - Without the option too, a town field with a label such as "Estado de" and no state that can be read is an unreadable heading, whatever is beside it, unless the state column is filled or the row repeats the header. But beside other fields it's a town if it fits a place in its own state or one that the headings allow, as "Edo. Neri" may fit Eduardo Neri.
-- A heading in the state column ends when that column names another state. Text there that isn't a state, in a row with no town, is a heading that can't be read, unless it's a label such as "Total" or "Nacional" with other fields beside it.
+- "Chiapas,N/D" in the state and the town column, or "Chiapas,,120", is a record with no town unless that option is given, and a heading in the town column goes on past it.
+- A heading in the state column ends when that column names another state, even beside a section's letter, as in "Jalisco,A", or in a total such as "Total Jalisco,,5". Text there that isn't a state, in a row with no town, is a heading that can't be read, unless it's a label such as "Total" or "Nacional" with other fields beside it.
 - Below a heading that can't be read, such as "Estado de Snra.", only rows with their own state get codes, until a row is marked `heading or town`. Then that row's state is allowed.
 
 **Spelling**

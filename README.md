@@ -138,9 +138,11 @@ town, a state, a date or a postal code. They say nothing of a run that crashes.
 - A row is decided by its own town, state, date and postal code, and by the headings above it.
 - A code is that of a listed place that was found for the row's town, by its name or an alias.
 - It's never from another state than the one in the row's state column or after its town. If the row
-  states none, it's never from outside the states that the headings above allow.
-- A state that the row states is allowed, unless the row states two, or the state may be a surname and
-  the heading has another.
+  states none, it's never from outside the states that the headings above allow. If its state can't be
+  read, it has no code.
+- A state that the row states is allowed, unless the row states two, even if one is only half there, or
+  the state may be a surname and the heading has another.
+- A row with more fields than the header has no code if it leaves a state or a date column empty.
 - Its municipality wasn't founded after the row's date, whichever days a vague date stands for.
 - The best candidates all stay in the running unless they're too young. If just one does, and it's
   surely old enough, the row gets its code. That leaves out headings, possible ones, and rows with
@@ -160,16 +162,17 @@ town, a state, a date or a postal code. They say nothing of a run that crashes.
   when that column names another state.
 - While headings are on, a town field that's been read as a state's name is taken for a heading or
   marked as a possible one, unless its row states a state, or it matches a place that the headings
-  allow.
+  allow. If it's been read as a name with other words, no match makes it a town. If it's been read as
+  an initial and a surname, it's never a heading.
 - A state's name that's spelled right never has a misspelled place among its candidates.
 
 **Only tested**
-- Reading the options and the list, finding the columns, splitting the table, writing its header, and
-  the loop that passes its rows on and prints them.
-- Reading fields, states, dates and postal codes, recognizing headings and rows with no town, and
-  telling a total from a town of the same name.
-- Whether a town's last word is its state or part of its name, and whether a row with more fields than
-  the header is skipped.
+- Reading the options and the list, finding the columns, splitting the table with its limit of 10,000
+  lines for a quote, writing its header, and the loop that passes its rows on and prints them.
+- Reading fields, states, dates and postal codes, recognizing each form of heading and rows with no
+  town, and telling a total from a town of the same name.
+- Whether a town's last word is its state, half a state or part of its name, and which other rows with
+  more fields than the header are skipped.
 - Finding and ranking candidates, which of them a postal code rules out, which rows are neighbors, and
   which candidate they choose.
 - The words of a reason or a shortlist, quotes around them, and which lookalikes are offered.
