@@ -99,9 +99,9 @@ In the town column, one letter before Guerrero, Hidalgo or Morelos, written out 
 makes a heading. `M. HIDALGO` is a town if it's short for one that the headings allow, and is otherwise
 marked `heading or town`.
 
-**Any other form doesn't end the heading above it,** so the towns below may get that earlier state's
-codes. `Subtotal Chiapas`, `Total de Chiapas` and `Municipios de Chps.` are some. Look for them among
-the rows that got `no match` or `no town`.
+**Outside the state column, no other form ends the heading above it,** so the towns below may get that
+earlier state's codes. `Subtotal Chiapas`, `Total de Chiapas` and `Municipios de Chps.` are some. Look
+for them among the rows that got no code.
 
 ## The list
     code,name,state,founded,aliases,postal_codes
@@ -162,8 +162,8 @@ town, a state, a date or a postal code. They say nothing of a run that crashes.
   when that column names another state.
 - While headings are on, a town field that's been read as a state's name is taken for a heading or
   marked as a possible one, unless its row states a state, or it matches a place that the headings
-  allow. If it's been read as a name with other words, no match makes it a town. If it's been read as
-  an initial and a surname, it's never a heading.
+  allow. That last exception doesn't apply to one that's been read as a name with other words. One
+  that's been read as an initial and a surname is never a heading.
 - A state's name that's spelled right never has a misspelled place among its candidates.
 
 **Only tested**
