@@ -1,25 +1,27 @@
 # Notes
 
 ## Open questions
-- "Total de Chiapas", "Subtotal Chiapas" and "Municipios del Estado de Chiapas" aren't among the known
-  forms, so the heading above goes on past them. Should they be?
-- A field that matches a listed place is no heading in any column. So "Morelos, México" is an unreadable
-  heading in the state column, and no heading in a column of notes. Should that only apply to the town
-  column?
+- "Total de la Ciudad de México" and "Sub-total Chiapas" aren't among the known forms, so the heading
+  above goes on past them. Should they be?
 
 ## What must always hold
-1. Every row comes out once, in its place, with its fields as I gave them.
+1. Every row comes out once, in its place, with its fields as I gave them, unless I ask for the
+   questions in place of the table.
 2. A row that states its state, or stands under a state heading, never gets a code from another
-   state, however well that one is spelled.
-3. No row gets a municipality that was founded after the row's date.
-4. When two places are equally good, the code is empty and the shortlist has them.
+   state, however well that one is spelled, and whatever I answer.
+3. No row gets a municipality that was founded after the row's date, whatever I answer.
+4. When two places are equally good, the code is empty and the shortlist has them, unless I've answered
+   that row's question.
 5. Every code comes with its reason, and every town without a code says why not.
 6. Rows come out while the table is still arriving, and a long table needs no more memory than a
-   short one, even below a stray quote.
+   short one, even below a stray quote. That goes with answers too. Questions come out when the table
+   ends, and need no more memory for a long one either.
 7. A heading, or a row marked as a possible one, never gets a code, and keeps all of its fields, with
    its figures.
 8. Once a row has been taken for a heading or marked as a possible one, an earlier heading never shuts
    that row's state out for the rows below it, up to the next heading.
+9. An answer reaches exactly the rows that were counted under its question. Every other row comes out as
+   it would without answers.
 
 ## Other rules
 **Fields**
@@ -40,8 +42,9 @@
 - After a town, behind a comma or in brackets, two letters or more that only begin a state's name are a state that can't be read, even before ", México", under a heading or beside a state column. The start of an abbreviation, such as "Gt.", isn't.
 - "México" is the Estado de México, unless it follows a town and another state, each set off by punctuation. "Pueblo" after a town isn't Puebla.
 - A heading may have any number of up to two digits or a Roman one before its state, or INEGI's after it.
-- A state's name with other words is judged by the capitals of the name alone. It may have an opening and up to four endings, as in "Total Chiapas (parte) 2020". A year is from 1800 to 2099, and brackets are round or square.
+- A state's name with other words is judged by the capitals of the name alone. It may have an opening and up to four endings, as in "Subtotal de Chiapas (parte) 2020". "Municipios" is only an opening with "de" or "del". A year is from 1800 to 2099, and brackets are round or square.
 - Brackets have a state in them if that's all there is in them, or between their commas, so "Chiapas (sin datos)" is a heading. Half a state counts, but "(estado)" and "(ciudad)" are notes. "Chiapas (07)" and "Baja California (Sur)" are bare names.
+- A field with other words that matches a listed place is no state's heading in any column. So a listed "Morelos, México" is an unreadable heading in the state column, and no heading in a column of notes.
 - "Morelos, México" only matches a place in the Estado de México, so "Chihuahua, México" is no town. Nor is a field with other words that only sounds like a place, as "Chihuahua (a)" does.
 - A lone state name that's also a town in the current state is told apart by the table's use of capitals. Failing that, it's marked `heading or town`, and the rows below may be in either state.
 - In the town column, one letter before "Guerrero", "Hidalgo" or "Morelos" is never a heading, even as a Roman number. It's a town if it's short for a place that the headings allow, and a misspelling of one doesn't count. Otherwise it's marked `heading or town`, unless its row states a state.
@@ -70,3 +73,15 @@
 - Neighbors' states don't count in a table that keeps returning to states that it has left.
 - If the neighbors choose a place that may be too young, the row gets no code, and that place comes first among the tied ones on its shortlist.
 - A shortlist has the tied places, or else up to three lookalikes and the best matches in other states. It names ten at most, and never a place that's plainly too young.
+
+**Questions and answers**
+- A question's town is the whole field, with any state in it. Punctuation counts as a space, so "Sta.Ana" and "Sta Ana" are one question, and "StaAna" is another.
+- In a printed town, a line break or a sign that isn't ASCII, such as a long dash, becomes a space.
+- A tie that the neighbors settle asks nothing, unless their choice is misspelled. A misspelled row still counts as a neighbor by the code that it would have had, whatever its answer.
+- A question counts as answered even for the rows that rule its answer out, so `--questions` doesn't show those again.
+- The questions have no byte-order mark, and their lines end in LF, whatever the table has. The summary still counts the table's rows.
+- The headers of the answers may be in any case, and one of the three that's there twice is refused. `--separator` is only for the table.
+- An answer's state is read as a state column is, so "N/D" is empty. An answer of "N/D" isn't, and is refused as an unknown code.
+- A code may end in ".0". One that's listed just as it's written is that place, even if another has the same digits after zeros.
+- Every answer that isn't empty is checked, even if no row asks for it. The same answer may be given twice.
+- A postal code that the list gives to a place never rules that place out as an answer.
