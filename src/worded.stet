@@ -3,7 +3,12 @@
 import ./states
 import ./words
 
-const openings: List<Text> = ["total", "municipios de"]
+// The first that fits is taken, so each comes before any that it begins with.
+const openings: List<Text> = [
+  "total de", "total del", "total",
+  "subtotal de", "subtotal del", "subtotal",
+  "municipios de", "municipios del",
+]
 
 // That's enough for a span of years, a note and the country.
 const most_endings = 4

@@ -72,19 +72,49 @@ test "with the option, a total with other words is a heading" {
   ]
 }
 
-table Wording | before: Str      | after: Str {
-  total       | "Total "         | ""
-  loud_total  | "TOTAL: "        | ""
-  towns_of    | "Municipios de " | ""
-  year        | ""               | " 2020"
-  years       | ""               | ", 1995–2000"
-  count       | ""               | " (124 municipios)"
-  footnote    | ""               | " (a)"
-  number      | ""               | " (99)"
-  remark      | ""               | " [ver nota, sin datos]"
-  kind        | ""               | " (estado)"
-  country     | ""               | ", México"
-  several     | "Total "         | " (parte), MEXICO 2020"
+test "a subtotal is read as a total is, and \"de\" or \"del\" may come before the state" {
+  input = """
+    municipio,casos
+    JALISCO,
+    Tonalá,1
+    Municipios del Estado de Chiapas,
+    Tonalá,2
+    Total de Jalisco,
+    Tonalá,3
+    Subtotal Chiapas,9
+    Tonalá,4
+    """
+  expect tagged_rows(input) == [
+    "JALISCO,,,heading: Jalisco,",
+    "Tonalá,1,14101,exact: Tonala (Jalisco); state heading,",
+    "Municipios del Estado de Chiapas,,,heading: Chiapas,",
+    "Tonalá,2,07097,exact: Tonala (Chiapas); state heading,",
+    "Total de Jalisco,,,heading: Jalisco,",
+    "Tonalá,3,14101,exact: Tonala (Jalisco); state heading,",
+    "Subtotal Chiapas,9,,heading or town: Chiapas,",
+    "Tonalá,4,,tie: 2 places fit equally well,07097 Tonala (Chiapas) | 14101 Tonala (Jalisco)",
+  ]
+}
+
+table Wording  | before: Str       | after: Str {
+  total        | "Total "          | ""
+  loud_total   | "TOTAL: "         | ""
+  total_de     | "Total de "       | ""
+  total_del    | "Total del "      | ""
+  subtotal     | "Subtotal "       | ""
+  subtotal_de  | "SUBTOTAL DE "    | ""
+  subtotal_del | "Subtotal del "   | ""
+  towns_de     | "Municipios de "  | ""
+  towns_del    | "Municipios del " | ""
+  year         | ""                | " 2020"
+  years        | ""                | ", 1995–2000"
+  count        | ""                | " (124 municipios)"
+  footnote     | ""                | " (a)"
+  number       | ""                | " (99)"
+  remark       | ""                | " [ver nota, sin datos]"
+  kind         | ""                | " (estado)"
+  country      | ""                | ", México"
+  several      | "Total "          | " (parte), MEXICO 2020"
 }
 
 // Coahuila has a Hidalgo, and Chihuahua a Chihuahua.
@@ -214,6 +244,9 @@ test bare_name {
   "Hidalgo México"                  => none
   "Hidalgo 5013"                    => none
   "Totalmente Chiapas"              => none
+  "Municipios Chiapas"              => none
+  "Total del estado"                => none
+  "Subtotal de 7"                   => none
   "Total 7"                         => none
   "Total"                           => none
   ""                                => none
