@@ -5,6 +5,7 @@ import system
 import ./columns { BadHeader, Role }
 import ./judge { Settings }
 import ./places { BadList }
+import ./questions
 import ./records { Record, Splitter }
 import ./search { Index }
 import ./tagger { Counts, Tagger }
@@ -21,6 +22,7 @@ data Options {
   postal: Text?,          // the column of postal codes, or "" for none
   no_headings: Bool,      // never take a row for a state heading
   heading_totals: Bool,   // the state headings have totals or other fields beside them
+  questions: Bool,        // print the doubts that rows share, in place of the table
   separator: Separator?,  // what separates the fields (default: the first one in the header)
 } where not (heading_totals and no_headings), "--heading-totals can't be used with --no-headings"
 
@@ -61,7 +63,7 @@ table Separator | byte: u8 {
   bar           | '|'
 }
 
-// Prints the tagged table, and returns the tagger for its counts.
+// Prints the tagged table or its questions, and returns the tagger for its counts.
 fn tag_table(options: Options, print: fn([u8]) fails io.Error) -> Tagger {
   index = Index(places.load(io.read(options.places.path())))
   var reader = io.reader_or_stdin(options.file?.path())
@@ -75,10 +77,11 @@ fn tag_table(options: Options, print: fn([u8]) fails io.Error) -> Tagger {
   }
 
   header = read_header(edit reader, edit splitter, edit out)
-  var tagger = Tagger.start(index, header, options.settings(), edit out)
+  var tagger =
+    Tagger.start(index, header, options.settings(), edit out, counts_questions: options.questions)
   loop {
     // A stray quote can hold back thousands of rows, so each row is printed as it's ready.
-    print(out)
+    if not options.questions { print(out) }
     out.clear()
     if splitter.next() is some(record) {
       tagger.add(record, edit out)
@@ -90,6 +93,11 @@ fn tag_table(options: Options, print: fn([u8]) fails io.Error) -> Tagger {
   }
 
   tagger.finish(edit out)
+  if tagger.tally is some(tally) {
+    out.clear()
+    tally.write(edit out)
+  }
+
   print(out)
   tagger
 }
@@ -111,10 +119,19 @@ fn read_more(edit reader: io.Reader, edit splitter: Splitter) {
   if reader.next() is some(chunk) { splitter.add(chunk) } else { splitter.close() }
 }
 
-fn summarize(tagger: Tagger) -> Text {
+// Returns the lines for standard error.
+fn summarize(tagger: Tagger) -> List<Text> {
+  var lines = List<Text>()
+  if tagger.tally?.rows_left_out is some(count) and count > 0 {
+    rows = if count == 1 { "1 row was" } else { "{count} rows were" }
+    lines.push(
+      "{rows} left out, as only the first {questions.most_kept.with_commas()} questions are kept"
+    )
+  }
+
   Counts { coded, unsettled, headings } = tagger.counts
   counts = "{coded} coded, {unsettled} unsettled, {headings.with_noun("heading", "headings")}"
-  "{counts}; {tagger.judge.columns.describe()}"
+  lines + ["{counts}; {tagger.judge.columns.describe()}"]
 }
 
 fn report(exit_code: u8, message: Str) -> u8 {
@@ -123,7 +140,7 @@ fn report(exit_code: u8, message: Str) -> u8 {
 
 fn main() -> u8 {
   options = cli.read<Options>("placetag") catch e { return cli.report(e) }
-  var summary = ""
+  var summary = List<Text>()
   io.with_stdout(print => { summary = summarize(tag_table(options, print)) }) catch e {
     return match e {
       BadList(problem) => report(1, "{options.places.text()}: {problem.message}")
@@ -132,5 +149,6 @@ fn main() -> u8 {
     }
   }
 
-  report(0, summary)
+  for line in summary { _ = report(0, line) }
+  0
 }

@@ -68,6 +68,18 @@ test "a byte-order mark, blank lines, quotes and line endings go through" with s
   })
 }
 
+test "questions come in place of the table, with commas and nothing else of its form"
+    with scenarios {
+  with_tool(() => {
+    header = "town,state,rows,{added},answer\n"
+    input = "\u{feff}\r\ntown;n\r\nTepic;1\r\nTepik;2\r\n\r\nTuxpan;3\r\nTEPIK;4"
+    result = run_command("-p list --questions", input)
+    expect result.stdout.starts_with("{header}Tepik,,2,18017,misspelled: Tepic (Nayarit),,\n")
+    expect result.exit_code == 0 and result.stderr == run_command("-p list", input).stderr
+    expect run_command("-p list --questions in").stdout == header
+  })
+}
+
 test "each failure has its message and exit code, and prints no rows" with scenarios {
   with_tool(() => {
     expect run_command("-p list x")

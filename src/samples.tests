@@ -16,14 +16,35 @@ pub fn tagged(
   listed: List<Place> = sample_places(),
   settings: Settings = Settings {},
 ) -> List<u8> {
+  run(input, listed, settings).0
+}
+
+// Returns what `--questions` prints for a table.
+pub fn questions_of(
+  input: [u8],
+  list: Str = question_list,
+  settings: Settings = Settings {},
+) -> Text {
+  (_, tagger) = run(input, places.load(list), settings, counts_questions: true)
+  var out = List<u8>()
+  (tagger.tally else panic("it counts questions")).write(edit out)
+  out.into_text() else panic("questions are ASCII")
+}
+
+fn run(
+  input: [u8],
+  listed: [Place],
+  settings: Settings,
+  counts_questions: Bool = false,
+) -> (List<u8>, Tagger) {
   var splitter = Splitter(none), out = List<u8>()
   splitter.add(input)
   splitter.close()
   header = splitter.next() else panic("the table has a header")
-  var tagger = Tagger.start(Index(listed), header, settings, edit out)
+  var tagger = Tagger.start(Index(listed), header, settings, edit out, counts_questions)
   while splitter.next() is some(record) { tagger.add(record, edit out) }
   tagger.finish(edit out)
-  out
+  (out, tagger)
 }
 
 // Returns each row's code, or its reason if it has none.
@@ -55,6 +76,24 @@ pub const short_list = """
   14103,Tonila,Jalisco,
   15056,Morelos,Estado de México,
   23005,Benito Juárez,Quintana Roo,
+  """
+
+// The owner's list for questions and answers.
+pub const question_list = """
+  code,name,state,founded
+  02001,Ensenada,Baja California,
+  02006,San Quintín,Baja California,2020-02-27
+  05013,Hidalgo,Coahuila,
+  05015,Juárez,Coahuila,
+  05030,Saltillo,Coahuila,
+  07048,Juárez,Chiapas,
+  07065,Palenque,Chiapas,
+  07097,Tonalá,Chiapas,
+  08037,Juárez,Chihuahua,
+  14039,Guadalajara,Jalisco,
+  14101,Tonalá,Jalisco,
+  14103,Tonila,Jalisco,
+  18017,Tepic,Nayarit,
   """
 
 // Returns the output's lines, without the header.

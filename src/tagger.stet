@@ -3,9 +3,10 @@
 // A row comes straight out unless it's tied. Then it waits for the rows below it, and they wait
 // behind it.
 import ./columns { Columns }
-import ./contest { Contest, Scope }
+import ./contest { Contest, Facts, Scope }
 import ./judge { Judge, Settings, Verdict }
 import ./neighbors { Anchor }
+import ./questions { Tally }
 import ./records { Record }
 import ./rules
 import ./search { Index }
@@ -29,6 +30,7 @@ pub data Counts { coded: Int = 0, unsettled: Int = 0, headings: Int = 0 }
 pub type Tagger {
   pub readonly judge: Judge,
   pub readonly counts: Counts = Counts {},
+  pub readonly tally: Tally?,  // With none, questions aren't counted.
   trail: Trail = Trail(),
   waiting: Deque<Waiting> = Deque(),
   just_written: ProofOnly<List<Record>> = proof_only([]),  // By the latest `add` or `finish`.
@@ -62,14 +64,23 @@ pub fn Tagger.start(
   take header: Record,
   settings: Settings,
   edit out: List<u8>,
+  counts_questions: Bool = false,
 ) -> Tagger {
-  tagger = Tagger { judge: Judge(index, texts_of(header), settings) }
+  tagger = Tagger {
+    judge: Judge(index, texts_of(header), settings),
+    tally: if counts_questions { Tally() } else { none },
+  }
+
   tagger.widened(header, tag.column_names).write(edit out)
   tagger
 }
 
 fn texts_of(record: Record) -> List<Text> {
   List.filled_by(record.cells.size, column => words.decode(record.value(column)))
+}
+
+fn town_field(record: Record, layout: Columns) -> Text {
+  words.decode(record.value(layout.position(:town) else panic("every table has a town column")))
 }
 
 // Writes every row that's now ready, which may be none.
@@ -173,7 +184,18 @@ fn Tagger.dequeue(edit self, is_final: Bool) -> Record? {
   Waiting { record, verdict, position, .. } = @waiting.pop_front() else panic("it has a front")
   prove every at in 0..@waiting.size { identical(@waiting[at], (old @waiting)[at + 1]) }
   @trail.advance_to(position)
-  given = @conclude(verdict else return record, position)
+  judged = verdict else return record
+  facts = if judged is :contested(decided, _, _) and @tally is not none {
+    copy decided.facts
+  } else {
+    none
+  }
+
+  given = @conclude(judged, position)
+  if facts is some(known) {
+    @count_question(town_field(record, @judge.columns), known, given)
+  }
+
   tagged = @widened(record, given.texts())
   proof tag_makes_output(tagged, given, leaving, @judge.columns, @judge.index)
   tagged
@@ -271,6 +293,11 @@ fn Tagger.conclude(edit self, take verdict: Verdict, position: Int) -> Tag {
   }
 
   given
+}
+
+fn Tagger.count_question(edit self, town: Str, facts: Facts, given: Tag) {
+  question = questions.asked_by(town, facts.scope, given) else return
+  if edit @tally is some(tally) { tally.add(question, town, given) }
 }
 
 fn Tagger.ask_neighbors(self, take decided: Contest, written_key: Str, position: Int) -> Contest {
