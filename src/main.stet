@@ -6,11 +6,9 @@ import ./columns { BadHeader, Role }
 import ./judge { Settings }
 import ./places { BadList }
 import ./questions
-import ./records { Record, Splitter }
+import ./records { Record, Separator, Splitter, byte_order_mark }
 import ./search { Index }
 import ./tagger { Counts, Tagger }
-
-const byte_order_mark = "\u{feff}"
 
 // Adds municipality codes to a table of Mexican records, and prints it.
 data Options {
@@ -54,13 +52,6 @@ fn Options.settings(self) -> Settings {
     has_headings: not @no_headings,
     headings_have_totals: @heading_totals,
   }
-}
-
-table Separator | byte: u8 {
-  comma         | ','
-  semicolon     | ';'
-  tab           | '\t'
-  bar           | '|'
 }
 
 // Prints the tagged table or its questions, and returns the tagger for its counts.

@@ -3,6 +3,15 @@
 // The csv library wants UTF-8 and rewrites quotes. This keeps each cell's bytes as they were
 // written, so that a table in any of the usual encodings goes through unharmed.
 
+pub const byte_order_mark = "\u{feff}"
+
+pub table Separator | byte: u8 {
+  comma             | ','
+  semicolon         | ';'
+  tab               | '\t'
+  bar               | '|'
+}
+
 pub table Ending | bytes: Str {
   lf             | "\n"
   crlf           | "\r\n"
@@ -94,6 +103,10 @@ pub type Splitter {
 }
 
 pub fn Splitter.new(separator: u8?) -> Splitter { Splitter { separator } }
+
+pub fn Splitter.of_whole(input: [u8], separator: u8) -> Splitter {
+  Splitter { separator, buffer: input, is_closed: true }
+}
 
 pub fn Splitter.add(edit self, chunk: [u8]) {
   @buffer.remove_range(0, @cell_start)
