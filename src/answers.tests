@@ -1,4 +1,4 @@
-import ./samples { question_list }
+import ./samples { question_list, questions_of, tagged }
 
 // Returns the code that the file gives to a question, "none", or "" if it has no answer.
 fn code_for(file: [u8], town: Str, state: State? = none, list: Str = question_list) -> Text {
@@ -92,4 +92,115 @@ test "no file makes the reader panic" (bytes: List<u8>) {
   ) catch BadAnswers(_) {
     return
   }
+}
+
+// Returns the output's lines, without the header.
+fn answered_rows(input: Str, answer_file: Str, list: Str = question_list) -> List<Text> {
+  tagged(input, places.load(list), answer_file: answer_file)
+    .utf8_lossy()
+    .lines()[1..]
+    .map(line => copy line)
+}
+
+test "an answer settles a tie, replaces a misspelled code or names a place that wasn't shortlisted" {
+  file = [
+    "\u{feff}answer;town;nota;state",
+    "8037;Juarez;;",
+    "07065;Tonila;un rancho;Chis.",
+    "14101;Tonila;;Jalisco",
+    "2001;punta colonet;;",
+    "NONE;Tepec;;Nayarit",
+    ";Tonala;;",
+    "08037;Juárez;;",
+  ]
+  input = """
+    entidad,municipio,casos
+    ,Juárez,1
+    Chiapas,Juárez,2
+    Chiapas,Tonila,3
+    Jalisco,Tonila,4
+    ,Punta Colonet,5
+    Nayarit,Tepec,6
+    ,JUAREZ,7
+    ,Tonalá,8
+    Jalisco,Juárez,9
+    """
+  expect answered_rows(input, file.join("\r\n")) == [
+    ",Juárez,1,08037,answered: Juarez (Chihuahua),",
+    "Chiapas,Juárez,2,07048,exact: Juarez (Chiapas); stated state,",
+    "Chiapas,Tonila,3,07065,answered: Palenque (Chiapas),",
+    "Jalisco,Tonila,4,14103,exact: Tonila (Jalisco); stated state,",
+    ",Punta Colonet,5,02001,answered: Ensenada (Baja California),",
+    "Nayarit,Tepec,6,,answered: none,",
+    ",JUAREZ,7,08037,answered: Juarez (Chihuahua),",
+    ",Tonalá,8,,tie: 2 places fit equally well,07097 Tonala (Chiapas) | 14101 Tonala (Jalisco)",
+    "Jalisco,Juárez,9,,no match: not in Jalisco; stated state,05015 Juarez (Coahuila) | 07048 Juarez (Chiapas) | 08037 Juarez (Chihuahua)",
+  ]
+}
+
+test "a row's state, postal code and date outrank an answer, in that order" {
+  file = "{header}\nCamalu,,02006\nCamalu,Baja California,02006\nTepic,Jalisco,18017\nTonala,,07097"
+  input = """
+    entidad,municipio,cp,fecha
+    ,Camalú,,2020-02-27
+    ,Camalú,,2020-02-26
+    ,Camalú,,2020
+    ,Camalú,,
+    ,Camalú,44100,2019-05-01
+    Jalisco,Tepic,,2021
+    Baja California,Camalú,44100,2021
+    ,JALISCO,,
+    ,Chiapas,,2021
+    ,Tonalá,,2021
+    ,Camalú,,2019
+    """
+  place = "San Quintin (Baja California)"
+  expect answered_rows(input, file) == [
+    ",Camalú,,2020-02-27,02006,answered: {place},",
+    ",Camalú,,2020-02-26,,answer ruled out by date: 02006 {place},",
+    ",Camalú,,2020,,answer ruled out by date: 02006 {place},",
+    ",Camalú,,,02006,answered: {place},",
+    ",Camalú,44100,2019-05-01,,answer ruled out by postal code: 02006 {place},",
+    "Jalisco,Tepic,,2021,,answer ruled out by state: 18017 Tepic (Nayarit),18017 Tepic (Nayarit)",
+    "Baja California,Camalú,44100,2021,02006,answered: {place},",
+    ",JALISCO,,,,heading: Jalisco,",
+    ",Chiapas,,2021,,heading or town: Chiapas,",
+    ",Tonalá,,2021,07097,answered: Tonala (Chiapas),",
+    ",Camalú,,2019,,answer ruled out by state: 02006 {place},",
+  ]
+}
+
+test "a postal code that the list gives to the place doesn't rule it out" {
+  list = "code,name,state,founded,postal_codes\n18017,Tepic,Nayarit,,46000\n"
+  expect answered_rows("town,cp\nRancho,46000\nRancho,46001", "{header}\nRancho,,18017", list) == [
+    "Rancho,46000,18017,answered: Tepic (Nayarit),",
+    "Rancho,46001,,answer ruled out by postal code: 18017 Tepic (Nayarit),",
+  ]
+}
+
+test "answers change nothing for neighboring rows" {
+  file = "{header}\nZapotlanejo,,14039\nJuarez,,05015\nGuadalajra,,none\nTonala,,07097\n"
+  input = "municipio,casos\nZapotlanejo,1\nJuárez,2\nGuadalajra,3\nTonalá,4\nTonila,5\n"
+  expect answered_rows(input, file) == [
+    "Zapotlanejo,1,14039,answered: Guadalajara (Jalisco),",
+    "Juárez,2,05015,answered: Juarez (Coahuila),",
+    "Guadalajra,3,,answered: none,",
+    "Tonalá,4,14101,exact: Tonala (Jalisco); neighboring rows,",
+    "Tonila,5,14103,exact: Tonila (Jalisco),",
+  ]
+}
+
+test "answered questions aren't asked again" {
+  input = "municipio,casos\nJuárez,1\n\"Tepic, Jal.\",2\nTonalá,3\nPalenke,4\nJuárez,5\n"
+  file = """
+    town,state,rows,place_code,place_reason,place_shortlist,answer
+    Juarez,,2,,tie: 3 places fit equally well,05015 Juarez (Coahuila) | 07048 Juarez (Chiapas) | 08037 Juarez (Chihuahua),08037
+    Tonala,,1,,tie: 2 places fit equally well,07097 Tonala (Chiapas) | 14101 Tonala (Jalisco),
+    Palenke,,1,07065,misspelled: Palenque (Chiapas),,07065
+    """
+  expect questions_of(input, answer_file: file).lines() == [
+    "town,state,rows,place_code,place_reason,place_shortlist,answer",
+    "\"Tepic, Jal.\",Jalisco,1,,no match: not in Jalisco; stated state,18017 Tepic (Nayarit),",
+    "Tonala,,1,,tie: 2 places fit equally well,07097 Tonala (Chiapas) | 14101 Tonala (Jalisco),",
+  ]
 }

@@ -1,4 +1,5 @@
-// Decides between a row's candidates. A row's code can only come from `Contest.winner`.
+// Decides between a row's candidates. Without an answer, a row's code can only come from
+// `Contest.winner`.
 import time { Date }
 import ./dates { Period }
 import ./places { Place }

@@ -126,7 +126,7 @@ pub spec fn is_contest_for(
 }
 
 // The contest takes a place for too young just if it plainly is, and for old enough just if it
-// surely existed. No finalist is from another state.
+// surely existed. No finalist is from another state, nor is any place that the facts allow.
 pub spec fn keeps_rules(
   decided: Contest,
   row: [Text],
@@ -139,6 +139,9 @@ pub spec fn keeps_rules(
     (age is :too_young) == rules.is_plainly_too_young(place, row, layout)
       and (age is :old_enough) == rules.surely_existed(place, row, layout)
   })
+    and (every place: Place {
+      if decided.facts.allows(place) { rules.is_in_state(place, row, layout, found, above) }
+    })
     and every one in decided.finalists {
       found.candidates.has(one) and rules.is_in_state(one.place, row, layout, found, above)
     }

@@ -2,6 +2,7 @@
 import cli
 import io
 import system
+import ./answers { Answers, BadAnswers }
 import ./columns { BadHeader, Role }
 import ./judge { Settings }
 import ./places { BadList }
@@ -21,6 +22,7 @@ data Options {
   no_headings: Bool,      // never take a row for a state heading
   heading_totals: Bool,   // the state headings have totals or other fields beside them
   questions: Bool,        // print the doubts that rows share, in place of the table
+  answers: cli.File?,     // those questions, with their answers filled in
   separator: Separator?,  // what separates the fields (default: the first one in the header)
 } where not (heading_totals and no_headings), "--heading-totals can't be used with --no-headings"
 
@@ -31,6 +33,7 @@ Options is cli.Cli {
   state as "--state COLUMN",
   date as "--date COLUMN",
   postal as "--postal COLUMN",
+  answers as "--answers FILE",
   separator as "--separator"
 }
 
@@ -56,7 +59,14 @@ fn Options.settings(self) -> Settings {
 
 // Prints the tagged table or its questions, and returns the tagger for its counts.
 fn tag_table(options: Options, print: fn([u8]) fails io.Error) -> Tagger {
-  index = Index(places.load(io.read(options.places.path())))
+  listed = places.load(io.read(options.places.path()))
+  index = Index(listed)
+  answered = if options.answers is some(file) {
+    answers.load(io.read(file.path()), listed)
+  } else {
+    Answers()
+  }
+
   var reader = io.reader_or_stdin(options.file?.path())
   var splitter = Splitter.new(options.separator?.byte), out = List<u8>()
 
@@ -68,8 +78,14 @@ fn tag_table(options: Options, print: fn([u8]) fails io.Error) -> Tagger {
   }
 
   header = read_header(edit reader, edit splitter, edit out)
-  var tagger =
-    Tagger.start(index, header, options.settings(), edit out, counts_questions: options.questions)
+  var tagger = Tagger.start(
+    index,
+    header,
+    options.settings(),
+    edit out,
+    counts_questions: options.questions,
+    answers: answered,
+  )
   loop {
     // A stray quote can hold back thousands of rows, so each row is printed as it's ready.
     if not options.questions { print(out) }
@@ -135,6 +151,10 @@ fn main() -> u8 {
   io.with_stdout(print => { summary = summarize(tag_table(options, print)) }) catch e {
     return match e {
       BadList(problem) => report(1, "{options.places.text()}: {problem.message}")
+      BadAnswers(problem) => {
+        file = options.answers else panic("only a file of answers can have mistakes")
+        report(1, "{file.text()}: {problem.message}")
+      }
       BadHeader(problem) => report(1, problem.message)
       io.Error(problem) => report(2, "{problem}")
     }

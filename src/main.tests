@@ -80,6 +80,40 @@ test "questions come in place of the table, with commas and nothing else of its 
   })
 }
 
+test "answered rows stream, and are counted as they come out" with scenarios {
+  with_tool(() => {
+    write_file("answers", "town,state,answer\nRancho,,18017\nTepik,,none\nEjido,,2001\n")
+    process = start_command("-p list --answers answers")
+    process.type_text("town\nRancho\n")
+    expect becomes_true(1s, () => process.stdout().contains("Rancho,18017,answered"))
+    process.close_input()
+    expect process.wait_for_exit(1m) == 0
+
+    input = "town,cp\nRancho,\nEjido,\nRancho,63000\nRancho,44100\nTepik,\n"
+    expect run_command("-p list --answers answers {each("", "--questions")}", input).stderr
+      .starts_with("placetag: 3 coded, 2 unsettled, 0 headings;")
+  })
+}
+
+test "a mistake in the answers ends the run before any output" with scenarios {
+  with_tool(() => {
+    command = "-p list in {each("", "--questions")} --answers answers"
+    expect run_command(command)
+      == CommandResult { exit_code: 2, stderr: "placetag: \"answers\": no such file or folder\n" }
+    for (rows, message) in [
+      ("Juarez,,08037\nTonala,,14999", "answer \"14999\" isn't a listed code or \"none\""),
+      (
+        "Tonila,Chiapas,07097\nTONILA.,Chis.,none",
+        "town \"TONILA.\" has a different answer in row 2",
+      ),
+    ] {
+      write_file("answers", "town,state,answer\n{rows}\n")
+      expect run_command(command)
+        == CommandResult { exit_code: 1, stderr: "placetag: answers: row 3: {message}\n" }
+    }
+  })
+}
+
 test "each failure has its message and exit code, and prints no rows" with scenarios {
   with_tool(() => {
     expect run_command("-p list x")

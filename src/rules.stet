@@ -1,9 +1,11 @@
 // The rules about a row's tag, in terms of the row's own fields. Only claims use them, and they
 // share no code with what they judge, apart from the readers of fields.
+import ./answers { Answers }
 import ./columns { Columns, Role }
 import ./contest { Scope }
 import ./dates
 import ./places { Place }
+import ./questions { Question }
 import ./states
 import ./tag { Tag }
 import ./town { Town }
@@ -58,6 +60,26 @@ pub spec fn allow(given: Tag, row: [Text], layout: Columns, found: Town?, above:
         one.place.code == given.code
           and is_in_state(one.place, row, layout, cell, above)
           and surely_existed(one.place, row, layout)
+      }
+    }
+}
+
+// The same goes for an answered row, but its place is one that the reporter gave.
+pub spec fn allow_answer(
+  given: Tag,
+  answered: Answers,
+  row: [Text],
+  layout: Columns,
+  found: Town?,
+  above: Scope,
+) -> Bool {
+  (every place in given.shortlist { not is_plainly_too_young(place, row, layout) })
+    and if not given.code.is_empty() {
+      not may_have_lost_field(row, layout) and found is some(cell) and any question: Question {
+        answered.get(question) is some(:place(place))
+          and place.code == given.code
+          and is_in_state(place, row, layout, cell, above)
+          and surely_existed(place, row, layout)
       }
     }
 }

@@ -1,5 +1,6 @@
 // The example list and the helpers that the tests share.
 import csv
+import ./answers
 import ./judge { Settings }
 import ./places { Place }
 import ./records { Splitter }
@@ -10,13 +11,16 @@ pub const list_file: [u8] = embed "../example/places.csv"
 
 pub fn sample_places() -> List<Place> { places.load(list_file) }
 
+const no_answers = "town,state,answer"
+
 // Returns the whole output for a table.
 pub fn tagged(
   input: [u8],
   listed: List<Place> = sample_places(),
   settings: Settings = Settings {},
+  answer_file: Str = no_answers,
 ) -> List<u8> {
-  run(input, listed, settings).0
+  run(input, listed, settings, answer_file).0
 }
 
 // Returns what `--questions` prints for a table.
@@ -24,8 +28,9 @@ pub fn questions_of(
   input: [u8],
   list: Str = question_list,
   settings: Settings = Settings {},
+  answer_file: Str = no_answers,
 ) -> Text {
-  (_, tagger) = run(input, places.load(list), settings, counts_questions: true)
+  (_, tagger) = run(input, places.load(list), settings, answer_file, counts_questions: true)
   var out = List<u8>()
   (tagger.tally else panic("it counts questions")).write(edit out)
   out.into_text() else panic("questions are ASCII")
@@ -35,13 +40,15 @@ fn run(
   input: [u8],
   listed: [Place],
   settings: Settings,
+  answer_file: Str,
   counts_questions: Bool = false,
 ) -> (List<u8>, Tagger) {
+  answered = answers.load(answer_file, listed)
   var splitter = Splitter(none), out = List<u8>()
   splitter.add(input)
   splitter.close()
   header = splitter.next() else panic("the table has a header")
-  var tagger = Tagger.start(Index(listed), header, settings, edit out, counts_questions)
+  var tagger = Tagger.start(Index(listed), header, settings, edit out, counts_questions, answered)
   while splitter.next() is some(record) { tagger.add(record, edit out) }
   tagger.finish(edit out)
   (out, tagger)

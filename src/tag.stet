@@ -87,6 +87,25 @@ pub fn Tag.new(decided: Contest, basis: Basis, town: Town) -> Tag {
   Tag { reason: why_unsettled(decided, basis), shortlist }
 }
 
+// Returns the tag that replaces this one when the reporter answers with a place.
+pub fn Tag.answered_with(self, place: Place, facts: Facts) -> Tag {
+  claim if facts.allows(place) and contest.age(place.founded, facts.date) is :old_enough {
+    result.code == place.code and result.shortlist.is_empty()
+  } else {
+    result.code.is_empty() and result.shortlist == @shortlist
+  }
+
+  fact = fact_against(place, facts)
+    else return Tag { code: place.code, reason: "answered: {name_of(place)}" }
+  Tag { reason: "answer ruled out by {fact}: {place.code} {name_of(place)}", shortlist: @shortlist }
+}
+
+fn fact_against(place: Place, facts: Facts) -> Text? {
+  if not facts.scope.allows(place.state) { return "state" }
+  if not facts.allows(place) { return "postal code" }
+  if contest.age(place.founded, facts.date) is :old_enough { none } else { "date" }
+}
+
 fn why_chosen(chosen: Candidate, decided: Contest, basis: Basis) -> Text {
   var reason = "{chosen.likeness.label()}"
   if chosen.is_alias { reason += " alias" }

@@ -2,11 +2,12 @@
 //
 // A row comes straight out unless it's tied. Then it waits for the rows below it, and they wait
 // behind it.
+import ./answers { Answers }
 import ./columns { Columns }
-import ./contest { Contest, Facts, Scope }
+import ./contest { Contest, Scope }
 import ./judge { Judge, Settings, Verdict }
 import ./neighbors { Anchor }
-import ./questions { Tally }
+import ./questions { Question, Tally }
 import ./records { Record }
 import ./rules
 import ./search { Index }
@@ -27,10 +28,21 @@ fn Waiting.is_tied(self) -> Bool {
 
 pub data Counts { coded: Int = 0, unsettled: Int = 0, headings: Int = 0 }
 
+fn Counts.add(edit self, verdict: Verdict, given: Tag) {
+  if verdict is :heading(_) {
+    @headings += 1
+  } else if given.code.is_empty() {
+    @unsettled += 1
+  } else {
+    @coded += 1
+  }
+}
+
 pub type Tagger {
   pub readonly judge: Judge,
   pub readonly counts: Counts = Counts {},
   pub readonly tally: Tally?,  // With none, questions aren't counted.
+  answers: Answers,
   trail: Trail = Trail(),
   waiting: Deque<Waiting> = Deque(),
   just_written: ProofOnly<List<Record>> = proof_only([]),  // By the latest `add` or `finish`.
@@ -65,10 +77,12 @@ pub fn Tagger.start(
   settings: Settings,
   edit out: List<u8>,
   counts_questions: Bool = false,
+  take answers: Answers = Answers(),
 ) -> Tagger {
   tagger = Tagger {
     judge: Judge(index, texts_of(header), settings),
     tally: if counts_questions { Tally() } else { none },
+    answers,
   }
 
   tagger.widened(header, tag.column_names).write(edit out)
@@ -111,7 +125,7 @@ spec fn Tagger.has_moved_on(self, queue: [Waiting]) -> Bool {
   gone = @just_written.size
   gone + @waiting.size == queue.size
     and (every at in 0..gone {
-      is_output_for(@just_written[at], queue[at], @judge.columns, @judge.index)
+      is_output_for(@just_written[at], queue[at], @judge.columns, @judge.index, @answers)
     })
     and every at in 0..@waiting.size { @waiting[at] == queue[gone + at] }
 }
@@ -160,14 +174,15 @@ fn Tagger.dequeue(edit self, is_final: Bool) -> Record? {
   spec gone = if result is none { 0 } else { 1 }
   claim @waiting.size == (old @waiting).size - gone
   claim every at in 0..@waiting.size { @waiting[at] == (old @waiting)[at + gone] }
-  claim identical(@judge, old @judge) and @just_written == old @just_written
+  claim identical(@judge, old @judge) and identical(@answers, old @answers)
+  claim @just_written == old @just_written
   claim if result is some(ready) {
     came = (old @waiting)[0].record
     if came.is_blank_line() { ready == came } else { keeps_cells(ready, came, @width()) }
   }
 
   claim if result is some(ready) {
-    is_output_for(ready, (old @waiting)[0], @judge.columns, @judge.index)
+    is_output_for(ready, (old @waiting)[0], @judge.columns, @judge.index, @answers)
   }
 
   // No row is held for ever.
@@ -185,42 +200,55 @@ fn Tagger.dequeue(edit self, is_final: Bool) -> Record? {
   prove every at in 0..@waiting.size { identical(@waiting[at], (old @waiting)[at + 1]) }
   @trail.advance_to(position)
   judged = verdict else return record
-  facts = if judged is :contested(decided, _, _) and @tally is not none {
-    copy decided.facts
-  } else {
-    none
-  }
-
-  given = @conclude(judged, position)
-  if facts is some(known) {
-    @count_question(town_field(record, @judge.columns), known, given)
-  }
-
+  unanswered = @conclude(judged, position)
+  spec plain = unanswered
+  given = @settle(record, judged, unanswered)
+  @counts.add(judged, given)
   tagged = @widened(record, given.texts())
-  proof tag_makes_output(tagged, given, leaving, @judge.columns, @judge.index)
+  proof tag_makes_output(tagged, given, plain, leaving, @judge.columns, @judge.index, @answers)
   tagged
 }
 
 // A blank line is as it was. Any other row has a tag in the new columns, which follows from its
-// verdict and keeps the rules.
-spec fn is_output_for(ready: Record, row: Waiting, layout: Columns, index: Index) -> Bool {
+// verdict and any answer, and keeps the rules.
+spec fn is_output_for(
+  ready: Record,
+  row: Waiting,
+  layout: Columns,
+  index: Index,
+  answered: Answers,
+) -> Bool {
   opaque
 
   verdict = row.verdict else return ready == row.record
   fields = texts_of(row.record)
-  keeps_cells(ready, row.record, layout.header.size) and any given: Tag {
+  found = judge.town_of(fields, layout, index)
+  keeps_cells(ready, row.record, layout.header.size) and any given: Tag, unanswered: Tag {
     has_texts(ready, layout.header.size, given.texts())
-      and follows(given, verdict)
-      and rules.allow(given, fields, layout, judge.town_of(fields, layout, index), row.above)
+      and follows(unanswered, verdict)
+      and rules.allow(unanswered, fields, layout, found, row.above)
+      and follows_answer(given, unanswered, row.record, verdict, layout, answered)
+      and (given == unanswered
+        or rules.allow_answer(given, answered, fields, layout, found, row.above))
   }
 }
 
-proof fn tag_makes_output(ready: Record, given: Tag, row: Waiting, layout: Columns, index: Index) {
+proof fn tag_makes_output(
+  ready: Record,
+  given: Tag,
+  unanswered: Tag,
+  row: Waiting,
+  layout: Columns,
+  index: Index,
+  answered: Answers,
+) {
   require is_judged(row, layout, index)
-  require row.verdict is some(verdict) and follows(given, verdict)
+  require row.verdict is some(verdict)
+    and follows(unanswered, verdict)
+    and follows_answer(given, unanswered, row.record, verdict, layout, answered)
   require keeps_cells(ready, row.record, layout.header.size)
   require has_texts(ready, layout.header.size, given.texts())
-  claim is_output_for(ready, row, layout, index)
+  claim is_output_for(ready, row, layout, index, answered)
 }
 
 spec fn has_texts(tagged: Record, width: Size, texts: [Text]) -> Bool {
@@ -264,40 +292,89 @@ spec fn keeps_cells(tagged: Record, original: Record, width: Size) -> Bool {
     }
 }
 
-fn Tagger.conclude(edit self, take verdict: Verdict, position: Int) -> Tag {
+fn Tagger.conclude(self, verdict: Verdict, position: Int) -> Tag {
   // Neighbors can't give a heading a code either.
-  claim if old verdict is :heading(remark) | :possible_heading(remark) { result == remark }
-  claim follows(result, old verdict)
+  claim if verdict is :heading(remark) | :possible_heading(remark) { result == remark }
+  claim follows(result, verdict)
 
   // A tied row only gets a code if its neighbors point to that place.
-  claim if old verdict is :contested(decided, _, found)
+  claim if verdict is :contested(decided, _, found)
       and decided.finalists.size > 1
       and not result.code.is_empty() {
     @trail.around(position).choose(decided.finalists, found.key) is some((at, _))
       and result.code == decided.finalists[at].place.code
   }
 
-  is_heading = verdict is :heading(_)
-  given = match take verdict {
+  match verdict {
     :heading(remark) | :possible_heading(remark) | :skipped(remark) => remark
     :contested(decided, basis, found) =>
       Tag(@ask_neighbors(decided, found.key, position), basis, found)
   }
-
-  if is_heading {
-    @counts.headings += 1
-  } else if given.code.is_empty() {
-    @counts.unsettled += 1
-  } else {
-    @counts.coded += 1
-  }
-
-  given
 }
 
-fn Tagger.count_question(edit self, town: Str, facts: Facts, given: Tag) {
-  question = questions.asked_by(town, facts.scope, given) else return
-  if edit @tally is some(tally) { tally.add(question, town, given) }
+// If the row asks a question, this gives it the answer, or else counts it under that question. The
+// trail never hears of it, so an answer changes nothing for the row's neighbors.
+fn Tagger.settle(edit self, record: Record, verdict: Verdict, take unanswered: Tag) -> Tag {
+  claim follows_answer(result, old unanswered, record, verdict, @judge.columns, @answers)
+  claim identical(self, Tagger { ..old self, tally: @tally })
+
+  // A row is counted once, under the question whose answer would have reached it.
+  spec asked = question_of(record, verdict, old unanswered, old @judge.columns)
+  claim Tally.add.calls.size
+    == if old @tally is not none and asked is some(one) and @answers.get(one) is none {
+      1
+    } else {
+      0
+    }
+
+  claim before Tally.add(_, counted, _, _) { asked == counted }
+
+  if @answers.is_empty() and @tally is none { return unanswered }
+  :contested(decided, _, _) = verdict else return unanswered
+  town = town_field(record, @judge.columns)
+  question = questions.asked_by(town, decided.facts.scope, unanswered) else return unanswered
+  match @answers.get(question) {
+    some(:place(place)) => unanswered.answered_with(place, decided.facts)
+    some(:no_place) => Tag.remark("answered: none")
+    none => {
+      if edit @tally is some(tally) { tally.add(question, town, unanswered) }
+      unanswered
+    }
+  }
+}
+
+spec fn question_of(
+  record: Record,
+  verdict: Verdict,
+  unanswered: Tag,
+  layout: Columns,
+) -> Question? {
+  :contested(decided, _, _) = verdict else return none
+  questions.asked_by(town_field(record, layout), decided.facts.scope, unanswered)
+}
+
+// A tag only changes if its row asks an answered question. Then it has that answer's code, unless
+// the row's own facts are against it.
+spec fn follows_answer(
+  given: Tag,
+  unanswered: Tag,
+  record: Record,
+  verdict: Verdict,
+  layout: Columns,
+  answered: Answers,
+) -> Bool {
+  :contested(decided, _, _) = verdict else return given == unanswered
+  question = question_of(record, verdict, unanswered, layout) else return given == unanswered
+  match answered.get(question) {
+    none => given == unanswered
+    some(:no_place) => given.code.is_empty() and given.shortlist.is_empty()
+    some(:place(place)) => if decided.facts.allows(place)
+        and contest.age(place.founded, decided.facts.date) is :old_enough {
+      given.code == place.code and given.shortlist.is_empty()
+    } else {
+      given.code.is_empty() and given.shortlist == unanswered.shortlist
+    }
+  }
 }
 
 fn Tagger.ask_neighbors(self, take decided: Contest, written_key: Str, position: Int) -> Contest {
