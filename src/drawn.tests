@@ -113,13 +113,16 @@ pub fn Drawn.table_file(self) -> Text {
   file
 }
 
-pub fn Drawn.tagged(self) -> Text {
-  settings = Settings {
-    has_headings: @mode is not :no_headings,
-    headings_have_totals: @mode is :totals,
-  }
+fn Drawn.settings(self) -> Settings {
+  Settings { has_headings: @mode is not :no_headings, headings_have_totals: @mode is :totals }
+}
 
-  samples.tagged(@table_file(), places.load(@list_file()), settings).utf8_lossy()
+pub fn Drawn.tagged(self, answer_file: Str = samples.no_answers) -> Text {
+  samples.tagged(@table_file(), places.load(@list_file()), @settings(), answer_file).utf8_lossy()
+}
+
+pub fn Drawn.questions(self, answer_file: Str = samples.no_answers) -> Text {
+  samples.questions_of(@table_file(), @list_file(), @settings(), answer_file)
 }
 
 // Many rows leave their state out, so that the headings matter.

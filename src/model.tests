@@ -64,15 +64,21 @@ data Above { regions: List<Region>? = none, is_in_state_column: Bool = false }
 
 fn Above.allows(self, region: Region) -> Bool { @regions?.has(region) else true }
 
+// "M. Hidalgo" is a town in Hidalgo if it fits no listed name without a typo.
+fn ends_in_state(row: Row, matches: [Match], above: Above) -> Bool {
+  row.town is some(:initial)
+    and matches.all(one => one.rank is :misspelled)
+    and above.allows(:hidalgo)
+}
+
 // Steps 1 to 3 of README.md's "How a row is decided".
 fn finalists_of(row: Row, matches: [Match], above: Above) -> List<Match> {
   (column, after_town) = (row.in_state_column(), row.state_after_town())
-  ends_in_state = row.town is some(:initial) and matches.all(one => one.rank is :misspelled)
   allowed = matches.filter(one => {
     region = one.place.region
     if column is not none or after_town is not none {
       [column, after_town].all(stated => (stated else :region(region)) == :region(region))
-    } else if ends_in_state and above.allows(:hidalgo) {
+    } else if ends_in_state(row, matches, above) {
       region == :hidalgo
     } else if above.regions is some(regions) {
       regions.has(region)
@@ -209,4 +215,101 @@ test "each row gets the model's tag" (drawn: Drawn) {
 
     above = above.after(row, kinds[0])
   }
+}
+
+// A row that asks a question. `allowed` has its own state, or else those that its headings allow.
+data Asking { at: Size, town: Text, allowed: List<Region>? }
+
+fn Asking.state(self) -> Str {
+  regions = @allowed else return ""
+  if regions.all(other => other == regions[0]) { regions[0].title } else { "" }
+}
+
+// No two drawn towns differ only in their punctuation.
+fn Asking.question(self) -> Text { "{@town.lower_ascii()}/{@state()}" }
+
+// `lines` are the table's rows as they come out without answers, which the test above checks.
+fn askings_of(drawn: Drawn, lines: [List<Text>]) -> List<Asking> {
+  var found = List<Asking>(), above = Above {}
+  for at, row in drawn.rows {
+    given = Given { code: lines[at][5], reason: lines[at][6], shortlist: [] }
+    kind = kinds_of(row, drawn, above).filter(one => given.is_for(one))[0]
+    if kind is :town(town)
+        and given.reason.cut(':').0 is "tie" | "no match" | "misspelled" | "misspelled alias" {
+      allowed: List<Region>? = match row.in_state_column() else row.state_after_town() {
+        some(:region(region)) => [region]
+        some(:garbled) => panic("a row whose state can't be read asks nothing")
+        // Without headings, that's a town and a state.
+        none if town is :total_hidalgo => [:hidalgo]
+        none if ends_in_state(row, matches_of(town, row, drawn.places), above) => [:hidalgo]
+        none => above.regions
+      }
+
+      found.push(Asking { at, town: lines[at][0].replace("Á", "A"), allowed })
+    }
+
+    above = above.after(row, kind)
+  }
+
+  found
+}
+
+type Code = Int where 0 <= it < 6
+type Reply = place(Code) | nowhere | blank
+
+fn Reply.text(self) -> Text {
+  match self {
+    :place(code) => "{code}"
+    :nowhere => "None"
+    :blank => ""
+  }
+}
+
+fn answered_cells(had: [Text], reply: Reply, asking: Asking, drawn: Drawn) -> List<Text> {
+  if reply is :blank { return had }
+  :place(code) = reply else return ["", "answered: none", ""]
+  (row, place) = (drawn.rows[asking.at], drawn.places[code])
+  name = "{place.name.text} ({place.region.title})"
+  fact = if asking.allowed is some(regions) and not regions.has(place.region) {
+    "state"
+  } else if asking.allowed is none and (row.postal()?.region else place.region) != place.region {
+    "postal code"
+  } else if not is_old_enough(place, row.date()) {
+    "date"
+  } else {
+    return ["{code}", "answered: {name}", ""]
+  }
+
+  ["", "answer ruled out by {fact}: {code} {name}", had[2]]
+}
+
+test "the questions are the model's, and each answer reaches just the rows that were counted" (
+  drawn: Drawn,
+  replies: [Reply; 5],
+) {
+  var expected = copy csv.rows(drawn.tagged(), ',')[1..]
+  var groups = askings_of(drawn, expected).group_by(asking => asking.question()).values()
+  groups.sort_by(group => (-group.size, group[0].at))
+  asked = csv.rows(drawn.questions(), ',')
+  expect asked[1..] == groups.map(group => {
+    first = group[0]
+    about: List<Text> = [first.town, first.state(), "{group.size}"]
+    about + expected[first.at][5..] + [""]
+  })
+
+  // The reporter fills in the file that was printed.
+  var file = "", still_open = copy asked[..1]
+  csv.add_exact_row(edit file, asked[0], ';')
+  for number, group in groups {
+    (line, reply) = (asked[number + 1], replies[number % replies.size])
+    csv.add_exact_row(edit file, line[..6] + [reply.text()], ';')
+    if reply is :blank { still_open.push(line) }
+    for asking in group {
+      had = expected[asking.at]
+      expected[asking.at] = had[..5] + answered_cells(had[5..], reply, asking, drawn)
+    }
+  }
+
+  expect csv.rows(drawn.tagged(file), ',')[1..] == expected
+  expect csv.rows(drawn.questions(file), ',') == still_open
 }

@@ -11,7 +11,7 @@ pub const list_file: [u8] = embed "../example/places.csv"
 
 pub fn sample_places() -> List<Place> { places.load(list_file) }
 
-const no_answers = "town,state,answer"
+pub const no_answers = "town,state,answer"
 
 // Returns the whole output for a table.
 pub fn tagged(
