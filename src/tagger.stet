@@ -166,6 +166,8 @@ fn Tagger.enqueue(edit self, take record: Record) {
     @trail.add_anchor(Anchor(chosen, found.key))
   }
 
+  prove identical(@judge.columns, old @judge.columns) and identical(@judge.index, old @judge.index)
+  prove every at in 0..@waiting.size { is_judged(@waiting[at], @judge.columns, @judge.index) }
   @waiting.push_back(row)
 }
 
@@ -184,6 +186,10 @@ fn Tagger.dequeue(edit self, is_final: Bool) -> Record? {
   claim if result is some(ready) {
     is_output_for(ready, (old @waiting)[0], @judge.columns, @judge.index, @answers)
   }
+
+  // A row is settled once, as it leaves.
+  claim Tagger.settle.calls.size
+    == if result is not none and (old @waiting)[0].verdict is not none { 1 } else { 0 }
 
   // No row is held for ever.
   claim if result is none {
