@@ -20,11 +20,59 @@ Each row keeps its fields and gets three more. These are some of the example's r
 | Tonela | 14103 | misspelled: Tonila (Jalisco); state heading; alphabetical order | |
 | Tepic | | no match: not in Jalisco; state heading | 18017 Tepic (Nayarit) |
 
-A code's reason begins with `exact`, `reworded`, `abbreviated`, `shortened` or `misspelled`. The last
-kind is worth a look, since a village that isn't listed may be one letter from a place that is.
+A code's reason begins with `answered`, `exact`, `reworded`, `abbreviated`, `shortened` or `misspelled`.
+The last kind is worth a look, since a village that isn't listed may be one letter from a place that is.
 
-It exits with 0 even if rows are unsettled, with 1 for a mistake in the list or the table's header,
-and with 2 for a wrong option or a file that it can't read.
+It exits with 0 even if rows are unsettled, with 1 for a mistake in the list, the answers or the table's
+header, and with 2 for a wrong option or a file that it can't read.
+
+## Answering each doubt once
+A row asks a question if its reason begins with `tie`, `no match` or `misspelled`. Rows ask the same one
+if they have the same town field, whatever its case, accents and punctuation, and the same state. That's
+the row's own, or else the only one that its headings allow, or else none.
+
+**1. List the questions.** They come in place of the table, once it ends, with the commonest first.
+
+    out/placetag --places example/places.csv --questions example/reports.csv > questions.csv
+
+**2. Fill in `answer`** with a listed code or `none`, or leave it empty. The three place cells are those
+of the first row that asks. These are some of the rows and columns of example/answers.csv:
+
+| town | state | rows | place_code | place_reason | answer |
+|-|-|-|-|-|-|
+| Juarez | | 1 | | tie: 4 places fit equally well | 08037 |
+| Tonila, Chis. | Chiapas | 1 | 07097 | misspelled: Tonala (Chiapas); stated state | none |
+| Tepic | Jalisco | 1 | | no match: not in Jalisco; state heading | 18017 |
+
+**3. Tag the table with the answers.**
+
+    out/placetag --places example/places.csv --answers example/answers.csv example/reports.csv
+
+| municipio | place_code | place_reason | place_shortlist |
+|-|-|-|-|
+| Juárez | 08037 | answered: Juarez (Chihuahua) | |
+| Tonila, Chis. | | answered: none | |
+| Tepic | | answer ruled out by state: 18017 Tepic (Nayarit) | 18017 Tepic (Nayarit) |
+
+A row's own facts outrank an answer. It's `ruled out` by the row's `state` or headings, by its `postal
+code` if it has neither, or by a `date` that doesn't show that the place existed. Answers change nothing
+for neighboring rows.
+
+**4. For the next table, give both options.** Only the questions that have no answer are listed. Save
+them under another name, and add them to the answers.
+
+Only the `town`, `state` and `answer` columns are read, in any order, with any separator or encoding that
+a table may have. States are written as in a state column. A code may have lost its leading zeros, if
+just one listed code fits. A missing column, an unknown code, an answer whose state can't be read or two
+different answers to one question ends the run before any output.
+
+The limits:
+- **All rows with one question share its answer.** If some of the "Juárez" rows with no state are in
+  Chihuahua and others in Chiapas, leave it empty, or give the rows their states.
+- **Only the first 10,000 questions are kept,** with their full counts, and standard error says how many
+  rows were left out. Answered questions take none of the 10,000, so another round shows the rest.
+- An answer that no row asks for is ignored without a word. So import `town` as text, or a spreadsheet
+  may rewrite `007` or `1-2`, or run a town that begins with `=` as a formula.
 
 ## The table
 It's CSV, from a file or standard input, with a header in its first row. Commas, semicolons, tabs or bars
@@ -120,13 +168,14 @@ from.
 3. Any that were founded after the row's date are dropped.
 4. If several are left, the rows nearby may choose one: by the table's alphabetical order, or because
    those on both sides are in one state. Otherwise the code is empty.
+5. If the row now asks a question that has an answer, that replaces its tag.
 
 NOTES.md has the finer rules.
 
 ## What's proved and what's tested
 The proofs start at a row that has been split into cells, and end at the bytes that are handed over to
 be printed. They hold for any list and any row, but take it on trust that a field is read rightly as a
-town, a state, a date or a postal code. They say nothing of a run that crashes.
+town, a state, a date, a postal code or an answer. They say nothing of a run that crashes.
 
 **Rows**
 - Each row is written once, in the order that it came, with the cells that it had and with its own tag.
@@ -135,7 +184,7 @@ town, a state, a date or a postal code. They say nothing of a run that crashes.
   searches that are remembered has a fixed limit too, and a remembered search equals a new one.
 - Every tag has a reason.
 
-**Codes**
+**Codes,** before any answer
 - A row is decided by its own town, state, date and postal code, and by the headings above it.
 - A code is that of a listed place that was found for the row's town, by its name or an alias.
 - It's never from another state than the one in the row's state column or after its town. If the row
@@ -151,7 +200,7 @@ town, a state, a date or a postal code. They say nothing of a run that crashes.
 - If several do, the row only gets a code if its neighbors point to one of them. They never do if
   there are none, or if another in the same state matched by the same name in the same way.
 
-**Shortlists,** before they're cut to ten and put into words
+**Shortlists,** before any answer, and before they're cut to ten and put into words
 - A town without a code has all that stayed in the running on its shortlist.
 - No row's shortlist has a place that was plainly founded after its date.
 
@@ -167,6 +216,17 @@ town, a state, a date or a postal code. They say nothing of a run that crashes.
   that's been read as an initial and a surname is never a heading.
 - A state's name that's spelled right never has a misspelled place among its candidates.
 
+**Questions and answers.** Which question a row asks, if any, is only tested.
+- A row's tag only changes if its question has an answer. Giving that answer changes nothing that's kept
+  for other rows, such as their neighbors or the headings.
+- While questions are counted, a row whose question has no answer is counted once, under that same
+  question, unless it's a new one and 10,000 are kept. Then it's counted as left out. No other row counts.
+- An answered row gets the answer's code and no shortlist if its facts allow the place and it's surely
+  old enough. Otherwise it gets no code, and keeps its shortlist. For `none` it gets neither.
+- No answer gives a row a code from outside the state that it states, or if it states none, outside
+  those that its headings allow. Nor does one give it a municipality that may have been founded after
+  its date, or give any code to a heading or a possible one.
+
 **Only tested**
 - Reading the options and the list, finding the columns, splitting the table with its limit of 10,000
   lines for a quote, writing its header, and the loop that passes its rows on and prints them.
@@ -176,10 +236,12 @@ town, a state, a date or a postal code. They say nothing of a run that crashes.
   more fields than the header are skipped.
 - Finding and ranking candidates, which of them a postal code rules out, which rows are neighbors, and
   which candidate they choose.
+- Reading the answers and finding their codes in the list, which answers a postal code rules out, which
+  fact is named against one, the questions' cells and order, and the summary.
 - The words of a reason or a shortlist, quotes around them, and which lookalikes are offered.
 - Memory in bytes. test/memory.py checks that 450,000 rows of several kinds need no more than 50,000
-  do, even below a quote that's never closed.
+  do, even below a quote that's never closed, and with `--questions` or `--answers`.
 
-Drawn lists and tables are compared with a plain model of the rules, with aliases, dates, postal codes
-and each option for headings. A made-up table of 250,000 messy rows and 2,477 places takes about 5
-seconds.
+Drawn lists and tables are compared with a plain model of the rules, with aliases, dates, postal codes,
+each option for headings, and drawn answers to the questions that were printed. A made-up table of
+250,000 messy rows and 2,477 places takes about 5 seconds.

@@ -204,3 +204,16 @@ test "answered questions aren't asked again" {
     "Tonala,,1,,tie: 2 places fit equally well,07097 Tonala (Chiapas) | 14101 Tonala (Jalisco),",
   ]
 }
+
+const example_table: Str = embed "../example/reports.csv"
+const example_answers: Str = embed "../example/answers.csv"
+
+test "the example's answers do what README.md shows" {
+  output = tagged(example_table, answer_file: example_answers).utf8_lossy()
+  expect output.lines().filter(line => line.contains(",answer")) == [
+    "Juárez,,2021-03-05,4,08037,answered: Juarez (Chihuahua),",
+    "\"Tonila, Chis.\",,2021-03-05,1,,answered: none,",
+    "Matamoroz,,2021-03-05,5,05017,answered: Matamoros (Coahuila),",
+    "Tepic,,2021-03-05,6,,answer ruled out by state: 18017 Tepic (Nayarit),18017 Tepic (Nayarit)",
+  ]
+}
