@@ -1,15 +1,17 @@
 # Notes
 
 ## Open questions
-- "Total de la Ciudad de México" and "Sub-total Chiapas" aren't among the known forms, so the heading
-  above goes on past them. Should they be?
+- With `--as-of 2024`, should a San Quintín whose own date is 2015 get its code? The ticket has that row
+  count as being from 2024, but rule 3 forbids a municipality that was founded after the row's date, in
+  2020. The rule is kept, so the row gets `too early`. `--date ""` sets the rows' own dates aside.
 
 ## What must always hold
 1. Every row comes out once, in its place, with its fields as I gave them, unless I ask for the
    questions in place of the table.
 2. A row that states its state, or stands under a state heading, never gets a code from another
    state, however well that one is spelled, and whatever I answer.
-3. No row gets a municipality that was founded after the row's date, whatever I answer.
+3. No row gets a municipality that was founded after the row's date, whatever I answer, and whatever
+   date I give with `--as-of`.
 4. When two places are equally good, the code is empty and the shortlist has them, unless I've answered
    that row's question.
 5. Every code comes with its reason, and every town without a code says why not.
@@ -22,11 +24,14 @@
    that row's state out for the rows below it, up to the next heading.
 9. An answer reaches exactly the rows that were counted under its question. Every other row comes out as
    it would without answers.
+10. With `--as-of`, no row gets a municipality that was founded after the date that I gave, whatever I
+    answer.
+11. `--as-of` changes none of a row's own fields, and adds no column.
 
 ## Other rules
 **Fields**
 - The added cells have no accents, so they suit the table's encoding, whichever it is.
-- A short row is filled up with empty fields. A long row's extra fields move behind the tag, and unless they're empty, it gets no code. Nor does it if it leaves a state or a date column empty, or if a state is in the field after its town, and that isn't the state column. Half a state counts there if it has a space before it or a dot after it. The row may still be a heading. Blank lines go through untagged.
+- A short row is filled up with empty fields. A long row's extra fields move behind the tag, and unless they're empty, it gets no code. Nor does it if it leaves a state or a date column empty, even with `--as-of`, or if a state is in the field after its town, and that isn't the state column. Half a state counts there if it has a space before it or a dot after it. The row may still be a heading. Blank lines go through untagged.
 - A quote that opens a field and isn't properly closed within 10,000 lines, counting its own, is taken as text, and that field is written in quotes. The rows below it are held until the next quote, that limit or the table's end shows this.
 - "N/D", "s/f", "No especificado" and the like count as empty.
 - A town field that's just "Nacional" or one letter gets `no town`, whatever its case, accents and punctuation. A heading goes on past it, and it says nothing about how the table writes its towns.
@@ -42,7 +47,7 @@
 - After a town, behind a comma or in brackets, two letters or more that only begin a state's name are a state that can't be read, even before ", México", under a heading or beside a state column. The start of an abbreviation, such as "Gt.", isn't.
 - "México" is the Estado de México, unless it follows a town and another state, each set off by punctuation. "Pueblo" after a town isn't Puebla.
 - A heading may have any number of up to two digits or a Roman one before its state, or INEGI's after it.
-- A state's name with other words is judged by the capitals of the name alone. It may have an opening and up to four endings, as in "Subtotal de Chiapas (parte) 2020". "Municipios" is only an opening with "de" or "del". A year is from 1800 to 2099, and brackets are round or square.
+- A state's name with other words is judged by the capitals of the name alone. It may have an opening and up to four endings, as in "Subtotal de Chiapas (parte) 2020". "Municipios" is only an opening with "de", "del" or "de la". "Sub-total" and "Sub total" are "Subtotal", as an opening and as a label. A year is from 1800 to 2099, and brackets are round or square.
 - Brackets have a state in them if that's all there is in them, or between their commas, so "Chiapas (sin datos)" is a heading. Half a state counts, but "(estado)" and "(ciudad)" are notes. "Chiapas (07)" and "Baja California (Sur)" are bare names.
 - A field with other words that matches a listed place is no state's heading in any column. So a listed "Morelos, México" is an unreadable heading in the state column, and no heading in a column of notes.
 - "Morelos, México" only matches a place in the Estado de México, so "Chihuahua, México" is no town. Nor is a field with other words that only sounds like a place, as "Chihuahua (a)" does.
@@ -65,14 +70,16 @@
 **Dates and postal codes**
 - A place exists from its founding day. If the town that a row names is too young, a worse spelling doesn't get the row.
 - A date too vague to settle the founding, as "2020" is for one in February 2020, gets no code.
-- A two-digit year may be 19xx or 20xx, and a date that can't be read, or is only a bound such as "<2021", may be any day. A row with no date has no limit.
+- A two-digit year may be 19xx or 20xx, and a date that can't be read, or is only a bound such as "<2021", may be any day. Without `--as-of`, a row with no date has no limit.
+- With `--as-of`, a row counts as being from that date, unless its own falls wholly inside it. A date with a two-digit year never does, apart from "29/2/00", which can only be in 2000. The list and the option take that one too.
+- An own date that `--as-of` sets aside still stops a code, if the place was founded after every day that it may stand for. The row gets `too early`, or `answer ruled out by date`. That date breaks no tie, and takes no tied place off a shortlist.
 - Without a state, a postal code rules out other states' places. With one, a postal code from elsewhere is noted and ignored. One that can't be read is ignored.
 
 **Neighbors and shortlists**
 - Neighbors are the four nearest towns on each side that were coded without neighbors' help, and not across a heading. They show an order with two steps up the alphabet and none down.
 - Neighbors' states don't count in a table that keeps returning to states that it has left.
-- If the neighbors choose a place that may be too young, the row gets no code, and that place comes first among the tied ones on its shortlist.
-- A shortlist has the tied places, or else up to three lookalikes and the best matches in other states. It names ten at most, and never a place that's plainly too young.
+- If the neighbors choose a place that may be too young, or that the row's own date stops, the row gets no code, and that place comes first among the tied ones on its shortlist.
+- A shortlist has the tied places, or else up to three lookalikes and the best matches in other states. It names ten at most, and never a place that's plainly too young for the date that the row counts as being from.
 
 **Questions and answers**
 - A question's town is the whole field, with any state in it. Punctuation counts as a space, so "Sta.Ana" and "Sta Ana" are one question, and "StaAna" is another.
