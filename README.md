@@ -136,11 +136,11 @@ state column only gets `no town`.
 These are the known forms of a heading or a total:
 - A state's name, which may be abbreviated, numbered or one letter off, or follow a label such as
   `Estado de` or `Entidad:`.
-- That name after `Total` or `Subtotal`, with or without `de` or `del`, after `Municipios de` or
-  `Municipios del`, or before a year, a note in brackets or `, México`. Such a row never gets a code:
-  where the bare name would be a town, it's marked `heading or town`. But a field is no heading if it
-  has a state in its brackets, as `Hidalgo (Coah.)` does, or matches a listed place with no typo, as
-  `Morelos, México` may.
+- That name after `Total`, `Subtotal`, `Sub-total` or `Sub total`, with or without `de`, `del` or
+  `de la`, after `Municipios` with one of those three, or before a year, a note in brackets or
+  `, México`. Such a row never gets a code: where the bare name would be a town, it's marked
+  `heading or town`. But a field is no heading if it has a state in its brackets, as `Hidalgo (Coah.)`
+  does, or matches a listed place with no typo, as `Morelos, México` may.
 - A label and a name that can't be read, as in `Estado de Snra.`. That's an `unreadable heading`, in the
   town column even with a total beside it, and the towns below need a state of their own.
 
@@ -149,7 +149,7 @@ makes a heading. `M. HIDALGO` is a town if it's short for one that the headings 
 marked `heading or town`.
 
 **Outside the state column, no other form ends the heading above it,** so the towns below may get that
-earlier state's codes. `Suma Chiapas`, `Total de la Ciudad de México` and `Municipios de Chps.` are
+earlier state's codes. `Suma Chiapas`, `Total en Chiapas` and `Municipios de Chps.` are
 some. Look for them among the rows that got no code.
 
 ## The list

@@ -187,8 +187,8 @@ fn Headings.fits_place(self, cell: Town) -> Bool {
 fn has_state_label(text: Str) -> Bool { states.after_label(words.split(text)) is not none }
 
 fn labels_total(text: Str) -> Bool {
-  words.split(text).all(word => {
-    word.text is "total" | "totales" | "subtotal" | "suma" | "nacional" | "estatal" | "general"
+  words.key(text).replace("sub total", "subtotal").words().all(word => {
+    word is "total" | "totales" | "subtotal" | "suma" | "nacional" | "estatal" | "general"
   })
 }
 

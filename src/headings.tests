@@ -62,6 +62,14 @@ test "a heading in the state column goes on past a total, a repeated header or a
   expect outcomes("state,town,n\nChiapas,,\n{between}\n,Tonila,1\n")[2] == "07097"
 }
 
+test "a subtotal's label may be two words, but its first half is no label" {
+  label = each("Sub-total", "SUB TOTAL ESTATAL")
+  settings = Settings { headings_have_totals: each(false, true) }
+  expect tagged_rows("state,town,n\nChiapas,,\n{label},,5\n,Tonila,1\n", settings: settings)[1..]
+    == ["{label},,5,,no town,", ",Tonila,1,07097,misspelled: Tonala (Chiapas); state heading,"]
+  expect brief("state,town,n\nChiapas,,\nSub,,5\n") == "heading, unreadable heading"
+}
+
 test "other text in its column, with no town, may be the next heading" {
   expect brief("state,town,n\nChiapas,,\n{each("Chps.", "Total Chps.")},,5\n,Tonila,1\n")
     == "heading, unreadable heading, no state"

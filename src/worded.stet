@@ -5,9 +5,10 @@ import ./words
 
 // The first that fits is taken, so each comes before any that it begins with.
 const openings: List<Text> = [
-  "total de", "total del", "total",
-  "subtotal de", "subtotal del", "subtotal",
-  "municipios de", "municipios del",
+  "total de la", "total de", "total del", "total",
+  "subtotal de la", "subtotal de", "subtotal del", "subtotal",
+  "sub total de la", "sub total de", "sub total del", "sub total",
+  "municipios de la", "municipios de", "municipios del",
 ]
 
 // That's enough for a span of years, a note and the country.

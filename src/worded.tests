@@ -96,25 +96,57 @@ test "a subtotal is read as a total is, and \"de\" or \"del\" may come before th
   ]
 }
 
-table Wording  | before: Str       | after: Str {
-  total        | "Total "          | ""
-  loud_total   | "TOTAL: "         | ""
-  total_de     | "Total de "       | ""
-  total_del    | "Total del "      | ""
-  subtotal     | "Subtotal "       | ""
-  subtotal_de  | "SUBTOTAL DE "    | ""
-  subtotal_del | "Subtotal del "   | ""
-  towns_de     | "Municipios de "  | ""
-  towns_del    | "Municipios del " | ""
-  year         | ""                | " 2020"
-  years        | ""                | ", 1995–2000"
-  count        | ""                | " (124 municipios)"
-  footnote     | ""                | " (a)"
-  number       | ""                | " (99)"
-  remark       | ""                | " [ver nota, sin datos]"
-  kind         | ""                | " (estado)"
-  country      | ""                | ", México"
-  several      | "Total "          | " (parte), MEXICO 2020"
+test "\"de la\" may come before the state, and a subtotal may be two words" {
+  input = """
+    municipio,casos
+    Total de Chihuahua,5
+    Cuauhtémoc,5
+    Total de la Ciudad de México,7
+    Cuauhtémoc,7
+    Sub-total Chiapas,2
+    Tonalá,2
+    Sub total de Jalisco,1
+    Tonalá,1
+    """
+  listed = "{short_list}\n08017,Cuauhtémoc,Chihuahua,\n09015,Cuauhtémoc,Ciudad de México,\n"
+  expect tagged_rows(input, listed, Settings { headings_have_totals: true }) == [
+    "Total de Chihuahua,5,,heading: Chihuahua,",
+    "Cuauhtémoc,5,08017,exact: Cuauhtemoc (Chihuahua); state heading,",
+    "Total de la Ciudad de México,7,,heading: Ciudad de Mexico,",
+    "Cuauhtémoc,7,09015,exact: Cuauhtemoc (Ciudad de Mexico); state heading,",
+    "Sub-total Chiapas,2,,heading: Chiapas,",
+    "Tonalá,2,07097,exact: Tonala (Chiapas); state heading,",
+    "Sub total de Jalisco,1,,heading: Jalisco,",
+    "Tonalá,1,14101,exact: Tonala (Jalisco); state heading,",
+  ]
+}
+
+table Wording    | before: Str         | after: Str {
+  total          | "Total "            | ""
+  loud_total     | "TOTAL: "           | ""
+  total_de       | "Total de "         | ""
+  total_del      | "Total del "        | ""
+  total_de_la    | "Total de la "      | ""
+  subtotal       | "Subtotal "         | ""
+  subtotal_de    | "SUBTOTAL DE "      | ""
+  subtotal_del   | "Subtotal del "     | ""
+  subtotal_de_la | "Subtotal de la "   | ""
+  split          | "Sub-total "        | ""
+  split_de       | "Sub total de "     | ""
+  split_del      | "SUB-TOTAL DEL "    | ""
+  split_de_la    | "Sub total de la "  | ""
+  towns_de       | "Municipios de "    | ""
+  towns_del      | "Municipios del "   | ""
+  towns_de_la    | "Municipios de la " | ""
+  year           | ""                  | " 2020"
+  years          | ""                  | ", 1995–2000"
+  count          | ""                  | " (124 municipios)"
+  footnote       | ""                  | " (a)"
+  number         | ""                  | " (99)"
+  remark         | ""                  | " [ver nota, sin datos]"
+  kind           | ""                  | " (estado)"
+  country        | ""                  | ", México"
+  several        | "Total "            | " (parte), MEXICO 2020"
 }
 
 // Coahuila has a Hidalgo, and Chihuahua a Chihuahua.
@@ -245,6 +277,8 @@ test bare_name {
   "Hidalgo 5013"                    => none
   "Totalmente Chiapas"              => none
   "Municipios Chiapas"              => none
+  "Total la CDMX"                   => none
+  "Sub Chiapas"                     => none
   "Total del estado"                => none
   "Subtotal de 7"                   => none
   "Total 7"                         => none
