@@ -19,7 +19,8 @@ pub type RowDate = undated | during(Period) | unreadable
 // What a row says, apart from its town.
 pub data Facts {
   scope: Scope = :anywhere,
-  date: RowDate = :undated,
+  date: RowDate = :undated,      // The date that it counts as being from.
+  own_date: RowDate = :undated,  // Its date field's, which the table's date may have replaced.
   postal_code: PostalCode? = none,
 }
 
@@ -63,6 +64,11 @@ pub fn age(founded: Period?, date: RowDate) -> Age {
     :during(period) if founding.first > period.last => :too_young
     :during(_) => :unsure
   }
+}
+
+// The table's date can't give a row a place that was plainly founded after its own.
+pub fn Facts.is_old_enough(self, place: Place) -> Bool {
+  age(place.founded, @date) is :old_enough and age(place.founded, @own_date) is not :too_young
 }
 
 // What a reporter should know about a decision, apart from the state and the spelling.
@@ -168,8 +174,7 @@ pub fn Contest.break_tie(edit self, at: Size, clue: Clue) {
 
 pub fn Contest.winner(self) -> Candidate? {
   // A tie has no winner, and a lone finalist that's old enough wins.
-  claim (result is not none)
-    == (@finalists.size == 1 and age(@finalists[0].place.founded, @facts.date) is :old_enough)
+  claim (result is not none) == (@finalists.size == 1 and @facts.is_old_enough(@finalists[0].place))
   claim if result is some(chosen) { chosen == @finalists[0] }
 
   // The winner is never in another state than the row's.
@@ -191,5 +196,12 @@ pub fn Contest.winner(self) -> Candidate? {
   }
 
   [only] = @finalists else return none
-  if age(only.place.founded, @facts.date) is :old_enough { only } else { none }
+  if @facts.is_old_enough(only.place) { only } else { none }
+}
+
+// Returns whether a finalist would have won, if it weren't for the row's own date.
+pub fn Contest.is_stopped_by_own_date(self) -> Bool {
+  @finalists is [only]
+    and age(only.place.founded, @facts.date) is :old_enough
+    and age(only.place.founded, @facts.own_date) is :too_young
 }

@@ -11,6 +11,8 @@ pub fn Period.label(self) -> Text {
   if @first == @last { day } else if @first.month == @last.month { day[..7] } else { day[..4] }
 }
 
+pub fn Period.covers(self, other: Period) -> Bool { @first <= other.first and other.last <= @last }
+
 type Part = number(value: Int, digits: Size) | month(Int)
 
 const month_names = [
@@ -67,6 +69,12 @@ pub fn read(text: Str) -> Period? {
     }
     else => none
   }
+}
+
+// Like `read`, but the year has to be certain, which one of two digits isn't.
+pub fn read_with_century(text: Str) -> Period? {
+  period = try read(text)
+  if period.first.year == period.last.year { period } else { none }
 }
 
 fn month_number(part: Part) -> Int {

@@ -1,7 +1,7 @@
 // Judges each row by its own fields and the heading above it.
 import ./columns { Columns, Role }
 import ./contest { Contest, Facts, RowDate, Scope }
-import ./dates
+import ./dates { Period }
 import ./headings { Headings, Line }
 import ./places { Place }
 import ./postal
@@ -20,6 +20,7 @@ pub data Settings {
   chosen_columns: Map<Role, Text> = Map(),
   has_headings: Bool = true,
   headings_have_totals: Bool = false,
+  as_of: Period? = none,  // When the table is from.
 }
 
 pub type Verdict =
@@ -31,6 +32,7 @@ pub type Verdict =
 pub type Judge {
   pub readonly index: Index,
   pub readonly columns: Columns,
+  pub readonly as_of: Period?,
   headings: Headings?,  // With none, no row is taken for a heading.
   remembered: Map<Text, Frozen<Town>> = Map(),
 }
@@ -39,9 +41,12 @@ pub type Judge {
   claim @remembered.size <= remembered_towns
 
 pub fn Judge.new(take index: Index, take header: List<Text>, settings: Settings) -> Judge {
+  claim if succeeds { result.as_of == settings.as_of }
+
   Judge {
     index,
     columns: Columns(header, settings.chosen_columns),
+    as_of: settings.as_of,
     headings: if settings.has_headings { Headings(settings.headings_have_totals) } else { none },
   }
 }
@@ -51,9 +56,17 @@ pub fn Judge.judge(edit self, row: [Text]) -> Verdict {
   // A heading, or a row that's marked as a possible one, has no code.
   claim if result is :heading(given) | :possible_heading(given) { given.code.is_empty() }
 
-  // The verdict rests on this row's own fields, and on the headings above it.
-  claim is_verdict_for(result, row, @columns, town_of(row, @columns, @index), old @heading_scope())
+  // The verdict rests on this row's own fields, the table's date and the headings above it.
+  claim is_verdict_for(
+    result,
+    row,
+    @columns,
+    @as_of,
+    town_of(row, @columns, @index),
+    old @heading_scope(),
+  )
   claim identical(@columns, old @columns) and identical(@index, old @index)
+  claim @as_of == old @as_of
 
   // The headings read the row once and change in no other way, and the verdict follows them.
   claim if old @headings is some(before) {
@@ -76,14 +89,15 @@ pub fn Judge.judge(edit self, row: [Text]) -> Verdict {
   found = if @columns.field(row, :town) is some(text) { @search(text) } else { none }
   bare_name = if @headings is none { none } else { @find_bare_name(row) }
   above = @heading_scope()
-  edit seen = @headings else return judge_record(row, @columns, found, above)
+  edit seen = @headings else return judge_record(row, @columns, @as_of, found, above)
   match seen.read(row, @columns, found?.value, bare_name) {
-    :ordinary => judge_record(row, @columns, found, above)
+    :ordinary => judge_record(row, @columns, @as_of, found, above)
     :heading(state) => :heading(Tag.remark("heading: {state.title}"))
     :unreadable_heading => :possible_heading(Tag.remark("unreadable heading"))
     :heading_or_town(state) => {
       cell = found else panic("only a town can be mistaken for a heading")
-      facts = Facts { scope: @heading_scope(), date: read_date(@columns.field(row, :date)) }
+      date = date_of(read_date(@columns.field(row, :date)), @as_of)
+      facts = Facts { scope: @heading_scope(), date }
       :possible_heading(Tag.doubt(state, Contest(cell.namesakes(), facts)))
     }
   }
@@ -94,19 +108,22 @@ pub spec fn is_verdict_for(
   verdict: Verdict,
   row: [Text],
   layout: Columns,
+  as_of: Period?,
   found: Town?,
   above: Scope,
 ) -> Bool {
   match verdict {
     :heading(given) | :possible_heading(given) => given.code.is_empty()
-      and every place in given.shortlist { not rules.is_plainly_too_young(place, row, layout) }
+      and every place in given.shortlist {
+        not rules.is_plainly_too_young(place, row, layout, as_of)
+      }
     :skipped(given) => given.code.is_empty()
       and given.shortlist.is_empty()
       and (found is none or row.size > layout.header.size)
     :contested(decided, _, cell) => found == cell.value
       and not rules.may_have_lost_field(row, layout)
-      and is_contest_for(decided, row, layout, cell, above)
-      and keeps_rules(decided, row, layout, cell, above)
+      and is_contest_for(decided, row, layout, as_of, cell, above)
+      and keeps_rules(decided, row, layout, as_of, cell, above)
   }
 }
 
@@ -114,13 +131,15 @@ pub spec fn is_contest_for(
   decided: Contest,
   row: [Text],
   layout: Columns,
+  as_of: Period?,
   found: Town,
   above: Scope,
 ) -> Bool {
   opaque
 
   decided.facts.scope == scope_of(layout.field(row, :state), found, above).0
-    and decided.facts.date == read_date(layout.field(row, :date))
+    and decided.facts.own_date == read_date(layout.field(row, :date))
+    and decided.facts.date == date_of(decided.facts.own_date, as_of)
     and decided.facts.postal_code == postal.read(layout.field(row, :postal) else "")
     and decided == Contest(found.candidates, decided.facts)
 }
@@ -131,13 +150,14 @@ pub spec fn keeps_rules(
   decided: Contest,
   row: [Text],
   layout: Columns,
+  as_of: Period?,
   found: Town,
   above: Scope,
 ) -> Bool {
   (every place: Place {
-    age = contest.age(place.founded, decided.facts.date)
-    (age is :too_young) == rules.is_plainly_too_young(place, row, layout)
-      and (age is :old_enough) == rules.surely_existed(place, row, layout)
+    (contest.age(place.founded, decided.facts.date) is :too_young)
+        == rules.is_plainly_too_young(place, row, layout, as_of)
+      and decided.facts.is_old_enough(place) == rules.surely_existed(place, row, layout, as_of)
   })
     and (every place: Place {
       if decided.facts.allows(place) { rules.is_in_state(place, row, layout, found, above) }
@@ -171,16 +191,24 @@ fn after_reading(
 
 pub fn Judge.heading_scope(self) -> Scope { @headings?.scope else :anywhere }
 
-fn judge_record(row: [Text], layout: Columns, searched: Frozen<Town>?, above: Scope) -> Verdict {
+fn judge_record(
+  row: [Text],
+  layout: Columns,
+  as_of: Period?,
+  searched: Frozen<Town>?,
+  above: Scope,
+) -> Verdict {
   claim result is :contested(_, _, _) | :skipped(_)
-  claim is_verdict_for(result, row, layout, searched?.value, above)
+  claim is_verdict_for(result, row, layout, as_of, searched?.value, above)
 
   if has_split_field(row, layout) { return :skipped(Tag.remark("too many fields")) }
   found = searched else return :skipped(Tag.remark("no town"))
   (scope, basis) = scope_of(layout.field(row, :state), found, above)
+  own_date = read_date(layout.field(row, :date))
   facts = Facts {
     scope,
-    date: read_date(layout.field(row, :date)),
+    date: date_of(own_date, as_of),
+    own_date,
     postal_code: postal.read(layout.field(row, :postal) else ""),
   }
 
@@ -292,4 +320,10 @@ fn scope_of(state_field: Text?, found: Town, heading: Scope) -> (Scope, Basis) {
 fn read_date(field: Text?) -> RowDate {
   text = field else return :undated
   if dates.read(text) is some(period) { :during(period) } else { :unreadable }
+}
+
+// Returns the date that a row counts as being from.
+fn date_of(own_date: RowDate, as_of: Period?) -> RowDate {
+  given = as_of else return own_date
+  if own_date is :during(period) and given.covers(period) { own_date } else { :during(given) }
 }

@@ -4,6 +4,7 @@ import io
 import system
 import ./answers { Answers, BadAnswers }
 import ./columns { BadHeader, Role }
+import ./dates { Period }
 import ./judge { Settings }
 import ./places { BadList }
 import ./questions
@@ -19,6 +20,7 @@ data Options {
   state: Text?,           // the column of states, or "" for none
   date: Text?,            // the column of dates, or "" for none
   postal: Text?,          // the column of postal codes, or "" for none
+  as_of: cli.AnyText?,    // the year, month or day that the table is from
   no_headings: Bool,      // never take a row for a state heading
   heading_totals: Bool,   // the state headings have totals or other fields beside them
   questions: Bool,        // print the doubts that rows share, in place of the table
@@ -33,8 +35,17 @@ Options is cli.Cli {
   state as "--state COLUMN",
   date as "--date COLUMN",
   postal as "--postal COLUMN",
+  as_of as "--as-of DATE",
   answers as "--answers FILE",
   separator as "--separator"
+}
+
+data BadDate { text: Text }
+
+// std/cli could read the date, but its messages don't quote a value.
+fn Options.table_date(self) -> Period? {
+  text = (try @as_of).text()
+  dates.read_with_century(text) else fail BadDate { text }
 }
 
 fn Options.settings(self) -> Settings {
@@ -54,11 +65,13 @@ fn Options.settings(self) -> Settings {
     chosen_columns: chosen,
     has_headings: not @no_headings,
     headings_have_totals: @heading_totals,
+    as_of: @table_date(),
   }
 }
 
 // Prints the tagged table or its questions, and returns the tagger for its counts.
 fn tag_table(options: Options, print: fn([u8]) fails io.Error) -> Tagger {
+  settings = options.settings()
   listed = places.load(io.read(options.places.path()))
   index = Index(listed)
   answered = if options.answers is some(file) {
@@ -81,7 +94,7 @@ fn tag_table(options: Options, print: fn([u8]) fails io.Error) -> Tagger {
   var tagger = Tagger.start(
     index,
     header,
-    options.settings(),
+    settings,
     edit out,
     counts_questions: options.questions,
     answers: answered,
@@ -150,6 +163,8 @@ fn main() -> u8 {
   var summary = List<Text>()
   io.with_stdout(print => { summary = summarize(tag_table(options, print)) }) catch e {
     return match e {
+      BadDate(problem) =>
+        report(2, "--as-of \"{problem.text}\" isn't a date such as 2024, 2024-01 or 2024-01-15")
       BadList(problem) => report(1, "{options.places.text()}: {problem.message}")
       BadAnswers(problem) => {
         file = options.answers else panic("only a file of answers can have mistakes")

@@ -53,6 +53,40 @@ test "headings may have totals, unless they're turned off" with scenarios {
   })
 }
 
+test "the table's date is written as a founding date is, and goes with the other options"
+    with scenarios {
+  with_tool(() => {
+    write_file("answers", "town,state,answer\nCamalu,,02006\n")
+    date = each("2015", "2020-01", "26/02/2020", "'marzo de 2015'")
+    command = "-p list --as-of {date} {each("", "--no-headings", "--heading-totals", "--date ''")}"
+    input = "town,fecha\nSan Quintin,2021\nCamalu,\nEmiliano Zapata,ayer\n"
+    result = run_command("{command} --answers answers", input)
+    expect result.exit_code == 0
+      and result.stdout.lines()[..3] == [
+        "town,fecha,{added}",
+        "San Quintin,2021,,too early: 02006 San Quintin (Baja California) was founded 2020-02-27,",
+        "Camalu,,,answer ruled out by date: 02006 San Quintin (Baja California),",
+      ]
+
+    expect run_command("{command} --questions", "town\nSan Kintin\n").stdout
+      == "town,state,rows,{added},answer\n"
+  })
+}
+
+test "any other date for the table is quoted, before a file is read or a row is printed"
+    with scenarios {
+  with_tool(() => {
+    text = each("15-ene-24", "24", "", " ", "45306", "01/15/2024", "<2021", "s/f", "--questions")
+    expect run_command("-p {each("list", "missing")} --as-of '{text}' in") == CommandResult {
+      exit_code: 2,
+      stderr: "placetag: --as-of \"{text}\" isn't a date such as 2024, 2024-01 or 2024-01-15\n",
+    }
+
+    bare = run_command("-p list in --as-of")
+    expect bare.exit_code == 2 and bare.stdout.is_empty() and bare.stderr.contains("--as-of")
+  })
+}
+
 test "the command prints the tags that the model checks" (drawn: Drawn) with scenarios {
   with_tool(() => {
     write_file("drawn", drawn.list_file())

@@ -79,7 +79,7 @@ fn read_place(row: csv.Reader) -> Place {
 fn read_founding(row: csv.Reader) -> Period? {
   text = cell(row, "founded")
   if text.is_empty() { return none }
-  if dates.read(text) is some(period) and period.first.year == period.last.year { return period }
+  if dates.read_with_century(text) is some(period) { return period }
   fail bad_row(row, "founded", "isn't a date such as 1995 or 1995-08-27")
 }
 

@@ -3,7 +3,7 @@
 import ./answers { Answers }
 import ./columns { Columns, Role }
 import ./contest { Scope }
-import ./dates
+import ./dates { Period }
 import ./places { Place }
 import ./questions { Question }
 import ./states
@@ -29,19 +29,47 @@ pub spec fn is_in_state(
     and (if found.stated_state is some(state) { state == place.state })
 }
 
-// The place existed on every day that the row's date may stand for.
-pub spec fn surely_existed(place: Place, row: [Text], layout: Columns) -> Bool {
-  if place.founded is some(founding) and layout.field(row, :date) is some(text) {
-    dates.read(text) is some(period) and founding.last <= period.first
+spec fn own_days(row: [Text], layout: Columns) -> Period? {
+  dates.read(try layout.field(row, :date))
+}
+
+// The days that the row counts as being from: the table's, unless its own are all among those.
+spec fn days_of(row: [Text], layout: Columns, as_of: Period?) -> Period? {
+  given = as_of else return own_days(row, layout)
+  own = own_days(row, layout) else return given
+  if own.first < given.first or own.last > given.last { given } else { own }
+}
+
+spec fn is_founded_after(place: Place, days: Period?) -> Bool {
+  place.founded is some(founding) and days is some(period) and period.last < founding.first
+}
+
+// The place existed on every one of those days, and the row's own date doesn't deny it.
+pub spec fn surely_existed(place: Place, row: [Text], layout: Columns, as_of: Period?) -> Bool {
+  if place.founded is some(founding)
+      and (as_of is not none or layout.field(row, :date) is not none) {
+    days_of(row, layout, as_of) is some(period)
+      and founding.last <= period.first
+      and not is_founded_after(place, own_days(row, layout))
   }
 }
 
-// The place existed on none of those days.
-pub spec fn is_plainly_too_young(place: Place, row: [Text], layout: Columns) -> Bool {
-  place.founded is some(founding)
-    and layout.field(row, :date) is some(text)
-    and dates.read(text) is some(period)
-    and period.last < founding.first
+// The place existed on none of them.
+pub spec fn is_plainly_too_young(
+  place: Place,
+  row: [Text],
+  layout: Columns,
+  as_of: Period?,
+) -> Bool {
+  is_founded_after(place, days_of(row, layout, as_of))
+}
+
+// Whichever date the row counts as being from, the place was there by the end of the table's, and
+// wasn't founded after the row's own.
+spec fn is_after_neither_date(place: Place, row: [Text], layout: Columns, as_of: Period?) -> Bool {
+  founding = place.founded else return true
+  (if as_of is some(given) { founding.last <= given.last })
+    and (if own_days(row, layout) is some(own) { founding.first <= own.last })
 }
 
 // The row has more fields than the header, and its state or its date may be in the wrong column.
@@ -53,13 +81,21 @@ pub spec fn may_have_lost_field(row: [Text], layout: Columns) -> Bool {
 
 // A code is that of a place that the row's town fits, in the row's state, that existed at its date.
 // A shortlist has none that's plainly too young.
-pub spec fn allow(given: Tag, row: [Text], layout: Columns, found: Town?, above: Scope) -> Bool {
-  (every place in given.shortlist { not is_plainly_too_young(place, row, layout) })
+pub spec fn allow(
+  given: Tag,
+  row: [Text],
+  layout: Columns,
+  as_of: Period?,
+  found: Town?,
+  above: Scope,
+) -> Bool {
+  (every place in given.shortlist { not is_plainly_too_young(place, row, layout, as_of) })
     and if not given.code.is_empty() {
       not may_have_lost_field(row, layout) and found is some(cell) and any one in cell.candidates {
         one.place.code == given.code
           and is_in_state(one.place, row, layout, cell, above)
-          and surely_existed(one.place, row, layout)
+          and surely_existed(one.place, row, layout, as_of)
+          and is_after_neither_date(one.place, row, layout, as_of)
       }
     }
 }
@@ -70,16 +106,18 @@ pub spec fn allow_answer(
   answered: Answers,
   row: [Text],
   layout: Columns,
+  as_of: Period?,
   found: Town?,
   above: Scope,
 ) -> Bool {
-  (every place in given.shortlist { not is_plainly_too_young(place, row, layout) })
+  (every place in given.shortlist { not is_plainly_too_young(place, row, layout, as_of) })
     and if not given.code.is_empty() {
       not may_have_lost_field(row, layout) and found is some(cell) and any question: Question {
         answered.get(question) is some(:place(place))
           and place.code == given.code
           and is_in_state(place, row, layout, cell, above)
-          and surely_existed(place, row, layout)
+          and surely_existed(place, row, layout, as_of)
+          and is_after_neither_date(place, row, layout, as_of)
       }
     }
 }

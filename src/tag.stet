@@ -64,9 +64,14 @@ pub fn Tag.new(decided: Contest, basis: Basis, town: Town) -> Tag {
     result.code.is_empty()
   }
 
-  // Without a code, every finalist is on the shortlist, with any that it was tied with.
+  // Without a code, every finalist is on the shortlist, with any that it was tied with. But one
+  // that had no rival isn't offered if the row's own date stopped it.
   claim if result.code.is_empty() and not decided.finalists.is_empty() {
-    every one in decided.finalists + decided.passed_over { result.shortlist.has(one.place) }
+    if decided.is_stopped_by_own_date() and decided.passed_over.is_empty() {
+      not result.shortlist.has(decided.finalists[0].place)
+    } else {
+      every one in decided.finalists + decided.passed_over { result.shortlist.has(one.place) }
+    }
   }
 
   claim every place in result.shortlist {
@@ -79,6 +84,8 @@ pub fn Tag.new(decided: Contest, basis: Basis, town: Town) -> Tag {
 
   shortlist = if decided.finalists.is_empty() {
     fallbacks(decided.facts, town)
+  } else if decided.is_stopped_by_own_date() and decided.passed_over.is_empty() {
+    fallbacks(Facts { ..decided.facts, date: decided.facts.own_date }, town)
   } else {
     // If the neighbors' choice may be too young, the row may still mean one of its rivals.
     (decided.finalists + decided.passed_over).map(finalist => finalist.place)
@@ -89,7 +96,7 @@ pub fn Tag.new(decided: Contest, basis: Basis, town: Town) -> Tag {
 
 // Returns the tag that replaces this one when the reporter answers with a place.
 pub fn Tag.answered_with(self, place: Place, facts: Facts) -> Tag {
-  claim if facts.allows(place) and contest.age(place.founded, facts.date) is :old_enough {
+  claim if facts.allows(place) and facts.is_old_enough(place) {
     result.code == place.code and result.shortlist.is_empty()
   } else {
     result.code.is_empty() and result.shortlist == @shortlist
@@ -103,7 +110,7 @@ pub fn Tag.answered_with(self, place: Place, facts: Facts) -> Tag {
 fn fact_against(place: Place, facts: Facts) -> Text? {
   if not facts.scope.allows(place.state) { return "state" }
   if not facts.allows(place) { return "postal code" }
-  if contest.age(place.founded, facts.date) is :old_enough { none } else { "date" }
+  if facts.is_old_enough(place) { none } else { "date" }
 }
 
 fn why_chosen(chosen: Candidate, decided: Contest, basis: Basis) -> Text {
@@ -121,6 +128,7 @@ fn why_unsettled(decided: Contest, basis: Basis) -> Text {
   }
 
   if decided.finalists.first() is some(only) {
+    if decided.is_stopped_by_own_date() { return "too early: {founding_of(only.place)}" }
     problem = if decided.facts.date is :unreadable { "unreadable date" } else { "vague date" }
     return "{problem}: {founding_of(only.place)}"
   }

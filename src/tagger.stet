@@ -5,6 +5,7 @@
 import ./answers { Answers }
 import ./columns { Columns }
 import ./contest { Contest, Scope }
+import ./dates { Period }
 import ./judge { Judge, Settings, Verdict }
 import ./neighbors { Anchor }
 import ./questions { Question, Tally }
@@ -48,14 +49,16 @@ pub type Tagger {
   just_written: ProofOnly<List<Record>> = proof_only([]),  // By the latest `add` or `finish`.
 }
   // A verdict stays with the record that it's for.
-  claim every at in 0..@waiting.size { is_judged(@waiting[at], @judge.columns, @judge.index) }
+  claim every at in 0..@waiting.size {
+    is_judged(@waiting[at], @judge.columns, @judge.as_of, @judge.index)
+  }
   // The trail only has a mark for each waiting row, and a few from before them.
   claim every at in 0..@waiting.size {
     0 <= @trail.position() - @waiting[at].position <= @waiting.size - at
   }
   claim @trail.size() <= @waiting.size + neighbors.reach + 1
 
-spec fn is_judged(row: Waiting, layout: Columns, index: Index) -> Bool {
+spec fn is_judged(row: Waiting, layout: Columns, as_of: Period?, index: Index) -> Bool {
   opaque
 
   verdict = row.verdict else return row.record.is_blank_line()
@@ -65,6 +68,7 @@ spec fn is_judged(row: Waiting, layout: Columns, index: Index) -> Bool {
       verdict,
       fields,
       layout,
+      as_of,
       judge.town_of(fields, layout, index),
       row.above,
     )
@@ -79,6 +83,8 @@ pub fn Tagger.start(
   counts_questions: Bool = false,
   take answers: Answers = Answers(),
 ) -> Tagger {
+  claim if succeeds { result.judge.as_of == settings.as_of }
+
   tagger = Tagger {
     judge: Judge(index, texts_of(header), settings),
     tally: if counts_questions { Tally() } else { none },
@@ -107,6 +113,7 @@ pub fn Tagger.add(edit self, take record: Record, edit out: List<u8>) {
 
   claim out == old out + @just_written.flat_map(ready => ready.line())
   claim @waiting.size <= most_rows_waiting
+  claim @judge.as_of == old @judge.as_of
 
   @enqueue(record)
   @write_ready(is_final: false, edit out)
@@ -116,6 +123,7 @@ pub fn Tagger.add(edit self, take record: Record, edit out: List<u8>) {
 pub fn Tagger.finish(edit self, edit out: List<u8>) {
   claim @waiting.is_empty() and @has_moved_on((old @waiting).items())
   claim out == old out + @just_written.flat_map(ready => ready.line())
+  claim @judge.as_of == old @judge.as_of
 
   @write_ready(is_final: true, edit out)
 }
@@ -125,7 +133,14 @@ spec fn Tagger.has_moved_on(self, queue: [Waiting]) -> Bool {
   gone = @just_written.size
   gone + @waiting.size == queue.size
     and (every at in 0..gone {
-      is_output_for(@just_written[at], queue[at], @judge.columns, @judge.index, @answers)
+      is_output_for(
+        @just_written[at],
+        queue[at],
+        @judge.columns,
+        @judge.as_of,
+        @judge.index,
+        @answers,
+      )
     })
     and every at in 0..@waiting.size { @waiting[at] == queue[gone + at] }
 }
@@ -159,7 +174,7 @@ fn Tagger.enqueue(edit self, take record: Record) {
   spec above = @judge.heading_scope()
   verdict = if record.is_blank_line() { none } else { @judge.judge(texts_of(record)) }
   row = Waiting { record, verdict, position: @trail.position(), above: proof_only(above) }
-  prove is_judged(row, @judge.columns, @judge.index)
+  prove is_judged(row, @judge.columns, @judge.as_of, @judge.index)
   if row.verdict is some(:heading(_) | :possible_heading(_)) { @trail.add_heading() }
   if row.is_tied() { @trail.add_tie() }
   if row.verdict is some(:contested(decided, _, found)) and decided.winner() is some(chosen) {
@@ -167,7 +182,10 @@ fn Tagger.enqueue(edit self, take record: Record) {
   }
 
   prove identical(@judge.columns, old @judge.columns) and identical(@judge.index, old @judge.index)
-  prove every at in 0..@waiting.size { is_judged(@waiting[at], @judge.columns, @judge.index) }
+  prove every at in 0..@waiting.size {
+    is_judged(@waiting[at], @judge.columns, @judge.as_of, @judge.index)
+  }
+
   @waiting.push_back(row)
 }
 
@@ -184,7 +202,7 @@ fn Tagger.dequeue(edit self, is_final: Bool) -> Record? {
   }
 
   claim if result is some(ready) {
-    is_output_for(ready, (old @waiting)[0], @judge.columns, @judge.index, @answers)
+    is_output_for(ready, (old @waiting)[0], @judge.columns, @judge.as_of, @judge.index, @answers)
   }
 
   // A row is settled once, as it leaves.
@@ -201,7 +219,7 @@ fn Tagger.dequeue(edit self, is_final: Bool) -> Record? {
   if can_wait and front.is_tied() and @trail.is_open_after(front.position) { return none }
 
   spec leaving = front
-  prove is_judged(leaving, @judge.columns, @judge.index)
+  prove is_judged(leaving, @judge.columns, @judge.as_of, @judge.index)
   Waiting { record, verdict, position, .. } = @waiting.pop_front() else panic("it has a front")
   prove every at in 0..@waiting.size { identical(@waiting[at], (old @waiting)[at + 1]) }
   @trail.advance_to(position)
@@ -211,7 +229,9 @@ fn Tagger.dequeue(edit self, is_final: Bool) -> Record? {
   given = @settle(record, judged, unanswered)
   @counts.add(judged, given)
   tagged = @widened(record, given.texts())
-  proof tag_makes_output(tagged, given, plain, leaving, @judge.columns, @judge.index, @answers)
+  proof tag_makes_output(
+    tagged, given, plain, leaving, @judge.columns, @judge.as_of, @judge.index, @answers,
+  )
   tagged
 }
 
@@ -221,6 +241,7 @@ spec fn is_output_for(
   ready: Record,
   row: Waiting,
   layout: Columns,
+  as_of: Period?,
   index: Index,
   answered: Answers,
 ) -> Bool {
@@ -232,10 +253,10 @@ spec fn is_output_for(
   keeps_cells(ready, row.record, layout.header.size) and any given: Tag, unanswered: Tag {
     has_texts(ready, layout.header.size, given.texts())
       and follows(unanswered, verdict)
-      and rules.allow(unanswered, fields, layout, found, row.above)
+      and rules.allow(unanswered, fields, layout, as_of, found, row.above)
       and follows_answer(given, unanswered, row.record, verdict, layout, answered)
       and (given == unanswered
-        or rules.allow_answer(given, answered, fields, layout, found, row.above))
+        or rules.allow_answer(given, answered, fields, layout, as_of, found, row.above))
   }
 }
 
@@ -245,16 +266,17 @@ proof fn tag_makes_output(
   unanswered: Tag,
   row: Waiting,
   layout: Columns,
+  as_of: Period?,
   index: Index,
   answered: Answers,
 ) {
-  require is_judged(row, layout, index)
+  require is_judged(row, layout, as_of, index)
   require row.verdict is some(verdict)
     and follows(unanswered, verdict)
     and follows_answer(given, unanswered, row.record, verdict, layout, answered)
   require keeps_cells(ready, row.record, layout.header.size)
   require has_texts(ready, layout.header.size, given.texts())
-  claim is_output_for(ready, row, layout, index, answered)
+  claim is_output_for(ready, row, layout, as_of, index, answered)
 }
 
 spec fn has_texts(tagged: Record, width: Size, texts: [Text]) -> Bool {
@@ -271,16 +293,17 @@ spec fn follows(given: Tag, verdict: Verdict) -> Bool {
 }
 
 // A winner's code is given, and any other code is a finalist's. With no code, the shortlist has
-// them all.
+// them all, unless there's just one and the row's own date stopped it.
 spec fn follows_contest(given: Tag, decided: Contest) -> Bool {
   date = decided.facts.date
   if decided.winner() is some(chosen) and given.code != chosen.place.code { return false }
   if given.shortlist.any(place => contest.age(place.founded, date) is :too_young) { return false }
   if given.code.is_empty() {
-    every one in decided.finalists { given.shortlist.has(one.place) }
+    decided.is_stopped_by_own_date()
+      or every one in decided.finalists { given.shortlist.has(one.place) }
   } else {
     any one in decided.finalists {
-      given.code == one.place.code and contest.age(one.place.founded, date) is :old_enough
+      given.code == one.place.code and decided.facts.is_old_enough(one.place)
     }
   }
 }
@@ -374,8 +397,7 @@ spec fn follows_answer(
   match answered.get(question) {
     none => given == unanswered
     some(:no_place) => given.code.is_empty() and given.shortlist.is_empty()
-    some(:place(place)) => if decided.facts.allows(place)
-        and contest.age(place.founded, decided.facts.date) is :old_enough {
+    some(:place(place)) => if decided.facts.allows(place) and decided.facts.is_old_enough(place) {
       given.code == place.code and given.shortlist.is_empty()
     } else {
       given.code.is_empty() and given.shortlist == unanswered.shortlist
