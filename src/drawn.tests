@@ -1,5 +1,6 @@
 // A list of places and a table, both drawn from so few names, states and dates that they collide.
 import csv
+import ./dates
 import ./judge { Settings }
 import ./places
 import ./samples
@@ -38,6 +39,16 @@ pub table When | text: Str       | first: Int | last: Int {
   short_year   | "1/1/05"        | 1905_01_01 | 2005_01_01
   far_ahead    | "9999"          | 9999_01_01 | 9999_12_31
   garbled      | "31/31/31"      | 0          | 9999_12_31
+}
+
+// What --as-of may say.
+pub table TableDate | text: Str    | first: Int | last: Int {
+  year              | "2000"       | 2000_01_01 | 2000_12_31
+  recent            | "2024"       | 2024_01_01 | 2024_12_31
+  day_before        | "14/06/2000" | 2000_06_14 | 2000_06_14
+  that_day          | "2000-06-15" | 2000_06_15 | 2000_06_15
+  month             | "2001-01"    | 2001_01_01 | 2001_01_31
+  early             | "1999"       | 1999_01_01 | 1999_12_31
 }
 
 pub data Place {
@@ -92,7 +103,7 @@ pub table Mode | option: Str {
 }
 
 // A place's code is its position.
-pub data Drawn { places: [Place; 6], rows: List<Row>, mode: Mode }
+pub data Drawn { places: [Place; 6], rows: List<Row>, mode: Mode, as_of: TableDate? }
 
 pub fn Drawn.list_file(self) -> Text {
   var file = "code,name,state,founded,aliases,postal_codes\n"
@@ -114,7 +125,15 @@ pub fn Drawn.table_file(self) -> Text {
 }
 
 fn Drawn.settings(self) -> Settings {
-  Settings { has_headings: @mode is not :no_headings, headings_have_totals: @mode is :totals }
+  Settings {
+    has_headings: @mode is not :no_headings,
+    headings_have_totals: @mode is :totals,
+    as_of: dates.read(@as_of?.text else ""),
+  }
+}
+
+pub fn Drawn.options(self) -> Text {
+  if @as_of is some(date) { "{@mode.option} --as-of {date.text}" } else { @mode.option }
 }
 
 pub fn Drawn.tagged(self, answer_file: Str = samples.no_answers) -> Text {

@@ -90,7 +90,7 @@ test "any other date for the table is quoted, before a file is read or a row is 
 test "the command prints the tags that the model checks" (drawn: Drawn) with scenarios {
   with_tool(() => {
     write_file("drawn", drawn.list_file())
-    result = run_command("-p drawn {drawn.mode.option}", input: drawn.table_file())
+    result = run_command("-p drawn {drawn.options()}", input: drawn.table_file())
     expect result.exit_code == 0 and result.stdout == drawn.tagged()
   })
 }

@@ -3,7 +3,7 @@
 // follows from them: what the table's style says of a name that's a town's and a state's, and which
 // tied place the neighbors point to.
 import csv
-import ./drawn { Drawn, Listed, Place, Region, Row, When, Written, bare }
+import ./drawn { Drawn, Listed, Place, Region, Row, Written, bare }
 
 // The best comes first.
 table Rank                 | label: Str {
@@ -55,9 +55,28 @@ fn postal_fit(place: Place, row: Row) -> Int {
   if postal.is_listed and place.has_postal_codes { 2 } else { 1 }
 }
 
-fn is_too_young(place: Place, date: When) -> Bool { place.founded.first > date.last }
+// The days that a row counts as being from, and the last that its own date may stand for.
+data Dated { first: Int, last: Int, own_last: Int }
 
-fn is_old_enough(place: Place, date: When) -> Bool { place.founded.last <= date.first }
+fn date_of(row: Row, drawn: Drawn) -> Dated {
+  own = row.date()
+  if drawn.as_of is some(given) and not (given.first <= own.first <= own.last <= given.last) {
+    Dated { first: given.first, last: given.last, own_last: own.last }
+  } else {
+    Dated { first: own.first, last: own.last, own_last: own.last }
+  }
+}
+
+fn is_too_young(place: Place, date: Dated) -> Bool { place.founded.first > date.last }
+
+fn is_old_enough(place: Place, date: Dated) -> Bool {
+  place.founded.last <= date.first and place.founded.first <= date.own_last
+}
+
+// Only the row's own date is against the place.
+fn is_stopped(place: Place, date: Dated) -> Bool {
+  place.founded.last <= date.first and place.founded.first > date.own_last
+}
 
 // The states that the headings allow. With none, there's no heading.
 data Above { regions: List<Region>? = none, is_in_state_column: Bool = false }
@@ -72,7 +91,7 @@ fn ends_in_state(row: Row, matches: [Match], above: Above) -> Bool {
 }
 
 // Steps 1 to 3 of README.md's "How a row is decided".
-fn finalists_of(row: Row, matches: [Match], above: Above) -> List<Match> {
+fn finalists_of(row: Row, date: Dated, matches: [Match], above: Above) -> List<Match> {
   (column, after_town) = (row.in_state_column(), row.state_after_town())
   allowed = matches.filter(one => {
     region = one.place.region
@@ -90,7 +109,7 @@ fn finalists_of(row: Row, matches: [Match], above: Above) -> List<Match> {
   scores = allowed.map(one => (-postal_fit(one.place, row), Int(one.rank)))
   allowed.filter(one => {
     scores.all(score => (-postal_fit(one.place, row), Int(one.rank)) <= score)
-      and not is_too_young(one.place, row.date())
+      and not is_too_young(one.place, date)
   })
 }
 
@@ -154,9 +173,15 @@ fn Given.is_for(self, kind: Kind) -> Bool {
   }
 }
 
-fn check_town(given: Given, row: Row, finalists: [Match]) {
+fn check_town(given: Given, date: Dated, finalists: [Match]) {
+  if finalists is [only] and is_stopped(only.place, date) {
+    expect given.code.is_empty() and not given.shortlist.has(only.code)
+    expect given.reason.starts_with("too early: {only.code} ")
+    return
+  }
+
   if given.code.is_empty() {
-    if finalists.size == 1 { expect not is_old_enough(finalists[0].place, row.date()) }
+    if finalists.size == 1 { expect not is_old_enough(finalists[0].place, date) }
     if not finalists.is_empty() {
       expect given.shortlist.sorted() == finalists.map(one => one.code)
     }
@@ -167,14 +192,18 @@ fn check_town(given: Given, row: Row, finalists: [Match]) {
       else => "tie/vague date/unreadable date"
     }
 
+    // The neighbors may have chosen one that the row's own date stops.
     expect reasons.split('/').has(given.reason.cut(':').0)
+      or finalists.any(
+        one => is_stopped(one.place, date) and given.reason.starts_with("too early: {one.code} ")
+      )
     return
   }
 
   expect finalists.any(one => one.code == given.code) and given.shortlist.is_empty()
   chosen = finalists.first_where(one => one.code == given.code) else return
   place = chosen.place
-  expect is_old_enough(place, row.date())
+  expect is_old_enough(place, date)
   alias = if chosen.by_name == place.name { "" } else { " alias" }
   expect given.reason.starts_with(
     "{chosen.rank.label}{alias}: {place.name.text} ({place.region.title})"
@@ -199,16 +228,18 @@ test "each row gets the model's tag" (drawn: Drawn) {
     items = shortlist.split('|').filter(item => not item.is_empty())
     given = Given { code, reason, shortlist: items.map(item => copy item.trim().cut(' ').0) }
 
+    date = date_of(row, drawn)
+
     // No kind of row has a place on its shortlist that's plainly too young.
     for position, place in drawn.places {
-      if is_too_young(place, row.date()) { expect not given.shortlist.has("{position}") }
+      if is_too_young(place, date) { expect not given.shortlist.has("{position}") }
     }
 
     var kinds = kinds_of(row, drawn, above).filter(kind => given.is_for(kind))
     kinds.dedup()
     expect kinds.size == 1
     if kinds[0] is :town(town) {
-      check_town(given, row, finalists_of(row, matches_of(town, row, drawn.places), above))
+      check_town(given, date, finalists_of(row, date, matches_of(town, row, drawn.places), above))
     } else {
       expect code.is_empty()
     }
@@ -274,7 +305,7 @@ fn answered_cells(had: [Text], reply: Reply, asking: Asking, drawn: Drawn) -> Li
     "state"
   } else if asking.allowed is none and (row.postal()?.region else place.region) != place.region {
     "postal code"
-  } else if not is_old_enough(place, row.date()) {
+  } else if not is_old_enough(place, date_of(row, drawn)) {
     "date"
   } else {
     return ["{code}", "answered: {name}", ""]
