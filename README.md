@@ -26,6 +26,27 @@ The last kind is worth a look, since a village that isn't listed may be one lett
 It exits with 0 even if rows are unsettled, with 1 for a mistake in the list, the answers or the table's
 header, and with 2 for a wrong option or a file that it can't read.
 
+## Saying when a table is from
+If a table's year is only in its title, or its dates are like `15-ene-15` or `42019`, give its date with
+`--as-of`. That's a year, a month or a day, written as a founding date in the list may be. Anything else,
+such as a two-digit year, ends the run before any output. It goes with every other option.
+
+    out/placetag --places example/places.csv --as-of 2015 example/2015.csv
+
+| municipio | fecha | place_code | place_reason |
+|-|-|-|-|
+| San Quintín | | | too early: 02006 San Quintin (Baja California) was founded 2020-02-27 |
+| Ensenada | 15-ene-15 | 02001 | exact: Ensenada (Baja California) |
+| Neza | 42019 | 15058 | exact alias: Nezahualcoyotl (Estado de Mexico) |
+| Puerto Morelos | s/f | | vague date: 23011 Puerto Morelos (Quintana Roo) was founded 2015 |
+
+Every row counts as being from that date, for its code, ties, shortlist and answer. If its own date
+falls wholly inside, as 2020-05-01 does in 2020, that more exact one is used.
+
+**A row still never gets a municipality that was plainly founded after its own date.** With
+`--as-of 2024`, a San Quintín that's dated 2015 gets `too early`. If the table's own dates are wrong or
+misread, as `24-01-15` is for a day in 2015 or 1915, add `--date ""` to set them aside.
+
 ## Answering each doubt once
 A row asks a question if its reason begins with `tie`, `no match` or `misspelled`. Rows ask the same one
 if they have the same town field, whatever its case, accents and punctuation, and the same state. That's
@@ -165,7 +186,7 @@ from.
 ## How a row is decided
 1. Only places in the row's stated state count, or else those in the heading's.
 2. Those that fit the postal code best are kept, and of those, the closest spellings.
-3. Any that were founded after the row's date are dropped.
+3. Any that were founded after the row's date are dropped. `--as-of` may give that date.
 4. If several are left, the rows nearby may choose one: by the table's alphabetical order, or because
    those on both sides are in one state. Otherwise the code is empty.
 5. If the row now asks a question that has an answer, that replaces its tag.
@@ -176,6 +197,9 @@ NOTES.md has the finer rules.
 The proofs start at a row that has been split into cells, and end at the bytes that are handed over to
 be printed. They hold for any list and any row, but take it on trust that a field is read rightly as a
 town, a state, a date, a postal code or an answer. They say nothing of a run that crashes.
+Here a row's date is the one that it counts as being from: that of `--as-of` if it's given, unless the
+row's own falls wholly inside it. A place is surely old enough if it existed on every day of that date,
+and wasn't plainly founded after the row's own.
 
 **Rows**
 - Each row is written once, in the order that it came, with the cells that it had and with its own tag.
@@ -185,7 +209,8 @@ town, a state, a date, a postal code or an answer. They say nothing of a run tha
 - Every tag has a reason.
 
 **Codes,** before any answer
-- A row is decided by its own town, state, date and postal code, and by the headings above it.
+- A row is decided by its own town, state, date and postal code, by `--as-of`, and by the headings
+  above it.
 - A code is that of a listed place that was found for the row's town, by its name or an alias.
 - It's never from another state than the one in the row's state column or after its town. If the row
   states none, it's never from outside the states that the headings above allow. If its state can't be
@@ -194,6 +219,8 @@ town, a state, a date, a postal code or an answer. They say nothing of a run tha
   the state may be a surname and the heading has another.
 - A row with more fields than the header has no code if it leaves a state or a date column empty.
 - Its municipality wasn't founded after the row's date, whichever days a vague date stands for.
+- With `--as-of`, its municipality wasn't founded after the last day of that date, nor plainly after
+  the row's own date. That goes for an answered row too.
 - The best candidates all stay in the running unless they're too young. If just one does, and it's
   surely old enough, the row gets its code. That leaves out headings, possible ones, and rows with
   more fields than the header.
@@ -201,7 +228,8 @@ town, a state, a date, a postal code or an answer. They say nothing of a run tha
   there are none, or if another in the same state matched by the same name in the same way.
 
 **Shortlists,** before any answer, and before they're cut to ten and put into words
-- A town without a code has all that stayed in the running on its shortlist.
+- A town without a code has all that stayed in the running on its shortlist, unless there's just one,
+  and only the row's own date stopped it under `--as-of`.
 - No row's shortlist has a place that was plainly founded after its date.
 
 **Headings**
@@ -228,8 +256,9 @@ town, a state, a date, a postal code or an answer. They say nothing of a run tha
   its date, or give any code to a heading or a possible one.
 
 **Only tested**
-- Reading the options and the list, finding the columns, splitting the table with its limit of 10,000
-  lines for a quote, writing its header, and the loop that passes its rows on and prints them.
+- Reading the options, with the date in `--as-of`, and the list, finding the columns, splitting the
+  table with its limit of 10,000 lines for a quote, writing its header, and the loop that passes its
+  rows on and prints them.
 - Reading fields, states, dates and postal codes, recognizing each form of heading and rows with no
   town, and telling a total from a town of the same name.
 - Whether a town's last word is its state, half a state or part of its name, and which other rows with
@@ -243,5 +272,5 @@ town, a state, a date, a postal code or an answer. They say nothing of a run tha
   do, even below a quote that's never closed, and with `--questions` or `--answers`.
 
 Drawn lists and tables are compared with a plain model of the rules, with aliases, dates, postal codes,
-each option for headings, and drawn answers to the questions that were printed. A made-up table of
-250,000 messy rows and 2,477 places takes about 5 seconds.
+each option for headings, `--as-of`, and drawn answers to the questions that were printed. A made-up
+table of 250,000 messy rows and 2,477 places takes about 5 seconds.
