@@ -43,9 +43,10 @@ such as a two-digit year, ends the run before any output. It goes with every oth
 Every row counts as being from that date, for its code, ties, shortlist and answer. If its own date
 falls wholly inside, as 2020-05-01 does in 2020, that more exact one is used.
 
-**A row still never gets a municipality that was plainly founded after its own date.** With
-`--as-of 2024`, a San Quintín that's dated 2015 gets `too early`. If the table's own dates are wrong or
-misread, as `24-01-15` is for a day in 2015 or 1915, add `--date ""` to set them aside.
+**A row still never gets a municipality that was plainly founded after its own date, if that can be
+read.** With `--as-of 2024`, a San Quintín that's dated 2015 gets `too early`, but one that's dated
+`01/15/2015` gets its code. If the table's own dates are wrong or misread, as `24-01-15` is for a day in
+2015 or 1915, add `--date ""` to set them aside.
 
 ## Answering each doubt once
 A row asks a question if its reason begins with `tie`, `no match` or `misspelled`. Rows ask the same one
@@ -195,65 +196,75 @@ NOTES.md has the finer rules.
 
 ## What's proved and what's tested
 The proofs start at a row that has been split into cells, and end at the bytes that are handed over to
-be printed. They hold for any list and any row, but take it on trust that a field is read rightly as a
-town, a state, a date, a postal code or an answer. They say nothing of a run that crashes.
-Here a row's date is the one that it counts as being from: that of `--as-of` if it's given, unless the
-row's own falls wholly inside it. A place is surely old enough if it existed on every day of that date,
-and wasn't plainly founded after the row's own.
+be printed. They hold for any list and any row, but say nothing of a run that crashes. All the rules
+below share three gaps, which are only tested:
+- **Reading a field** as a town, a state, a date, a postal code or an answer.
+- **Telling a heading from a town.** Below, a heading is a row that was taken for one. If that's
+  mistaken, the rows under it may get another state's codes.
+- **Finding the best candidates.** It's proved that places from the wrong state are kept out. That those
+  from the right state are let in is only tested, for an answer too.
+
+Some words have one meaning here:
+- A row's *date* is the one that it counts as being from. That's the date of `--as-of` if it's given,
+  unless the row's own falls wholly inside it. With neither date, no place is too young.
+- A place is *too young* if it was founded after every day that the row's date may stand for.
+- A row's own date *stops* a place that was founded after every day of it, even under `--as-of`. One
+  that can't be read, such as `01/15/2015` or `<2019`, stops nothing under `--as-of`.
+- A place is *surely old enough* if it existed on every day of the row's date, and isn't stopped.
 
 **Rows**
 - Each row is written once, in the order that it came, with the cells that it had and with its own tag.
   Nothing else is added, apart from empty cells that fill up a short row.
-- A row waits for 10,000 more at most, and none is left at the end. The number of neighbors and of
-  searches that are remembered has a fixed limit too, and a remembered search equals a new one.
+- A row waits for 10,000 more at most, and none is left at the end.
+- Only a fixed number of neighbors and of searches are remembered, and a remembered search equals a new
+  one.
 - Every tag has a reason.
 
 **Codes,** before any answer
-- A row is decided by its own town, state, date and postal code, by `--as-of`, and by the headings
-  above it.
+- A row's candidates are judged by its own town, state, date and postal code, by `--as-of`, and by the
+  headings above it. Its neighbors can only break a tie.
 - A code is that of a listed place that was found for the row's town, by its name or an alias.
-- It's never from another state than the one in the row's state column or after its town. If the row
-  states none, it's never from outside the states that the headings above allow. If its state can't be
-  read, it has no code.
-- A state that the row states is allowed, unless the row states two, even if one is only half there, or
-  the state may be a surname and the heading has another.
+- A code is never from another state than the one in the row's state column or after its town. If the
+  row states none, it's never from outside the states that the headings above allow. A row whose state
+  can't be read has no code.
+- A row's own state outranks a heading, unless it's a last word that may be a surname.
 - A row with more fields than the header has no code if it leaves a state or a date column empty.
-- Its municipality wasn't founded after the row's date, whichever days a vague date stands for.
-- With `--as-of`, its municipality wasn't founded after the last day of that date, nor plainly after
-  the row's own date. That goes for an answered row too.
+- A code's municipality is surely old enough. So with `--as-of`, it wasn't founded after the last day
+  of that date.
 - The best candidates all stay in the running unless they're too young. If just one does, and it's
   surely old enough, the row gets its code. That leaves out headings, possible ones, and rows with
   more fields than the header.
-- If several do, the row only gets a code if its neighbors point to one of them. They never do if
-  there are none, or if another in the same state matched by the same name in the same way.
+- If several stay, the row only gets a code if its neighbors point to one of them. A tie always stands
+  if the row has no neighbors. Neighbors never choose between two places in one state that matched by
+  the same name in the same way.
 
 **Shortlists,** before any answer, and before they're cut to ten and put into words
-- A town without a code has all that stayed in the running on its shortlist, unless there's just one,
-  and only the row's own date stopped it under `--as-of`.
-- No row's shortlist has a place that was plainly founded after its date.
+- A town without a code has every candidate that stayed in the running on its shortlist, unless there
+  was just one, and the row's own date stopped it.
+- No shortlist has a place that's too young.
 
 **Headings**
-- A row that's taken for a heading, or marked `heading or town`, has no code. The headings then
-  allow the state that it names for the rows below, up to the next heading.
+- A row that's taken for a heading, or marked `heading or town`, has no code. The rows below it may be
+  in the state that it names, up to the next heading.
 - A heading allows no other state, and one that can't be read allows none. Under a heading, a marked
-  row adds only its own. Other rows change nothing, except that a heading in the state column can end
-  when that column names another state.
-- While headings are on, a town field that's been read as a state's name is taken for a heading or
-  marked as a possible one, unless its row states a state, or it matches a place that the headings
-  allow. That last exception doesn't apply to one that's been read as a name with other words. One
-  that's been read as an initial and a surname is never a heading.
-- A state's name that's spelled right never has a misspelled place among its candidates.
+  row adds only its own state. Other rows change nothing, except that a heading in the state column can
+  end when that column names another state.
+- While headings are on, a town field that's read as a state's name is taken for a heading or marked,
+  with two exceptions. It may be taken for a town if its row states a state, or if it's a bare name that
+  matches a place that the headings allow.
+- A town field that's read as an initial and a surname, such as `M. Hidalgo`, is never a heading.
+- A state's name that's spelled right is never taken for a misspelled place.
 
 **Questions and answers.** Which question a row asks, if any, is only tested.
-- A row's tag only changes if its question has an answer. Giving that answer changes nothing that's kept
-  for other rows, such as their neighbors or the headings.
-- While questions are counted, a row whose question has no answer is counted once, under that same
-  question, unless it's a new one and 10,000 are kept. Then it's counted as left out. No other row counts.
-- An answered row gets the answer's code and no shortlist if its facts allow the place and it's surely
-  old enough. Otherwise it gets no code, and keeps its shortlist. For `none` it gets neither.
-- No answer gives a row a code from outside the state that it states, or if it states none, outside
-  those that its headings allow. Nor does one give it a municipality that may have been founded after
-  its date, or give any code to a heading or a possible one.
+- A row's tag only changes if its question has an answer. That answer changes nothing for other rows'
+  neighbors or headings.
+- While questions are counted, a row whose question has no answer is counted once, under that question.
+  If the question is new and 10,000 are already kept, the row is counted as left out. No other row counts.
+- An answered row gets the answer's code and no shortlist, unless its state, headings or postal code
+  rule the place out, or the place isn't surely old enough. Then it gets no code, and keeps its
+  shortlist. For `none` it gets neither.
+- No answer breaks the rules above on a code's state and age, or gives a code to a heading or a possible
+  one.
 
 **Only tested**
 - Reading the options, with the date in `--as-of`, and the list, finding the columns, splitting the
@@ -263,8 +274,8 @@ and wasn't plainly founded after the row's own.
   town, and telling a total from a town of the same name.
 - Whether a town's last word is its state, half a state or part of its name, and which other rows with
   more fields than the header are skipped.
-- Finding and ranking candidates, which of them a postal code rules out, which rows are neighbors, and
-  which candidate they choose.
+- Finding and ranking candidates, which of them a postal code rules out, which rows are neighbors,
+  whether they point to a candidate, and to which.
 - Reading the answers and finding their codes in the list, which answers a postal code rules out, which
   fact is named against one, the questions' cells and order, and the summary.
 - The words of a reason or a shortlist, quotes around them, and which lookalikes are offered.
