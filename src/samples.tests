@@ -103,6 +103,28 @@ pub const question_list = """
   18017,Tepic,Nayarit,
   """
 
+// The owner's list of names that begin alike.
+pub const prefix_list = """
+  code,name,state,founded
+  02001,Ensenada,Baja California,
+  02006,San Quintín,Baja California,2020-02-27
+  08028,Guadalupe,Chihuahua,
+  08029,Guadalupe y Calvo,Chihuahua,
+  10032,Santiago Papasquiaro,Durango,
+  11020,León,Guanajuato,
+  14039,Guadalajara,Jalisco,
+  14100,Tomatlán,Jalisco,
+  14101,Tonalá,Jalisco,
+  14102,Tonaya,Jalisco,
+  14103,Tonila,Jalisco,
+  14108,Tuxpan,Jalisco,
+  15012,Atizapán,México,
+  15013,Atizapán de Zaragoza,México,
+  15106,Toluca,México,
+  19049,Santiago,Nuevo León,
+  32017,Guadalupe,Zacatecas,
+  """
+
 // Returns the output's lines, without the header.
 pub fn tagged_rows(
   input: Str,
