@@ -1,4 +1,6 @@
 // Town fields that end in the mark of a footnote.
+import csv
+import ./judge { Settings }
 import ./samples { prefix_list, tagged_rows }
 
 test "a note's mark is no initial" {
@@ -21,4 +23,70 @@ test "a note's mark is no initial" {
     "León 1/,,11020,exact: Leon (Guanajuato),",
     "Santiago P.,,10032,abbreviated: Santiago Papasquiaro (Durango),",
   ]
+}
+
+const list = """
+  {prefix_list}
+  09016,Miguel Hidalgo,CDMX,
+  14073,Guerrero,Jalisco,
+  18008,Xalisco,Nayarit,
+  """
+
+// A state's name before brackets has rules of its own, which worded.tests checks.
+table Field  | text: Str          | is_state: Bool {
+  santiago   | "Santiago"         | false
+  guadalupe  | "GUADALUPE"        | false
+  with_state | "Guadalupe, Chih." | false
+  last_word  | "Tonalá Jalisco"   | false
+  half_state | "Guadalupe (Chi.)" | false
+  cut        | "Tona."            | false
+  misspelled | "Tonela"           | false
+  accented   | "Tomatla\u{301}n"  | false
+  like_state | "Xalisco"          | false
+  initial    | "M. Hidalgo"       | false
+  unlisted   | "Rancho 12"        | false
+  label      | "Estado"           | false
+  garbled    | "Estado de Snra."  | false
+  national   | "Nacional"         | false
+  letter     | "B"                | false
+  unknown    | "N/D"              | false
+  heading    | "JALISCO"          | true
+  short      | "Chih."            | true
+  namesake   | "GUERRERO"         | true
+  total      | "Total Zacatecas"  | true
+}
+
+table Mark | text: Str  | has_brackets: Bool {
+  letter   | " p/"      | false
+  capital  | " C/ "     | false
+  accented | ", ñ/"     | false
+  digit    | " 1/"      | false
+  raised   | "\u{a0}²/" | false
+  several  | " y/c/ 3/" | false
+  round    | " (c)"     | true
+  square   | "[P]"      | true
+  mixed    | " (a) c/." | true
+}
+
+data Row { town: Field, mark: Mark?, has_state: Bool, has_figure: Bool }
+
+fn Row.marked_town(self) -> Text {
+  mark = @mark else return @town.text
+  if mark.has_brackets and @town.is_state { @town.text } else { @town.text + mark.text }
+}
+
+fn tags(rows: [Row], have_totals: Bool, town_of: fn(Row) -> Text) -> List<List<Text>> {
+  var input = "municipio,estado,casos\n"
+  for row in rows {
+    state = if row.has_state { "Chihuahua" } else { "" }
+    input += "\"{town_of(row)}\",{state},{if row.has_figure { "1" } else { "" }}\n"
+  }
+
+  output = tagged_rows(input, list, Settings { headings_have_totals: have_totals })
+  csv.rows(output.join("\n"), ',').map(cells => copy cells[3..])
+}
+
+test "marks change no row's tag" (rows: List<Row>, have_totals: Bool) {
+  expect tags(rows, have_totals, row => row.marked_town())
+    == tags(rows, have_totals, row => copy row.town.text)
 }
