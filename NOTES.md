@@ -4,6 +4,9 @@
 - With `--as-of 2024`, should a San Quintín whose own date is 2015 get its code? The ticket has that row
   count as being from 2024, but rule 3 forbids a municipality that was founded after the row's date, in
   2020. The rule is kept, so the row gets `too early`. `--date ""` sets the rows' own dates aside.
+- Should a letter in brackets be a mark after a town that has a state's name? The ticket has a state's
+  name before brackets read as it was, so in Chihuahua `Hidalgo (p)` is still Hidalgo del Parral, where
+  `Hidalgo` and `Hidalgo p/` get no code.
 
 ## What must always hold
 1. Every row comes out once, in its place, with its fields as I gave them, unless I ask for the
@@ -27,6 +30,7 @@
 10. With `--as-of`, no row gets a municipality that was founded after the date that I gave, whatever I
     answer.
 11. `--as-of` changes none of a row's own fields, and adds no column.
+12. Answers aside, a note's mark never changes a town's code.
 
 ## Other rules
 **Fields**
@@ -35,6 +39,8 @@
 - A quote that opens a field and isn't properly closed within 10,000 lines, counting its own, is taken as text, and that field is written in quotes. The rows below it are held until the next quote, that limit or the table's end shows this.
 - "N/D", "s/f", "No especificado" and the like count as empty.
 - A town field that's just "Nacional" or one letter gets `no town`, whatever its case, accents and punctuation. A heading goes on past it, and it says nothing about how the table writes its towns.
+- A town field may end in several marks, and punctuation may follow them. A mark's digit may be raised, or have no space before it, as in "León1/". "(P.)" and "(1)" are no marks. A field that's only a mark counts as empty.
+- A letter in brackets is no mark after a field that's a state's name, or if it ends one, as in "La Paz, B.C. (S)". After "M. Hidalgo" or "Tonalá, Jalisco", it is.
 - A header with a plural for one role and a singular for another takes the singular's, unless it has the only towns, as "Municipios del estado" may.
 - If two columns could have the same role, or the table already has a `place_code`, it's refused.
 - A list with a repeated code, or with a state, date or postal code that can't be read, is refused. So is one with a bound for a date, such as "<1900".

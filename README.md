@@ -133,6 +133,10 @@ A state may also follow the town, as in `Juárez, Chih.`. Behind a comma or in b
 of a state's name, as in `Tuxtla, Chi.`, is a state that can't be read, and the row gets no code. Other
 unknown abbreviations are taken for part of the town's name, and so is the end of `Tuxtla Chi.`.
 
+A town field may end in a note's mark, which is one letter or digit before a slash, or one letter in
+brackets. `Santiago p/` and `Santiago (p)` are read as `Santiago`, though their question keeps the
+letter. `Santiago P.` is an abbreviation, and brackets after a state's name are read as below.
+
 ### Headings
 A heading is a row with a state and nothing else. `--no-headings` turns off all of this section.
 

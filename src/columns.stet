@@ -1,4 +1,5 @@
 // Finds which of a table's columns hold the town and the other evidence.
+import ./marks
 import ./tag
 import ./words
 
@@ -115,7 +116,7 @@ pub fn Columns.position(self, role: Role) -> Size? { @by_role.get(role) }
 // Returns none if there's no such column, or if the row says nothing in it.
 pub fn Columns.field(self, row: [Text], role: Role) -> Text? {
   text = try row.get(try @position(role))
-  if words.says_nothing(text) { return none }
+  if words.says_nothing(if role is :town { marks.without(text) } else { text }) { return none }
   words.without_point_zero(text)
 }
 

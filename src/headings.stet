@@ -10,6 +10,7 @@
 import unicode
 import ./columns { Columns }
 import ./contest { Scope }
+import ./marks
 import ./states { State }
 import ./town { Town }
 import ./words
@@ -174,7 +175,9 @@ fn Headings.column_beside_totals(
   } else {
     // A page's header, such as "Entidad y municipio", may be repeated among the rows. And "Edo.
     // Neri" is Eduardo Neri.
-    has_state_label(name) and row != layout.header and (@have_totals or not @fits_place(cell))
+    has_state_label(marks.without(name))
+      and row != layout.header
+      and (@have_totals or not @fits_place(cell))
   }
 
   if is_heading { layout.position(:town) } else { none }
@@ -192,9 +195,11 @@ fn labels_total(text: Str) -> Bool {
   })
 }
 
-fn is_in_capitals(text: Str) -> Bool { not text.chars.any(unicode.is_lower) }
+fn is_in_capitals(text: Str) -> Bool { not marks.without(text).chars.any(unicode.is_lower) }
 
-fn Headings.classify(self, text: Str, column: Size, layout: Columns, found: read Town?) -> Line {
+fn Headings.classify(self, field: Str, column: Size, layout: Columns, found: read Town?) -> Line {
+  in_town_column = layout.position(:town) == column
+  text = if in_town_column { marks.without(field) } else { field }
   if found is some(cell) and cell.as_state is some(state) {
     if cell.has_initial { return @town_or_doubt(cell, state) }
     if not @could_be_town(cell) { return :heading(state) }
@@ -212,7 +217,7 @@ fn Headings.classify(self, text: Str, column: Size, layout: Columns, found: read
     return if in_state_column or has_state_label(text) { :unreadable_heading } else { :ordinary }
   }
 
-  if found is none { :heading(state) } else { :ordinary }
+  if found is none and not in_town_column { :heading(state) } else { :ordinary }
 }
 
 // A row with several fields may be a state's total, if no town fits its name.

@@ -1,7 +1,9 @@
 // Town fields that end in the mark of a footnote.
 import csv
 import ./judge { Settings }
-import ./samples { prefix_list, tagged_rows }
+import ./places
+import ./samples { outcomes, prefix_list, questions_of, tagged, tagged_rows }
+import ./words
 
 test "a note's mark is no initial" {
   input = """
@@ -89,4 +91,40 @@ fn tags(rows: [Row], have_totals: Bool, town_of: fn(Row) -> Text) -> List<List<T
 test "marks change no row's tag" (rows: List<Row>, have_totals: Bool) {
   expect tags(rows, have_totals, row => row.marked_town())
     == tags(rows, have_totals, row => copy row.town.text)
+}
+
+test without {
+  "León1/"           => "León"
+  "Tuxtla Gtz.a/"    => "Tuxtla Gtz."
+  "Santiago ( p ) "  => "Santiago "
+  "Santiago a/b/"    => "Santiago "
+  "a/"               => ""
+  "Guadalupe/"       => "Guadalupe/"
+  "Leo\u{301}n/"     => "Leo\u{301}n/"
+  "Rancho 12/"       => "Rancho 12/"
+  "Rancho (1)"       => "Rancho (1)"
+  "Santiago (P.)"    => "Santiago (P.)"
+  "Santiago (Pa)"    => "Santiago (Pa)"
+  "Santiago p)"      => "Santiago p)"
+  "Santiago p/ Dgo." => "Santiago p/ Dgo."
+}
+
+test "any text is the same with a mark as without" (text: Text, mark: Mark) {
+  expect words.key(without("{text} x{mark.text}")) == words.key("{text} x")
+  _ = through_brackets(text)
+}
+
+test "a question keeps its mark, and its answer only reaches rows that have it" {
+  input = "town\nGuadalupe c/\nGuadalupe\n"
+  expect csv.rows(questions_of(input, list), ',')[1..].map(row => row[0])
+    == ["Guadalupe c/", "Guadalupe"]
+  answer_file = "town,state,answer\nGuadalupe c/,,32017"
+  output = tagged(input, places.load(list), answer_file: answer_file).utf8_lossy()
+  expect output.contains("Guadalupe c/,32017,answered") and output.contains("Guadalupe,,tie")
+}
+
+test "brackets after a state's name stay, and may be the end of it" {
+  listed = places.load("{list}\n02099,Loreto,BC,\n03009,Loreto,BCS,\n")
+  input = "town,n\nGuerrero (a),1\nGuerrero a/,1\nLoreto B.C. (S) a/,1\nLoreto B.C. (a),1\n"
+  expect outcomes(input, listed) == ["heading or town: Guerrero", "14073", "03009", "02099"]
 }

@@ -1,4 +1,5 @@
-// Reads a town cell, which may end in a state, as "Juárez, Chih." does.
+// Reads a town cell, which may end in a state, as "Juárez, Chih." does, or in a note's mark.
+import ./marks
 import ./places { Place }
 import ./search { Candidate, Index }
 import ./spelling { Name }
@@ -38,7 +39,7 @@ pub fn Town.is_listed(self) -> Bool {
 
 // Returns whether the cell only labels the national total, or an alphabetical section.
 pub fn is_divider(text: Str) -> Bool {
-  key = words.key(text)
+  key = words.key(marks.without(text))
   key == "nacional" or is_one_letter(key)
 }
 
@@ -49,6 +50,23 @@ fn is_surname(key: Str) -> Bool { key is "guerrero" | "hidalgo" | "morelos" }
 
 pub fn read(text: Str, index: Index) -> Town {
   // A state's name that's spelled right is no misspelling of any place, in any list.
+  claim if states.named(words.split(marks.without(text))) is not none
+      and marks.through_brackets(text) is none {
+    every candidate in result.candidates { candidate.likeness.typos is none }
+  }
+
+  claim every candidate in result.candidates { index.lists(candidate.place) }
+
+  unmarked = read_worded(marks.without(text), index)
+  bracketed = read_worded(marks.through_brackets(text) else return unmarked, index)
+
+  // Brackets after a state's name are a heading's other words, as in "Chihuahua (a)", or the end of
+  // that name, as in "La Paz, Baja California (S)".
+  is_state = unmarked.as_state is not none and not unmarked.has_initial
+  if is_state or bracketed.stated_state is not none { bracketed } else { unmarked }
+}
+
+fn read_worded(text: Str, index: Index) -> Town {
   claim if states.named(words.split(text)) is not none {
     every candidate in result.candidates { candidate.likeness.typos is none }
   }
