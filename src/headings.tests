@@ -193,3 +193,50 @@ test "with other words, a letter and a surname are marked" {
   expect brief("town,n\nCDMX,\n{each("Total M. Hidalgo", "V. Guerrero 2020")},\nIztapalapa,1\n")
     == "heading, heading or town, 09007"
 }
+
+const namesakes = """
+  code,name,state,founded
+  13076,Tula de Allende,Hidalgo,
+  15056,Morelos,México,
+  15104,Tlalnepantla de Baz,México,
+  15106,Toluca,México,
+  17023,Tlalnepantla,Morelos,
+  28013,Güémez,Tamaulipas,
+  28014,Guerrero,Tamaulipas,
+  28016,Hidalgo,Tamaulipas,
+  28039,Tula,Tamaulipas,
+  """
+
+test "EDOMEX doesn't show that headings are in capitals" {
+  input = "municipio,casos\nHidalgo,\nTula,3\nEDOMEX,\nToluca,5\nMorelos,\nTlalnepantla,7\n"
+  expect tagged_rows(input, namesakes) == [
+    "Hidalgo,,,heading: Hidalgo,",
+    "Tula,3,13076,shortened: Tula de Allende (Hidalgo); state heading,",
+    "EDOMEX,,,heading: Estado de Mexico,",
+    "Toluca,5,15106,exact: Toluca (Estado de Mexico); state heading,",
+    "Morelos,,,heading or town: Morelos,15056 Morelos (Estado de Mexico)",
+    "Tlalnepantla,7,17023,exact: Tlalnepantla (Morelos); state heading,",
+  ]
+}
+
+test "what an earlier heading showed still holds below it" {
+  input = """
+    municipio,casos
+    HIDALGO,3
+    Tula,3
+    EDOMEX,6
+    Toluca,5
+    Morelos,1
+    MORELOS,7
+    Tlalnepantla,7
+    """
+  expect tagged_rows(input, namesakes, Settings { headings_have_totals: true }) == [
+    "HIDALGO,3,,heading: Hidalgo,",
+    "Tula,3,13076,shortened: Tula de Allende (Hidalgo); state heading,",
+    "EDOMEX,6,,heading: Estado de Mexico,",
+    "Toluca,5,15106,exact: Toluca (Estado de Mexico); state heading,",
+    "Morelos,1,15056,exact: Morelos (Estado de Mexico); state heading,",
+    "MORELOS,7,,heading: Morelos,",
+    "Tlalnepantla,7,17023,exact: Tlalnepantla (Morelos); state heading,",
+  ]
+}
