@@ -240,3 +240,45 @@ test "what an earlier heading showed still holds below it" {
     "Tlalnepantla,7,17023,exact: Tlalnepantla (Morelos); state heading,",
   ]
 }
+
+// Any other name that a state is known by is an abbreviation.
+const long_names = [
+  "baja california norte",
+  "coahuila de zaragoza",
+  "distrito federal",
+  "mexico city",
+  "mexico",
+  "michoacan de ocampo",
+  "queretaro de arteaga",
+  "queretaro arteaga",
+  "veracruz de ignacio de la llave",
+  "veracruz llave",
+]
+
+test "only a heading whose state is written out shows how headings are written" (
+  state: State,
+  in_capitals: Bool,
+  is_earlier_in_capitals: Bool,
+) {
+  surname = if state is :guerrero { "Hidalgo" } else { "Guerrero" }
+  listed = [Place { code: "1", name: surname, state }]
+  earlier = if is_earlier_in_capitals { "ESTADO DE SONORA" } else { "Estado de Sonora" }
+  number = Int(state) + 1
+  for name in [state.title] + state.other_names.split(',').map(name => name.trim()) {
+    is_written_out = name == state.title or long_names.has(name)
+    shown = if is_written_out { in_capitals } else { is_earlier_in_capitals }
+    for text in [copy name, "{name}.", "XII. {name}", "{name} ({number})", "Total {name} 2020"] {
+      cased = if in_capitals { text.upper_ascii() } else { text.lower_ascii() }
+      for heading in ["{cased},", ",{cased}"] {
+        expect outcomes("town,state,n\n,{earlier}\n{heading}\n{surname}\n", listed)[2]
+          == if shown { "1" } else { "heading or town: {surname}" }
+      }
+    }
+  }
+
+  // A number shows nothing either, nor does a heading that can't be read.
+  for between in [",{number}", ",CHPS.\n,{number}", "Edo. de Chps.\n,{number}"] {
+    expect outcomes("town,state,n\n,{earlier}\n{between}\n{surname}\n", listed).last()
+      == if is_earlier_in_capitals { "1" } else { "heading or town: {surname}" }
+  }
+}
