@@ -21,7 +21,7 @@ pub type Headings {
   pub readonly scope: Scope = :anywhere,
   have_totals: Bool,
   is_from_state_column: Bool = false,
-  heading_in_capitals: Bool? = none,  // How the latest of each was written.
+  heading_in_capitals: Bool? = none,  // How the latest of each that shows it was written.
   town_in_capitals: Bool? = none,
   has_seen_bare_town: Bool = false,  // Whether a town has been alone in its row.
 }
@@ -122,7 +122,12 @@ pub fn Headings.read(
 
   if line is :heading(_) | :unreadable_heading and lone is some(column) {
     @is_from_state_column = layout.position(:state) == column
-    @heading_in_capitals = is_in_capitals(name else row[column])
+
+    // "EDOMEX" and "CDMX" are in capitals however the table writes its headings.
+    text = marks.without(name else row[column])
+    if line is :heading(state) and state.is_written_out_in(text) {
+      @heading_in_capitals = is_in_capitals(text)
+    }
   }
 
   line

@@ -264,7 +264,7 @@ test "only a heading whose state is written out shows how headings are written" 
   listed = [Place { code: "1", name: surname, state }]
   earlier = if is_earlier_in_capitals { "ESTADO DE SONORA" } else { "Estado de Sonora" }
   number = Int(state) + 1
-  for name in [state.title] + state.other_names.split(',').map(name => name.trim()) {
+  for name in [state.title] + state.other_names() {
     is_written_out = name == state.title or long_names.has(name)
     shown = if is_written_out { in_capitals } else { is_earlier_in_capitals }
     for text in [copy name, "{name}.", "XII. {name}", "{name} ({number})", "Total {name} 2020"] {

@@ -45,7 +45,7 @@ test "a town that's split from its state gets no code, whichever other fields ar
   is_filled: [Bool; 3],
 ) {
   [id, number, note] = is_filled.map(has_text => if has_text { "1" } else { "" }) else return
-  for name in [state.title] + state.other_names.split(',').list() {
+  for name in [state.title] + state.other_names() {
     expect tagged("id,town,n,note\n{id},Tepic, {name},{number},{note}\n")
       .contains(",,too many fields,")
   }

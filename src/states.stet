@@ -2,39 +2,46 @@
 import ./words
 
 // In INEGI's order, so a state's number is its position plus one.
-pub table State       | title: Str            | other_names: Str {
-  aguascalientes      | "Aguascalientes"      | "ags"
-  baja_california     | "Baja California"     | "bc, bcn, b california, baja california norte"
-  baja_california_sur | "Baja California Sur" | "bcs, b california sur, baja california s"
-  campeche            | "Campeche"            | "camp"
-  coahuila            | "Coahuila"            | "coah, coahuila de zaragoza"
-  colima              | "Colima"              | "col"
-  chiapas             | "Chiapas"             | "chis"
-  chihuahua           | "Chihuahua"           | "chih"
-  mexico_city         | "Ciudad de Mexico"    | "cdmx, df, distrito federal, cd de mexico, mexico df, mexico city"
-  durango             | "Durango"             | "dgo"
-  guanajuato          | "Guanajuato"          | "gto"
-  guerrero            | "Guerrero"            | "gro"
-  hidalgo             | "Hidalgo"             | "hgo"
-  jalisco             | "Jalisco"             | "jal"
-  mexico              | "Estado de Mexico"    | "mexico, mex, edomex"
-  michoacan           | "Michoacan"           | "mich, michoacan de ocampo"
-  morelos             | "Morelos"             | "mor"
-  nayarit             | "Nayarit"             | "nay"
-  nuevo_leon          | "Nuevo Leon"          | "nl, n leon, nvo leon"
-  oaxaca              | "Oaxaca"              | "oax"
-  puebla              | "Puebla"              | "pue"
-  queretaro           | "Queretaro"           | "qro, queretaro de arteaga, queretaro arteaga"
-  quintana_roo        | "Quintana Roo"        | "q roo, qr"
-  san_luis_potosi     | "San Luis Potosi"     | "slp"
-  sinaloa             | "Sinaloa"             | "sin"
-  sonora              | "Sonora"              | "son"
-  tabasco             | "Tabasco"             | "tab"
-  tamaulipas          | "Tamaulipas"          | "tamps, tamp, tams"
-  tlaxcala            | "Tlaxcala"            | "tlax"
-  veracruz            | "Veracruz"            | "ver, veracruz de ignacio de la llave, veracruz llave"
-  yucatan             | "Yucatan"             | "yuc"
-  zacatecas           | "Zacatecas"           | "zac"
+pub table State       | title: Str            | abbreviations: Str                         | full_names: Str {
+  aguascalientes      | "Aguascalientes"      | "ags"                                      | ""
+  baja_california     | "Baja California"     | "bc, bcn, b california"                    | "baja california norte"
+  baja_california_sur | "Baja California Sur" | "bcs, b california sur, baja california s" | ""
+  campeche            | "Campeche"            | "camp"                                     | ""
+  coahuila            | "Coahuila"            | "coah"                                     | "coahuila de zaragoza"
+  colima              | "Colima"              | "col"                                      | ""
+  chiapas             | "Chiapas"             | "chis"                                     | ""
+  chihuahua           | "Chihuahua"           | "chih"                                     | ""
+  mexico_city         | "Ciudad de Mexico"    | "cdmx, df, cd de mexico, mexico df"        | "distrito federal, mexico city"
+  durango             | "Durango"             | "dgo"                                      | ""
+  guanajuato          | "Guanajuato"          | "gto"                                      | ""
+  guerrero            | "Guerrero"            | "gro"                                      | ""
+  hidalgo             | "Hidalgo"             | "hgo"                                      | ""
+  jalisco             | "Jalisco"             | "jal"                                      | ""
+  mexico              | "Estado de Mexico"    | "mex, edomex"                              | "mexico"
+  michoacan           | "Michoacan"           | "mich"                                     | "michoacan de ocampo"
+  morelos             | "Morelos"             | "mor"                                      | ""
+  nayarit             | "Nayarit"             | "nay"                                      | ""
+  nuevo_leon          | "Nuevo Leon"          | "nl, n leon, nvo leon"                     | ""
+  oaxaca              | "Oaxaca"              | "oax"                                      | ""
+  puebla              | "Puebla"              | "pue"                                      | ""
+  queretaro           | "Queretaro"           | "qro"                                      | "queretaro de arteaga, queretaro arteaga"
+  quintana_roo        | "Quintana Roo"        | "q roo, qr"                                | ""
+  san_luis_potosi     | "San Luis Potosi"     | "slp"                                      | ""
+  sinaloa             | "Sinaloa"             | "sin"                                      | ""
+  sonora              | "Sonora"              | "son"                                      | ""
+  tabasco             | "Tabasco"             | "tab"                                      | ""
+  tamaulipas          | "Tamaulipas"          | "tamps, tamp, tams"                        | ""
+  tlaxcala            | "Tlaxcala"            | "tlax"                                     | ""
+  veracruz            | "Veracruz"            | "ver"                                      | "veracruz de ignacio de la llave, veracruz llave"
+  yucatan             | "Yucatan"             | "yuc"                                      | ""
+  zacatecas           | "Zacatecas"           | "zac"                                      | ""
+}
+
+// Returns the names that it has besides its title.
+pub fn State.other_names(self) -> List<Text> { names_in(@abbreviations) + names_in(@full_names) }
+
+fn names_in(list: Str) -> List<Text> {
+  list.split(',').filter(name => not name.is_empty()).map(name => copy name.trim())
 }
 
 // The names have no spaces here, so that "S.L.P." and "SLP" are the same.
@@ -44,14 +51,14 @@ fn index_names() -> Map<Text, State> {
   var index = Map<Text, State>()
   for state in State.all {
     index[words.join(words.split(state.title), "")] = state
-    for name in state.other_names.split(',') { index[name.replace(" ", "")] = state }
+    for name in state.other_names() { index[name.replace(" ", "")] = state }
   }
 
   index
 }
 
-// The shorter ones are abbreviations.
-fn is_written_out(name: Str) -> Bool { name.size >= 6 }
+// A shorter one isn't recognized with a typo, or by its start.
+fn is_long(name: Str) -> Bool { name.size >= 6 }
 
 const labels = ["entidad federativa", "estado de", "estado", "edo de", "edo", "entidad", "state of"]
 
@@ -75,11 +82,7 @@ pub fn roughly_named(written: [words.Word]) -> State? {
   if named(written) is some(state) { return state }
   name = bare_name(written)
   near = Set.of(by_name.filter_map((known, state) => {
-    if is_written_out(known) and words.edit_distance(name, known, 1) is not none {
-      state
-    } else {
-      none
-    }
+    if is_long(known) and words.edit_distance(name, known, 1) is not none { state } else { none }
   }))
 
   if near.size == 1 { near.keys()[0] } else { none }
@@ -88,8 +91,7 @@ pub fn roughly_named(written: [words.Word]) -> State? {
 // Returns whether the words are two letters or more that only begin a state's name, as "Chi." does.
 pub fn is_cut_short(written: [words.Word]) -> Bool {
   begins_name = [words.join(written, ""), bare_name(written)].any(start => {
-    start.size >= 2
-      and by_name.any((known, _) => is_written_out(known) and known.starts_with(start))
+    start.size >= 2 and by_name.any((known, _) => is_long(known) and known.starts_with(start))
   })
 
   begins_name and roughly_named(written) is none
@@ -115,6 +117,17 @@ pub fn read_heading(text: Str) -> State? {
   written = words.split(text)
   if is_ordinal((try written.first()).text) { return roughly_named(written[1..]) }
   before_own_number(written)
+}
+
+// Returns whether a heading for this state has one of its full names, if only with a typo.
+pub fn State.is_written_out_in(self, heading: Str) -> Bool {
+  written =
+    words.split(heading).filter(word => not is_ordinal(word.text) and word.text.to_int() is none)
+  name = bare_name(written)
+  if names_in(@abbreviations).any(short => short.replace(" ", "") == name) { return false }
+  ([copy @title] + names_in(@full_names)).any(full => {
+    words.edit_distance(name, bare_name(words.split(full)), 1) is not none
+  })
 }
 
 // Reads a state that's followed by INEGI's number for it.

@@ -241,11 +241,25 @@ test "a town keeps its own state, whichever headings have totals" (sections: Lis
   }
 }
 
-test "with the option, every town gets its code, and no total gets one" (sections: List<Section>) {
+test "with the option, a town gets its code if it's known for one, and no total does" (
+  sections: List<Section>,
+) {
   known = sections.flat_map(section => section.known_rows())
   output = rows("municipio,casos\n{known.map(row => row.line).join("\n")}", settings: with_totals)
   expect output.size == known.size
-  for at, row in known { expect output[at].starts_with("{row.line},{row.code},") }
+
+  // Below "CHIH.", only an earlier heading in capitals shows that "Chihuahua" is the city.
+  var shows_capitals = false
+  for at, row in known {
+    name = row.line.cut(',').0
+    if output[at].contains(",,heading: ") and name is not "Chis." | "NAY" | "CHIH." | "Q. ROO" {
+      shows_capitals = name == name.upper_ascii()
+    }
+
+    is_marked = row.code == "08019" and not shows_capitals
+    tag = if is_marked { ",heading or town: Chihuahua,08019 " } else { "{row.code}," }
+    expect output[at].starts_with("{row.line},{tag}")
+  }
 }
 
 test "with the option, a total that can't be read ends the heading above it" {
