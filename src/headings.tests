@@ -282,3 +282,25 @@ test "only a heading whose state is written out shows how headings are written" 
       == if is_earlier_in_capitals { "1" } else { "heading or town: {surname}" }
   }
 }
+
+test "one small letter with an accent doesn't show that towns are in small letters" {
+  expect tagged_rows("municipio\nTAMAULIPAS\nGüéMEZ\nGUERRERO\nHIDALGO\nTULA\n", namesakes) == [
+    "TAMAULIPAS,,heading: Tamaulipas,",
+    "GüéMEZ,28013,exact: Guemez (Tamaulipas); state heading,",
+    "GUERRERO,,heading or town: Guerrero,28014 Guerrero (Tamaulipas)",
+    "HIDALGO,,heading or town: Hidalgo,28016 Hidalgo (Tamaulipas)",
+    "TULA,28039,exact: Tula (Tamaulipas); state heading,",
+  ]
+}
+
+test "nor does a note's mark, or a row that's no town" {
+  input = "municipio,casos\nTAMAULIPAS,10\nGÜÉMEZ a/,1\nGUERRERO,2\nContinúa,\nHIDALGO,3\nTULA,4\n"
+  expect tagged_rows(input, namesakes, Settings { headings_have_totals: true }) == [
+    "TAMAULIPAS,10,,heading: Tamaulipas,",
+    "GÜÉMEZ a/,1,28013,exact: Guemez (Tamaulipas); state heading,",
+    "GUERRERO,2,,heading or town: Guerrero,28014 Guerrero (Tamaulipas)",
+    "Continúa,,,no match: not in Tamaulipas or Guerrero; state heading,",
+    "HIDALGO,3,,heading or town: Hidalgo,28016 Hidalgo (Tamaulipas)",
+    "TULA,4,28039,exact: Tula (Tamaulipas); state heading,",
+  ]
+}
