@@ -304,3 +304,32 @@ test "nor does a note's mark, or a row that's no town" {
     "TULA,4,28039,exact: Tula (Tamaulipas); state heading,",
   ]
 }
+
+// A row below TAMAULIPAS, and whether it shows that the table's towns are in capitals.
+table Styled | line: Str               | shows_capitals: Bool? {
+  capitals   | "TULA,"                 | true
+  accents    | "GüéMEZ,"               | true
+  decomposed | "Gu\u{308}e\u{301}MEZ," | true
+  slash      | "GÜÉMEZ a/,"            | true
+  brackets   | "TULA (b),"             | true
+  small      | "Güémez,"               | false
+  marked     | "tula A/,"              | false
+  misspelled | "Guemes,"               | false
+  own_state  | "Toluca,Méx."           | false
+  remark     | "Continúa,"             | none
+  loud       | "CONTINÚA,"             | none
+  elsewhere  | "Toluca,"               | none
+  ruled_out  | "Güémez,Sonora"         | none
+  half_state | "Güémez (Ta.),"         | none
+  no_letters | "2020,"                 | none
+}
+
+test "a town in capitals is only taken for a heading if the latest real town wasn't in capitals" (
+  rows: List<Styled>,
+) {
+  listed = places.load("{namesakes}\n28099,2020,Tamaulipas,\n")
+  input = "town,state\nTAMAULIPAS,\n{rows.map(row => row.line).join("\n")}\nHIDALGO,\n"
+  is_heading = rows.filter_map(row => row.shows_capitals).last() == false
+  expect outcomes(input, listed).last()
+    == if is_heading { "heading: Hidalgo" } else { "heading or town: Hidalgo" }
+}
