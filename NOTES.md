@@ -59,6 +59,7 @@
 - "Morelos, México" only matches a place in the Estado de México, so "Chihuahua, México" is no town. Nor is a field with other words that only sounds like a place, as "Chihuahua (a)" does.
 - A lone state name that's also a town in the current state is told apart by the table's use of capitals. Failing that, it's marked `heading or town`, and the rows below may be in either state.
 - The capitals of headings are those of the latest one whose state is written out, if only with a typo or after "Edo.". One that's abbreviated, even in part as "N. León" is, shows nothing. Nor does a number, or a heading that can't be read.
+- The capitals of towns are those of the latest one that has a letter from A to Z. Under a heading, it has to match a place in its own state, or else in one that the headings allow. A misspelled or too young one will do.
 - In the town column, one letter before "Guerrero", "Hidalgo" or "Morelos" is never a heading, even as a Roman number. It's a town if it's short for a place that the headings allow, and a misspelling of one doesn't count. Otherwise it's marked `heading or town`, unless its row states a state.
 - Before any heading, a state's name that's also a town's is a heading if it opens the table in capitals, or if it's the first town to lack the table's other fields. Otherwise it's marked, and restricts nothing.
 - With `--heading-totals`, a row with a state's name in its town or its state field, and nothing in the other, is judged as if the name were alone in it. So is one with a heading that can't be read, apart from a label such as "Total" and a repeat of the header. If it's a town, its date and postal code count.

@@ -170,6 +170,11 @@ These are the known forms of a heading or a total:
 - A label and a name that can't be read, as in `Estado de Snra.`. That's an `unreadable heading`, in the
   town column even with a total beside it, and the towns below need a state of their own.
 
+A name that's both a state's and a town's is told apart by the table's capitals, or else marked. Only
+the letters A to Z count, outside a note's mark. A heading whose state is abbreviated shows nothing, and
+nor does a row under a heading that matches no allowed place. **A row in another style can still
+mislead:** below `TAMAULIPAS`, one `Güémez` among capitals makes a heading of the town `HIDALGO`.
+
 In the town column, one letter before Guerrero, Hidalgo or Morelos, written out and spelled right, never
 makes a heading. `M. HIDALGO` is a town if it's short for one that the headings allow, and is otherwise
 marked `heading or town`.

@@ -11,6 +11,7 @@ import unicode
 import ./columns { Columns }
 import ./contest { Scope }
 import ./marks
+import ./scopes
 import ./states { State }
 import ./town { Town }
 import ./words
@@ -23,6 +24,7 @@ pub type Headings {
   is_from_state_column: Bool = false,
   heading_in_capitals: Bool? = none,  // How the latest of each that shows it was written.
   town_in_capitals: Bool? = none,
+  has_seen_town: Bool = false,
   has_seen_bare_town: Bool = false,  // Whether a town has been alone in its row.
 }
 
@@ -117,7 +119,7 @@ pub fn Headings.read(
     :heading(state) => @scope = :within([state])
     :unreadable_heading => @scope = :within([])
     :heading_or_town(state) => if edit @scope is :within(allowed) { allowed.push_unique(state) }
-    :ordinary => @note_ordinary(row, layout, bare_name, found is not none, lone is not none)
+    :ordinary => @note_ordinary(row, layout, bare_name, found, lone is not none)
   }
 
   if line is :heading(_) | :unreadable_heading and lone is some(column) {
@@ -200,7 +202,12 @@ fn labels_total(text: Str) -> Bool {
   })
 }
 
-fn is_in_capitals(text: Str) -> Bool { not marks.without(text).chars.any(unicode.is_lower) }
+// Only the letters A to Z show it, since some tools leave the others as they are, as in "GüéMEZ".
+fn is_in_capitals(text: Str) -> Bool? {
+  composed = unicode.nfc(marks.without(text))
+  if composed.bytes.any(byte => byte is 'a'..='z') { return false }
+  if composed.bytes.any(byte => byte is 'A'..='Z') { true } else { none }
+}
 
 fn Headings.classify(self, field: Str, column: Size, layout: Columns, found: read Town?) -> Line {
   in_town_column = layout.position(:town) == column
@@ -208,7 +215,7 @@ fn Headings.classify(self, field: Str, column: Size, layout: Columns, found: rea
   if found is some(cell) and cell.as_state is some(state) {
     if cell.has_initial { return @town_or_doubt(cell, state) }
     if not @could_be_town(cell) { return :heading(state) }
-    line = @judge_by_style(state, is_in_capitals(text), layout)
+    line = @judge_by_style(state, is_in_capitals(text) == true, layout)
     return if line is :ordinary { as_town(cell, state) } else { line }
   }
 
@@ -250,7 +257,7 @@ fn Headings.could_be_town(self, cell: Town) -> Bool {
 
 fn Headings.judge_by_style(self, state: State, in_capitals: Bool, layout: Columns) -> Line {
   if @scope is :anywhere {
-    opens_table = in_capitals and @town_in_capitals is none
+    opens_table = in_capitals and not @has_seen_town
     lacks_figures = layout.has_more_than_places() and not @has_seen_bare_town
     return if opens_table or lacks_figures { :heading(state) } else { :heading_or_town(state) }
   }
@@ -269,7 +276,7 @@ fn Headings.note_ordinary(
   row: [Text],
   layout: Columns,
   bare_name: Text?,
-  has_town: Bool,
+  found: read Town?,
   is_bare: Bool,
 ) {
   claim if @is_from_state_column { old @is_from_state_column }
@@ -280,9 +287,12 @@ fn Headings.note_ordinary(
       and not is_headed_by(old @scope, stated)
   }
 
-  if has_town and layout.field(row, :town) is some(name) {
-    @town_in_capitals = is_in_capitals(name)
-    if is_bare { @has_seen_bare_town = true }
+  if found is some(cell) and layout.field(row, :town) is some(name) {
+    @has_seen_town = true
+    if @shows_style(cell, layout.field(row, :state)) {
+      @town_in_capitals = is_in_capitals(name) else @town_in_capitals
+      if is_bare { @has_seen_bare_town = true }
+    }
   }
 
   // A heading in the state column lasts until that column names another state. It may only have
@@ -293,6 +303,13 @@ fn Headings.note_ordinary(
     @scope = :anywhere
     @is_from_state_column = false
   }
+}
+
+// Under a heading, a row that matches no allowed place may only be a remark, such as "Continúa".
+fn Headings.shows_style(self, cell: Town, state_field: Text?) -> Bool {
+  if @scope is :anywhere { return true }
+  (allowed, _) = scopes.scope_of(state_field, cell, @scope)
+  cell.candidates.any(one => allowed.allows(one.place.state))
 }
 
 // A heading's own state is the first in its scope. Those of possible headings come after it.

@@ -12,6 +12,7 @@ import ./tag { Basis, Tag }
 import ./town { Town }
 import ./worded
 import ./words
+import ./scopes
 
 // Tables repeat their towns, so searches are remembered. This bounds the memory that it takes.
 const remembered_towns = 20_000
@@ -137,7 +138,7 @@ pub spec fn is_contest_for(
 ) -> Bool {
   opaque
 
-  decided.facts.scope == scope_of(layout.field(row, :state), found, above).0
+  decided.facts.scope == scopes.scope_of(layout.field(row, :state), found, above).0
     and decided.facts.own_date == read_date(layout.field(row, :date))
     and decided.facts.date == date_of(decided.facts.own_date, as_of)
     and decided.facts.postal_code == postal.read(layout.field(row, :postal) else "")
@@ -203,7 +204,7 @@ fn judge_record(
 
   if has_split_field(row, layout) { return :skipped(Tag.remark("too many fields")) }
   found = searched else return :skipped(Tag.remark("no town"))
-  (scope, basis) = scope_of(layout.field(row, :state), found, above)
+  (scope, basis) = scopes.scope_of(layout.field(row, :state), found, above)
   own_date = read_date(layout.field(row, :date))
   facts = Facts {
     scope,
@@ -258,63 +259,6 @@ fn Judge.search(edit self, text: Str) -> Frozen<Town>? {
 // Returns none if the text names no town.
 fn town_in(text: Str, index: Index) -> Town? {
   if town.is_divider(text) { none } else { town.read(text, index) }
-}
-
-// A state that can't be read, or that contradicts another, is still stated. It allows no place.
-fn scope_of(state_field: Text?, found: Town, heading: Scope) -> (Scope, Basis) {
-  // No state is allowed but the one that the row states, or if it states none, the heading's.
-  claim if state_field is some(text) {
-    result.0 is :within(allowed) and every state in allowed { states.read(text) == state }
-  }
-
-  claim if found.stated_state is some(stated) {
-    result.0 is :within(allowed) and every state in allowed { state == stated }
-  }
-
-  claim if found.has_unreadable_state { result.0 == :within([]) }
-  claim if state_field is none and found.stated_state is none and not found.has_unreadable_state {
-    if found.likely_state is some(likely) and heading.allows(likely) {
-      result.0 == :within([likely])
-    } else {
-      result.0 == heading
-    }
-  }
-
-  // A state that the row states is allowed, unless something contradicts it.
-  claim if state_field is some(text)
-      and states.read(text) is some(state)
-      and not found.has_unreadable_state {
-    if (found.stated_state else state) == state { result.0 == :within([state]) }
-  }
-
-  claim if state_field is none
-      and found.stated_state is some(state)
-      and not found.has_unreadable_state {
-    if heading.allows(state) or not found.may_be_surname { result.0 == :within([state]) }
-  }
-
-  if found.has_unreadable_state { return (:within([]), :unreadable) }
-  if state_field is some(text) {
-    state = states.read(text) else return (:within([]), :unreadable)
-    if found.stated_state is some(other) and other != state { return (:within([]), :conflicting) }
-    return (:within([state]), :stated)
-  }
-
-  if found.stated_state is some(state) {
-    // Under OAXACA, "San Pedro Hidalgo" is as likely a village there as a town in Hidalgo.
-    is_contradicted = found.may_be_surname and heading is :within(above) and not above.has(state)
-    return if is_contradicted { (:within([]), :conflicting) } else { (:within([state]), :stated) }
-  }
-
-  if found.likely_state is some(state) and heading.allows(state) {
-    return (:within([state]), :stated)
-  }
-
-  match heading {
-    :anywhere => (heading, :nothing)
-    :within([]) => (heading, :unreadable_heading)
-    :within(_) => (heading, :heading)
-  }
 }
 
 fn read_date(field: Text?) -> RowDate {
