@@ -1,4 +1,4 @@
-import ./samples { outcomes, tagged }
+import ./samples { outcomes, prefix_list, tagged, tagged_rows }
 
 fn brief(towns: Str) -> Text {
   outcomes("town\n{towns.replace(", ", "\n")}\n").map(text => text.cut(':').0).join(" ")
@@ -59,4 +59,18 @@ test "it keeps only what a later row can ask for" {
 
   expect trail.marks.size == reach
   expect trail.around(100).before.map(anchor => anchor.sort_key) == ["96", "97", "98", "99"]
+}
+
+test "an abbreviation that's in order as it's written stays tied, but a misspelling doesn't" {
+  input = "municipio\nJALISCO\nGuadalajara\nTomatlán\nTona.\nTonalá\nTonaya\nTonela\nTuxpan\n"
+  expect tagged_rows(input, prefix_list) == [
+    "JALISCO,,heading: Jalisco,",
+    "Guadalajara,14039,exact: Guadalajara (Jalisco); state heading,",
+    "Tomatlán,14100,exact: Tomatlan (Jalisco); state heading,",
+    "Tona.,,tie: 2 places fit equally well,14101 Tonala (Jalisco) | 14102 Tonaya (Jalisco)",
+    "Tonalá,14101,exact: Tonala (Jalisco); state heading,",
+    "Tonaya,14102,exact: Tonaya (Jalisco); state heading,",
+    "Tonela,14103,misspelled: Tonila (Jalisco); state heading; alphabetical order,",
+    "Tuxpan,14108,exact: Tuxpan (Jalisco); state heading,",
+  ]
 }
