@@ -1,3 +1,4 @@
+import ./places { Place }
 import ./samples { outcomes, prefix_list, tagged, tagged_rows }
 
 fn brief(towns: Str) -> Text {
@@ -73,4 +74,37 @@ test "an abbreviation that's in order as it's written stays tied, but a misspell
     "Tonela,14103,misspelled: Tonila (Jalisco); state heading; alphabetical order,",
     "Tuxpan,14108,exact: Tuxpan (Jalisco); state heading,",
   ]
+}
+
+// The places of one state, and the ways in which a table may write each.
+table Known   | spellings: Str {
+  acatic      | "Acatic/Aca."
+  acatlan     | "Acatlan/Aca./Acatl."
+  ameca       | "Ameca/Ame."
+  san_marcos  | "San Marcos/San Mar./S. Mar./Sn. Mar./S. Marcos/Sn. Marcos"
+  san_martin  | "San Martin/San Mar./S. Mar./Sn. Mar./S. Martin/Sn. Martin"
+  santa_clara | "Santa Clara/Sta. Clara/Sta. Cla."
+  santa_cruz  | "Santa Cruz/Sta. Cruz"
+  santa_maria | "Santa Maria/S. Mar./Sta. Mar."
+  santa_marta | "Santa Marta/S. Mar./Sta. Mar./Sta. Marta"
+  tomatlan    | "Tomatlan/Tom."
+  tonala      | "Tonala/Tona./Ton."
+  tonaya      | "Tonaya/Tona./Ton."
+  tonila      | "Tonila/Ton."
+  zapopan     | "Zapopan/Zapo."
+}
+
+fn Known.written(self, choice: u8) -> Text {
+  all = @spellings.split('/').list()
+  copy all[choice % all.size]
+}
+
+test "no abbreviation gets a wrong code in a table that's sorted as it's written" (
+  drawn: [(Known, u8); 8],
+) {
+  listed = Known.all.map(one => Place { code: "{Int(one)}", name: one.written(0), state: :jalisco })
+  rows = drawn.map(((one, choice)) => (one.written(choice), "{Int(one)}")).sorted()
+  for at, outcome in outcomes("town\n{rows.map(row => row.0).join("\n")}\n", listed) {
+    expect outcome == rows[at].1 or outcome.starts_with("tie")
+  }
 }
