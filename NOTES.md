@@ -85,6 +85,7 @@
 
 **Neighbors and shortlists**
 - Neighbors are the four nearest towns on each side that were coded without neighbors' help, and not across a heading. They show an order with two steps up the alphabet and none down.
+- An abbreviation is in order as it's written if it sorts between the nearest neighbors as they're written, apart from case, accents, punctuation, marks and a state after the town. Then it's tied with any of its places that could stand there: all of them in a table by name, and those of the neighbors' states in one by state.
 - Neighbors' states don't count in a table that keeps returning to states that it has left.
 - If the neighbors choose a place that may be too young, or that the row's own date stops, the row gets no code, and that place comes first among the tied ones on its shortlist.
 - A shortlist has the tied places, or else up to three lookalikes and the best matches in other states. It names ten at most, and never a place that's plainly too young for the date that the row counts as being from.

@@ -198,7 +198,8 @@ from.
 2. Those that fit the postal code best are kept, and of those, the closest spellings.
 3. Any that were founded after the row's date are dropped. `--as-of` may give that date.
 4. If several are left, the rows nearby may choose one: by the table's alphabetical order, or because
-   those on both sides are in one state. Otherwise the code is empty.
+   those on both sides are in one state. Otherwise the code is empty. An abbreviation that's in order
+   just as it's written, as `Tona.` is above `Tonalá`, may get its state that way, but not its name.
 5. If the row now asks a question that has an answer, that replaces its tag.
 
 NOTES.md has the finer rules.

@@ -4,25 +4,34 @@
 // from neighbors is never evidence for another, so one bad guess can't spread.
 import ./contest { Clue }
 import ./search { Candidate }
+import ./spelling { SortKeys }
 import ./states { State }
 
 // How many anchors are looked at on each side.
 pub const reach = 4
 
-pub data Anchor { state: State, sort_key: Text }
+// One town's run of rows, whose first and last may be written differently.
+pub data Anchor { state: State, sort_key: Text, first_written: Text, last_written: Text }
 
-// `written_key` is the town as the row has it. A table that shortens its names is probably sorted
-// by the short ones.
-pub fn Anchor.new(chosen: Candidate, written_key: Str) -> Anchor {
-  sort_key = if chosen.likeness.is_shortened { copy written_key } else { chosen.listed_key }
-  Anchor { state: chosen.place.state, sort_key }
+pub fn Anchor.new(chosen: Candidate, keys: SortKeys) -> Anchor {
+  Anchor {
+    state: chosen.place.state,
+    sort_key: sort_key_of(chosen, keys),
+    first_written: keys.as_written,
+    last_written: keys.as_written,
+  }
+}
+
+// A table that shortens its names is probably sorted by the short ones.
+fn sort_key_of(chosen: Candidate, keys: SortKeys) -> Text {
+  if chosen.likeness.is_shortened { keys.spelled_out } else { chosen.listed_key }
 }
 
 // The anchors before and after a row, in the table's order.
 pub data Surroundings { before: List<Anchor>, after: List<Anchor>, is_grouped_by_state: Bool }
 
 // Returns the position of the one finalist that the surroundings point to, if there's just one.
-pub fn Surroundings.choose(self, finalists: [Candidate], written_key: Str) -> (Size, Clue)? {
+pub fn Surroundings.choose(self, finalists: [Candidate], keys: SortKeys) -> (Size, Clue)? {
   // With no neighbors, a tie stands.
   claim if @before.is_empty() and @after.is_empty() { result is none }
 
@@ -35,11 +44,12 @@ pub fn Surroundings.choose(self, finalists: [Candidate], written_key: Str) -> (S
   if @order() is some(order) {
     fitting = only_one(finalists, finalist => {
       state = finalist.place.state
-      @fits(order, Anchor { state, sort_key: finalist.listed_key })
-        or @fits(order, Anchor(finalist, written_key))
+      @fits(order, state, finalist.listed_key) or @fits(order, state, sort_key_of(finalist, keys))
     })
 
-    if fitting is some(at) { return (at, :alphabetical_order) }
+    if fitting is some(at) and not @could_be_rival(order, finalists, at, keys) {
+      return (at, :alphabetical_order)
+    }
   }
 
   state = try @shared_state()
@@ -83,14 +93,38 @@ fn Surroundings.order(self) -> Order? {
   if is_by_state and @is_grouped_by_state { :by_state } else { none }
 }
 
-// Returns whether the table would still be in order with this in the row's place.
-fn Surroundings.fits(self, order: Order, row: Anchor) -> Bool {
+// A spreadsheet sorts "Tona." above "Tonalá", whichever town it means. So an abbreviation that's in
+// order as it's written could be any of its names, in a state that the order allows.
+fn Surroundings.could_be_rival(
+  self,
+  order: Order,
+  finalists: [Candidate],
+  chosen: Size,
+  keys: SortKeys,
+) -> Bool {
+  if not finalists.any(one => one.likeness.is_abbreviated and one.likeness.typos is none) {
+    return false
+  }
+
+  as_written = Surroundings {
+    ..self,
+    before: @before.map(anchor => Anchor { ..anchor, sort_key: anchor.last_written }),
+    after: @after.map(anchor => Anchor { ..anchor, sort_key: anchor.first_written }),
+  }
+
+  any at, rival in finalists {
+    at != chosen and as_written.fits(order, rival.place.state, keys.as_written)
+  }
+}
+
+// Returns whether the table would still be in order with this state and key in the row's place.
+fn Surroundings.fits(self, order: Order, state: State, key: Str) -> Bool {
   (previous, next) = (@before.last(), @after.first())
-  follows = if previous is some(anchor) { anchor.sort_key <= row.sort_key } else { true }
-  precedes = if next is some(anchor) { row.sort_key <= anchor.sort_key } else { true }
+  follows = if previous is some(anchor) { anchor.sort_key <= key } else { true }
+  precedes = if next is some(anchor) { key <= anchor.sort_key } else { true }
   if order is :by_name { return follows and precedes }
 
-  (with_previous, with_next) = (previous?.state == row.state, next?.state == row.state)
+  (with_previous, with_next) = (previous?.state == state, next?.state == state)
   (with_previous or with_next) and (follows or not with_previous) and (precedes or not with_next)
 }
 

@@ -7,14 +7,20 @@ import ./words
 fn anchors(text: Str) -> List<Anchor> {
   text.split(',').filter(item => not item.is_blank()).map(item => {
     (state, name) = item.trim().cut(' ')
-    Anchor { state: states.read(state) else panic("it's a state"), sort_key: name else "" }
+    key = name else ""
+    Anchor {
+      state: states.read(state) else panic("it's a state"),
+      sort_key: key,
+      first_written: key,
+      last_written: key,
+    }
   })
 }
 
 fn choice(before: Str, town: Str, after: Str, is_grouped_by_state: Bool = true) -> Text {
   finalists = Contest(Index(sample_places()).candidates(words.split(town)), Facts {}).finalists
   around = Surroundings { before: anchors(before), after: anchors(after), is_grouped_by_state }
-  (at, clue) = around.choose(finalists, words.key(town)) else return "tie"
+  (at, clue) = around.choose(finalists, SortKeys(words.split(town))) else return "tie"
   "{finalists[at].place.code} by {clue.label}"
 }
 
@@ -58,4 +64,20 @@ test "a national list by name says nothing about a namesake's state" {
   expect choice("chih delicias, chih guachochi", "Juarez", "nl monterrey, nay tepic") == "tie"
   expect choice("chih delicias, chih guachochi", "Juarez", "chih madera, chih ojinaga", false)
     == "tie"
+}
+
+test "an abbreviation's position only favors a name if it's out of order as it's written" {
+  expect choice("jal guadalajara, jal tomatlan", "Tona.", "jal tonala") == "tie"
+  expect choice("jal tomatlan, jal tonaya", "Ton.", "jal tuxpan") == "tie"
+  expect choice("jal tomatlan, jal tonala z", "Tona.", "jal tuxpan")
+    == "14102 by alphabetical order"
+}
+
+test "its neighbors may still show its state" {
+  expect choice("chis palenque, chis tapachula", "Tona.", "chis tuxtla chico")
+    == "07097 by alphabetical order"
+
+  // In a list by name, Chiapas has just one of the names that would sort there.
+  expect choice("nay acaponeta, chis palenque, chis tapachula", "Ton.", "chis tonala")
+    == "07097 by neighboring rows"
 }

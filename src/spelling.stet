@@ -74,6 +74,13 @@ pub type Name {
   sure_letters: LetterSet,  // Those that are there however it's compared.
 }
 
+// What a table may have sorted a row's town by: "sta ana" as it's written, or "santa ana".
+pub data SortKeys { as_written: Text, spelled_out: Text }
+
+pub fn SortKeys.new(written: [Word]) -> SortKeys {
+  SortKeys { as_written: words.join(written, " "), spelled_out: Name(written).key }
+}
+
 // A bit for each letter.
 type LetterSet = u32
 

@@ -12,6 +12,7 @@ import ./questions { Question, Tally }
 import ./records { Record }
 import ./rules
 import ./search { Index }
+import ./spelling { SortKeys }
 import ./tag { Tag }
 import ./trail { Trail }
 import ./words
@@ -178,7 +179,7 @@ fn Tagger.enqueue(edit self, take record: Record) {
   if row.verdict is some(:heading(_) | :possible_heading(_)) { @trail.add_heading() }
   if row.is_tied() { @trail.add_tie() }
   if row.verdict is some(:contested(decided, _, found)) and decided.winner() is some(chosen) {
-    @trail.add_anchor(Anchor(chosen, found.key))
+    @trail.add_anchor(Anchor(chosen, found.keys))
   }
 
   prove identical(@judge.columns, old @judge.columns) and identical(@judge.index, old @judge.index)
@@ -330,14 +331,14 @@ fn Tagger.conclude(self, verdict: Verdict, position: Int) -> Tag {
   claim if verdict is :contested(decided, _, found)
       and decided.finalists.size > 1
       and not result.code.is_empty() {
-    @trail.around(position).choose(decided.finalists, found.key) is some((at, _))
+    @trail.around(position).choose(decided.finalists, found.keys) is some((at, _))
       and result.code == decided.finalists[at].place.code
   }
 
   match verdict {
     :heading(remark) | :possible_heading(remark) | :skipped(remark) => remark
     :contested(decided, basis, found) =>
-      Tag(@ask_neighbors(decided, found.key, position), basis, found)
+      Tag(@ask_neighbors(decided, found.keys, position), basis, found)
   }
 }
 
@@ -405,7 +406,7 @@ spec fn follows_answer(
   }
 }
 
-fn Tagger.ask_neighbors(self, take decided: Contest, written_key: Str, position: Int) -> Contest {
+fn Tagger.ask_neighbors(self, take decided: Contest, keys: SortKeys, position: Int) -> Contest {
   // Neighbors only choose among the finalists, and leave the row's state and date in force.
   claim result.facts == old decided.facts
   claim every finalist in result.finalists { (old decided.finalists).has(finalist) }
@@ -413,14 +414,14 @@ fn Tagger.ask_neighbors(self, take decided: Contest, written_key: Str, position:
   // A tie stands unless they point to one place, and the others aren't forgotten.
   claim result == old decided
     or ((old decided.finalists).size > 1
-      and @trail.around(position).choose(old decided.finalists, written_key) is some((at, _))
+      and @trail.around(position).choose(old decided.finalists, keys) is some((at, _))
       and result.finalists == [(old decided.finalists)[at]])
   claim every one in old decided.finalists {
     result.finalists.has(one) or result.passed_over.has(one)
   }
 
   if decided.finalists.size < 2 { return decided }
-  if @trail.around(position).choose(decided.finalists, written_key) is some((at, clue)) {
+  if @trail.around(position).choose(decided.finalists, keys) is some((at, clue)) {
     decided.break_tie(at, clue)
   }
 

@@ -2,14 +2,14 @@
 import ./marks
 import ./places { Place }
 import ./search { Candidate, Index }
-import ./spelling { Name }
+import ./spelling { SortKeys }
 import ./states { State }
 import ./worded
 import ./words { Word }
 
 // What the list has for the cell, in any state and at any date.
 pub data Town {
-  key: Text,  // The name, without its state, as plain words.
+  keys: SortKeys,  // Those of the name, without its state.
   stated_state: State?,
   has_unreadable_state: Bool = false,  // It ends in half a state, as "Tuxtla, Chi." does.
   may_be_surname: Bool = false,  // The state may be the end of a village's name.
@@ -142,7 +142,7 @@ fn read_name(text: Str, written: [Word], index: Index) -> Town {
 
 fn look_up(name: [Word], stated_state: State?, index: Index) -> Town {
   candidates = index.candidates(name)
-  Town { key: Name(name).key, stated_state, candidates, lookalikes: index.lookalikes(name) }
+  Town { keys: SortKeys(name), stated_state, candidates, lookalikes: index.lookalikes(name) }
 }
 
 // Returns the name and the state in "Juárez, Chih.", "Juárez (Chihuahua)" or "Juárez, Chih.,

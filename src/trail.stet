@@ -29,7 +29,14 @@ pub fn Trail.add_tie(edit self) { @has_tie_at_end = true }
 pub fn Trail.add_anchor(edit self, take anchor: Anchor) {
   // A table may have many rows for each town. They're one piece of evidence, unless a tie is
   // between them.
-  if not @has_tie_at_end and @marks.last() is some(:anchor(last)) and last == anchor { return }
+  if not @has_tie_at_end
+      and edit @marks.last() is some(:anchor(last))
+      and last.state == anchor.state
+      and last.sort_key == anchor.sort_key {
+    last.last_written = anchor.last_written
+    return
+  }
+
   @has_tie_at_end = false
 
   @anchor_count += 1

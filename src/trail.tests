@@ -54,7 +54,14 @@ test "if the neighbors' choice may be too young, its rivals stay on the shortlis
 test "it keeps only what a later row can ask for" {
   var trail = Trail()
   for count in 0..100 {
-    trail.add_anchor(Anchor { state: :sonora, sort_key: "{count}" })
+    key = "{count}"
+    trail.add_anchor(Anchor {
+      state: :sonora,
+      sort_key: key,
+      first_written: key,
+      last_written: key,
+    })
+
     trail.advance_to(trail.position())
   }
 
@@ -107,4 +114,13 @@ test "no abbreviation gets a wrong code in a table that's sorted as it's written
   for at, outcome in outcomes("town\n{rows.map(row => row.0).join("\n")}\n", listed) {
     expect outcome == rows[at].1 or outcome.starts_with("tie")
   }
+}
+
+test "of a town's many rows, the nearest shows whether an abbreviation is in order as it's written" {
+  listed = Known.all.map(one => Place { code: "{Int(one)}", name: one.written(0), state: :jalisco })
+  (run, outcome) = each(
+    ("Santa Cruz\nS. Cruz", "tie: 4 places fit equally well"),
+    ("S. Cruz\nSanta Cruz", "{Int(Known.santa_maria)}"),
+  )
+  expect outcomes("town\nAmeca\n{run}\nS. Mar.\nSanta Maria\n", listed)[3] == outcome
 }
