@@ -1,4 +1,4 @@
-import ./samples { sample_places }
+import ./samples { outcomes, sample_places }
 
 fn refusal(rows: Str) -> Text {
   _ = load("code,name,state,founded\n{rows}") catch e { return e.message }
@@ -30,4 +30,11 @@ test "a mistake refuses the list, and says where" {
   expect load("code,name,state,fundado\n") fails BadList {
     message: "there's no column \"founded\"",
   }
+}
+
+test "a row in Latin-1 doesn't garble the rows in UTF-8" {
+  in_utf8 = "code,name,state,founded\n08025,Gómez Farías,Chihuahua,\n11020,León,Guanajuato,\n"
+  file = concat([in_utf8, "14079,G", [0xf3], "mez Far", [0xed], "as,Jalisco,\n"])
+  expect outcomes("municipio\nGómez Farías\nLeón\n", load(file))
+    == ["tie: 2 places fit equally well", "11020"]
 }
