@@ -38,3 +38,40 @@ test "a row in Latin-1 doesn't garble the rows in UTF-8" {
   expect outcomes("municipio\nGómez Farías\nLeón\n", load(file))
     == ["tie: 2 places fit equally well", "11020"]
 }
+
+// In Latin-1, the accent and the sign after it in each of the last three would pass for UTF-8.
+table Name | text: Str {
+  plain    | "Naco"
+  accents  | "Gómez Farías"
+  adjacent | "Güémez"
+  capitals | "ÁLVARO OBREGÓN"
+  lines    | "Peñón\nBlanco"
+  spaced   | "MULEGÉ\u{a0}"
+  padded   | "Tonalá\u{a0}\u{a0}"
+  quoted   | "El «CUENCAMÉ»"
+}
+
+data Row { name: Name, alias: Name, is_latin1: Bool }
+
+fn latin1(text: Str) -> List<u8> { text.char_list().map(char => u8(Int(char))) }
+
+test "a list is the same whichever of its rows are in Latin-1" (
+  rows: [Row; 4],
+  is_header_latin1: Bool,
+) {
+  ending = each("\n", "\r\n")
+  header = "\"población\",code,name,state,founded,aliases{ending}"
+  var file = concat([
+    each("", "\u{feff}"),
+    if is_header_latin1 { latin1(header) } else { copy header.bytes },
+  ])
+  var expected = List<Place>()
+  for code, row in rows {
+    (name, alias) = (row.name.text, row.alias.text)
+    line = ",{code},\"{name}\",Nuevo León,,\"{alias}\"{ending}"
+    file.extend(if row.is_latin1 { latin1(line) } else { copy line.bytes })
+    expected.push(Place { code: "{code}", name, state: :nuevo_leon, aliases: [alias] })
+  }
+
+  expect load(file) == expected
+}
