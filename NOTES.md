@@ -31,6 +31,7 @@
     answer.
 11. `--as-of` changes none of a row's own fields, and adds no column.
 12. Answers aside, a note's mark never changes a town's code.
+13. A list gives the same tags whichever of its rows are in Latin-1.
 
 ## Other rules
 **Fields**
@@ -43,6 +44,7 @@
 - A letter in brackets is no mark after a field that's a state's name, or if it ends one, as in "La Paz, B.C. (S)". After "M. Hidalgo" or "Tonalá, Jalisco", it is.
 - A header with a plural for one role and a singular for another takes the singular's, unless it has the only towns, as "Municipios del estado" may.
 - If two columns could have the same role, or the table already has a `place_code`, it's refused.
+- In the list, each run of bytes that aren't ASCII is read as UTF-8 if it can be, unless in Latin-1 it's only Spanish letters and signs. So encodings may be mixed within a row too.
 - A list with a repeated code, or with a state, date or postal code that can't be read, is refused. So is one with a bound for a date, such as "<1900".
 
 **States**

@@ -188,10 +188,10 @@ some. Look for them among the rows that got no code.
     15058,Nezahualcóyotl,Estado de México,1963-04-23,Neza|Ciudad Neza,
     07101,Tuxtla Gutiérrez,Chiapas,,,29000-29099
 
-It's CSV, with a row for each municipality. `founded` is a year, a month or a day, and if it's empty, the
-place is older than any row. `aliases` and `postal_codes` are optional, with a bar between items. Add
-a municipality's towns as its aliases. example/places.csv is only a sample, not a source to publish
-from.
+It's CSV, with a row for each municipality, and each row may be in UTF-8 or Latin-1. `founded` is a
+year, a month or a day, and if it's empty, the place is older than any row. `aliases` and `postal_codes`
+are optional, with a bar between items. Add a municipality's towns as its aliases. example/places.csv is
+only a sample, not a source to publish from.
 
 ## How a row is decided
 1. Only places in the row's stated state count, or else those in the heading's.

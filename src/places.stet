@@ -31,7 +31,7 @@ const required_columns = ["code", "name", "state", "founded"]
 // A mistake in the list would spoil every table that's tagged with it, so it refuses the whole
 // list.
 pub fn load(bytes: [u8]) -> List<Place> {
-  text = words.decode(bytes)
+  text = words.decode_mixed(bytes)
   read_rows(text) catch csv.ParseError(problem) { fail BadList { message: "{problem}" } }
 }
 

@@ -11,6 +11,24 @@ pub fn decode(bytes: [u8]) -> Text {
   undo_double_encoding(text) else copy text
 }
 
+// Like `decode`, but for a whole file, whose parts may have been saved in different encodings.
+pub fn decode_mixed(bytes: [u8]) -> Text {
+  if bytes.utf8() is some(text) and undo_double_encoding(text) is some(undone) { return undone }
+  bytes
+    .chunks_by(byte => byte < 0x80)
+    .map(run => {
+      // In Latin-1, the end of "MULEGÉ»" happens to be valid UTF-8, for a letter that no name has.
+      as_latin1 = Text.from_latin1(run)
+      if as_latin1.chars.all(is_spanish) { as_latin1 } else { decode(run) }
+    })
+    .join("")
+}
+
+// The control characters here are Windows-1252's dots, quotes and dashes.
+fn is_spanish(char: Char) -> Bool {
+  "ÁÉÍÑÓÚÜáéíñóúü¡¿«»´°ºª\u{a0}".chars.has(char) or char is '\u{85}' | '\u{91}'..='\u{97}'
+}
+
 // Turns "JuÃ¡rez" back into "Juárez".
 fn undo_double_encoding(text: Str) -> Text? {
   if not text.contains("Ã") { return none }

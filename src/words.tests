@@ -11,6 +11,13 @@ test "reads the encodings that tables come in" {
   expect decode("SÃO") == "SÃO"
 }
 
+test "a file may mix them, even in one line" {
+  expect decode_mixed(concat(["León|Le", [0xf3], "n|LeÃ³n|SÃO|Wɨxarika|Тепик"]))
+    == "León|León|León|SÃO|Wɨxarika|Тепик"
+  expect decode_mixed(concat(["JOS", [0xc9, 0x94]])) == "JOSÉ\u{94}"
+  expect decode_mixed("LeÃ³n,TepicÂ\u{a0}") == "León,Tepic\u{a0}"
+}
+
 // The textbook table of distances between all prefixes.
 fn slow_distance(from: [u8], to: [u8]) -> Int {
   var table = List.filled_by(from.size + 1, i => List.filled_by(to.size + 1, j => Int(i + j)))
