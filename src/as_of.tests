@@ -119,6 +119,26 @@ test "a row never gets a place that was founded after its own date" {
   )
 }
 
+test "an own date that can't be read stops a place founded after its latest year" {
+  check(
+    "2024",
+    "municipio,fecha",
+    [
+      ("San Quintín,<2019", too_early),
+      ("San Quintín,<2020", too_early),
+      ("San Quintín,01/15/2015", too_early),
+      ("San Quintín,2015-2016", too_early),
+      ("San Quintín,2015-2021", exact),
+      ("San Quintín,>2015", exact),
+      ("San Quintín,45306", exact),
+      ("Ensenada,<2019", "02001,exact: Ensenada (Baja California),"),
+      ("Camalú,01/15/2015", ruled_out),
+      ("Camalú,01/15/2024", "02006,answered: San Quintin (Baja California),"),
+    ],
+    camalu,
+  )
+}
+
 test "an earlier date of its own decides nothing else" {
   check("2024", "municipio,fecha", [
     ("Emiliano Zapata,2005", tie),
