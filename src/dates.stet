@@ -55,7 +55,7 @@ pub fn read(text: Str) -> Period? {
   }
 
   match parts {
-    [:number(year, 4)] => Period { first: try Date.of(year, 1, 1), last: try Date.of(year, 12, 31) }
+    [:number(year, 4)] => whole_year(year)
     [:number(packed, 8)] => one_day(packed / 10_000, packed / 100 % 100, packed % 100)
     [:number(year, 4), month] | [month, :number(year, 4)] => whole_month(year, month_number(month))
     [:number(year, 4), month, :number(day, _)] => one_day(year, month_number(month), day)
@@ -77,6 +77,34 @@ pub fn read_with_century(text: Str) -> Period? {
   if period.first.year == period.last.year { period } else { none }
 }
 
+// Returns the latest year that's named in a date that can't be read, such as "2015-2016". A lower
+// bound has none, and "<2020" ends in 2019.
+pub fn latest_year(text: Str) -> Period? {
+  if text.chars.any(char => char is '>' | '≥') { return none }
+
+  // The end of a spreadsheet's 45306.1875 is a time of day.
+  if text.replace(",", ".").to_float() is some(number) and number >= 10_000.0 { return none }
+
+  var years = List<Int>(), end = 0
+  for run in text.bytes.chunks_by(byte => byte.is_digit()) {
+    start = end
+    end += run.size
+    if run.size == 4 and run.to_int() is some(year) and 1800 <= year <= 2099 {
+      years.push(if is_left_out(text[..start], text[end..]) { year - 1 } else { year })
+    }
+  }
+
+  whole_year(try years.max())
+}
+
+// Takes what's on each side of a year. "<2020" leaves all of it out, but "<2020-06" doesn't.
+fn is_left_out(before: Str, after: Str) -> Bool {
+  sign = before.trim_end()
+  sign.ends_with("<")
+    and not sign.ends_with("=<")
+    and not (words.split(after).first() is some(next) and read_part(next.text) is not none)
+}
+
 fn month_number(part: Part) -> Int {
   match part {
     :number(value, _) | :month(value) => value
@@ -86,6 +114,10 @@ fn month_number(part: Part) -> Int {
 fn one_day(year: Int, month: Int, day: Int) -> Period? {
   date = try Date.of(year, month, day)
   Period { first: date, last: date }
+}
+
+fn whole_year(year: Int) -> Period? {
+  Period { first: try Date.of(year, 1, 1), last: try Date.of(year, 12, 31) }
 }
 
 fn whole_month(year: Int, month: Int) -> Period? {

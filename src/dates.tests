@@ -52,7 +52,10 @@ test "a label reads back as the same period" {
   expect read(text)?.label() == text
 }
 
-test "any text is read without a panic" (text: Text) { _ = read(text) }
+test "any text is read without a panic" (text: Text) {
+  _ = read(text)
+  _ = latest_year(text)
+}
 
 type Year = Int where 1800 <= it <= 2099
 type DayOfYear = Int where 0 <= it <= 364
@@ -94,4 +97,40 @@ test "no date is read as itself if a sign makes it a bound" (year: Year) {
   date = each("{year}", "{year}-03", "5/3/{year}", "marzo de {year}", "{year}-03-05 10:00")
   sign = each("<", "<=", "≤", ">", ">=", "≥")
   for text in ["{sign}{date}", "{sign} {date}", "{date}{sign}"] { expect read(text) is none }
+}
+
+test "the latest year is found wherever it stands" (year: Year, other: Year) {
+  for text in [
+    "01/15/{year}",
+    "15ene{year}",
+    "{year}-13-45T10:00",
+    "ca. {year}?",
+    "{year}.5",
+    "<={year}",
+    "=<{year}",
+    "≤ {year}",
+    "<{year}-06",
+    "<15/06/{year}",
+    "<junio de {year}",
+    "{year} (1799, 2100)",
+  ] {
+    expect latest_year(text) == read("{year}")
+  }
+
+  for text in ["<{year}", "< {year}", "<{year} aprox.", "1700 a <{year}"] {
+    expect latest_year(text) == read("{year - 1}")
+  }
+
+  expect latest_year("{year}–{other}") == read("{max(year, other)}")
+  for text in [
+    ">{year}",
+    "≥{year}",
+    ">={year}, <{other}",
+    "4{year}",
+    "{year}13",
+    "45306.{year}",
+    "1/15/15",
+  ] {
+    expect latest_year(text) is none
+  }
 }

@@ -30,15 +30,20 @@ pub table Founding | text: Str    | first: Int | last: Int {
   recent           | "2010-02"    | 2010_02_01 | 2010_02_28
 }
 
-pub table When | text: Str       | first: Int | last: Int {
-  day_before   | "14/06/2000"    | 2000_06_14 | 2000_06_14
-  undated      | ""              | 9999_12_31 | 9999_12_31
-  that_day     | "2000-06-15"    | 2000_06_15 | 2000_06_15
-  that_year    | "2000.0"        | 2000_01_01 | 2000_12_31
-  later        | "enero de 2001" | 2001_01_01 | 2001_01_31
-  short_year   | "1/1/05"        | 1905_01_01 | 2005_01_01
-  far_ahead    | "9999"          | 9999_01_01 | 9999_12_31
-  garbled      | "31/31/31"      | 0          | 9999_12_31
+// A date that can't be read may be any day, but it may have a latest year.
+pub table When | text: Str       | first: Int | last: Int  | latest_year: Int? {
+  day_before   | "14/06/2000"    | 2000_06_14 | 2000_06_14 | none
+  undated      | ""              | 9999_12_31 | 9999_12_31 | none
+  that_day     | "2000-06-15"    | 2000_06_15 | 2000_06_15 | none
+  that_year    | "2000.0"        | 2000_01_01 | 2000_12_31 | none
+  later        | "enero de 2001" | 2001_01_01 | 2001_01_31 | none
+  short_year   | "1/1/05"        | 1905_01_01 | 2005_01_01 | none
+  far_ahead    | "9999"          | 9999_01_01 | 9999_12_31 | none
+  garbled      | "31/31/31"      | 0          | 9999_12_31 | none
+  month_first  | "06/14/2000"    | 0          | 9999_12_31 | 2000
+  span         | "1999-2009"     | 0          | 9999_12_31 | 2009
+  upper_bound  | "<2000"         | 0          | 9999_12_31 | 1999
+  lower_bound  | ">1999"         | 0          | 9999_12_31 | none
 }
 
 // What --as-of may say.

@@ -61,7 +61,8 @@ data Dated { first: Int, last: Int, own_last: Int }
 fn date_of(row: Row, drawn: Drawn) -> Dated {
   own = row.date()
   if drawn.as_of is some(given) and not (given.first <= own.first <= own.last <= given.last) {
-    Dated { first: given.first, last: given.last, own_last: own.last }
+    own_last = if own.latest_year is some(year) { year * 10_000 + 12_31 } else { own.last }
+    Dated { first: given.first, last: given.last, own_last }
   } else {
     Dated { first: own.first, last: own.last, own_last: own.last }
   }

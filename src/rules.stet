@@ -33,6 +33,13 @@ spec fn own_days(row: [Text], layout: Columns) -> Period? {
   dates.read(try layout.field(row, :date))
 }
 
+// The days after which the row can't be: its own date's, or with a date for the table, the latest
+// year in one that can't be read.
+spec fn own_limit(row: [Text], layout: Columns, as_of: Period?) -> Period? {
+  text = try layout.field(row, :date)
+  if as_of is none { dates.read(text) } else { dates.read(text) else dates.latest_year(text) }
+}
+
 // The days that the row counts as being from: the table's, unless its own are all among those.
 spec fn days_of(row: [Text], layout: Columns, as_of: Period?) -> Period? {
   given = as_of else return own_days(row, layout)
@@ -50,7 +57,7 @@ pub spec fn surely_existed(place: Place, row: [Text], layout: Columns, as_of: Pe
       and (as_of is not none or layout.field(row, :date) is not none) {
     days_of(row, layout, as_of) is some(period)
       and founding.last <= period.first
-      and not is_founded_after(place, own_days(row, layout))
+      and not is_founded_after(place, own_limit(row, layout, as_of))
   }
 }
 
@@ -69,7 +76,7 @@ pub spec fn is_plainly_too_young(
 spec fn is_after_neither_date(place: Place, row: [Text], layout: Columns, as_of: Period?) -> Bool {
   founding = place.founded else return true
   (if as_of is some(given) { founding.last <= given.last })
-    and (if own_days(row, layout) is some(own) { founding.first <= own.last })
+    and (if own_limit(row, layout, as_of) is some(own) { founding.first <= own.last })
 }
 
 // The row has more fields than the header, and its state or its date may be in the wrong column.
