@@ -1,9 +1,6 @@
 # Notes
 
 ## Open questions
-- With `--as-of 2024`, should a San Quintín whose own date is 2015 get its code? The ticket has that row
-  count as being from 2024, but rule 3 forbids a municipality that was founded after the row's date, in
-  2020. The rule is kept, so the row gets `too early`. `--date ""` sets the rows' own dates aside.
 - Should a letter in brackets be a mark after a town that has a state's name? The ticket has a state's
   name before brackets read as it was, so in Chihuahua `Hidalgo (p)` is still Hidalgo del Parral, where
   `Hidalgo` and `Hidalgo p/` get no code.
@@ -32,6 +29,8 @@
 11. `--as-of` changes none of a row's own fields, and adds no column.
 12. Answers aside, a note's mark never changes a town's code.
 13. A list gives the same tags whichever of its rows are in Latin-1.
+14. With `--as-of`, no row gets a municipality founded after the latest year in its own date, unless
+    that's a lower bound, whatever I answer.
 
 ## Other rules
 **Fields**
@@ -83,6 +82,7 @@
 - A two-digit year may be 19xx or 20xx, and a date that can't be read, or is only a bound such as "<2021", may be any day. Without `--as-of`, a row with no date has no limit.
 - With `--as-of`, a row counts as being from that date, unless its own falls wholly inside it. A date with a two-digit year never does, apart from "29/2/00", which can only be in 2000. The list and the option take that one too.
 - An own date that `--as-of` sets aside still stops a code, if the place was founded after every day that it may stand for. The row gets `too early`, or `answer ruled out by date`. That date breaks no tie, and takes no tied place off a shortlist.
+- In a date that can't be read, a year is any four digits from 1800 to 2099 with no other digit next to them, except in the fraction of a spreadsheet's day, such as 45306.1875. Only a "<" right before a year alone takes one off, so "≤2020", "<=2020" and "<2020-06" count as 2020. Only ">" and "≥" make a lower bound, so "desde 2015" counts as 2015.
 - Without a state, a postal code rules out other states' places. With one, a postal code from elsewhere is noted and ignored. One that can't be read is ignored.
 
 **Neighbors and shortlists**

@@ -43,10 +43,13 @@ such as a two-digit year, ends the run before any output. It goes with every oth
 Every row counts as being from that date, for its code, ties, shortlist and answer. If its own date
 falls wholly inside, as 2020-05-01 does in 2020, that more exact one is used.
 
-**A row still never gets a municipality that was plainly founded after its own date, if that can be
-read.** With `--as-of 2024`, a San Quintín that's dated 2015 gets `too early`, but one that's dated
-`01/15/2015` gets its code. If the table's own dates are wrong or misread, as `24-01-15` is for a day in
-2015 or 1915, add `--date ""` to set them aside.
+A row still never gets a municipality that was plainly founded after its own date. If that can't be
+read, the latest year in it counts, which is a number from 1800 to 2099. So with `--as-of 2024`, a San
+Quintín that's dated `2015`, `01/15/2015`, `2015-2016` or `<2020` gets `too early`.
+
+**A date with `>` or `≥` stops nothing, nor does one that can't be read and has no such year,** such as
+`42019` or `ene-15`. If the table's own dates are wrong or misread, as `24-01-15` is for a day in 2015 or
+1915, add `--date ""` to set them aside.
 
 ## Answering each doubt once
 A row asks a question if its reason begins with `tie`, `no match` or `misspelled`. Rows ask the same one
@@ -218,8 +221,9 @@ Some words have one meaning here:
 - A row's *date* is the one that it counts as being from. That's the date of `--as-of` if it's given,
   unless the row's own falls wholly inside it. With neither date, no place is too young.
 - A place is *too young* if it was founded after every day that the row's date may stand for.
-- A row's own date *stops* a place that was founded after every day of it, even under `--as-of`. One
-  that can't be read, such as `01/15/2015` or `<2019`, stops nothing under `--as-of`.
+- A row's own date *stops* a place that was founded after every day of it, even under `--as-of`. With
+  that option, one that can't be read stops a place that was founded after the latest year in it, if it
+  has one and is no lower bound. Finding that year is only tested.
 - A place is *surely old enough* if it existed on every day of the row's date, and isn't stopped.
 
 **Rows**

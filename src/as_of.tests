@@ -106,7 +106,7 @@ test "an answer counts from the day of its founding" {
 }
 
 test "a row never gets a place that was founded after its own date" {
-  own = each("2015", "2020-02-26", "15-ene-19")
+  own = each("2015", "2020-02-26", "15-ene-19", "12/31/2019", "≤2019")
   check(
     each("2024", "2020-02-27", "9999"),
     "municipio,fecha",
@@ -142,6 +142,8 @@ test "an own date that can't be read stops a place founded after its latest year
 test "an earlier date of its own decides nothing else" {
   check("2024", "municipio,fecha", [
     ("Emiliano Zapata,2005", tie),
+    ("Emiliano Zapata,<2005", tie),
+    ("San Quintín,01/15/2020", exact),
     ("San Quintín,2020", exact),
     ("San Quintín,2020-02-27", exact),
   ])

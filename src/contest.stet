@@ -20,7 +20,7 @@ pub type RowDate = undated | during(Period) | unreadable
 pub data Facts {
   scope: Scope = :anywhere,
   date: RowDate = :undated,      // The date that it counts as being from.
-  own_date: RowDate = :undated,  // Its date field's, which the table's date may have replaced.
+  own_date: RowDate = :undated,  // What its date field shows, even if `date` is the table's.
   postal_code: PostalCode? = none,
 }
 

@@ -139,8 +139,8 @@ pub spec fn is_contest_for(
   opaque
 
   decided.facts.scope == scopes.scope_of(layout.field(row, :state), found, above).0
-    and decided.facts.own_date == read_date(layout.field(row, :date))
-    and decided.facts.date == date_of(decided.facts.own_date, as_of)
+    and decided.facts.own_date == own_date_of(layout.field(row, :date), as_of)
+    and decided.facts.date == date_of(read_date(layout.field(row, :date)), as_of)
     and decided.facts.postal_code == postal.read(layout.field(row, :postal) else "")
     and decided == Contest(found.candidates, decided.facts)
 }
@@ -205,11 +205,11 @@ fn judge_record(
   if has_split_field(row, layout) { return :skipped(Tag.remark("too many fields")) }
   found = searched else return :skipped(Tag.remark("no town"))
   (scope, basis) = scopes.scope_of(layout.field(row, :state), found, above)
-  own_date = read_date(layout.field(row, :date))
+  date_field = layout.field(row, :date)
   facts = Facts {
     scope,
-    date: date_of(own_date, as_of),
-    own_date,
+    date: date_of(read_date(date_field), as_of),
+    own_date: own_date_of(date_field, as_of),
     postal_code: postal.read(layout.field(row, :postal) else ""),
   }
 
@@ -264,6 +264,17 @@ fn town_in(text: Str, index: Index) -> Town? {
 fn read_date(field: Text?) -> RowDate {
   text = field else return :undated
   if dates.read(text) is some(period) { :during(period) } else { :unreadable }
+}
+
+// Returns the date that still stops a younger place. Without a date for the table, one that can't
+// be read already lets no place with a founding date win.
+fn own_date_of(field: Text?, as_of: Period?) -> RowDate {
+  date = read_date(field)
+  if date is :unreadable and as_of is not none and dates.latest_year(field else "") is some(year) {
+    :during(year)
+  } else {
+    date
+  }
 }
 
 // Returns the date that a row counts as being from.
