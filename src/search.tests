@@ -1,4 +1,4 @@
-import ./samples { sample_places }
+import ./samples { prefix_list, sample_places, tagged_rows }
 
 fn found(text: Str) -> Text {
   Index(sample_places())
@@ -50,4 +50,24 @@ test "no title makes a name that has none a misspelling, or ranks it below a sho
       .filter(candidate => candidate.place.code == place.code)
     expect own is [only] and only.likeness.label() is "exact" | "reworded"
   }
+}
+
+test "a name that's cut off after \"y\" or \"de\" is the one that goes on" {
+  input = """
+    municipio,estado
+    Guadalupe y ,Chihuahua
+    Guadalupe y,
+    Guadalupe y,Zacatecas
+    Atizapán de,México
+    Atizapán,México
+    Toluca de,México
+    """
+  expect tagged_rows(input, prefix_list) == [
+    "Guadalupe y ,Chihuahua,08029,shortened: Guadalupe y Calvo (Chihuahua); stated state,",
+    "Guadalupe y,,08029,shortened: Guadalupe y Calvo (Chihuahua),",
+    "Guadalupe y,Zacatecas,32017,reworded: Guadalupe (Zacatecas); stated state,",
+    "Atizapán de,México,15013,shortened: Atizapan de Zaragoza (Estado de Mexico); stated state,",
+    "Atizapán,México,15012,exact: Atizapan (Estado de Mexico); stated state,",
+    "Toluca de,México,15106,reworded: Toluca (Estado de Mexico); stated state,",
+  ]
 }
