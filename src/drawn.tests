@@ -20,6 +20,7 @@ pub table Listed | text: Str {
   la_tonala      | "La Tonala"
   tonala_chico   | "Tonala Chico"
   miguel_hidalgo | "Miguel Hidalgo"
+  tonala_de_leon | "Tonala de Leon"
 }
 
 // A date, with the first and the last day that it may stand for.
@@ -79,6 +80,8 @@ pub table Written  | text: Str                | names: Region? {
   initial          | "M. Hidalgo"             | :hidalgo
   garbled_heading  | "Edo. de Snra."          | none
   divider          | "Nacional"               | none
+  cut_off          | "Tonala de"              | none
+  noted            | "Tonila c/"              | none
 }
 
 // Returns the field without the other words beside a state's name.

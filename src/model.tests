@@ -8,6 +8,7 @@ import ./drawn { Drawn, Listed, Place, Region, Row, Written, bare }
 // The best comes first.
 table Rank                 | label: Str {
   exact                    | "exact"
+  cut_off                  | "shortened"
   reworded                 | "reworded"
   abbreviated              | "abbreviated"
   shortened                | "shortened"
@@ -16,18 +17,20 @@ table Rank                 | label: Str {
 }
 
 table rank_of(written: Written, listed: Listed) -> Rank? {
-  :hidalgo or :hidalgo_capitals | :hidalgo                    => :exact
-  :hidalgo or :hidalgo_capitals | :miguel_hidalgo             => :shortened
-  :initial                      | :hidalgo                    => :misspelled
-  :initial                      | :miguel_hidalgo             => :abbreviated
-  _                             | :hidalgo or :miguel_hidalgo => none
-  :tonala                       | :tonala                     => :exact
-  :tonila                       | :tonila                     => :exact
-  :tonala                       | :la_tonala                  => :reworded
-  :tonala                       | :tonala_chico               => :shortened
-  :tonila or :tonela            | :tonala_chico               => :misspelled_and_shortened
-  :tonala or :tonila or :tonela | _                           => :misspelled
-  _                             | _                           => none
+  :hidalgo or :hidalgo_capitals | :hidalgo                         => :exact
+  :hidalgo or :hidalgo_capitals | :miguel_hidalgo                  => :shortened
+  :initial                      | :hidalgo                         => :misspelled
+  :initial                      | :miguel_hidalgo                  => :abbreviated
+  _                             | :hidalgo or :miguel_hidalgo      => none
+  :tonala                       | :tonala                          => :exact
+  :tonila or :noted             | :tonila                          => :exact
+  :cut_off                      | :tonala_de_leon                  => :cut_off
+  :cut_off                      | :tonala                          => :reworded
+  :tonala or :cut_off           | :la_tonala                       => :reworded
+  :tonala or :cut_off           | :tonala_chico or :tonala_de_leon => :shortened
+  :tonila or :noted or :tonela  | :tonala_chico or :tonala_de_leon => :misspelled_and_shortened
+  :tonala or :cut_off or :tonila or :noted or :tonela | _          => :misspelled
+  _                             | _                                => none
 }
 
 data Match { code: Text, place: Place, by_name: Listed, rank: Rank }

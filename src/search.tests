@@ -71,3 +71,44 @@ test "a name that's cut off after \"y\" or \"de\" is the one that goes on" {
     "Toluca de,México,15106,reworded: Toluca (Estado de Mexico); stated state,",
   ]
 }
+
+// Names that all begin alike. `link` is the word that comes next.
+table Ending | text: Str       | link: Str {
+  bare       | ""              | ""
+  surname    | " Victoria"     | "victoria"
+  calvo      | " y Calvo"      | "y"
+  ramirez    | " de Ramírez"   | "de"
+  reyes      | " de los Reyes" | "de"
+  rio        | " del Río"      | "del"
+}
+
+data Listed { has_title: Bool, ending: Ending, is_allowed: Bool }
+
+test "however its start is written, a field that's cut off is only a name that goes on from there" (
+  drawn: [Listed; 4],
+) {
+  listed = List.filled_by(drawn.size, at => Place {
+    code: "{at}",
+    name: "{if drawn[at].has_title { "Heroica " } else { "" }}Guadalupe{drawn[at].ending.text}",
+    state: if drawn[at].is_allowed { :sonora } else { :colima },
+  })
+
+  for link in ["y", "de"] {
+    going_on = listed.filter(place => {
+      place.state is :sonora
+        and drawn[place.code.to_int() else panic("it's a position")].ending.link == link
+    })
+
+    for start in [
+      "GUADALUPE", "Gpe.", "Guad.", "Guadalupi", "Mpio. de Guadalupe", "Cd. Guadalupe",
+    ] {
+      [cut, whole] =
+        samples.outcomes("town,state\n{start} {link},Son\n{start},Son\n", listed) else return
+      match going_on {
+        [] => expect cut == whole
+        [only] => expect cut == only.code
+        else => expect cut == "tie: {going_on.size} places fit equally well"
+      }
+    }
+  }
+}
