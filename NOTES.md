@@ -4,6 +4,11 @@
 - Should a letter in brackets be a mark after a town that has a state's name? The ticket has a state's
   name before brackets read as it was, so in Chihuahua `Hidalgo (p)` is still Hidalgo del Parral, where
   `Hidalgo` and `Hidalgo p/` get no code.
+- Should a mark count before a state in the same field? The ticket only has it at the field's end, so the
+  letter in `Guadalupe c/, Chih.` is still an initial, and that row gets Guadalupe y Calvo.
+- Should a field that's cut off after another small word count as one after "y" or "de" does? The ticket
+  names just those two, so `San Juan del` and `San Juan de los` still go to a plain San Juan, and so does
+  `San Juan de` if the only longer name is San Juan del Río.
 
 ## What must always hold
 1. Every row comes out once, in its place, with its fields as I gave them, unless I ask for the
@@ -71,7 +76,8 @@
 - Below a heading that can't be read, such as "Estado de Snra.", only rows with their own state get codes, until a row is marked `heading or town`. Then that row's state is allowed.
 
 **Spelling**
-- Exact names rank first, then those that differ by an article or "Ciudad", then abbreviated or shortened ones, and then misspelled ones. An alias ranks like a name.
+- Exact names rank first, then those that go on from the field's last "y" or "de", then those that differ by an article or "Ciudad", then abbreviated or shortened ones, and then misspelled ones. An alias ranks like a name.
+- A name that goes on from a last "y" or "de" also ranks ahead of the name without that word if the field is abbreviated or misspelled, as "Guad. y" is, and the reason then says so. "Valle de" is short for the names that begin just that way, though "Valle" is for none.
 - A name of 5 letters may have one typo, of 9 two and of 16 three. Letters that sound alike, such as b and v, are free.
 - What follows "de" in a name doesn't identify it: "Juárez" isn't Acapulco de Juárez.
 - A town field that's just a state's name, spelled right, is never a misspelling of a place. It may be short for one in that state, as "Oaxaca" is for Oaxaca de Juárez.

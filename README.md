@@ -198,7 +198,8 @@ only a sample, not a source to publish from.
 
 ## How a row is decided
 1. Only places in the row's stated state count, or else those in the heading's.
-2. Those that fit the postal code best are kept, and of those, the closest spellings.
+2. Those that fit the postal code best are kept, and of those, the closest spellings. `Guadalupe y` is
+   closer to Guadalupe y Calvo than to Guadalupe, and the same goes for a last `de`.
 3. Any that were founded after the row's date are dropped. `--as-of` may give that date.
 4. If several are left, the rows nearby may choose one: by the table's alphabetical order, or because
    those on both sides are in one state. Otherwise the code is empty. An abbreviation that's in order

@@ -81,7 +81,7 @@ pub table Written  | text: Str                | names: Region? {
   garbled_heading  | "Edo. de Snra."          | none
   divider          | "Nacional"               | none
   cut_off          | "Tonala de"              | none
-  noted            | "Tonila c/"              | none
+  noted            | "Tonila"                 | none
 }
 
 // Returns the field without the other words beside a state's name.
@@ -169,6 +169,7 @@ pub fn Row.cells(self) -> List<Text> {
   var town = copy @town?.text else ""
   if @state_after_town() is some(:region(region)) { town += ", {region.short}" }
   if @state_after_town() is some(:garbled) { town += ", Chi." }
+  if @town is some(:noted) { town += " c/" }
   state = match @in_state_column() {
     some(:region(region)) => region.title
     some(:garbled) => "Texas"

@@ -95,7 +95,11 @@ fn without_leading(written: [Word], dropped: [Str]) -> [Word] {
 // "Cd. Delicias" is Delicias, but "Cd. Guzmán" isn't every name with a Guzmán in it.
 fn compare_untitled(untitled: Name?, listed: Name) -> Likeness? {
   likeness = try spelling.compare(try untitled, listed)
-  if likeness.is_shortened { none } else { Likeness { ..likeness, is_reworded: true } }
+  if likeness.is_shortened and not likeness.is_cut_off {
+    none
+  } else {
+    Likeness { ..likeness, is_reworded: true }
+  }
 }
 
 // Returns the places whose names merely look like the words, the likeliest first. They may go on a

@@ -6,16 +6,20 @@ pub data Likeness {
   is_reworded: Bool = false,     // "Carmen" for "El Carmen"
   is_abbreviated: Bool = false,  // "B. Juárez" for "Benito Juárez"
   is_shortened: Bool = false,    // "Acapulco" for "Acapulco de Juárez"
+  is_cut_off: Bool = false,      // "Acapulco de" for it, which shows that the name goes on
   typos: Int? = none,            // With 0, it's spelled differently but sounds the same.
 }
 
 // Lower is better. Any number of harmless differences ranks above one misspelling.
 pub fn Likeness.distance(self) -> Int {
   var total = 0
-  if @is_reworded { total += 1 }
-  if @is_abbreviated { total += 2 }
-  if @is_shortened { total += 2 }
-  if @typos is some(count) { total += 6 * (count + 1) }
+  if @is_abbreviated { total += 4 }
+  if @typos is some(count) { total += 12 * (count + 1) }
+
+  // It comes just ahead of a name that ends where the field was cut, but behind an exact one.
+  if @is_cut_off { return max(total - 1, 1) }
+  if @is_reworded { total += 2 }
+  if @is_shortened { total += 4 }
   total
 }
 
@@ -62,8 +66,9 @@ data Letters { text: Text, sound: Text }
 fn letters_of(text: Str) -> Letters { Letters { text, sound: sound_of(text) } }
 
 // A word other than a particle. It `is_core` if it can stand for the whole name, as "Acapulco" can
-// and the honorific "de Juárez" can't.
-data Term { letters: Letters, has_dot: Bool, is_core: Bool }
+// and the honorific "de Juárez" can't. `particles` are those that follow it, each with a space
+// after.
+data Term { letters: Letters, has_dot: Bool, is_core: Bool, particles: Text = "" }
 
 pub type Name {
   pub readonly key: Text,  // The words with spaces between them, as they'd be sorted.
@@ -100,6 +105,7 @@ pub fn Name.new(written: [Word]) -> Name {
     spelled_out.push(text)
     if is_particle(text) {
       if text.starts_with("de") and terms.any(term => term.is_core) { in_honorific = true }
+      if edit terms.last() is some(term) { term.particles += "{text} " }
       continue
     }
 
@@ -208,7 +214,23 @@ fn align(
   skipping = align(written, listed[1..], shortened, has_core, limit)
   (paired, is_recognizable) = pair(written[0], listed[0], so_far, limit) else return skipping
   now_has_core = has_core or (is_recognizable and listed[0].is_core)
+  if written is [last] and goes_on_from(last, listed) {
+    // "Valle de" has no core term, but it's just how the name begins.
+    is_known = now_has_core or paired == Likeness {}
+    if is_known {
+      return closer(Likeness { ..paired, is_shortened: true, is_cut_off: true }, skipping)
+    }
+  }
+
   closer(align(written[1..], listed[1..], paired, now_has_core, limit), skipping)
+}
+
+// Returns whether the last written term has just "y" or "de" after it, and the listed name goes on
+// from the same word.
+fn goes_on_from(last: Term, listed: [Term]) -> Bool {
+  last.particles is "y " | "de "
+    and listed is [paired, _, ..]
+    and paired.particles.starts_with(last.particles)
 }
 
 // Returns the likeness with one more pair of terms, and whether the written one says enough to be

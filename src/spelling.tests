@@ -32,6 +32,17 @@ test "a shortened name needs a word that identifies the place" {
   expect verdict("Chico Tuxtla", "Tuxtla Chico") == "no"
 }
 
+test "only a last \"y\" or \"de\" that the listed name has there shows that it's cut off" {
+  expect likeness("San Juan de", "San Juan de los Lagos")?.is_cut_off == true
+  expect likeness(each("San Juan y", "San Juan de los", "San Juan"), "San Juan de los Lagos")
+    == Likeness { is_shortened: true }
+  expect likeness("San Juan de", each("San Juan del Río", "San Juan Bautista de Tuxtepec"))
+    == Likeness { is_shortened: true }
+  expect verdict("Valle de", "Valle de Bravo") == "shortened"
+  expect verdict(each("Ciudad de", "de"), "Heroica Ciudad de Tlaxiaco") == "no"
+  expect verdict("Juárez de", "Acapulco de Juárez de Álvarez") == "no"
+}
+
 test "misspellings" {
   expect likeness("Sakatekas", "Zacatecas") == Likeness { typos: 0 }
   expect likeness("Jalapa", "Xalapa") == Likeness { typos: 0 }
