@@ -1,6 +1,7 @@
 // Dates as people write them. Many name just a year or a month, so each is read as the period that
 // it may stand for.
 import time { Date }
+import unicode
 import ./words
 
 pub data Period { first: Date, last: Date } where first <= last
@@ -99,7 +100,7 @@ pub fn latest_year(text: Str) -> Period? {
 
 // Takes what's on each side of a year. "<2020" leaves all of it out, but "<2020-06" doesn't.
 fn is_left_out(before: Str, after: Str) -> Bool {
-  sign = before.trim_end()
+  sign = unicode.trim(before)
   sign.ends_with("<")
     and not sign.ends_with("=<")
     and not (words.split(after).first() is some(next) and read_part(next.text) is not none)

@@ -117,7 +117,7 @@ test "the latest year is found wherever it stands" (year: Year, other: Year) {
     expect latest_year(text) == read("{year}")
   }
 
-  for text in ["<{year}", "< {year}", "<{year} aprox.", "1700 a <{year}"] {
+  for text in ["<{year}", "< {year}", "<\u{a0}{year}", "<{year} aprox.", "1700 a <{year}"] {
     expect latest_year(text) == read("{year - 1}")
   }
 

@@ -6,13 +6,13 @@ import ./headings { Headings, Line }
 import ./places { Place }
 import ./postal
 import ./rules
+import ./scopes
 import ./search { Index }
 import ./states { State }
 import ./tag { Basis, Tag }
 import ./town { Town }
 import ./worded
 import ./words
-import ./scopes
 
 // Tables repeat their towns, so searches are remembered. This bounds the memory that it takes.
 const remembered_towns = 20_000
