@@ -268,7 +268,8 @@ Some words have one meaning here:
   with two exceptions. It may be taken for a town if its row states a state, or if it's a bare name that
   matches a place that the headings allow.
 - A town field that's read as an initial and a surname, such as `M. Hidalgo`, is never a heading.
-- A state's name that's spelled right is never taken for a misspelled place.
+- A state's name that's spelled right is never taken for a misspelled place, unless it has other words
+  or a letter in brackets beside it.
 
 **Questions and answers.** Which question a row asks, if any, is only tested.
 - A row's tag only changes if its question has an answer. That answer changes nothing for other rows'
@@ -286,7 +287,8 @@ Some words have one meaning here:
   table with its limit of 10,000 lines for a quote, writing its header, and the loop that passes its
   rows on and prints them.
 - Reading fields, states, dates and postal codes, recognizing each form of heading and rows with no
-  town, and telling a total from a town of the same name.
+  town, what a table's capitals show, and telling a total from a town of the same name.
+- That a note's mark changes no tag, and that a list is the same whichever of its rows are in Latin-1.
 - Whether a town's last word is its state, half a state or part of its name, and which other rows with
   more fields than the header are skipped.
 - Finding and ranking candidates, which of them a postal code rules out, which rows are neighbors,
@@ -298,5 +300,6 @@ Some words have one meaning here:
   do, even below a quote that's never closed, and with `--questions` or `--answers`.
 
 Drawn lists and tables are compared with a plain model of the rules, with aliases, dates, postal codes,
-each option for headings, `--as-of`, and drawn answers to the questions that were printed. A made-up
-table of 250,000 messy rows and 2,477 places takes about 5 seconds.
+each option for headings, `--as-of`, and drawn answers to the questions that were printed. Others are
+drawn with and without marks, in mixed encodings and styles, with names that are cut off, and sorted as
+they're written. A made-up table of 250,000 messy rows and 2,477 places takes about 5 seconds.
