@@ -1,32 +1,158 @@
 # placetag
 
-Adds municipality codes to messy Mexican records as they stream. It copes with abbreviations,
-misspellings and lost accents, and separates places of the same name by stated states, state
-headings, postal codes, founding dates and the rows nearby. What it can't settle goes through with a
-shortlist for a reporter.
+placetag is a command for data journalists who get tables of Mexican towns that are abbreviated,
+misspelled or stripped of their accents. It looks each row's town up in your list of municipalities, and
+adds a code and a reason to the row. It tells places of the same name apart by states, headings, postal
+codes, founding dates and the rows nearby. A row that it can't settle gets a shortlist for a reporter.
+
+## A first example
+The table example/small.csv has five rows:
+
+    municipio,estado,año
+    Torreon,,2021
+    Juárez,Chih.,2021
+    Sapopan,,2021
+    Tonalá,,2021
+    San Quintín,,2019
+
+From the project's top folder, build the program, and tag that table with the sample list of places:
 
     stet release -o out/placetag
-    out/placetag --places example/places.csv example/reports.csv > tagged.csv
+    out/placetag --places example/places.csv example/small.csv
 
-Each row keeps its fields and gets three more. These are some of the example's rows:
+It prints the table with three more columns. To save that, add `> tagged.csv` to the command.
 
-| municipio | place_code | place_reason | place_shortlist |
+    municipio,estado,año,place_code,place_reason,place_shortlist
+    Torreon,,2021,05035,exact: Torreon (Coahuila),
+    Juárez,Chih.,2021,08037,exact: Juarez (Chihuahua); stated state,
+    Sapopan,,2021,14120,misspelled: Zapopan (Jalisco),
+    Tonalá,,2021,,tie: 2 places fit equally well,07097 Tonala (Chiapas) | 14101 Tonala (Jalisco)
+    San Quintín,,2019,,too early: 02006 San Quintin (Baja California) was founded 2020-02-27,
+
+The first three rows get their codes. Tonalá gets none because two states have one, and San Quintín gets
+none because it wasn't yet a municipality in 2019. A last line, on standard error, counts the rows and
+says which columns were used. Read it, since a column that was missed restricts nothing.
+
+    placetag: 3 coded, 2 unsettled, 0 headings; town from "municipio", state from "estado", date from "año", no postal column
+
+A code's reason begins with `exact`, `reworded`, `abbreviated`, `shortened`, `misspelled` or `answered`.
+The `misspelled` ones are worth a look, since a village that isn't listed may be one letter from a place
+that is. Read [the limits](#limits) before you publish.
+
+The program exits with 0 even if rows are unsettled. It exits with 1 for a mistake in the list, the answers
+or the table's header, and with 2 for a wrong option or a file that it can't read.
+
+## The list
+The list of places is a CSV file with a row for each municipality, which you name with `--places` or `-p`.
+Each row may be in UTF-8 or Latin-1.
+
+    code,name,state,founded,aliases,postal_codes
+    15058,Nezahualcóyotl,Estado de México,1963-04-23,Neza|Ciudad Neza,
+    07101,Tuxtla Gutiérrez,Chiapas,,,29000-29099
+
+`founded` is a year, a month or a day, and if it's empty, the place is older than any row. The columns
+`aliases` and `postal_codes` are optional, and have a bar between their items. You can add a municipality's
+towns as its aliases. example/places.csv is only a sample, so don't publish from it.
+
+## The table
+The table is CSV with a header in its first row, and comes from a file or from standard input. Commas,
+semicolons, tabs or bars separate its fields, and it's in UTF-8, Latin-1 or Windows-1252.
+
+A row with more fields than the header gets `too many fields` and no code if its extra fields aren't
+empty, or if it leaves the state or the date column empty, since a comma as in `1,200` may have moved them.
+
+### Columns
+The program finds columns by these words in their headers. Only the column of towns is needed.
+
+| Column | Words | Option |
+|-|-|-|
+| Towns | municipio, mun, mpio, alcaldía, localidad, lugar, ciudad, municipality, town, place, city | `--town` |
+| States | estado, edo, entidad, ent, state | `--state` |
+| Dates | fecha, año, anio, date, year | `--date` |
+| Postal codes | postal, cp, zip, postcode | `--postal` |
+
+Punctuation starts a new word, and so does a capital after a small letter, as in `FechaHechos`. A plural
+counts if no singular does, except the words for years, since `Años` may be ages. A table in which two
+columns could have the same role is refused until you choose one with its option.
+
+### Fields
+A state is written as its name, an abbreviation or INEGI's number. In a date such as 05/03/2020, the day
+comes first.
+
+A state may also follow the town, as in `Juárez, Chih.`. Behind a comma or in brackets, the mere start
+of a state's name, as in `Tuxtla, Chi.`, is a state that can't be read, and the row gets no code.
+
+A town field may end in a note's mark, which is one letter or digit before a slash, or one letter in
+brackets. `Santiago p/` and `Santiago (p)` are read as `Santiago`, while `Santiago P.` is an abbreviation.
+A mark changes no code, with two exceptions: a letter in brackets that follows a state's name or ends it,
+and a mark before a state in the same field. [The limits](#limits) show both.
+
+### Headings
+A heading is a row with a state and nothing else. The towns below it are looked for in that state, unless
+they state their own. example/reports.csv is a table with headings. These forms of a heading or a total
+are known:
+- It may be a state's name, which may be abbreviated, numbered or one letter off, or follow a label such
+  as `Estado de` or `Entidad:`.
+- That name may follow `Total`, `Subtotal`, `Sub-total` or `Sub total`, with or without `de`, `del` or
+  `de la`, or follow `Municipios` with one of those three. It may come before a year, a note in brackets or
+  `, México`. Such a row never gets a code: where the bare name would be a town, it's marked
+  `heading or town`. But a field is no heading if it has a state in its brackets, as `Hidalgo (Coah.)`
+  does, or matches a listed place with no typo, as `Morelos, México` may.
+- A label before a name that can't be read, as in `Estado de Snra.`, is an `unreadable heading`. In the
+  town column, that's so even with a total beside it. The towns below it need a state of their own.
+
+A name that's both a state's and a town's is told apart by the table's capitals. Only the letters A to Z
+count, outside a note's mark, and a heading whose state is abbreviated shows nothing. If the capitals don't
+settle it, the row is marked `heading or town`, and the rows below it may be in that state too.
+
+In the town column, one letter before Guerrero, Hidalgo or Morelos, written out and spelled right, never
+makes a heading. `M. HIDALGO` is a town if it's short for one that the headings allow, and is otherwise
+marked `heading or town`.
+
+## How a row is decided
+1. Only places in the row's stated state count, or else those in the heading's.
+2. Those that fit the postal code best are kept, and of those, the closest spellings. `Guadalupe y` is
+   closer to Guadalupe y Calvo than to Guadalupe, and the same goes for a last `de`.
+3. Any that were founded after the row's date are dropped, and no worse spelling takes their place.
+4. If several are left, the rows nearby may choose one: by the table's alphabetical order, or because
+   those on both sides are in one state. Otherwise the code is empty. An abbreviation that's in order
+   just as it's written, as `Tona.` is above `Tonalá`, may get its state that way, but not its name.
+5. If the row now asks a question that you've answered, the answer replaces its code, reason and shortlist.
+
+NOTES.md has the finer rules.
+
+## Options
+### Choosing the columns and the separator
+`--town`, `--state`, `--date` and `--postal` each take the header of the column to use, as in
+`--date Periodo`. An empty one, as in `--state ""`, says that the table has no such column.
+
+The first separator in the header is taken for the table's. If that's wrong, as it is in
+`Casos (hombres, mujeres);municipio`, name the right one with `--separator`, which takes `comma`,
+`semicolon`, `tab` or `bar`. The tagged table has the same one. The option doesn't apply to the list or
+the answers.
+
+### Headings with totals, or no headings
+Official tables often put each state's total on its heading. Say so with `--heading-totals`:
+
+    out/placetag --places example/places.csv --heading-totals example/totals.csv
+
+| municipio | casos | place_code | place_reason |
 |-|-|-|-|
-| Juárez | | tie: 4 places fit equally well | 05015 Juarez (Coahuila) \| 07048 Juarez (Chiapas) \| … |
-| Tuxtla | 07101 | shortened: Tuxtla Gutierrez (Chiapas); postal code | |
-| Tonila, Chis. | 07097 | misspelled: Tonala (Chiapas); stated state | |
-| San Quintín | | too early: 02006 San Quintin (Baja California) was founded 2020-02-27 | |
-| JALISCO | | heading: Jalisco | |
-| Tonela | 14103 | misspelled: Tonila (Jalisco); state heading; alphabetical order | |
-| Tepic | | no match: not in Jalisco; state heading | 18017 Tepic (Nayarit) |
+| NACIONAL | 1354 | | no town |
+| CHIAPAS | 120 | | heading: Chiapas |
+| Tonalá | 120 | 07097 | exact: Tonala (Chiapas); state heading |
+| CHIHUAHUA | 1234 | | heading: Chihuahua |
+| Chihuahua | 700 | 08019 | exact: Chihuahua (Chihuahua); state heading |
+| Juárez | 534 | 08037 | exact: Juarez (Chihuahua); state heading |
 
-A code's reason begins with `answered`, `exact`, `reworded`, `abbreviated`, `shortened` or `misspelled`.
-The last kind is worth a look, since a village that isn't listed may be one letter from a place that is.
+Without the option, a total in the town column is taken for a town if it has the name of one that the
+headings above allow, and is otherwise marked `heading or town`. A state's total in the state column only
+gets `no town`.
 
-It exits with 0 even if rows are unsettled, with 1 for a mistake in the list, the answers or the table's
-header, and with 2 for a wrong option or a file that it can't read.
+With `--no-headings`, no row is taken for a heading or marked as one. It can't be used with
+`--heading-totals`.
 
-## Saying when a table is from
+### Saying when a table is from
 If a table's year is only in its title, or its dates are like `15-ene-15` or `42019`, give its date with
 `--as-of`. That's a year, a month or a day, written as a founding date in the list may be. Anything else,
 such as a two-digit year, ends the run before any output. It goes with every other option.
@@ -47,14 +173,11 @@ A row still never gets a municipality that was plainly founded after its own dat
 read, the latest year in it counts, which is a number from 1800 to 2099. So with `--as-of 2024`, a San
 Quintín that's dated `2015`, `01/15/2015`, `2015-2016` or `<2020` gets `too early`.
 
-**A date with `>` or `≥` stops nothing, nor does one that can't be read and has no such year,** such as
-`42019` or `ene-15`. If the table's own dates are wrong or misread, as `24-01-15` is for a day in 2015 or
-1915, add `--date ""` to set them aside.
-
-## Answering each doubt once
+### Answering each doubt once
 A row asks a question if its reason begins with `tie`, `no match` or `misspelled`. Rows ask the same one
-if they have the same town field, whatever its case, accents and punctuation, and the same state. That's
-the row's own, or else the only one that its headings allow, or else none.
+if they have the same state and the same town field, whatever its case, accents and punctuation. A mark's
+letter counts as part of that field. The state is the row's own, or else the only one that its headings
+allow, or else none.
 
 **1. List the questions.** They come in place of the table, once it ends, with the commonest first.
 
@@ -69,7 +192,7 @@ of the first row that asks. These are some of the rows and columns of example/an
 | Tonila, Chis. | Chiapas | 1 | 07097 | misspelled: Tonala (Chiapas); stated state | none |
 | Tepic | Jalisco | 1 | | no match: not in Jalisco; state heading | 18017 |
 
-**3. Tag the table with the answers.**
+**3. Tag the table with the answers.** Those three rows then come out as below.
 
     out/placetag --places example/places.csv --answers example/answers.csv example/reports.csv
 
@@ -91,134 +214,87 @@ a table may have. States are written as in a state column. A code may have lost 
 just one listed code fits. A missing column, an unknown code, an answer whose state can't be read or two
 different answers to one question ends the run before any output.
 
-The limits:
-- **All rows with one question share its answer.** If some of the "Juárez" rows with no state are in
-  Chihuahua and others in Chiapas, leave it empty, or give the rows their states.
-- **Only the first 10,000 questions are kept,** with their full counts, and standard error says how many
-  rows were left out. Answered questions take none of the 10,000, so another round shows the rest.
+## Limits
+Many of these can give a row a wrong code with no warning.
+
+**Headers and rows**
+- A title above the header may be taken for the header, if it has a word for towns. The real state and
+  date columns are then ignored, so delete the title first.
+- A column `Casos año 2015` may be taken for dates, and `edo_civil` for states. Headers such as
+  `FECHAHECHOS` and `Periodo` aren't known, so their states and dates restrict nothing. Check the last line
+  on standard error, and choose the columns with their options.
+- A list's column `alias` is ignored, since its header has to be `aliases`.
+- A state that's only on its group's first row, as merged cells are saved, doesn't reach the rows below.
+- A field in quotes may have up to 10,000 lines. A quote that isn't closed by then is taken as text, and
+  the lines below it as rows. But one that's closed by chance within them, as by `12",`, makes those rows
+  one field.
+- A stray comma that moves some other value into the state or the date column may go unnoticed.
+- If every row ends in a spare comma, add one to the header too, or the rows with no state or no date
+  will get no code.
+
+**Towns, states and postal codes**
+- A postal code outranks an exact name. `Tonila` in Jalisco with the postal code 45400 gets Tonalá's code.
+- A minus sign is ignored, so `-9999` is read as a postal code, and `-9` as a state. Both are Mexico City's.
+- "México" after a town is the state, so `Guadalajara, México` is looked for in the Estado de México.
+- An unknown abbreviation of a state is taken for part of the town's name, and so is the end of
+  `Tuxtla Chi.` or `Tuxtla - Chi.`.
+- A letter in brackets after a state's name isn't a mark. In Chihuahua, `Hidalgo (p)` gets Hidalgo del
+  Parral's code, though `Hidalgo` and `Hidalgo p/` get none.
+- A mark before a state in the same field is read as an initial, so `Guadalupe c/, Chih.` gets Guadalupe y
+  Calvo's code.
+- Only a last `y` or `de` shows that a name was cut off, so `San Juan del` and `San Juan de los` go to a
+  plain San Juan. So does `San Juan de`, if the only longer name is San Juan del Río.
+
+**Headings**
+- Outside the state column, only the known forms end the heading above them, so the towns below any other
+  form may get that earlier state's codes. `Cd. México`, `Chihuahua (Chih.)`, `Suma Chiapas`,
+  `Total en Chiapas` and `Municipios de Chps.` end no heading. Look for such rows among those with no code,
+  and among those with the code of a state's namesake, since `Chihuahua (Chih.)` gets the city's.
+- A town may become a heading if it's written `Hgo.`, or if it's a `Hidalgo` that lacks its figure. If the
+  table has no headings, `--no-headings` prevents that.
+- Without `--heading-totals`, a state's total may get a town's code, as `CHIHUAHUA,1234` may get the city's.
+  `NA` beside a heading counts as a total.
+- A row in another style can mislead. Below `TAMAULIPAS`, one `Güémez` among capitals makes a heading of
+  the town `HIDALGO`.
+
+**Dates**
+- With `--as-of`, a row's own date stops no place if it has `>` or `≥`, or if it can't be read and has no
+  year of four digits, as with `42019` or `ene-15`.
+- A row's own date stops a younger place even if it's wrong or misread, as `24-01-15` is for a day in 2015
+  or 1915. Add `--date ""` to set such dates aside.
+
+**Questions and answers**
+- Only ties, `no match` rows and `misspelled` rows can be answered, though other codes can be wrong too.
+- All rows with one question share its answer. If some of the "Juárez" rows with no state are in Chihuahua
+  and others in Chiapas, leave it empty, or give the rows their states.
+- Only the first 10,000 questions are kept, with their full counts, and standard error says how many rows
+  were left out. Answered questions take none of the 10,000, so another round shows the rest.
 - An answer that no row asks for is ignored without a word. So import `town` as text, or a spreadsheet
   may rewrite `007` or `1-2`, or run a town that begins with `=` as a formula.
 
-## The table
-It's CSV, from a file or standard input, with a header in its first row. Commas, semicolons, tabs or bars
-separate its fields, and it's in UTF-8, Latin-1 or Windows-1252.
-
-A field in quotes may have up to 10,000 lines. A quote that isn't closed by then is taken as text, and
-the lines below it as rows. But one that's closed by chance within them, as by `12",`, makes those rows
-one field.
-
-A row with more fields than the header gets `too many fields` and no code if its extra fields aren't
-empty, or if it leaves the state or the date column empty, since a comma as in `1,200` may have moved
-them. A comma that moves some other value into those columns may go unnoticed. **If every row ends in a
-spare comma, add one to the header too,** or the rows with no state or no date will get no code.
-
-### Columns
-Columns are found by these words in their headers, and only the towns are needed:
-
-| Option | Words |
-|-|-|
-| `--town` | municipio, mun, mpio, alcaldía, localidad, lugar, ciudad, municipality, town, place, city |
-| `--state` | estado, edo, entidad, ent, state |
-| `--date` | fecha, año, anio, date, year |
-| `--postal` | postal, cp, zip, postcode |
-
-Punctuation starts a new word, and so does a capital after a small letter, as in `FechaHechos`. A
-plural counts if no singular does, except the words for years, since `Años` may be ages. Two columns
-for one role are refused.
-
-Other headers, such as `FECHAHECHOS` or `Periodo`, aren't known, and their states and dates restrict
-nothing. **A last line on standard error says which columns were used.** To choose, pass the option
-with a header, or with `""` for none.
-
-In a date such as 05/03/2020, the day comes first.
-
-A state may also follow the town, as in `Juárez, Chih.`. Behind a comma or in brackets, the mere start
-of a state's name, as in `Tuxtla, Chi.`, is a state that can't be read, and the row gets no code. Other
-unknown abbreviations are taken for part of the town's name, and so is the end of `Tuxtla Chi.`.
-
-A town field may end in a note's mark, which is one letter or digit before a slash, or one letter in
-brackets. `Santiago p/` and `Santiago (p)` are read as `Santiago`, though their question keeps the
-letter. `Santiago P.` is an abbreviation, and brackets after a state's name are read as below.
-
-### Headings
-A heading is a row with a state and nothing else. `--no-headings` turns off all of this section.
-
-Official tables often put each state's total on its heading. Say so with `--heading-totals`, which
-can't be used with `--no-headings`:
-
-    out/placetag --places example/places.csv --heading-totals example/totals.csv
-
-| municipio | casos | place_code | place_reason |
-|-|-|-|-|
-| NACIONAL | 1354 | | no town |
-| CHIAPAS | 120 | | heading: Chiapas |
-| Tonalá | 120 | 07097 | exact: Tonala (Chiapas); state heading |
-| CHIHUAHUA | 1234 | | heading: Chihuahua |
-| Chihuahua | 700 | 08019 | exact: Chihuahua (Chihuahua); state heading |
-| Juárez | 534 | 08037 | exact: Juarez (Chihuahua); state heading |
-
-**Without the option, a total under a name that is also a town's is taken for that town,** if the
-headings above allow it, so `CHIHUAHUA,1234` may get the city's code. Other totals in the town column
-are marked `heading or town`, and the rows below them may be in that state too. A state's total in the
-state column only gets `no town`.
-
-These are the known forms of a heading or a total:
-- A state's name, which may be abbreviated, numbered or one letter off, or follow a label such as
-  `Estado de` or `Entidad:`.
-- That name after `Total`, `Subtotal`, `Sub-total` or `Sub total`, with or without `de`, `del` or
-  `de la`, after `Municipios` with one of those three, or before a year, a note in brackets or
-  `, México`. Such a row never gets a code: where the bare name would be a town, it's marked
-  `heading or town`. But a field is no heading if it has a state in its brackets, as `Hidalgo (Coah.)`
-  does, or matches a listed place with no typo, as `Morelos, México` may.
-- A label and a name that can't be read, as in `Estado de Snra.`. That's an `unreadable heading`, in the
-  town column even with a total beside it, and the towns below need a state of their own.
-
-A name that's both a state's and a town's is told apart by the table's capitals, or else marked. Only
-the letters A to Z count, outside a note's mark. A heading whose state is abbreviated shows nothing, and
-nor does a row under a heading that matches no allowed place. **A row in another style can still
-mislead:** below `TAMAULIPAS`, one `Güémez` among capitals makes a heading of the town `HIDALGO`.
-
-In the town column, one letter before Guerrero, Hidalgo or Morelos, written out and spelled right, never
-makes a heading. `M. HIDALGO` is a town if it's short for one that the headings allow, and is otherwise
-marked `heading or town`.
-
-**Outside the state column, no other form ends the heading above it,** so the towns below may get that
-earlier state's codes. `Suma Chiapas`, `Total en Chiapas` and `Municipios de Chps.` are
-some. Look for them among the rows that got no code.
-
-## The list
-    code,name,state,founded,aliases,postal_codes
-    15058,Nezahualcóyotl,Estado de México,1963-04-23,Neza|Ciudad Neza,
-    07101,Tuxtla Gutiérrez,Chiapas,,,29000-29099
-
-It's CSV, with a row for each municipality, and each row may be in UTF-8 or Latin-1. `founded` is a
-year, a month or a day, and if it's empty, the place is older than any row. `aliases` and `postal_codes`
-are optional, with a bar between items. Add a municipality's towns as its aliases. example/places.csv is
-only a sample, not a source to publish from.
-
-## How a row is decided
-1. Only places in the row's stated state count, or else those in the heading's.
-2. Those that fit the postal code best are kept, and of those, the closest spellings. `Guadalupe y` is
-   closer to Guadalupe y Calvo than to Guadalupe, and the same goes for a last `de`.
-3. Any that were founded after the row's date are dropped. `--as-of` may give that date.
-4. If several are left, the rows nearby may choose one: by the table's alphabetical order, or because
-   those on both sides are in one state. Otherwise the code is empty. An abbreviation that's in order
-   just as it's written, as `Tona.` is above `Tonalá`, may get its state that way, but not its name.
-5. If the row now asks a question that has an answer, that replaces its tag.
-
-NOTES.md has the finer rules.
+**Speed**
+- A made-up table of 250,000 messy rows and 2,477 places takes about 5 seconds. But a list with tens of
+  thousands of aliases is slow, and so is a table with more than 20,000 different towns that keep recurring.
 
 ## What's proved and what's tested
+A rule is *proved* if Stet's prover has shown that it holds for any list and any row. A rule is *only
+tested* if it has just been tried on examples, some of them drawn at random. `stet prove` checks the
+proofs, and `stet test --scripts` runs the tests.
+
+In short, it's proved that each row comes out once, in order and with its fields, and that its code never
+goes against the state or the date that was read for it. It's only tested that fields are read rightly and
+that the right places are found.
+
 The proofs start at a row that has been split into cells, and end at the bytes that are handed over to
-be printed. They hold for any list and any row, but say nothing of a run that crashes. All the rules
-below share three gaps, which are only tested:
-- **Reading a field** as a town, a state, a date, a postal code or an answer.
-- **Telling a heading from a town.** Below, a heading is a row that was taken for one. If that's
+be printed. They say nothing of a run that crashes. All the rules below share three gaps:
+- Reading a field as a town, a state, a date, a postal code or an answer is only tested.
+- Telling a heading from a town is only tested. Below, a heading is a row that was taken for one. If that's
   mistaken, the rows under it may get another state's codes.
-- **Finding the best candidates.** It's proved that places from the wrong state are kept out. That those
-  from the right state are let in is only tested, for an answer too.
+- Finding the best candidates is only tested. It's proved that places from the wrong state are kept out,
+  but not that those from the right state are let in, even for an answer.
 
 Some words have one meaning here:
+- A row's *tag* is its code, its reason and its shortlist.
 - A row's *date* is the one that it counts as being from. That's the date of `--as-of` if it's given,
   unless the row's own falls wholly inside it. With neither date, no place is too young.
 - A place is *too young* if it was founded after every day that the row's date may stand for.
@@ -227,7 +303,7 @@ Some words have one meaning here:
   has one and is no lower bound. Finding that year is only tested.
 - A place is *surely old enough* if it existed on every day of the row's date, and isn't stopped.
 
-**Rows**
+### What's proved about rows
 - Each row is written once, in the order that it came, with the cells that it had and with its own tag.
   Nothing else is added, apart from empty cells that fill up a short row.
 - A row waits for 10,000 more at most, and none is left at the end.
@@ -235,7 +311,8 @@ Some words have one meaning here:
   one.
 - Every tag has a reason.
 
-**Codes,** before any answer
+### What's proved about codes
+These rules hold before any answer is applied.
 - A row's candidates are judged by its own town, state, date and postal code, by `--as-of`, and by the
   headings above it. Its neighbors can only break a tie.
 - A code is that of a listed place that was found for the row's town, by its name or an alias.
@@ -253,12 +330,13 @@ Some words have one meaning here:
   if the row has no neighbors. Neighbors never choose between two places in one state that matched by
   the same name in the same way.
 
-**Shortlists,** before any answer, and before they're cut to ten and put into words
+### What's proved about shortlists
+These rules hold before any answer is applied, and before a shortlist is cut to ten and put into words.
 - A town without a code has every candidate that stayed in the running on its shortlist, unless there
   was just one, and the row's own date stopped it.
 - No shortlist has a place that's too young.
 
-**Headings**
+### What's proved about headings
 - A row that's taken for a heading, or marked `heading or town`, has no code. The rows below it may be
   in the state that it names, up to the next heading.
 - A heading allows no other state, and one that can't be read allows none. Under a heading, a marked
@@ -271,7 +349,8 @@ Some words have one meaning here:
 - A state's name that's spelled right is never taken for a misspelled place, unless it has other words
   or a letter in brackets beside it.
 
-**Questions and answers.** Which question a row asks, if any, is only tested.
+### What's proved about questions and answers
+Which question a row asks, if any, is only tested.
 - A row's tag only changes if its question has an answer. That answer changes nothing for other rows'
   neighbors or headings.
 - While questions are counted, a row whose question has no answer is counted once, under that question.
@@ -282,24 +361,26 @@ Some words have one meaning here:
 - No answer breaks the rules above on a code's state and age, or gives a code to a heading or a possible
   one.
 
-**Only tested**
-- Reading the options, with the date in `--as-of`, and the list, finding the columns, splitting the
-  table with its limit of 10,000 lines for a quote, writing its header, and the loop that passes its
+### What's only tested
+- The tests cover reading the options, the date in `--as-of` and the list, finding the columns, splitting
+  the table with its limit of 10,000 lines for a quote, writing its header, and the loop that passes its
   rows on and prints them.
-- Reading fields, states, dates and postal codes, recognizing each form of heading and rows with no
-  town, what a table's capitals show, and telling a total from a town of the same name.
-- That a note's mark changes no tag, and that a list is the same whichever of its rows are in Latin-1.
-- Whether a town's last word is its state, half a state or part of its name, and which other rows with
-  more fields than the header are skipped.
-- Finding and ranking candidates, which of them a postal code rules out, which rows are neighbors,
-  whether they point to a candidate, and to which.
-- Reading the answers and finding their codes in the list, which answers a postal code rules out, which
-  fact is named against one, the questions' cells and order, and the summary.
-- The words of a reason or a shortlist, quotes around them, and which lookalikes are offered.
-- Memory in bytes. test/memory.py checks that 450,000 rows of several kinds need no more than 50,000
-  do, even below a quote that's never closed, and with `--questions` or `--answers`.
+- They cover reading fields, states, dates and postal codes, recognizing each form of heading and rows
+  with no town, what a table's capitals show, and telling a total from a town of the same name.
+- They check that a note's mark changes no tag, apart from its two exceptions, and that a list is the same
+  whichever of its rows are in Latin-1.
+- They check whether a town's last word is its state, half a state or part of its name, and which other
+  rows with more fields than the header are skipped.
+- They cover finding and ranking candidates, which of them a postal code rules out, which rows are
+  neighbors, whether they point to a candidate, and to which.
+- They cover which question a row asks, reading the answers and finding their codes in the list, which
+  answers a postal code rules out, which fact is named against one, the questions' cells and order, and
+  the summary.
+- They check the words of a reason or a shortlist, the quotes around them, and which lookalikes are offered.
+- test/memory.py checks that 450,000 rows of several kinds need no more memory than 50,000 do, even below
+  a quote that's never closed, and with `--questions` or `--answers`.
 
 Drawn lists and tables are compared with a plain model of the rules, with aliases, dates, postal codes,
 each option for headings, `--as-of`, and drawn answers to the questions that were printed. Others are
 drawn with and without marks, in mixed encodings and styles, with names that are cut off, and sorted as
-they're written. A made-up table of 250,000 messy rows and 2,477 places takes about 5 seconds.
+they're written.

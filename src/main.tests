@@ -24,6 +24,21 @@ test "tags a file or standard input" with scenarios {
   })
 }
 
+const readme: Str = embed "../README.md"
+const small_table: Str = embed "../example/small.csv"
+
+test "README.md's first example prints just what it shows" with scenarios {
+  with_tool(() => {
+    write_file("small", small_table)
+    result = run_command("--places list small")
+    expect result.exit_code == 0
+    for text in [copy small_table, result.stdout, result.stderr] {
+      block = text.lines().map(line => "    {line}\n").join("")
+      expect readme.contains("\n\n{block}\n")
+    }
+  })
+}
+
 test "options choose the columns and the separator" with scenarios {
   with_tool(() => {
     input = "a,b|c|estado\nTuxpan|Nay.|activo\n"
