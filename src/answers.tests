@@ -1,7 +1,7 @@
-import ./samples { question_list, questions_of, tagged }
+import ./samples { tie_list, questions_of, tagged, tagged_rows }
 
 // Returns the code that the file gives to a question, "none", or "" if it has no answer.
-fn code_for(file: [u8], town: Str, state: State? = none, list: Str = question_list) -> Text {
+fn code_for(file: [u8], town: Str, state: State? = none, list: Str = tie_list) -> Text {
   match load(file, places.load(list)).get(Question(town, state)) {
     some(:place(place)) => place.code
     some(:no_place) => "none"
@@ -9,7 +9,7 @@ fn code_for(file: [u8], town: Str, state: State? = none, list: Str = question_li
   }
 }
 
-fn mistake_in(file: Str, list: Str = question_list) -> Text {
+fn mistake_in(file: Str, list: Str = tie_list) -> Text {
   _ = load(file, places.load(list)) catch BadAnswers(problem) { return problem.message }
   ""
 }
@@ -86,20 +86,9 @@ test mistake_in {
 }
 
 test "no file makes the reader panic" (bytes: List<u8>) {
-  _ = load(
-    concat([each("", "{header}\n"), bytes]),
-    places.load(question_list),
-  ) catch BadAnswers(_) {
+  _ = load(concat([each("", "{header}\n"), bytes]), places.load(tie_list)) catch BadAnswers(_) {
     return
   }
-}
-
-// Returns the output's lines, without the header.
-fn answered_rows(input: Str, answer_file: Str, list: Str = question_list) -> List<Text> {
-  tagged(input, places.load(list), answer_file: answer_file)
-    .utf8_lossy()
-    .lines()[1..]
-    .map(line => copy line)
 }
 
 test "an answer settles a tie, replaces a misspelled code or names a place that wasn't shortlisted" {
@@ -125,7 +114,7 @@ test "an answer settles a tie, replaces a misspelled code or names a place that 
     ,Tonalá,8
     Jalisco,Juárez,9
     """
-  expect answered_rows(input, file.join("\r\n")) == [
+  expect tagged_rows(input, tie_list, answer_file: file.join("\r\n")) == [
     ",Juárez,1,08037,answered: Juarez (Chihuahua),",
     "Chiapas,Juárez,2,07048,exact: Juarez (Chiapas); stated state,",
     "Chiapas,Tonila,3,07065,answered: Palenque (Chiapas),",
@@ -155,7 +144,7 @@ test "a row's state, postal code and date outrank an answer, in that order" {
     ,Camalú,,2019
     """
   place = "San Quintin (Baja California)"
-  expect answered_rows(input, file) == [
+  expect tagged_rows(input, tie_list, answer_file: file) == [
     ",Camalú,,2020-02-27,02006,answered: {place},",
     ",Camalú,,2020-02-26,,answer ruled out by date: 02006 {place},",
     ",Camalú,,2020,,answer ruled out by date: 02006 {place},",
@@ -172,7 +161,8 @@ test "a row's state, postal code and date outrank an answer, in that order" {
 
 test "a postal code that the list gives to the place doesn't rule it out" {
   list = "code,name,state,founded,postal_codes\n18017,Tepic,Nayarit,,46000\n"
-  expect answered_rows("town,cp\nRancho,46000\nRancho,46001", "{header}\nRancho,,18017", list) == [
+  file = "{header}\nRancho,,18017"
+  expect tagged_rows("town,cp\nRancho,46000\nRancho,46001", list, answer_file: file) == [
     "Rancho,46000,18017,answered: Tepic (Nayarit),",
     "Rancho,46001,,answer ruled out by postal code: 18017 Tepic (Nayarit),",
   ]
@@ -181,7 +171,7 @@ test "a postal code that the list gives to the place doesn't rule it out" {
 test "answers change nothing for neighboring rows" {
   file = "{header}\nZapotlanejo,,14039\nJuarez,,05015\nGuadalajra,,none\nTonala,,07097\n"
   input = "municipio,casos\nZapotlanejo,1\nJuárez,2\nGuadalajra,3\nTonalá,4\nTonila,5\n"
-  expect answered_rows(input, file) == [
+  expect tagged_rows(input, tie_list, answer_file: file) == [
     "Zapotlanejo,1,14039,answered: Guadalajara (Jalisco),",
     "Juárez,2,05015,answered: Juarez (Coahuila),",
     "Guadalajra,3,,answered: none,",

@@ -1,8 +1,6 @@
 import ./judge { Settings }
 import ./places { Place }
-import ./samples { outcomes, tagged, tagged_rows }
-
-fn brief(input: Str) -> Text { outcomes(input).map(text => text.cut(':').0).join(", ") }
+import ./samples { brief, outcomes, tagged, tagged_rows }
 
 test "a heading holds until the next one" {
   expect brief("town,n\nCHIAPAS\nJuarez,1\n\nTonila,2\nEstado de Jalisco,\nTonala,3\nTepic,4\n")

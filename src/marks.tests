@@ -1,8 +1,7 @@
 // Town fields that end in the mark of a footnote.
 import csv
-import ./judge { Settings }
 import ./places
-import ./samples { outcomes, prefix_list, questions_of, tagged, tagged_rows }
+import ./samples { outcomes, prefix_list, questions_of, tagged, tagged_rows, tags }
 import ./words
 
 test "a note's mark is no initial" {
@@ -77,20 +76,19 @@ fn Row.marked_town(self) -> Text {
   if mark.has_brackets and @town.is_state { @town.text } else { @town.text + mark.text }
 }
 
-fn tags(rows: [Row], have_totals: Bool, town_of: fn(Row) -> Text) -> List<List<Text>> {
+fn table_of(rows: [Row], town_of: fn(Row) -> Text) -> Text {
   var input = "municipio,estado,casos\n"
   for row in rows {
     state = if row.has_state { "Chihuahua" } else { "" }
     input += "\"{town_of(row)}\",{state},{if row.has_figure { "1" } else { "" }}\n"
   }
 
-  output = tagged_rows(input, list, Settings { headings_have_totals: have_totals })
-  csv.rows(output.join("\n"), ',').map(cells => copy cells[3..])
+  input
 }
 
 test "marks change no row's tag" (rows: List<Row>, have_totals: Bool) {
-  expect tags(rows, have_totals, row => row.marked_town())
-    == tags(rows, have_totals, row => copy row.town.text)
+  expect tags(table_of(rows, row => row.marked_town()), list, have_totals)
+    == tags(table_of(rows, row => copy row.town.text), list, have_totals)
 }
 
 test without {

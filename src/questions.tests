@@ -2,7 +2,7 @@ import csv
 import ./samples { questions_of }
 
 // Returns each question's town, state and count.
-fn brief(input: [u8]) -> List<Text> {
+fn asked_in(input: [u8]) -> List<Text> {
   csv.rows(questions_of(input), ',')[1..].map(row => row[..3].join("/"))
 }
 
@@ -49,7 +49,7 @@ test "no other row asks anything" {
     Estado de Snra.,,
     Rancho,,2020
     """
-  expect brief(input).is_empty()
+  expect asked_in(input).is_empty()
 }
 
 test "a question has the row's own state, or else the only one that the headings allow" {
@@ -63,20 +63,20 @@ test "a question has the row's own state, or else the only one that the headings
     Sonora,,1
     Rancho,,1
     """
-  expect brief(input)
+  expect asked_in(input)
     == ["Rancho//2", "Rancho/Jalisco/1", "Rancho/Chiapas/1", "Rancho, Mex./Estado de Mexico/1"]
 }
 
 test "a tie that the neighbors settle only asks if it's misspelled" {
-  expect brief("town\nGuadalajara\nTonalá\nTonela\nTonila\n") == ["Tonela//1"]
-  expect brief("town\nEnsenada\nGuadalajara\nTonela\nTonela\n") == ["Tonela//2"]
+  expect asked_in("town\nGuadalajara\nTonalá\nTonela\nTonila\n") == ["Tonela//1"]
+  expect asked_in("town\nEnsenada\nGuadalajara\nTonela\nTonela\n") == ["Tonela//2"]
 }
 
 test "case, accents, punctuation and the encoding don't make another question" {
   latin1 = concat(["Pe", [0xf1], "a", [0x96], "Alta"])
   input = concat(["town\n\u{a0}Peña–Alta\nPENA ALTA.\n\"peña\nalta\"\n", latin1, "\nPeñaalta\n"])
-  expect brief(input) == ["Pena Alta//4", "Penaalta//1"]
-  expect brief("town\nRancho 2.0\nRancho 2\n") == ["Rancho 2.0//1", "Rancho 2//1"]
+  expect asked_in(input) == ["Pena Alta//4", "Penaalta//1"]
+  expect asked_in("town\nRancho 2.0\nRancho 2\n") == ["Rancho 2.0//1", "Rancho 2//1"]
 }
 
 test "a printed town is ASCII, and asks the question that it was printed for" (field: Text) {

@@ -26,7 +26,7 @@ pub fn tagged(
 // Returns what `--questions` prints for a table.
 pub fn questions_of(
   input: [u8],
-  list: Str = question_list,
+  list: Str = tie_list,
   settings: Settings = Settings {},
   answer_file: Str = no_answers,
 ) -> Text {
@@ -54,6 +54,24 @@ fn run(
   (out, tagger)
 }
 
+// Returns the output's lines, without the header.
+pub fn tagged_rows(
+  input: Str,
+  list: Str = namesake_list,
+  settings: Settings = Settings {},
+  answer_file: Str = no_answers,
+) -> List<Text> {
+  output = tagged(input, places.load(list), settings, answer_file).utf8_lossy()
+  output.lines()[1..].map(line => copy line)
+}
+
+// Returns each row's three new cells.
+pub fn tags(input: Str, list: Str, have_totals: Bool) -> List<List<Text>> {
+  output = tagged(input, places.load(list), Settings { headings_have_totals: have_totals })
+  rows = csv.rows(output.utf8_lossy(), ',')
+  rows[1..].map(cells => copy cells[rows[0].size - 3..])
+}
+
 // Returns each row's code, or its reason if it has none.
 pub fn outcomes(input: Str, listed: List<Place> = sample_places()) -> List<Text> {
   output = tagged(input, listed).utf8_lossy()
@@ -66,8 +84,11 @@ pub fn outcomes(input: Str, listed: List<Place> = sample_places()) -> List<Text>
   found
 }
 
-// The owner's list for reports of wrong codes.
-pub const short_list = """
+// Returns the outcomes on one line, with each reason cut at its colon.
+pub fn brief(input: Str) -> Text { outcomes(input).map(text => text.cut(':').0).join(", ") }
+
+// Places that share a name with each other or with a state.
+pub const namesake_list = """
   code,name,state,founded
   02006,San Quintín,Baja California,2020-02-27
   07048,Juárez,Chiapas,
@@ -85,8 +106,8 @@ pub const short_list = """
   23005,Benito Juárez,Quintana Roo,
   """
 
-// The owner's list for questions and answers.
-pub const question_list = """
+// Juárez and Tonalá tie here, and most of the others can be their neighbors.
+pub const tie_list = """
   code,name,state,founded
   02001,Ensenada,Baja California,
   02006,San Quintín,Baja California,2020-02-27
@@ -103,7 +124,7 @@ pub const question_list = """
   18017,Tepic,Nayarit,
   """
 
-// The owner's list of names that begin alike.
+// Names that begin alike.
 pub const prefix_list = """
   code,name,state,founded
   02001,Ensenada,Baja California,
@@ -124,12 +145,3 @@ pub const prefix_list = """
   19049,Santiago,Nuevo León,
   32017,Guadalupe,Zacatecas,
   """
-
-// Returns the output's lines, without the header.
-pub fn tagged_rows(
-  input: Str,
-  list: Str = short_list,
-  settings: Settings = Settings {},
-) -> List<Text> {
-  tagged(input, places.load(list), settings).utf8_lossy().lines()[1..].map(line => copy line)
-}

@@ -1,8 +1,7 @@
 // Official tables, which have totals and section letters among their towns.
 import sim
 import ./judge { Settings }
-import ./places
-import ./samples
+import ./samples { tagged_rows, tags }
 
 const list_file = """
   code,name,state,founded
@@ -26,34 +25,29 @@ const list_file = """
 
 const with_totals = Settings { headings_have_totals: true }
 
-// Returns the output's lines, without the header.
-fn rows(input: Str, list: Str = list_file, settings: Settings = Settings {}) -> List<Text> {
-  output = samples.tagged(input, places.load(list), settings).utf8_lossy()
-  output.lines()[1..].map(line => copy line)
-}
-
 test "a state's total isn't a misspelling of one of its towns" {
-  expect rows("entidad,municipio,casos\nChiapas,Chiapas,120\nChiapas,Chiapa,3\nOaxaca,Oaxaca,2\n")
-    == [
-      "Chiapas,Chiapas,120,,no match: not in Chiapas; stated state,07027 Chiapa de Corzo (Chiapas)",
-      "Chiapas,Chiapa,3,07027,shortened: Chiapa de Corzo (Chiapas); stated state,",
-      "Oaxaca,Oaxaca,2,20067,shortened: Oaxaca de Juarez (Oaxaca); stated state,",
-    ]
-  expect rows("municipio,casos\nCHIAPAS,120\n")[0].starts_with("CHIAPAS,120,,")
+  input = "entidad,municipio,casos\nChiapas,Chiapas,120\nChiapas,Chiapa,3\nOaxaca,Oaxaca,2\n"
+  expect tagged_rows(input, list_file) == [
+    "Chiapas,Chiapas,120,,no match: not in Chiapas; stated state,07027 Chiapa de Corzo (Chiapas)",
+    "Chiapas,Chiapa,3,07027,shortened: Chiapa de Corzo (Chiapas); stated state,",
+    "Oaxaca,Oaxaca,2,20067,shortened: Oaxaca de Juarez (Oaxaca); stated state,",
+  ]
+  expect tagged_rows("municipio,casos\nCHIAPAS,120\n", list_file)[0].starts_with("CHIAPAS,120,,")
 }
 
 test "the national total and a section's letter are no towns" {
-  expect rows("municipio,casos\nNacional,900\nA,\nPinotepa Nacional,5\n") == [
+  expect tagged_rows("municipio,casos\nNacional,900\nA,\nPinotepa Nacional,5\n", list_file) == [
     "Nacional,900,,no town,",
     "A,,,no town,",
     "Pinotepa Nacional,5,20482,shortened: Santiago Pinotepa Nacional (Oaxaca),",
   ]
-  expect rows("entidad,municipio,casos\nOaxaca,nacional,5\nCDMX,a,1\n")
+  expect tagged_rows("entidad,municipio,casos\nOaxaca,nacional,5\nCDMX,a,1\n", list_file)
     == ["Oaxaca,nacional,5,,no town,", "CDMX,a,1,,no town,"]
 }
 
 test "a heading in the state column goes on past them, unless they state another state" {
-  below = rows("entidad,municipio\nChiapas,\nNacional,Nacional\n,Tonalá\nJalisco,T\n,Tonalá\n")
+  input = "entidad,municipio\nChiapas,\nNacional,Nacional\n,Tonalá\nJalisco,T\n,Tonalá\n"
+  below = tagged_rows(input, list_file)
   expect below[2].starts_with(",Tonalá,07097,") and below[4].starts_with(",Tonalá,,tie")
 }
 
@@ -80,23 +74,24 @@ test "a row that names no town gets nothing, and changes no other row" (table_ro
   // The list has a place that the divider is a word of.
   list = "{list_file}\n99001,San {divider} Alto,Chiapas,\n"
   settings = Settings { headings_have_totals: Sim.below(2) == 1 }
-  var expected = rows("entidad,municipio,casos\n{lines.join("\n")}", list, settings)
+  var expected = tagged_rows("entidad,municipio,casos\n{lines.join("\n")}", list, settings)
   lines.insert(at, added)
   expected.insert(at, "{added},,no town,")
-  expect rows("entidad,municipio,casos\n{lines.join("\n")}", list, settings) == expected
+  expect tagged_rows("entidad,municipio,casos\n{lines.join("\n")}", list, settings) == expected
 }
 
 test "the rows below a state's total may be in that state" {
-  expect rows("municipio,casos\nJALISCO,\nTonalá,3\nCHIAPAS,120\nTonalá,5\nPalenque,2\nTepic,1\n")
-    == [
-      "JALISCO,,,heading: Jalisco,",
-      "Tonalá,3,14101,exact: Tonala (Jalisco); state heading,",
-      "CHIAPAS,120,,heading or town: Chiapas,",
-      "Tonalá,5,,tie: 2 places fit equally well,07097 Tonala (Chiapas) | 14101 Tonala (Jalisco)",
-      "Palenque,2,07065,exact: Palenque (Chiapas); state heading,",
-      "Tepic,1,,no match: not in Jalisco or Chiapas; state heading,18017 Tepic (Nayarit)",
-    ]
-  expect rows("municipio,casos\nCOAHUILA,\nA,\nHidalgo,4\nCHIHUAHUA,1234\nJuárez,9\n") == [
+  input = "municipio,casos\nJALISCO,\nTonalá,3\nCHIAPAS,120\nTonalá,5\nPalenque,2\nTepic,1\n"
+  expect tagged_rows(input, list_file) == [
+    "JALISCO,,,heading: Jalisco,",
+    "Tonalá,3,14101,exact: Tonala (Jalisco); state heading,",
+    "CHIAPAS,120,,heading or town: Chiapas,",
+    "Tonalá,5,,tie: 2 places fit equally well,07097 Tonala (Chiapas) | 14101 Tonala (Jalisco)",
+    "Palenque,2,07065,exact: Palenque (Chiapas); state heading,",
+    "Tepic,1,,no match: not in Jalisco or Chiapas; state heading,18017 Tepic (Nayarit)",
+  ]
+  lettered = "municipio,casos\nCOAHUILA,\nA,\nHidalgo,4\nCHIHUAHUA,1234\nJuárez,9\n"
+  expect tagged_rows(lettered, list_file) == [
     "COAHUILA,,,heading: Coahuila,",
     "A,,,no town,",
     "Hidalgo,4,05013,exact: Hidalgo (Coahuila); state heading,",
@@ -106,7 +101,8 @@ test "the rows below a state's total may be in that state" {
 }
 
 test "before any heading, a total restricts nothing, and a town's name is that town" {
-  expect rows("municipio,casos\nNacional,900\nChiapas,120\nTepic,1\nChihuahua,7\nOaxaca,2\n") == [
+  input = "municipio,casos\nNacional,900\nChiapas,120\nTepic,1\nChihuahua,7\nOaxaca,2\n"
+  expect tagged_rows(input, list_file) == [
     "Nacional,900,,no town,",
     "Chiapas,120,,heading or town: Chiapas,",
     "Tepic,1,18017,exact: Tepic (Nayarit),",
@@ -116,7 +112,7 @@ test "before any heading, a total restricts nothing, and a town's name is that t
 }
 
 test "a row that states its state, a number or a town like a state is no total" {
-  below = rows(
+  below = tagged_rows(
     "municipio,entidad,casos\nJALISCO,,\n{each("Chiapas,Chiapas", "7,", "Nayaris,")},1\nTonalá,,1\n",
     "{list_file}\n99001,Nayaris,Oaxaca,\n",
   )
@@ -124,12 +120,13 @@ test "a row that states its state, a number or a town like a state is no total" 
 }
 
 test "an unreadable heading doesn't shut out the state of a total below it" {
-  expect rows("municipio,casos\nEstado de Snra.,\nCHIAPAS,2\nPalenque,2\n")[2].contains(",07065,")
+  expect tagged_rows("municipio,casos\nEstado de Snra.,\nCHIAPAS,2\nPalenque,2\n", list_file)[2]
+    .contains(",07065,")
 }
 
 test "with the option, a total is a heading even if a town has its name" {
   input = "municipio,casos\nNACIONAL,1434\nCHIAPAS,120\nTonalá,120\nCHIHUAHUA,1234\nChihuahua,700\nJuárez,534\nQUINTANA ROO,80\nCozumel,80\n"
-  expect rows(input, settings: with_totals) == [
+  expect tagged_rows(input, list_file, with_totals) == [
     "NACIONAL,1434,,no town,",
     "CHIAPAS,120,,heading: Chiapas,",
     "Tonalá,120,07097,exact: Tonala (Chiapas); state heading,",
@@ -144,7 +141,7 @@ test "with the option, a total is a heading even if a town has its name" {
 test "with the option, a total may be in the state column" {
   input = "entidad,municipio,fecha,casos\nBaja California,,2019,2\n,San Quintín,2019,2\nChiapas,,2019,4\n,Tonalá,2019,4\nChihuahua,Chihuahua,2019,1\n"
   list = list_file.replace("31060,Quintana Roo,Yucatán,", "")
-  expect rows(input, list, with_totals) == [
+  expect tagged_rows(input, list, with_totals) == [
     "Baja California,,2019,2,,heading: Baja California,",
     ",San Quintín,2019,2,,too early: 02006 San Quintin (Baja California) was founded 2020-02-27,",
     "Chiapas,,2019,4,,heading: Chiapas,",
@@ -154,7 +151,8 @@ test "with the option, a total may be in the state column" {
 }
 
 test "with the option, a name that the table's style doesn't settle is marked" {
-  expect rows("municipio,casos\nCoahuila,30\nHidalgo,4\nSaltillo,26\n", settings: with_totals) == [
+  input = "municipio,casos\nCoahuila,30\nHidalgo,4\nSaltillo,26\n"
+  expect tagged_rows(input, list_file, with_totals) == [
     "Coahuila,30,,heading: Coahuila,",
     "Hidalgo,4,,heading or town: Hidalgo,05013 Hidalgo (Coahuila)",
     "Saltillo,26,05030,exact: Saltillo (Coahuila); state heading,",
@@ -163,7 +161,7 @@ test "with the option, a name that the table's style doesn't settle is marked" {
 
 test "with the option, a town with a state's name keeps its date and postal code" {
   input = "municipio,fecha,cp\nCOAHUILA,2000,\nMorelos,2000,\nHidalgo,2000,44100\n"
-  expect rows(input, "{list_file}\n05019,Morelos,Coahuila,2010\n", with_totals)[1..] == [
+  expect tagged_rows(input, "{list_file}\n05019,Morelos,Coahuila,2010\n", with_totals)[1..] == [
     "Morelos,2000,,,too early: 05019 Morelos (Coahuila) was founded 2010,",
     "Hidalgo,2000,44100,05013,exact: Hidalgo (Coahuila); state heading; postal code disagrees,",
   ]
@@ -172,17 +170,18 @@ test "with the option, a town with a state's name keeps its date and postal code
 test "a possible heading's shortlist has no place that's too young" {
   list = "{list_file}\n05019,Morelos,Coahuila,2010\n"
   input = "municipio,fecha\nCoahuila,2000\nMorelos,2009\nMorelos,2010\n"
-  expect rows(input, list, with_totals)[1..] == [
+  expect tagged_rows(input, list, with_totals)[1..] == [
     "Morelos,2009,,heading or town: Morelos,",
     "Morelos,2010,,heading or town: Morelos,05019 Morelos (Coahuila)",
   ]
-  expect rows("municipio,fecha\nJALISCO,\nMorelos,2009\n", "{list_file}\n17099,Morelos,Mor.,2010\n")
+  ruled_out = "municipio,fecha\nJALISCO,\nMorelos,2009\n"
+  expect tagged_rows(ruled_out, "{list_file}\n17099,Morelos,Mor.,2010\n")
     == ["JALISCO,,,heading: Jalisco,", "Morelos,2009,,heading or town: Morelos,"]
 }
 
 test "with the option, the other field may say N/D, but it may not be a divider" {
   input = "entidad,municipio,casos\nChiapas,N/D,1\nN/D,Jalisco,2\nChiapas,Nacional,3\nTotal,,4\n"
-  expect rows(input, settings: with_totals) == [
+  expect tagged_rows(input, list_file, with_totals) == [
     "Chiapas,N/D,1,,heading: Chiapas,",
     "N/D,Jalisco,2,,heading: Jalisco,",
     "Chiapas,Nacional,3,,no town,",
@@ -228,7 +227,7 @@ test "a town keeps its own state, whichever headings have totals" (sections: Lis
   known = sections
     .filter(section => section.region is not :chihuahua | :oaxaca | :quintana_roo)
     .flat_map(section => section.known_rows())
-  output = rows("municipio,casos\n{known.map(row => row.line).join("\n")}")
+  output = tagged_rows("municipio,casos\n{known.map(row => row.line).join("\n")}", list_file)
   expect output.size == known.size
 
   for at, row in known {
@@ -245,7 +244,8 @@ test "with the option, a town gets its code if it's known for one, and no total 
   sections: List<Section>,
 ) {
   known = sections.flat_map(section => section.known_rows())
-  output = rows("municipio,casos\n{known.map(row => row.line).join("\n")}", settings: with_totals)
+  output =
+    tagged_rows("municipio,casos\n{known.map(row => row.line).join("\n")}", list_file, with_totals)
   expect output.size == known.size
 
   // Below "CHIH.", only an earlier heading in capitals shows that "Chihuahua" is the city.
@@ -264,9 +264,10 @@ test "with the option, a town gets its code if it's known for one, and no total 
 
 test "with the option, a total that can't be read ends the heading above it" {
   garbled = each(",Estado de Chps.,5", "Chps.,,5")
-  expect rows(
+  expect tagged_rows(
     "entidad,municipio,casos\n,JALISCO,3\n{garbled}\n,Tonalá,5\n",
-    settings: with_totals,
+    list_file,
+    with_totals,
   )[1..]
     == [
       "{garbled},,unreadable heading,",
@@ -276,7 +277,7 @@ test "with the option, a total that can't be read ends the heading above it" {
 
 test "with the option, a repeated header is no heading, though it begins like one" {
   header = "Entidad y municipio,casos"
-  expect rows("{header}\nJALISCO,3\n{header}\nTonalá,3\n", settings: with_totals)[2]
+  expect tagged_rows("{header}\nJALISCO,3\n{header}\nTonalá,3\n", list_file, with_totals)[2]
     .contains(",14101,")
 }
 
@@ -294,13 +295,12 @@ table Named      | text: Str {
 test "with the option, a figure on a heading changes no row's tag, even if it can't be read" (
   named: List<Named>,
 ) {
-  tags = ["", "5"].map(figure => {
+  given = ["", "5"].map(figure => {
     lines = named.map(row => "{row.text},{if row is :tonala | :stated { "1" } else { figure }}")
-    rows("entidad,municipio,casos\n{lines.join("\n")}", settings: with_totals)
-      .map(line => line.split(',').list()[3..].join(","))
+    tags("entidad,municipio,casos\n{lines.join("\n")}", list_file, have_totals: true)
   })
 
-  expect tags[0] == tags[1]
+  expect given[0] == given[1]
 }
 
 test "without the option too, a total that can't be read ends the heading above it" {
@@ -312,7 +312,7 @@ test "without the option too, a total that can't be read ends the heading above 
     Iztapalapa,5
     "Tonalá, Chis.",2
     """
-  expect samples.tagged_rows(input) == [
+  expect tagged_rows(input) == [
     "JALISCO,,,heading: Jalisco,",
     "Tonalá,3,14101,exact: Tonala (Jalisco); state heading,",
     "Estado de Snra.,120,,unreadable heading,",
@@ -328,7 +328,7 @@ test "no town gets a code from above a total in the town column that can't be re
     for figures in ["120,", ",2019", "N/D,", "1,200,2019"] {
       input = "municipio,casos,fecha\nJALISCO,,\n{label} Snra.,{figures}\nTonalá,1,\n"
       for settings in [Settings {}, with_totals] {
-        below = rows(input, settings: settings)
+        below = tagged_rows(input, list_file, settings)
         expect below[1].contains(",,unreadable heading,")
         expect below[2].starts_with("Tonalá,1,,,no state: unreadable heading,")
       }
@@ -338,16 +338,17 @@ test "no town gets a code from above a total in the town column that can't be re
 
 test "without the option, a repeated header or a town that begins like a label ends no heading" {
   header = "Entidad y municipio,casos"
-  expect rows("{header}\nJALISCO,\n{header}\nTonalá,3\n")[2].contains(",14101,")
+  expect tagged_rows("{header}\nJALISCO,\n{header}\nTonalá,3\n", list_file)[2].contains(",14101,")
 
   list = "{list_file}\n12075,Eduardo Neri,Guerrero,\n"
-  below = rows("municipio,casos\nEdo. Neri,1\nJALISCO,\nEdo. Neri (Gro.),2\nTonalá,3\n", list)
+  below =
+    tagged_rows("municipio,casos\nEdo. Neri,1\nJALISCO,\nEdo. Neri (Gro.),2\nTonalá,3\n", list)
   expect below[0].contains(",12075,") and below[2].contains(",12075,")
   expect below[3].contains(",14101,")
 }
 
 test "with headings off, a total that can't be read is a town with no match" {
   input = "municipio,casos\nEstado de Snra.,120\nTepic,1\n"
-  expect rows(input, settings: Settings { has_headings: false })
+  expect tagged_rows(input, list_file, Settings { has_headings: false })
     == ["Estado de Snra.,120,,no match,", "Tepic,1,18017,exact: Tepic (Nayarit),"]
 }

@@ -1,43 +1,45 @@
 import ./places { Place }
-import ./samples { outcomes, prefix_list, tagged, tagged_rows }
+import ./samples { brief, outcomes, prefix_list, tagged, tagged_rows }
 
-fn brief(towns: Str) -> Text {
-  outcomes("town\n{towns.replace(", ", "\n")}\n").map(text => text.cut(':').0).join(" ")
-}
+fn table_of(towns: Str) -> Text { "town\n{towns.replace(", ", "\n")}\n" }
 
 test "namesakes in a table that's sorted by state" {
-  expect brief("Juarez, Monclova, Saltillo, Torreon, Delicias, Guachochi, Juarez, Madera")
-    == "05015 05018 05030 05035 08021 08027 08037 08040"
+  expect brief(table_of("Juarez, Monclova, Saltillo, Torreon, Delicias, Guachochi, Juarez, Madera"))
+    == "05015, 05018, 05030, 05035, 08021, 08027, 08037, 08040"
   expect tagged("town\nMadera\nJuarez\nDelicias\n").contains("(Chihuahua); neighboring rows")
 }
 
 test "a town's many rows are one neighbor" {
-  expect brief("Delicias, Madera, Madera, Madera, Madera, Madera, Ojinaga, Juarez")
+  expect brief(table_of("Delicias, Madera, Madera, Madera, Madera, Madera, Ojinaga, Juarez"))
     .ends_with(" tie")
-  expect brief("{"Juarez, ".repeat(30)}{"Monclova, ".repeat(30)}Saltillo, Torreon").count("05015")
+  expect brief(table_of("{"Juarez, ".repeat(30)}{"Monclova, ".repeat(30)}Saltillo, Torreon"))
+      .count("05015")
     == 30
-  expect brief("Madera, Juarez, Madera") == "08040 08037 08040"
+  expect brief(table_of("Madera, Juarez, Madera")) == "08040, 08037, 08040"
 }
 
 test "a code that came from neighbors is no evidence" {
-  expect brief("Tonala, Tuxpan, Zapopan") == "tie tie 14120"
+  expect brief(table_of("Tonala, Tuxpan, Zapopan")) == "tie, tie, 14120"
 
   // Tuxpan is out of order, and would be between two rows of Jalisco if Tonalá counted.
-  expect brief("Tonala, Tuxpan, Tonaya, Tonila, Zapopan") == "14101 tie 14102 14103 14120"
+  expect brief(table_of("Tonala, Tuxpan, Tonaya, Tonila, Zapopan"))
+    == "14101, tie, 14102, 14103, 14120"
 }
 
 test "a heading separates neighbors" {
-  expect brief("Delicias, Guachochi, Hidalgo del Parral, Juarez, NUEVO LEON, Monterrey")
-    .contains("08037 heading")
-  expect brief("Madera, Juarez, Edo. de Chihuahua, Delicias") == "08040 tie heading 08021"
+  expect brief(table_of("Delicias, Guachochi, Hidalgo del Parral, Juarez, NUEVO LEON, Monterrey"))
+    .contains("08037, heading")
+  expect brief(table_of("Madera, Juarez, Edo. de Chihuahua, Delicias"))
+    == "08040, tie, heading, 08021"
 
   // So does a row that may be a heading, or the city.
-  expect brief("Madera, Juarez, CHIH., Delicias") == "08040 tie heading or town 08021"
+  expect brief(table_of("Madera, Juarez, CHIH., Delicias")) == "08040, tie, heading or town, 08021"
 }
 
 test "a table that mixes its states has no runs to trust" {
-  expect brief("Tepic, Madera, Xalisco, Ojinaga, Tepic, Madera, Delicias, Juarez, Madera, Delicias")
-    .contains("tie")
+  expect brief(
+    table_of("Tepic, Madera, Xalisco, Ojinaga, Tepic, Madera, Delicias, Juarez, Madera, Delicias")
+  ).contains("tie")
 }
 
 test "neighbors don't overrule a row's state or date" {

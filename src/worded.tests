@@ -1,7 +1,6 @@
 // Headings and totals that have other words beside the state's name.
-import csv
 import ./judge { Settings }
-import ./samples { short_list, tagged_rows }
+import ./samples { namesake_list, tagged_rows, tags }
 import ./states { State }
 
 test "a heading may have other words" {
@@ -108,7 +107,7 @@ test "\"de la\" may come before the state, and a subtotal may be two words" {
     Sub total de Jalisco,1
     Tonalá,1
     """
-  listed = "{short_list}\n08017,Cuauhtémoc,Chihuahua,\n09015,Cuauhtémoc,Ciudad de México,\n"
+  listed = "{namesake_list}\n08017,Cuauhtémoc,Chihuahua,\n09015,Cuauhtémoc,Ciudad de México,\n"
   expect tagged_rows(input, listed, Settings { headings_have_totals: true }) == [
     "Total de Chihuahua,5,,heading: Chihuahua,",
     "Cuauhtémoc,5,08017,exact: Cuauhtemoc (Chihuahua); state heading,",
@@ -166,7 +165,7 @@ type Column = state | town | other
 data Named { name: Name, column: Column, has_figure: Bool }
 type Row = named(Named) | juarez | tonala
 
-const list = "{short_list}\n05013,Hidalgo,Coahuila,\n18008,Xalisco,Nayarit,\n"
+const list = "{namesake_list}\n05013,Hidalgo,Coahuila,\n18008,Xalisco,Nayarit,\n"
 
 fn Column.line(self, text: Str, has_figure: Bool) -> Text {
   figure = if has_figure { "5" } else { "" }
@@ -187,12 +186,7 @@ fn Row.line(self) -> Text {
   }
 }
 
-// Returns each row's three new cells.
-fn tags(lines: [Text], have_totals: Bool) -> List<List<Text>> {
-  settings = Settings { headings_have_totals: have_totals }
-  output = tagged_rows("entidad,municipio,nota,casos\n{lines.join("\n")}", list, settings)
-  csv.rows(output.join("\n"), ',').map(row => copy row[4..])
-}
+fn table_of(lines: [Text]) -> Text { "entidad,municipio,nota,casos\n{lines.join("\n")}" }
 
 test "other words change no row's tag, unless the bare name would be a town" (
   above: List<Row>,
@@ -203,10 +197,8 @@ test "other words change no row's tag, unless the bare name would be a town" (
 ) {
   name = named.name
   [bare, worded] = [copy name.text, "{wording.before}{name.text}{wording.after}"].map(text => {
-    tags(
-      above.map(row => row.line()) + [named.line(text)] + below.map(row => row.line()),
-      have_totals,
-    )
+    lines = above.map(row => row.line()) + [named.line(text)] + below.map(row => row.line())
+    tags(table_of(lines), list, have_totals)
   }) else return
 
   [code, reason, _] = bare[above.size] else panic("a row gets three cells")
@@ -224,7 +216,8 @@ test "every state is a heading in every wording and column" {
       text = "{wording.before}{state.title}{wording.after}"
       lines = Column.all.flat_map(column => [",Estado de Snra.,,", column.line(text, false)])
       is_listed = state is :morelos and wording is :country
-      expect tags(lines, false).count(cells => cells[1] == "heading: {state.title}")
+      expect tags(table_of(lines), list, have_totals: false)
+          .count(cells => cells[1] == "heading: {state.title}")
         == if is_listed { 0 } else { 3 }
     }
   }
@@ -234,7 +227,7 @@ test "a total in the state column ends another state's heading there, as its bar
   lines: List<Text> = [
     "Chiapas,,,", "Total Chiapas,,,5", ",Tonila,,1", "Total Jalisco,,,5", ",Tonila,,1",
   ]
-  expect tags(lines, false).map(cells => cells[1])[1..] == [
+  expect tags(table_of(lines), list, have_totals: false).map(cells => cells[1])[1..] == [
     "no town",
     "misspelled: Tonala (Chiapas); state heading",
     "no town",
@@ -243,8 +236,8 @@ test "a total in the state column ends another state's heading there, as its bar
 }
 
 test "where a bare name is no heading, a field with other words is read whole" {
-  expect tags(["Chihuahua,Total Chihuahua,,7", "Chiapas 2020,Tonalá,,1"], false)
-      .map(cells => cells[1])
+  input = table_of(["Chihuahua,Total Chihuahua,,7", "Chiapas 2020,Tonalá,,1"])
+  expect tags(input, list, have_totals: false).map(cells => cells[1])
     == ["no match: not in Chihuahua; stated state", "no state: unreadable state"]
   expect tagged_rows("municipio\nTotal Chihuahua\n", settings: Settings { has_headings: false })
     == ["Total Chihuahua,,no match: not in Chihuahua; stated state,"]
