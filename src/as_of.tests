@@ -42,7 +42,7 @@ fn check(date: Str, header: Str, rows: List<(Text, Text)>, answer_file: Str = no
   expect tagged(input, places.load(list), as_of(date), answer_file).utf8_lossy() == expected
 }
 
-test "a table with no date column is from that date" {
+test "a table with no date column is from the date of --as-of" {
   check("2015", "municipio,casos", [
     ("San Quintín,4", too_early),
     ("Ensenada,9", "02001,exact: Ensenada (Baja California),"),
@@ -50,7 +50,7 @@ test "a table with no date column is from that date" {
   ])
 }
 
-test "so is a row whose date is vague, unreadable or missing" {
+test "a row whose date is vague, unreadable or missing is from the date of --as-of" {
   check("2024", "municipio,fecha", [
     ("San Quintín,15-ene-24", exact),
     ("San Quintín,45306", exact),
@@ -60,7 +60,7 @@ test "so is a row whose date is vague, unreadable or missing" {
   ])
 }
 
-test "a row's own date is used if it falls wholly inside" {
+test "a row's own date is used if it falls wholly inside that of --as-of" {
   check("2020", "municipio,fecha", [
     ("San Quintín,2020-05-01", exact),
     ("San Quintín,2020-01", too_early),
@@ -139,7 +139,7 @@ test "an own date that can't be read stops a place founded after its latest year
   )
 }
 
-test "an earlier date of its own decides nothing else" {
+test "an own date from before --as-of breaks no tie, and stops no place that may have existed" {
   check("2024", "municipio,fecha", [
     ("Emiliano Zapata,2005", tie),
     ("Emiliano Zapata,<2005", tie),

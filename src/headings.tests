@@ -45,7 +45,7 @@ test "capitals tell a heading from a town of the same name" {
   expect brief("town\nCHIHUAHUA\nCHIHUAHUA\nJUAREZ\n") == "heading, 08019, 08037"
 }
 
-test "when nothing tells them apart, the rows below may be in either state" {
+test "when nothing tells a heading from a town, the rows below may be in either state" {
   expect brief("town\nCOAHUILA\nHIDALGO\nJUAREZ\nACTOPAN\nTEPIC\n")
     == "heading, heading or town, 05015, 13003, no match"
 }
@@ -68,7 +68,7 @@ test "a subtotal's label may be two words, but its first half is no label" {
   expect brief("state,town,n\nChiapas,,\nSub,,5\n") == "heading, unreadable heading"
 }
 
-test "other text in its column, with no town, may be the next heading" {
+test "below a heading in the state column, other text there with no town may be the next one" {
   expect brief("state,town,n\nChiapas,,\n{each("Chps.", "Total Chps.")},,5\n,Tonila,1\n")
     == "heading, unreadable heading, no state"
 }
@@ -217,7 +217,7 @@ test "EDOMEX doesn't show that headings are in capitals" {
   ]
 }
 
-test "what an earlier heading showed still holds below it" {
+test "the capitals that an earlier heading showed still count below EDOMEX" {
   input = """
     municipio,casos
     HIDALGO,3
@@ -291,7 +291,7 @@ test "one small letter with an accent doesn't show that towns are in small lette
   ]
 }
 
-test "nor does a note's mark, or a row that's no town" {
+test "a note's mark or a row that's no town doesn't show that towns are in small letters" {
   input = "municipio,casos\nTAMAULIPAS,10\nGÜÉMEZ a/,1\nGUERRERO,2\nContinúa,\nHIDALGO,3\nTULA,4\n"
   expect tagged_rows(input, namesakes, Settings { headings_have_totals: true }) == [
     "TAMAULIPAS,10,,heading: Tamaulipas,",

@@ -88,7 +88,7 @@ test "the table's date is written as a founding date is, and goes with the other
   })
 }
 
-test "any other date for the table is quoted, before a file is read or a row is printed"
+test "an --as-of that's no year, month or day is refused, before a file is read or a row is printed"
     with scenarios {
   with_tool(() => {
     text = each("15-ene-24", "24", "", " ", "45306", "01/15/2024", "<2021", "s/f", "--questions")

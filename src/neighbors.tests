@@ -73,7 +73,7 @@ test "an abbreviation's position only favors a name if it's out of order as it's
     == "14102 by alphabetical order"
 }
 
-test "its neighbors may still show its state" {
+test "an abbreviation that's in order as it's written may still get its neighbors' state" {
   expect choice("chis palenque, chis tapachula", "Tona.", "chis tuxtla chico")
     == "07097 by alphabetical order"
 

@@ -33,7 +33,7 @@ test "ties, towns with no match and misspelled ones are listed, the commonest fi
   ]
 }
 
-test "no other row asks anything" {
+test "a row asks nothing unless it's tied, has no match or is misspelled" {
   input = """
     town,state,date
     Tepic,,

@@ -12,7 +12,7 @@ test "case, accents, spaces and the usual abbreviations make no difference" {
   expect verdict("Carmen", "El Carmen") == "reworded"
 }
 
-test "abbreviations" {
+test "an abbreviation matches a name if it says enough to be recognized" {
   expect verdict("B. Juárez", "Benito Juárez") == "abbreviated"
   expect verdict("Tuxtla Gtz", "Tuxtla Gutiérrez") == "abbreviated"
   expect verdict("Mty", "Monterrey") == "abbreviated"
@@ -43,7 +43,7 @@ test "only a last \"y\" or \"de\" that the listed name has there shows that it's
   expect verdict("Juárez de", "Acapulco de Juárez de Álvarez") == "no"
 }
 
-test "misspellings" {
+test "a misspelling counts its typos, and sounds that are alike are free" {
   expect likeness("Sakatekas", "Zacatecas") == Likeness { typos: 0 }
   expect likeness("Jalapa", "Xalapa") == Likeness { typos: 0 }
   expect likeness("Tecete", "Tecate") == Likeness { typos: 1 }

@@ -45,7 +45,7 @@ test "the national total and a section's letter are no towns" {
     == ["Oaxaca,nacional,5,,no town,", "CDMX,a,1,,no town,"]
 }
 
-test "a heading in the state column goes on past them, unless they state another state" {
+test "a heading in the state column outlasts Nacional or a letter, unless it's in another state" {
   input = "entidad,municipio\nChiapas,\nNacional,Nacional\n,Tonalá\nJalisco,T\n,Tonalá\n"
   below = tagged_rows(input, list_file)
   expect below[2].starts_with(",Tonalá,07097,") and below[4].starts_with(",Tonalá,,tie")
@@ -124,7 +124,7 @@ test "an unreadable heading doesn't shut out the state of a total below it" {
     .contains(",07065,")
 }
 
-test "with the option, a total is a heading even if a town has its name" {
+test "with --heading-totals, a total is a heading even if a town has its name" {
   input = "municipio,casos\nNACIONAL,1434\nCHIAPAS,120\nTonalá,120\nCHIHUAHUA,1234\nChihuahua,700\nJuárez,534\nQUINTANA ROO,80\nCozumel,80\n"
   expect tagged_rows(input, list_file, with_totals) == [
     "NACIONAL,1434,,no town,",
@@ -138,7 +138,7 @@ test "with the option, a total is a heading even if a town has its name" {
   ]
 }
 
-test "with the option, a total may be in the state column" {
+test "with --heading-totals, a total may be in the state column" {
   input = "entidad,municipio,fecha,casos\nBaja California,,2019,2\n,San Quintín,2019,2\nChiapas,,2019,4\n,Tonalá,2019,4\nChihuahua,Chihuahua,2019,1\n"
   list = list_file.replace("31060,Quintana Roo,Yucatán,", "")
   expect tagged_rows(input, list, with_totals) == [
@@ -150,7 +150,7 @@ test "with the option, a total may be in the state column" {
   ]
 }
 
-test "with the option, a name that the table's style doesn't settle is marked" {
+test "with --heading-totals, a name that the table's style doesn't settle is marked" {
   input = "municipio,casos\nCoahuila,30\nHidalgo,4\nSaltillo,26\n"
   expect tagged_rows(input, list_file, with_totals) == [
     "Coahuila,30,,heading: Coahuila,",
@@ -159,7 +159,7 @@ test "with the option, a name that the table's style doesn't settle is marked" {
   ]
 }
 
-test "with the option, a town with a state's name keeps its date and postal code" {
+test "with --heading-totals, a town with a state's name keeps its date and postal code" {
   input = "municipio,fecha,cp\nCOAHUILA,2000,\nMorelos,2000,\nHidalgo,2000,44100\n"
   expect tagged_rows(input, "{list_file}\n05019,Morelos,Coahuila,2010\n", with_totals)[1..] == [
     "Morelos,2000,,,too early: 05019 Morelos (Coahuila) was founded 2010,",
@@ -179,7 +179,7 @@ test "a possible heading's shortlist has no place that's too young" {
     == ["JALISCO,,,heading: Jalisco,", "Morelos,2009,,heading or town: Morelos,"]
 }
 
-test "with the option, the other field may say N/D, but it may not be a divider" {
+test "with --heading-totals, a heading's other place field may say N/D, but not Nacional" {
   input = "entidad,municipio,casos\nChiapas,N/D,1\nN/D,Jalisco,2\nChiapas,Nacional,3\nTotal,,4\n"
   expect tagged_rows(input, list_file, with_totals) == [
     "Chiapas,N/D,1,,heading: Chiapas,",
@@ -222,8 +222,10 @@ fn Section.known_rows(self) -> List<Known> {
   known
 }
 
-test "a town keeps its own state, whichever headings have totals" (sections: List<Section>) {
-  // Without the option, a total under a name that's also a town's is taken for that town.
+test "without --heading-totals, a town keeps its own state, whichever headings have totals" (
+  sections: List<Section>,
+) {
+  // Without --heading-totals, a total under a name that's also a town's is taken for that town.
   known = sections
     .filter(section => section.region is not :chihuahua | :oaxaca | :quintana_roo)
     .flat_map(section => section.known_rows())
@@ -240,7 +242,7 @@ test "a town keeps its own state, whichever headings have totals" (sections: Lis
   }
 }
 
-test "with the option, a town gets its code if it's known for one, and no total does" (
+test "with --heading-totals, a town gets its code if it's known for one, and no total does" (
   sections: List<Section>,
 ) {
   known = sections.flat_map(section => section.known_rows())
@@ -262,7 +264,7 @@ test "with the option, a town gets its code if it's known for one, and no total 
   }
 }
 
-test "with the option, a total that can't be read ends the heading above it" {
+test "with --heading-totals, a total that can't be read ends the heading above it" {
   garbled = each(",Estado de Chps.,5", "Chps.,,5")
   expect tagged_rows(
     "entidad,municipio,casos\n,JALISCO,3\n{garbled}\n,Tonalá,5\n",
@@ -275,7 +277,7 @@ test "with the option, a total that can't be read ends the heading above it" {
     ]
 }
 
-test "with the option, a repeated header is no heading, though it begins like one" {
+test "with --heading-totals, a repeated header is no heading, though it begins like one" {
   header = "Entidad y municipio,casos"
   expect tagged_rows("{header}\nJALISCO,3\n{header}\nTonalá,3\n", list_file, with_totals)[2]
     .contains(",14101,")
@@ -292,7 +294,7 @@ table Named      | text: Str {
   stated         | "Chihuahua,Juárez"
 }
 
-test "with the option, a figure on a heading changes no row's tag, even if it can't be read" (
+test "with --heading-totals, a figure on a heading changes no row's tag, even if it can't be read" (
   named: List<Named>,
 ) {
   given = ["", "5"].map(figure => {
@@ -303,7 +305,7 @@ test "with the option, a figure on a heading changes no row's tag, even if it ca
   expect given[0] == given[1]
 }
 
-test "without the option too, a total that can't be read ends the heading above it" {
+test "without --heading-totals, a total that can't be read ends the heading above it" {
   input = """
     municipio,casos
     JALISCO,
@@ -336,7 +338,7 @@ test "no town gets a code from above a total in the town column that can't be re
   }
 }
 
-test "without the option, a repeated header or a town that begins like a label ends no heading" {
+test "without --heading-totals, a repeated header or a town that begins like a label ends no heading" {
   header = "Entidad y municipio,casos"
   expect tagged_rows("{header}\nJALISCO,\n{header}\nTonalá,3\n", list_file)[2].contains(",14101,")
 

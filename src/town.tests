@@ -50,7 +50,7 @@ test "a misspelled name that ends like the row's state doesn't take the row out 
     == ["no match: not in Morelos; stated state"]
 }
 
-test "it may, if the state column or the heading says that the last word is no state" {
+test "a misspelled name may end like a state if the state column or the heading has another" {
   expect outcomes("town,state\nAcatepec Morelos,Edomex\n") == ["15033"]
   expect outcomes("town\nEDOMEX\nAcatepec Morelos\n")[1] == "15033"
 }

@@ -3,7 +3,7 @@ import ./samples { brief, outcomes, prefix_list, tagged, tagged_rows }
 
 fn table_of(towns: Str) -> Text { "town\n{towns.replace(", ", "\n")}\n" }
 
-test "namesakes in a table that's sorted by state" {
+test "namesakes get their neighbors' state in a table that's sorted by state" {
   expect brief(table_of("Juarez, Monclova, Saltillo, Torreon, Delicias, Guachochi, Juarez, Madera"))
     == "05015, 05018, 05030, 05035, 08021, 08027, 08037, 08040"
   expect tagged("town\nMadera\nJuarez\nDelicias\n").contains("(Chihuahua); neighboring rows")
@@ -53,7 +53,7 @@ test "if the neighbors' choice may be too young, its rivals stay on the shortlis
     .contains(",07121 Emiliano Zapata (Chiapas) | 17008 Emiliano Zapata (Morelos)\n")
 }
 
-test "it keeps only what a later row can ask for" {
+test "the trail keeps only what a later row can ask for" {
   var trail = Trail()
   for count in 0..100 {
     key = "{count}"

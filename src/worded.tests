@@ -55,7 +55,7 @@ test "a total with other words is marked, and never gets a code" {
   ]
 }
 
-test "with the option, a total with other words is a heading" {
+test "with --heading-totals, a total with other words is a heading" {
   input = """
     municipio,casos
     Total Jalisco,3
@@ -188,7 +188,7 @@ fn Row.line(self) -> Text {
 
 fn table_of(lines: [Text]) -> Text { "entidad,municipio,nota,casos\n{lines.join("\n")}" }
 
-test "other words change no row's tag, unless the bare name would be a town" (
+test "other words beside a state's name change no row's tag, unless the bare name would be a town" (
   above: List<Row>,
   named: Named,
   wording: Wording,

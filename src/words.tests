@@ -11,7 +11,7 @@ test "reads the encodings that tables come in" {
   expect decode("SÃO") == "SÃO"
 }
 
-test "a file may mix them, even in one line" {
+test "a file may mix UTF-8 and Latin-1, even in one line" {
   expect decode_mixed(concat(["León|Le", [0xf3], "n|LeÃ³n|SÃO|Wɨxarika|Тепик"]))
     == "León|León|León|SÃO|Wɨxarika|Тепик"
   expect decode_mixed(concat(["JOS", [0xc9, 0x94]])) == "JOSÉ\u{94}"

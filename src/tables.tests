@@ -1,5 +1,6 @@
-// Checks the rules in NOTES.md on whole generated tables. The expected answers come from the tables
-// below, and the output is read with the csv library, so none of the program's code judges itself.
+// Checks rules 1 to 5 of NOTES.md on whole drawn tables, with no options. model.tests adds the
+// options and the answers. The expected codes come from the tables below, and the output is read
+// with the csv library, so none of the program's code judges itself.
 import csv
 import sim
 import ./places { Place }
@@ -69,7 +70,9 @@ fn cells_of(line: Line, number: Int) -> List<Text> {
   }
 }
 
-test "every rule holds on any table" (lines: List<Line>) {
+test "any table keeps its fields and gets reasons, and no code breaks a state, a date or a tie" (
+  lines: List<Line>,
+) {
   var input = "town,state,cp,date,note\n"
   for number, line in lines { csv.add_exact_row(edit input, cells_of(line, number), ',') }
   rows = csv.rows(tagged(input, places.load(list_file)).utf8_lossy(), ',')
