@@ -1,6 +1,6 @@
 import ./judge { Settings }
 import ./places { Place }
-import ./samples { brief, outcomes, tagged, tagged_rows }
+import ./samples { brief, full_list, outcomes, tagged, tagged_rows }
 
 test "a heading holds until the next one" {
   expect brief("town,n\nCHIAPAS\nJuarez,1\n\nTonila,2\nEstado de Jalisco,\nTonala,3\nTepic,4\n")
@@ -330,4 +330,30 @@ test "a town in capitals is only taken for a heading if the latest real town was
   is_heading = rows.filter_map(row => row.shows_capitals).last() == false
   expect outcomes(input, listed).last()
     == if is_heading { "heading: Hidalgo" } else { "heading or town: Hidalgo" }
+}
+
+test "a heading in the state column outlasts a subtotal, but not another state's total or town" {
+  input = """
+    entidad,municipio,casos
+    Municipios de Chiapas,,
+    Subtotal,,5
+    ,Tonila,1
+    Total Jalisco,,5
+    ,Tonila,2
+    7,,
+    ,Palenque,3
+    Nayarit,Tepic,4
+    ,Tepic,5
+    """
+  expect tagged_rows(input, full_list) == [
+    "Municipios de Chiapas,,,,heading: Chiapas,",
+    "Subtotal,,5,,no town,",
+    ",Tonila,1,07097,misspelled: Tonala (Chiapas); state heading,",
+    "Total Jalisco,,5,,no town,",
+    ",Tonila,2,14103,exact: Tonila (Jalisco),",
+    "7,,,,heading: Chiapas,",
+    ",Palenque,3,07065,exact: Palenque (Chiapas); state heading,",
+    "Nayarit,Tepic,4,18017,exact: Tepic (Nayarit); stated state,",
+    ",Tepic,5,18017,exact: Tepic (Nayarit),",
+  ]
 }

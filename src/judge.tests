@@ -1,4 +1,4 @@
-import ./samples { outcomes, tagged, tagged_rows }
+import ./samples { full_list, outcomes, tagged, tagged_rows }
 
 test "a state column separates namesakes, and outranks a closer spelling" {
   expect outcomes("town,state\nJuarez,Chih.\nJuarez,19\nTonila,Chiapas\nTonila,\nTepic,Sonora\n")
@@ -96,4 +96,26 @@ test "a long row is still a heading, and a spare comma on the header lets the ot
 test "half a state that's split from its town isn't lost either" {
   expect tagged_rows("town,n,note\nTonila, Chi.,2,\nTonila,Sí,2,\n")
     == ["Tonila, Chi.,2,,too many fields,,", "Tonila,Sí,2,14103,exact: Tonila (Jalisco),,"]
+}
+
+test "a row's date is compared with the founding day, however it's written" {
+  input = """
+    municipio,fecha
+    San Quintín,27 de febrero de 2020
+    San Quintín,2020-02-26T23:59
+    San Quintín,05/03/21
+    San Quintín,05/03/19
+    San Quintín,01/15/2015
+    San Quintín,s/f
+    Tepic,ayer
+    """
+  expect tagged_rows(input, full_list) == [
+    "San Quintín,27 de febrero de 2020,02006,exact: San Quintin (Baja California),",
+    "San Quintín,2020-02-26T23:59,,too early: 02006 San Quintin (Baja California) was founded 2020-02-27,",
+    "San Quintín,05/03/21,,vague date: 02006 San Quintin (Baja California) was founded 2020-02-27,02006 San Quintin (Baja California)",
+    "San Quintín,05/03/19,,too early: 02006 San Quintin (Baja California) was founded 2020-02-27,",
+    "San Quintín,01/15/2015,,unreadable date: 02006 San Quintin (Baja California) was founded 2020-02-27,02006 San Quintin (Baja California)",
+    "San Quintín,s/f,02006,exact: San Quintin (Baja California),",
+    "Tepic,ayer,18017,exact: Tepic (Nayarit),",
+  ]
 }

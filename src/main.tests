@@ -1,7 +1,7 @@
 // These tests run the real main on a simulated machine.
 import server/scenarios { CommandResult, becomes_true, run_command, start_command, write_file }
 import ./drawn { Drawn }
-import ./samples { list_file }
+import ./samples { full_list, list_file }
 
 const added = "place_code,place_reason,place_shortlist"
 
@@ -46,6 +46,40 @@ test "options choose the columns and the separator" with scenarios {
       .contains("|18018|")
     expect run_command("-p list --state ''", "town,estado\nTepic,activo\n").stdout
       .contains(",18017,")
+  })
+}
+
+test "options overrule a header's first separator and its misleading words" with scenarios {
+  with_tool(() => {
+    write_file("list", full_list)
+    input = """
+      Casos (hombres, mujeres);sitio;edo_civil;Periodo
+      3,4;Tepic;5;2019
+      1,0;San Quintín;2;2019
+      2,2;Tonila Chis.;1;2019
+      """
+    command = "--places list --separator semicolon --town sitio --state '' --date Periodo"
+    result = run_command(command, input)
+    expect result.exit_code == 0
+    expect result.stdout.lines() == [
+      "Casos (hombres, mujeres);sitio;edo_civil;Periodo;place_code;place_reason;place_shortlist",
+      "3,4;Tepic;5;2019;18017;exact: Tepic (Nayarit);",
+      "1,0;San Quintín;2;2019;;too early: 02006 San Quintin (Baja California) was founded 2020-02-27;",
+      "2,2;Tonila Chis.;1;2019;07097;\"misspelled: Tonala (Chiapas); stated state\";",
+    ]
+  })
+}
+
+test "two columns of dates, or a code that's listed twice, end the run before any output"
+    with scenarios {
+  with_tool(() => {
+    (more_places, input, named) = each(
+      ("", "municipio,fecha_hechos,fecha_registro\nTepic,2019,2021\n", "fecha_registro"),
+      ("23005,Cancún,Quintana Roo,,,\n", "municipio\nTepic\n", "23005"),
+    )
+    write_file("list", "{full_list}\n{more_places}")
+    result = run_command("--places list", input)
+    expect result.exit_code == 1 and result.stdout.is_empty() and result.stderr.contains(named)
   })
 }
 

@@ -1,4 +1,4 @@
-import ./samples { outcomes, tagged }
+import ./samples { full_list, outcomes, tagged, tagged_rows }
 
 expect read("C.P. 44100") == 44_100
 expect read("03100") == 3_100 and read("3100") == 3_100
@@ -52,4 +52,26 @@ test "a state's number, its abbreviation and its capital's postal code agree" {
     expect states.read(short) == state
     expect read(code) is some(postal_code) and state_of(postal_code) == state
   }
+}
+
+test "a reason says when an alias matched, and when a postal code helped or disagreed" {
+  input = """
+    municipio,estado,cp
+    Neza,,
+    Kankun,,
+    Tuxtla,,29000
+    Benito Juárez,,3100
+    Tonalá,Jalisco,30500
+    Tepic,,45400
+    Tepic,,99999
+    """
+  expect tagged_rows(input, full_list) == [
+    "Neza,,,15058,exact alias: Nezahualcoyotl (Estado de Mexico),",
+    "Kankun,,,23005,misspelled alias: Benito Juarez (Quintana Roo),",
+    "Tuxtla,,29000,07101,shortened: Tuxtla Gutierrez (Chiapas); postal code,",
+    "Benito Juárez,,3100,09014,exact: Benito Juarez (Ciudad de Mexico); postal code,",
+    "Tonalá,Jalisco,30500,14101,exact: Tonala (Jalisco); stated state; postal code disagrees,",
+    "Tepic,,45400,,no match: the postal code is in Jalisco,18017 Tepic (Nayarit)",
+    "Tepic,,99999,18017,exact: Tepic (Nayarit),",
+  ]
 }

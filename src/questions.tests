@@ -1,5 +1,5 @@
 import csv
-import ./samples { questions_of }
+import ./samples { full_list, questions_of }
 
 // Returns each question's town, state and count.
 fn asked_in(input: [u8]) -> List<Text> {
@@ -95,4 +95,23 @@ test "only the first 10,000 questions are kept, with their full counts" {
   expect tally.rows_left_out == 3 and lines.size == 10_001
   expect lines[1..4] == ["R9999,,3,,no match,,", "R0,,2,,no match,,", "R1,,1,,no match,,"]
   expect lines[10_000] == "R9998,,1,,no match,,"
+}
+
+test "a misspelled alias and a postal code from elsewhere ask, but an unreadable date doesn't" {
+  input = """
+    municipio,cp,fecha
+    Kankun,,2021
+    Tepic,45400,2021
+    Neza,,2021
+    San Kintín,,ayer
+    TEPIC,29000,2021
+    Tepic,63000,2021
+    Palenke a/,,2021
+    """
+  expect questions_of(input, full_list).lines() == [
+    "town,state,rows,place_code,place_reason,place_shortlist,answer",
+    "Tepic,,2,,no match: the postal code is in Jalisco,18017 Tepic (Nayarit),",
+    "Kankun,,1,23005,misspelled alias: Benito Juarez (Quintana Roo),,",
+    "Palenke a/,,1,07065,misspelled: Palenque (Chiapas),,",
+  ]
 }

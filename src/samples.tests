@@ -145,3 +145,21 @@ pub const prefix_list = """
   19049,Santiago,Nuevo León,
   32017,Guadalupe,Zacatecas,
   """
+
+// A list that has every column, with aliases and postal codes.
+pub const full_list = """
+  code,name,state,founded,aliases,postal_codes
+  02006,San Quintín,Baja California,2020-02-27,,
+  07065,Palenque,Chiapas,,,
+  07097,Tonalá,Chiapas,,,
+  07101,Tuxtla Gutiérrez,Chiapas,,,29000-29099
+  07102,Tuxtla Chico,Chiapas,,,
+  09014,Benito Juárez,CDMX,,,
+  13076,Tula de Allende,Hidalgo,,,
+  14101,Tonalá,Jalisco,,,45400-45429
+  14103,Tonila,Jalisco,,,
+  15033,Ecatepec de Morelos,México,,,
+  15058,Nezahualcóyotl,México,1963-04-23,Neza|Ciudad Neza,
+  18017,Tepic,Nayarit,,,
+  23005,Benito Juárez,Quintana Roo,,Cancún,
+  """

@@ -1,4 +1,4 @@
-import ./samples { outcomes, sample_places, tagged_rows }
+import ./samples { full_list, outcomes, sample_places, tagged_rows }
 
 fn stated(text: Str) -> State? { read(text, Index(sample_places())).stated_state }
 
@@ -200,4 +200,26 @@ test "half a state isn't made up for by a heading or the state column" {
 
 test "one letter, or the start of an abbreviation, is part of the name" {
   expect outcomes("town\nTuxtla ({each("G.", "Gt.")})\n") == ["07101"]
+}
+
+test "a last word is a state, a surname or part of the name, by the list and the heading" {
+  input = """
+    municipio,estado,casos
+    Ecatepec Morelos,,1
+    Tula Hidalgo,,2
+    "Tonalá, Jal., México",,3
+    Tepic Nay.,Sonora,4
+    SONORA,,
+    Tula Hidalgo,,5
+    Tula Hgo.,,6
+    """
+  expect tagged_rows(input, full_list) == [
+    "Ecatepec Morelos,,1,15033,reworded: Ecatepec de Morelos (Estado de Mexico),",
+    "Tula Hidalgo,,2,13076,shortened: Tula de Allende (Hidalgo); stated state,",
+    "\"Tonalá, Jal., México\",,3,14101,exact: Tonala (Jalisco); stated state,",
+    "Tepic Nay.,Sonora,4,,no state: conflicting states,18017 Tepic (Nayarit)",
+    "SONORA,,,,heading: Sonora,",
+    "Tula Hidalgo,,5,,no state: conflicting states,13076 Tula de Allende (Hidalgo)",
+    "Tula Hgo.,,6,13076,shortened: Tula de Allende (Hidalgo); stated state,",
+  ]
 }
