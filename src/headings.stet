@@ -13,7 +13,7 @@ import ./contest { Scope }
 import ./marks
 import ./scopes
 import ./states { State }
-import ./town { Town }
+import ./town { StateName, Town }
 import ./words
 
 pub type Line = ordinary | heading(State) | heading_or_town(State) | unreadable_heading
@@ -80,35 +80,35 @@ pub fn Headings.read(
 
   // A heading's state is one that its row names.
   claim if result is :heading(state) | :heading_or_town(state) {
-    found?.as_state == state
+    found?.as_state?.state == state
       or any text in row { states.read_heading(bare_name else text) == state }
   }
 
   // A state's name isn't passed over unless its row states a state, or it fits a town that's
   // allowed.
   claim if found is some(cell)
-      and cell.as_state is some(state)
+      and cell.as_state is some(name)
       and layout.field(row, :state) is none {
-    result == :heading(state)
-      or result == :heading_or_town(state)
+    result == :heading(name.state)
+      or result == :heading_or_town(name.state)
       or any one in cell.candidates { allows(old @scope, one.place.state) }
   }
 
   // With other words beside it, it's never passed over for a town.
   claim if found is some(cell)
-      and cell.as_state is some(state)
-      and cell.bare_name is not none
+      and cell.as_state is some(name)
+      and name.bare_name is not none
       and layout.field(row, :state) is none {
-    result == :heading(state) or result == :heading_or_town(state)
+    result == :heading(name.state) or result == :heading_or_town(name.state)
   }
 
   // With an initial, it's never a heading.
-  claim if found is some(cell) and cell.as_state is not none and cell.has_initial {
+  claim if found?.as_state is some(name) and name.has_initial {
     result is :ordinary | :heading_or_town(_)
   }
 
   lone = only_filled_column(row) else @column_beside_totals(row, layout, found, bare_name)
-  name = found?.bare_name?.text else bare_name
+  name = found?.as_state?.bare_name else bare_name
   line = if lone is some(column) {
     @classify(name else row[column], column, layout, found)
   } else {
@@ -191,7 +191,9 @@ fn Headings.column_beside_totals(
 }
 
 fn Headings.fits_place(self, cell: Town) -> Bool {
-  @could_be_town(cell) or cell.candidates.any(one => cell.stated_state == one.place.state)
+  cell.candidates.any(one => {
+    @scope.allows(one.place.state) or cell.state_after.stated_state() == one.place.state
+  })
 }
 
 fn has_state_label(text: Str) -> Bool { states.after_label(words.split(text)) is not none }
@@ -212,11 +214,11 @@ fn is_in_capitals(text: Str) -> Bool? {
 fn Headings.classify(self, field: Str, column: Size, layout: Columns, found: read Town?) -> Line {
   in_town_column = layout.position(:town) == column
   text = if in_town_column { marks.without(field) } else { field }
-  if found is some(cell) and cell.as_state is some(state) {
-    if cell.has_initial { return @town_or_doubt(cell, state) }
-    if not @could_be_town(cell) { return :heading(state) }
-    line = @judge_by_style(state, is_in_capitals(text) == true, layout)
-    return if line is :ordinary { as_town(cell, state) } else { line }
+  if found?.as_state is some(name) {
+    if name.has_initial { return @town_or_doubt(name) }
+    if not @could_be_town(name) { return :heading(name.state) }
+    line = @judge_by_style(name.state, is_in_capitals(text) == true, layout)
+    return if line is :ordinary { as_town(name) } else { line }
   }
 
   in_state_column = layout.position(:state) == column
@@ -234,24 +236,23 @@ fn Headings.classify(self, field: Str, column: Size, layout: Columns, found: rea
 
 // A row with several fields may be a state's total, if no town fits its name.
 fn Headings.classify_record(self, row: [Text], layout: Columns, found: read Town?) -> Line {
-  cell = found else return :ordinary
-  state = cell.as_state else return :ordinary
-  if layout.field(row, :state) is none { @town_or_doubt(cell, state) } else { :ordinary }
+  name = found?.as_state else return :ordinary
+  if layout.field(row, :state) is none { @town_or_doubt(name) } else { :ordinary }
 }
 
-fn Headings.town_or_doubt(self, cell: Town, state: State) -> Line {
-  if @could_be_town(cell) { as_town(cell, state) } else { :heading_or_town(state) }
+fn Headings.town_or_doubt(self, name: StateName) -> Line {
+  if @could_be_town(name) { as_town(name) } else { :heading_or_town(name.state) }
 }
 
 // A state's name that would be taken for a town is only marked if it has other words.
-fn as_town(cell: Town, state: State) -> Line {
-  if cell.bare_name is none { :ordinary } else { :heading_or_town(state) }
+fn as_town(name: StateName) -> Line {
+  if name.bare_name is none { :ordinary } else { :heading_or_town(name.state) }
 }
 
-fn Headings.could_be_town(self, cell: Town) -> Bool {
+fn Headings.could_be_town(self, name: StateName) -> Bool {
   // "V. Guerrero" is short for Vicente Guerrero, but is no misspelling of a Guerrero.
-  cell.namesakes().any(one => {
-    @scope.allows(one.place.state) and (not cell.has_initial or one.likeness.fits_initial())
+  name.namesakes.any(one => {
+    @scope.allows(one.place.state) and (not name.has_initial or one.likeness.fits_initial())
   })
 }
 
@@ -308,7 +309,7 @@ fn Headings.note_ordinary(
 // Under a heading, a row that matches no allowed place may only be a remark, such as "Continúa".
 fn Headings.shows_style(self, cell: Town, state_field: Text?) -> Bool {
   if @scope is :anywhere { return true }
-  (allowed, _) = scopes.scope_of(state_field, cell, @scope)
+  (allowed, _) = scopes.scope_of(state_field, cell.state_after, @scope)
   cell.candidates.any(one => allowed.allows(one.place.state))
 }
 

@@ -96,10 +96,10 @@ pub fn Judge.judge(edit self, row: [Text]) -> Verdict {
     :heading(state) => :heading(Tag.remark("heading: {state.title}"))
     :unreadable_heading => :possible_heading(Tag.remark("unreadable heading"))
     :heading_or_town(state) => {
-      cell = found else panic("only a town can be mistaken for a heading")
+      name = found?.as_state else panic("only a town can be mistaken for a heading")
       date = date_of(read_date(@columns.field(row, :date)), @as_of)
       facts = Facts { scope: @heading_scope(), date }
-      :possible_heading(Tag.doubt(state, Contest(cell.namesakes(), facts)))
+      :possible_heading(Tag.doubt(state, Contest(name.namesakes, facts)))
     }
   }
 }
@@ -138,7 +138,7 @@ pub spec fn is_contest_for(
 ) -> Bool {
   opaque
 
-  decided.facts.scope == scopes.scope_of(layout.field(row, :state), found, above).0
+  decided.facts.scope == scopes.scope_of(layout.field(row, :state), found.state_after, above).0
     and decided.facts.own_date == own_date_of(layout.field(row, :date), as_of)
     and decided.facts.date == date_of(read_date(layout.field(row, :date)), as_of)
     and decided.facts.postal_code == postal.read(layout.field(row, :postal) else "")
@@ -204,7 +204,7 @@ fn judge_record(
 
   if has_split_field(row, layout) { return :skipped(Tag.remark("too many fields")) }
   found = searched else return :skipped(Tag.remark("no town"))
-  (scope, basis) = scopes.scope_of(layout.field(row, :state), found, above)
+  (scope, basis) = scopes.scope_of(layout.field(row, :state), found.state_after, above)
   date_field = layout.field(row, :date)
   facts = Facts {
     scope,

@@ -19,14 +19,16 @@ pub spec fn is_in_state(
   found: Town,
   above: Scope,
 ) -> Bool {
-  if found.has_unreadable_state { return false }
+  if found.state_after is :unreadable { return false }
   column = layout.field(row, :state)
-  if column is none and found.stated_state is none {
+  if column is none and found.state_after is :nothing | :likely(_) {
     return if above is :within(allowed) { allowed.has(place.state) }
   }
 
   (if column is some(text) { states.read(text) == place.state })
-    and (if found.stated_state is some(state) { state == place.state })
+    and (if found.state_after is :stated(state) | :stated_or_surname(state) {
+      state == place.state
+    })
 }
 
 spec fn own_days(row: [Text], layout: Columns) -> Period? {

@@ -2,22 +2,22 @@
 import ./contest { Scope }
 import ./states
 import ./tag { Basis }
-import ./town { Town }
+import ./town { StateAfter }
 
 // A state that can't be read, or that contradicts another, is still stated. It allows no place.
-pub fn scope_of(state_field: Text?, found: Town, heading: Scope) -> (Scope, Basis) {
+pub fn scope_of(state_field: Text?, after_town: StateAfter, heading: Scope) -> (Scope, Basis) {
   // No state is allowed but the one that the row states, or if it states none, the heading's.
   claim if state_field is some(text) {
     result.0 is :within(allowed) and every state in allowed { states.read(text) == state }
   }
 
-  claim if found.stated_state is some(stated) {
+  claim if after_town is :stated(stated) | :stated_or_surname(stated) {
     result.0 is :within(allowed) and every state in allowed { state == stated }
   }
 
-  claim if found.has_unreadable_state { result.0 == :within([]) }
-  claim if state_field is none and found.stated_state is none and not found.has_unreadable_state {
-    if found.likely_state is some(likely) and heading.allows(likely) {
+  claim if after_town is :unreadable { result.0 == :within([]) }
+  claim if state_field is none and after_town is :nothing | :likely(_) {
+    if after_town is :likely(likely) and heading.allows(likely) {
       result.0 == :within([likely])
     } else {
       result.0 == heading
@@ -27,36 +27,35 @@ pub fn scope_of(state_field: Text?, found: Town, heading: Scope) -> (Scope, Basi
   // A state that the row states is allowed, unless something contradicts it.
   claim if state_field is some(text)
       and states.read(text) is some(state)
-      and not found.has_unreadable_state {
-    if (found.stated_state else state) == state { result.0 == :within([state]) }
+      and after_town is not :unreadable {
+    if (after_town.stated_state() else state) == state { result.0 == :within([state]) }
   }
 
-  claim if state_field is none
-      and found.stated_state is some(state)
-      and not found.has_unreadable_state {
-    if heading.allows(state) or not found.may_be_surname { result.0 == :within([state]) }
+  claim if state_field is none and after_town is :stated(state) | :stated_or_surname(state) {
+    if heading.allows(state) or after_town is :stated(_) { result.0 == :within([state]) }
   }
 
-  if found.has_unreadable_state { return (:within([]), :unreadable) }
-  if state_field is some(text) {
+  if state_field is some(text) and after_town is not :unreadable {
     state = states.read(text) else return (:within([]), :unreadable)
-    if found.stated_state is some(other) and other != state { return (:within([]), :conflicting) }
-    return (:within([state]), :stated)
-  }
-
-  if found.stated_state is some(state) {
-    // Under OAXACA, "San Pedro Hidalgo" is as likely a village there as a town in Hidalgo.
-    is_contradicted = found.may_be_surname and heading is :within(above) and not above.has(state)
+    is_contradicted = after_town.stated_state() is some(other) and other != state
     return if is_contradicted { (:within([]), :conflicting) } else { (:within([state]), :stated) }
   }
 
-  if found.likely_state is some(state) and heading.allows(state) {
-    return (:within([state]), :stated)
-  }
+  match after_town {
+    :unreadable => (:within([]), :unreadable)
 
+    // Under OAXACA, "San Pedro Hidalgo" is as likely a village there as a town in Hidalgo.
+    :stated_or_surname(state) if not heading.allows(state) => (:within([]), :conflicting)
+    :stated(state) | :stated_or_surname(state) => (:within([state]), :stated)
+    :likely(state) if heading.allows(state) => (:within([state]), :stated)
+    :likely(_) | :nothing => (heading, basis_of(heading))
+  }
+}
+
+fn basis_of(heading: Scope) -> Basis {
   match heading {
-    :anywhere => (heading, :nothing)
-    :within([]) => (heading, :unreadable_heading)
-    :within(_) => (heading, :heading)
+    :anywhere => :nothing
+    :within([]) => :unreadable_heading
+    :within(_) => :heading
   }
 }

@@ -10,30 +10,40 @@ import ./words { Word }
 // What the list has for the cell, in any state and at any date.
 pub data Town {
   keys: SortKeys,  // Those of the name, without its state.
-  stated_state: State?,
-  has_unreadable_state: Bool = false,  // It ends in half a state, as "Tuxtla, Chi." does.
-  may_be_surname: Bool = false,  // The state may be the end of a village's name.
-  likely_state: State? = none,  // It ends in this state, unless it's a misspelled name.
-  as_state: State? = none,  // The whole cell can be read as this state's name.
-  bare_name: BareName? = none,  // That name has other words beside it, as in "Total Chiapas".
-  has_initial: Bool = false,  // That name is a surname after one letter, as in "M. Hidalgo".
+  state_after: StateAfter,
+  as_state: StateName?,
   candidates: List<Candidate>,
   lookalikes: List<Frozen<Place>>,
 }
 
-// A state's name without the other words, and what the list has for that.
-pub data BareName { text: Text, candidates: List<Candidate> }
+// What follows the town's name in its cell.
+pub type StateAfter =
+  | nothing
+  | stated(State)             // "Juárez, Chih."
+  | stated_or_surname(State)  // "Tula Hidalgo", which may also be a village's whole name
+  | likely(State)             // "Ocotepec Morelos", unless it's a misspelled Ecatepec de Morelos
+  | unreadable                // "Tuxtla, Chi.", with half a state
 
-// Returns the places that a possible heading may be.
-pub fn Town.namesakes(self) -> [Candidate] {
-  if @bare_name is some(name) { name.candidates } else { @candidates }
+pub fn StateAfter.stated_state(self) -> State? {
+  if self is :stated(state) | :stated_or_surname(state) { state } else { none }
+}
+
+// The whole cell read as a state's name, which may make it a heading or a total.
+pub data StateName {
+  state: State,
+  has_initial: Bool = false,   // It's a surname after one letter, as in "M. Hidalgo".
+  bare_name: Text? = none,     // The name itself, if it has other words, as in "Total Chiapas".
+  namesakes: List<Candidate>,  // The places that the name may be instead.
 }
 
 // Returns whether the whole cell, with any state in it, matches a place and isn't misspelled. Then
 // it's no heading with other words, as "Morelos, México" may not be.
-pub fn Town.is_listed(self) -> Bool {
-  not @has_unreadable_state and @candidates.any(one => {
-    one.likeness.typos is none and (@stated_state else one.place.state) == one.place.state
+pub fn Town.is_listed(self) -> Bool { is_listed(@candidates, @state_after) }
+
+fn is_listed(candidates: [Candidate], state_after: StateAfter) -> Bool {
+  state_after is not :unreadable and candidates.any(one => {
+    one.likeness.typos is none
+      and (state_after.stated_state() else one.place.state) == one.place.state
   })
 }
 
@@ -57,38 +67,72 @@ pub fn read(text: Str, index: Index) -> Town {
 
   claim every candidate in result.candidates { index.lists(candidate.place) }
 
-  unmarked = read_worded(marks.without(text), index)
-  bracketed = read_worded(marks.through_brackets(text) else return unmarked, index)
+  unmarked = read_words(marks.without(text), index)
+  bracketed = read_words(marks.through_brackets(text) else return unmarked, index)
 
   // Brackets after a state's name are a heading's other words, as in "Chihuahua (a)", or the end of
   // that name, as in "La Paz, Baja California (S)".
-  is_state = unmarked.as_state is not none and not unmarked.has_initial
-  if is_state or bracketed.stated_state is not none { bracketed } else { unmarked }
+  follows_state = unmarked.as_state is some(name) and not name.has_initial
+  ends_state = bracketed.state_after.stated_state() is not none
+  if follows_state or ends_state { bracketed } else { unmarked }
 }
 
-fn read_worded(text: Str, index: Index) -> Town {
+// Reads the text both as a town and as a state's name. Nothing in it is taken for a mark.
+fn read_words(text: Str, index: Index) -> Town {
   claim if states.named(words.split(text)) is not none {
     every candidate in result.candidates { candidate.likeness.typos is none }
   }
 
   claim every candidate in result.candidates { index.lists(candidate.place) }
 
-  var found = read_as_written(text, index)
-  if worded.bare_name(text) is some(name) and not found.is_listed() {
-    bare = read_as_written(name, index)
-    if bare.as_state is not none {
-      found.as_state = bare.as_state
-      found.has_initial = bare.has_initial
-      found.bare_name = BareName { text: name, candidates: bare.candidates }
-    }
+  found = look_up(text, index)
+  as_state = state_among_other_words(text, found, index) else state_alone(text, found.candidates)
+  Town {
+    keys: SortKeys(found.name),
+    state_after: found.state_after,
+    as_state,
+    candidates: found.candidates,
+    lookalikes: index.lookalikes(found.name),
   }
-
-  found
 }
 
-fn read_as_written(text: Str, index: Index) -> Town {
+// Reads a state's name that has other words, as in "Total Chiapas".
+fn state_among_other_words(text: Str, whole: Lookup, index: Index) -> StateName? {
+  bare_name = try worded.bare_name(text)
+  if is_listed(whole.candidates, whole.state_after) { return none }
+  StateName { ..try state_alone(bare_name, look_up(bare_name, index).candidates), bare_name }
+}
+
+// Reads a text that's just a state's name. `namesakes` are the places that it matches.
+fn state_alone(text: Str, namesakes: [Candidate]) -> StateName? {
   written = words.split(text)
-  var found = read_name(text, written, index)
+  if states.named(written) is some(state) { return StateName { state, namesakes } }
+  if written is [first, last] and is_one_letter(first.text) and is_surname(last.text) {
+    return StateName { state: try states.named(written[1..]), has_initial: true, namesakes }
+  }
+
+  // A lone number is no state here, and Xalisco is a town and not a misspelled Jalisco.
+  is_number = written.all(word => word.text.to_int() is not none)
+  if is_number or namesakes.any(one => one.likeness.distance() == 0) { return none }
+  StateName { state: try states.read_heading(text), namesakes }
+}
+
+// A text that's been split into a town's name and what follows it, and that name's places.
+data Lookup { name: List<Word>, state_after: StateAfter, candidates: List<Candidate> }
+
+fn Lookup.new(name: [Word], state_after: StateAfter, index: Index) -> Lookup {
+  Lookup { name, state_after, candidates: index.candidates(name) }
+}
+
+fn look_up(text: Str, index: Index) -> Lookup {
+  written = words.split(text)
+  var found = if before_half_a_state(text) is some(name) {
+    Lookup(name, :unreadable, index)
+  } else if state_after_punctuation(text) is some((name, state)) {
+    Lookup(name, :stated(state), index)
+  } else {
+    look_up_unpunctuated(written, index)
+  }
 
   // "Chiapas" isn't Chiapa de Corzo, nor "Hidalgo" Hidalgo del Parral in another state. But
   // "Oaxaca" may be Oaxaca de Juárez.
@@ -96,53 +140,38 @@ fn read_as_written(text: Str, index: Index) -> Town {
     found.candidates.retain(one => {
       one.likeness.typos is none and (one.likeness.distance() == 0 or one.place.state == state)
     })
-
-    found.as_state = state
-  } else if written is [first, last] and is_one_letter(first.text) and is_surname(last.text) {
-    found.as_state = states.named(written[1..])
-    found.has_initial = true
-  } else {
-    // A lone number is no state here, and Xalisco is a town and not a misspelled Jalisco.
-    is_number = written.all(word => word.text.to_int() is not none)
-    is_exact = found.candidates.any(one => one.likeness.distance() == 0)
-    if not is_number and not is_exact { found.as_state = states.read_heading(text) }
   }
 
   found
 }
 
-fn read_name(text: Str, written: [Word], index: Index) -> Town {
-  if before_half_a_state(text) is some(name) {
-    return Town { ..look_up(name, none, index), has_unreadable_state: true }
-  }
-
-  if state_after_punctuation(text) is some((name, state)) { return look_up(name, state, index) }
-  whole = look_up(written, none, index)
+// With no punctuation before a state's name, only the list shows whether it's part of the town's.
+fn look_up_unpunctuated(written: [Word], index: Index) -> Lookup {
+  whole = Lookup(written, :nothing, index)
   (name_size, state) = state_in_last_words(written) else return whole
 
   // The last word of "Vicente Guerrero" is no state, but that of "Iguala Guerrero" is. The listed
   // name may go on after it, as Dolores Hidalgo's does, or be one word, as Montemorelos is.
   last_words = words.join(written[name_size..], " ")
-  namesakes = whole.candidates.filter(candidate => {
+  named_for_state = whole.candidates.filter(candidate => {
     spaced = "{candidate.listed_key} "
     spaced.contains("{last_words} ") or spaced.contains("{words.key(state.title)} ")
   })
 
-  if namesakes.any(candidate => candidate.likeness.distance() == 0) { return whole }
-  split = look_up(written[..name_size], state, index)
-  is_in_state = split.candidates.any(candidate => candidate.place.state == state)
-  if not is_in_state and not namesakes.is_empty() {
-    // "Ocotepec Morelos" is a village in Morelos, though it's two typos from Ecatepec de Morelos.
-    has_typos = namesakes.all(candidate => candidate.likeness.typos is some(1..))
-    return if has_typos { Town { ..whole, likely_state: state } } else { whole }
+  if named_for_state.any(candidate => candidate.likeness.distance() == 0) { return whole }
+  state_after: StateAfter = if is_surname(last_words) {
+    :stated_or_surname(state)
+  } else {
+    :stated(state)
   }
 
-  Town { ..split, may_be_surname: is_surname(last_words) }
-}
+  split = Lookup(written[..name_size], state_after, index)
+  is_in_state = split.candidates.any(candidate => candidate.place.state == state)
+  if is_in_state or named_for_state.is_empty() { return split }
 
-fn look_up(name: [Word], stated_state: State?, index: Index) -> Town {
-  candidates = index.candidates(name)
-  Town { keys: SortKeys(name), stated_state, candidates, lookalikes: index.lookalikes(name) }
+  // "Ocotepec Morelos" is a village in Morelos, though it's two typos from Ecatepec de Morelos.
+  has_typos = named_for_state.all(candidate => candidate.likeness.typos is some(1..))
+  if has_typos { Lookup { ..whole, state_after: :likely(state) } } else { whole }
 }
 
 // Returns the name and the state in "Juárez, Chih.", "Juárez (Chihuahua)" or "Juárez, Chih.,

@@ -1,6 +1,8 @@
 import ./samples { full_list, outcomes, sample_places, tagged_rows }
 
-fn stated(text: Str) -> State? { read(text, Index(sample_places())).stated_state }
+fn stated(text: Str) -> State? {
+  read(text, Index(sample_places())).state_after.stated_state()
+}
 
 test "a state may follow the town" {
   text = each(
@@ -136,15 +138,15 @@ test "no word for a kind of place is taken for the state after a town" {
   index = Index(sample_places())
   for kind in kinds.words() {
     for text in ["Acatlán ({kind})", "Acatlán, {kind}", "Acatlán {kind}"] {
-      expect read(text, index).stated_state is none
+      expect read(text, index).state_after.stated_state() is none
     }
 
     // "Ciudad" begins a state's name.
     in_mexico = read("Acatlán, {kind}, Méx.", index)
     expect if kind == "ciudad" {
-      in_mexico.has_unreadable_state
+      in_mexico.state_after is :unreadable
     } else {
-      in_mexico.stated_state == :mexico
+      in_mexico.state_after.stated_state() == :mexico
     }
   }
 }
