@@ -126,10 +126,8 @@ fn Lookup.new(name: [Word], state_after: StateAfter, index: Index) -> Lookup {
 
 fn look_up(text: Str, index: Index) -> Lookup {
   written = words.split(text)
-  var found = if before_half_a_state(text) is some(name) {
-    Lookup(name, :unreadable, index)
-  } else if state_after_punctuation(text) is some((name, state)) {
-    Lookup(name, :stated(state), index)
+  var found = if split_at_punctuation(text) is some((name, state_after)) {
+    Lookup(name, state_after, index)
   } else {
     look_up_unpunctuated(written, index)
   }
@@ -174,39 +172,41 @@ fn look_up_unpunctuated(written: [Word], index: Index) -> Lookup {
   if has_typos { Lookup { ..whole, state_after: :likely(state) } } else { whole }
 }
 
-// Returns the name and the state in "Juárez, Chih.", "Juárez (Chihuahua)" or "Juárez, Chih.,
-// México".
-fn state_after_punctuation(text: Str) -> (List<Word>, State)? {
-  parts = parts_of(text, ascii_set(",;([/"))
-  [.., last] = parts else return none
-  if parts.size >= 3 {
-    (name, next_to_last) = (parts[..parts.size - 2].flat_map(part => part), parts[parts.size - 2])
-    if states.named(next_to_last + last) is some(state) { return (name, state) }
-    if is_country(last) and states.after_town(next_to_last) is some(state) { return (name, state) }
-  }
+// A whole state is plain to see behind any of these signs. Half of one may as well be a short word
+// of the name, so it only counts where a state is usually written: behind a comma or in brackets.
+const signs_before_state = ascii_set(",;([/")
+const signs_before_half_state = ascii_set(",([")
 
-  if parts.size < 2 { return none }
-  (parts[..parts.size - 1].flat_map(part => part), try states.after_town(last))
+// Returns the name and what follows it in "Juárez, Chih.", "Juárez (Chihuahua)" or "Tuxtla, Chi.".
+fn split_at_punctuation(text: Str) -> (List<Word>, StateAfter)? {
+  split_off(text, signs_before_half_state, half_state)
+    else split_off(text, signs_before_state, whole_state)
 }
 
-// Returns the name in "Tuxtla, Chi.", "Tuxtla (Ch.)" or "Tuxtla, Chi., México".
-fn before_half_a_state(text: Str) -> List<Word>? {
-  var parts = parts_of(text, ascii_set(",(["))
+fn half_state(part: [Word]) -> StateAfter? {
+  if states.is_cut_short(part) { :unreadable } else { none }
+}
+
+fn whole_state(part: [Word]) -> StateAfter? { :stated(try states.after_town(part)) }
+
+// Splits the text at the signs, and returns the words before a state that `read_state` accepts.
+fn split_off(
+  text: Str,
+  signs: AsciiSet,
+  read_state: fn([Word]) -> StateAfter?,
+) -> (List<Word>, StateAfter)? {
+  parts = text.split_in(signs).map(part => words.split(part)).filter(part => not part.is_empty())
+
+  // The state may be two parts, as "México, D.F." is, or have the country after it.
   if parts is [_, .., next_to_last, last] {
-    if states.named(next_to_last + last) is not none { return none }
-    if is_country(last) { _ = parts.pop() }
+    (name, both) = (parts[..parts.size - 2].flat_map(part => part), next_to_last + last)
+    if states.named(both) is not none { return (name, try read_state(both)) }
+    if is_country(last) and read_state(next_to_last) is some(state) { return (name, state) }
   }
 
-  state = try parts.pop()
-  if not parts.is_empty() and states.is_cut_short(state) {
-    parts.flat_map(part => part)
-  } else {
-    none
-  }
-}
-
-fn parts_of(text: Str, breaks: AsciiSet) -> List<List<Word>> {
-  text.split_in(breaks).map(part => words.split(part)).filter(part => not part.is_empty())
+  [_, .., last] = parts else return none
+  state = try read_state(last)
+  (parts[..parts.size - 1].flat_map(part => part), state)
 }
 
 fn is_country(part: [Word]) -> Bool { words.join(part, " ") is "mexico" | "mex" | "mx" }
