@@ -7,12 +7,12 @@
 //
 // A name with other words, such as "Total Hidalgo", is judged as the bare name is, but is no town.
 // One with an initial, such as "M. Hidalgo", is no heading.
-import unicode
 import ./columns { Columns }
 import ./contest { Scope }
 import ./marks
 import ./scopes
 import ./states { State }
+import ./style { Style }
 import ./town { StateName, Town }
 import ./words
 
@@ -22,10 +22,7 @@ pub type Headings {
   pub readonly scope: Scope = :anywhere,
   have_totals: Bool,
   is_from_state_column: Bool = false,
-  heading_in_capitals: Bool? = none,  // How the latest of each that shows it was written.
-  town_in_capitals: Bool? = none,
-  has_seen_town: Bool = false,
-  has_seen_bare_town: Bool = false,  // Whether a town has been alone in its row.
+  style: Style = Style(),
 }
 
 pub fn Headings.new(have_totals: Bool) -> Headings { Headings { have_totals } }
@@ -124,11 +121,8 @@ pub fn Headings.read(
 
   if line is :heading(_) | :unreadable_heading and lone is some(column) {
     @is_from_state_column = layout.position(:state) == column
-
-    // "EDOMEX" and "CDMX" are in capitals however the table writes its headings.
-    text = marks.without(name else row[column])
-    if line is :heading(state) and state.is_written_out_in(text) {
-      @heading_in_capitals = is_in_capitals(text)
+    if line is :heading(state) {
+      @style.note_heading(marks.without(name else row[column]), state)
     }
   }
 
@@ -204,21 +198,17 @@ fn labels_total(text: Str) -> Bool {
   })
 }
 
-// Only the letters A to Z show it, since some tools leave the others as they are, as in "GüéMEZ".
-fn is_in_capitals(text: Str) -> Bool? {
-  composed = unicode.nfc(marks.without(text))
-  if composed.bytes.any(byte => byte is 'a'..='z') { return false }
-  if composed.bytes.any(byte => byte is 'A'..='Z') { true } else { none }
-}
-
 fn Headings.classify(self, field: Str, column: Size, layout: Columns, found: read Town?) -> Line {
   in_town_column = layout.position(:town) == column
   text = if in_town_column { marks.without(field) } else { field }
   if found?.as_state is some(name) {
     if name.has_initial { return @town_or_doubt(name) }
     if not @could_be_town(name) { return :heading(name.state) }
-    line = @judge_by_style(name.state, is_in_capitals(text) == true, layout)
-    return if line is :ordinary { as_town(name) } else { line }
+    return match @style.hint(text, name.state, @scope, layout) {
+      :heading => :heading(name.state)
+      :town => as_town(name)
+      :unsure => :heading_or_town(name.state)
+    }
   }
 
   in_state_column = layout.position(:state) == column
@@ -256,29 +246,13 @@ fn Headings.could_be_town(self, name: StateName) -> Bool {
   })
 }
 
-fn Headings.judge_by_style(self, state: State, in_capitals: Bool, layout: Columns) -> Line {
-  if @scope is :anywhere {
-    opens_table = in_capitals and not @has_seen_town
-    lacks_figures = layout.has_more_than_places() and not @has_seen_bare_town
-    return if opens_table or lacks_figures { :heading(state) } else { :heading_or_town(state) }
-  }
-
-  if @heading_in_capitals == true {
-    if not in_capitals { return :ordinary }
-    if @town_in_capitals == false { return :heading(state) }
-  }
-
-  is_capital_city = @scope == :within([state]) and not layout.has_more_than_places()
-  if is_capital_city { :ordinary } else { :heading_or_town(state) }
-}
-
 fn Headings.note_ordinary(
   edit self,
   row: [Text],
   layout: Columns,
   bare_name: Text?,
   found: read Town?,
-  is_bare: Bool,
+  is_alone: Bool,
 ) {
   claim if @is_from_state_column { old @is_from_state_column }
   claim if @scope != old @scope {
@@ -289,10 +263,10 @@ fn Headings.note_ordinary(
   }
 
   if found is some(cell) and layout.field(row, :town) is some(name) {
-    @has_seen_town = true
     if @shows_style(cell, layout.field(row, :state)) {
-      @town_in_capitals = is_in_capitals(name) else @town_in_capitals
-      if is_bare { @has_seen_bare_town = true }
+      @style.note_town(marks.without(name), is_alone)
+    } else {
+      @style.note_doubtful_town()
     }
   }
 

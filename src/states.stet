@@ -72,15 +72,16 @@ pub fn after_label(written: [words.Word]) -> [words.Word]? {
   none
 }
 
-fn bare_name(written: [words.Word]) -> Text { words.join(after_label(written) else written, "") }
+// Returns the words as `by_name` has them: with no label and no spaces.
+fn lookup_key(written: [words.Word]) -> Text { words.join(after_label(written) else written, "") }
 
 // Reads a state's name or abbreviation, which has to be spelled right.
-pub fn named(written: [words.Word]) -> State? { by_name.get(bare_name(written)) }
+pub fn named(written: [words.Word]) -> State? { by_name.get(lookup_key(written)) }
 
 // Like `named`, but also takes a name that's one letter off from one state only.
 pub fn roughly_named(written: [words.Word]) -> State? {
   if named(written) is some(state) { return state }
-  name = bare_name(written)
+  name = lookup_key(written)
   near = Set.of(by_name.filter_map((known, state) => {
     if is_long(known) and words.edit_distance(name, known, 1) is not none { state } else { none }
   }))
@@ -90,7 +91,7 @@ pub fn roughly_named(written: [words.Word]) -> State? {
 
 // Returns whether the words are two letters or more that only begin a state's name, as "Chi." does.
 pub fn is_cut_short(written: [words.Word]) -> Bool {
-  begins_name = [words.join(written, ""), bare_name(written)].any(start => {
+  begins_name = [words.join(written, ""), lookup_key(written)].any(start => {
     start.size >= 2 and by_name.any((known, _) => is_long(known) and known.starts_with(start))
   })
 
@@ -123,10 +124,10 @@ pub fn read_heading(text: Str) -> State? {
 pub fn State.is_written_out_in(self, heading: Str) -> Bool {
   written =
     words.split(heading).filter(word => not is_ordinal(word.text) and word.text.to_int() is none)
-  name = bare_name(written)
+  name = lookup_key(written)
   if names_in(@abbreviations).any(short => short.replace(" ", "") == name) { return false }
   ([copy @title] + names_in(@full_names)).any(full => {
-    words.edit_distance(name, bare_name(words.split(full)), 1) is not none
+    words.edit_distance(name, lookup_key(words.split(full)), 1) is not none
   })
 }
 
