@@ -2,17 +2,15 @@
 // user says so, a state and its totals.
 //
 // In the town column that may just be a town: Coahuila has a Guerrero, a Hidalgo and a Morelos. If
-// the table's style doesn't tell which it is, the rows below may be in either state. So may those
-// below a state's name that has figures beside it, unless it fits a town.
-//
-// A name with other words, such as "Total Hidalgo", is judged as the bare name is, but is no town.
-// One with an initial, such as "M. Hidalgo", is no heading.
+// the table's style doesn't tell which it is, the rows below may be in either state.
+// `Headings.classify` has the rules, in their order.
 import ./columns { Columns }
 import ./contest { Scope }
 import ./marks
 import ./scopes
 import ./states { State }
 import ./style { Style }
+import ./subjects { Subject }
 import ./town { StateName, Town }
 import ./words
 
@@ -28,7 +26,7 @@ pub type Headings {
 pub fn Headings.new(have_totals: Bool) -> Headings { Headings { have_totals } }
 
 // Takes each row in turn. `found` is what the list has for its town, if it has one. `bare_name` is
-// the state's name in its `field_without_town`, if that has other words.
+// the state's name in its subject, if that has other words.
 pub fn Headings.read(
   edit self,
   row: [Text],
@@ -59,7 +57,7 @@ pub fn Headings.read(
   // A record only ends a heading that was in the state column, by naming another state there.
   claim if result is :ordinary and @scope != old @scope {
     old @is_from_state_column
-      and state_in_column(row, layout, bare_name) is some(stated)
+      and state_in_column(row, layout, subject_of(row, layout, found, bare_name)) is some(stated)
       and if old @scope is :within([own, ..]) { stated != own }
   }
 
@@ -94,7 +92,7 @@ pub fn Headings.read(
   // With other words beside it, it's never passed over for a town.
   claim if found is some(cell)
       and cell.as_state is some(name)
-      and name.bare_name is not none
+      and bare_name is not none
       and layout.field(row, :state) is none {
     result == :heading(name.state) or result == :heading_or_town(name.state)
   }
@@ -104,26 +102,27 @@ pub fn Headings.read(
     result is :ordinary | :heading_or_town(_)
   }
 
-  lone = only_filled_column(row) else @column_beside_totals(row, layout, found, bare_name)
-  name = found?.as_state?.bare_name else bare_name
-  line = if lone is some(column) {
-    @classify(name else row[column], column, layout, found)
+  subject = subject_of(row, layout, found, bare_name)
+  is_alone = subject is some(field) and @counts_as_alone(field, row, layout, found)
+  line: Line = if subject is some(field) {
+    @classify(field, is_alone, layout, found)
   } else {
-    @classify_record(row, layout, found)
+    :ordinary
   }
 
   match line {
     :heading(state) => @scope = :within([state])
     :unreadable_heading => @scope = :within([])
     :heading_or_town(state) => if edit @scope is :within(allowed) { allowed.push_unique(state) }
-    :ordinary => @note_ordinary(row, layout, bare_name, found, lone is not none)
+    :ordinary => {
+      if found is some(cell) { @note_town(cell, is_alone, row, layout) }
+      @end_at_other_state(row, layout, subject)
+    }
   }
 
-  if line is :heading(_) | :unreadable_heading and lone is some(column) {
-    @is_from_state_column = layout.position(:state) == column
-    if line is :heading(state) {
-      @style.note_heading(marks.without(name else row[column]), state)
-    }
+  if line is :heading(_) | :unreadable_heading and subject is some(field) {
+    @is_from_state_column = field.is_in_state_column
+    if line is :heading(state) { @style.note_heading(field.without_marks(), state) }
   }
 
   line
@@ -133,55 +132,91 @@ spec fn allows(scope: Scope, state: State) -> Bool {
   if scope is :within(allowed) { allowed.has(state) } else { true }
 }
 
-// Returns the field that may be a heading or a total in a row that has no town.
-pub fn field_without_town(row: [Text], layout: Columns) -> Text? {
-  if layout.field(row, :town) is not none { return none }
-  if only_filled_column(row) is some(column) { row[column] } else { layout.field(row, :state) }
+fn subject_of(row: [Text], layout: Columns, found: read Town?, bare_name: Text?) -> Subject? {
+  // A town field such as "Nacional" is filled, though it names no town.
+  has_town = found is not none or layout.field(row, :town) is not none
+  subjects.find(row, layout, has_town, bare_name)
 }
 
-fn state_in_column(row: [Text], layout: Columns, bare_name: Text?) -> State? {
-  text = try layout.field(row, :state)
-  states.read(bare_name else text)
-}
-
-fn only_filled_column(row: [Text]) -> Size? {
-  if row.count(text => not text.is_blank()) == 1 {
-    row.find_where(text => not text.is_blank())
-  } else {
-    none
-  }
-}
-
-// If headings have totals, what may be one counts as alone in its row when it's in the town or the
-// state column, and the other one is empty. Even if they don't, so does what may be a heading that
-// can't be read: a state's label in the town column, or any text in the state column below a
-// heading there.
-fn Headings.column_beside_totals(
+// Says what a row with this subject is. The first rule that fits decides.
+fn Headings.classify(
   self,
+  subject: Subject,
+  is_alone: Bool,
+  layout: Columns,
+  found: read Town?,
+) -> Line {
+  text = if subject.is_in_town_column { subject.without_marks() } else { subject.text[..] }
+
+  if found?.as_state is some(name) {
+    // 1. A town field with a state's name may be a heading, unless it has figures or an initial.
+    may_be_heading = is_alone and not name.has_initial
+
+    // 2. If it fits no allowed town, it's a heading if it may be one, and is marked otherwise.
+    if not @could_be_town(name) {
+      return if may_be_heading { :heading(name.state) } else { :heading_or_town(name.state) }
+    }
+
+    // 3. If it could be either, the table's style decides, or else it's marked.
+    if may_be_heading {
+      match @style.hint(text, name.state, @scope, layout) {
+        :heading => return :heading(name.state)
+        :unsure => return :heading_or_town(name.state)
+        :town => {}
+      }
+    }
+
+    // 4. What's left is a town, but one with other words, such as "Total Hidalgo", is only marked.
+    return if subject.has_other_words { :heading_or_town(name.state) } else { :ordinary }
+  }
+
+  // 5. Any other subject has to be alone, and to say something.
+  if not is_alone or words.says_nothing(text) { return :ordinary }
+
+  // 6. A number is only a state in the state column.
+  is_number = words.split(text).all(word => word.text.to_int() is not none)
+  if is_number and not subject.is_in_state_column { return :ordinary }
+
+  // 7. A state is a heading, except in the town column, where it's a town such as Xalisco.
+  if states.read_heading(text) is some(state) {
+    return if found is none and not subject.is_in_town_column { :heading(state) } else { :ordinary }
+  }
+
+  // 8. Other text in the state column, or after a state's label, is a heading that can't be read.
+  if subject.is_in_state_column or has_state_label(text) { :unreadable_heading } else { :ordinary }
+}
+
+// Returns whether the row has no other fields, or they may be a heading's totals. If the user
+// hasn't said that headings have totals, that only goes for what looks like a heading that can't be
+// read.
+fn Headings.counts_as_alone(
+  self,
+  subject: Subject,
   row: [Text],
   layout: Columns,
   found: read Town?,
-  bare_name: Text?,
-) -> Size? {
+) -> Bool {
+  if subject.is_only_field { return true }
   if layout.field(row, :state) is some(text) {
-    if layout.field(row, :town) is not none or labels_total(text) { return none }
-    is_heading =
-      @have_totals or (@is_from_state_column and state_in_column(row, layout, bare_name) is none)
-    return if is_heading { layout.position(:state) } else { none }
+    if labels_total(text) { return false }
+    return @have_totals or (@is_from_state_column and state_in_column(row, layout, subject) is none)
   }
 
-  (name, cell) = (try layout.field(row, :town), try found)
-  is_heading = if cell.as_state is not none {
-    @have_totals
-  } else {
-    // A page's header, such as "Entidad y municipio", may be repeated among the rows. And "Edo.
-    // Neri" is Eduardo Neri.
-    has_state_label(marks.without(name))
-      and row != layout.header
-      and (@have_totals or not @fits_place(cell))
-  }
+  cell = found else return false
+  if cell.as_state is not none { return @have_totals }
 
-  if is_heading { layout.position(:town) } else { none }
+  // A page's header, such as "Entidad y municipio", may be repeated among the rows. And "Edo. Neri"
+  // is Eduardo Neri.
+  has_state_label(town_text(row, layout))
+    and row != layout.header
+    and (@have_totals or not @fits_place(cell))
+}
+
+fn Headings.could_be_town(self, name: StateName) -> Bool {
+  // "V. Guerrero" is short for Vicente Guerrero, but is no misspelling of a Guerrero.
+  name.namesakes.any(one => {
+    @scope.allows(one.place.state) and (not name.has_initial or one.likeness.fits_initial())
+  })
 }
 
 fn Headings.fits_place(self, cell: Town) -> Bool {
@@ -198,85 +233,23 @@ fn labels_total(text: Str) -> Bool {
   })
 }
 
-fn Headings.classify(self, field: Str, column: Size, layout: Columns, found: read Town?) -> Line {
-  in_town_column = layout.position(:town) == column
-  text = if in_town_column { marks.without(field) } else { field }
-  if found?.as_state is some(name) {
-    if name.has_initial { return @town_or_doubt(name) }
-    if not @could_be_town(name) { return :heading(name.state) }
-    return match @style.hint(text, name.state, @scope, layout) {
-      :heading => :heading(name.state)
-      :town => as_town(name)
-      :unsure => :heading_or_town(name.state)
-    }
-  }
-
-  in_state_column = layout.position(:state) == column
-  if words.says_nothing(text) { return :ordinary }
-  is_number = words.split(text).all(word => word.text.to_int() is not none)
-  if is_number and not in_state_column { return :ordinary }
-
-  // A heading that can't be read still ends the one before it.
-  state = states.read_heading(text) else {
-    return if in_state_column or has_state_label(text) { :unreadable_heading } else { :ordinary }
-  }
-
-  if found is none and not in_town_column { :heading(state) } else { :ordinary }
+// Returns the town field without its marks.
+fn town_text(row: [Text], layout: Columns) -> Text {
+  field = layout.field(row, :town) else panic("a town was found in it")
+  copy marks.without(field)
 }
 
-// A row with several fields may be a state's total, if no town fits its name.
-fn Headings.classify_record(self, row: [Text], layout: Columns, found: read Town?) -> Line {
-  name = found?.as_state else return :ordinary
-  if layout.field(row, :state) is none { @town_or_doubt(name) } else { :ordinary }
+// If the state field is filled and the row has a subject, that field is the subject.
+fn state_in_column(row: [Text], layout: Columns, subject: read Subject?) -> State? {
+  text = try layout.field(row, :state)
+  states.read(if subject is some(field) and field.has_other_words { field.text } else { text })
 }
 
-fn Headings.town_or_doubt(self, name: StateName) -> Line {
-  if @could_be_town(name) { as_town(name) } else { :heading_or_town(name.state) }
-}
-
-// A state's name that would be taken for a town is only marked if it has other words.
-fn as_town(name: StateName) -> Line {
-  if name.bare_name is none { :ordinary } else { :heading_or_town(name.state) }
-}
-
-fn Headings.could_be_town(self, name: StateName) -> Bool {
-  // "V. Guerrero" is short for Vicente Guerrero, but is no misspelling of a Guerrero.
-  name.namesakes.any(one => {
-    @scope.allows(one.place.state) and (not name.has_initial or one.likeness.fits_initial())
-  })
-}
-
-fn Headings.note_ordinary(
-  edit self,
-  row: [Text],
-  layout: Columns,
-  bare_name: Text?,
-  found: read Town?,
-  is_alone: Bool,
-) {
-  claim if @is_from_state_column { old @is_from_state_column }
-  claim if @scope != old @scope {
-    @scope is :anywhere
-      and old @is_from_state_column
-      and state_in_column(row, layout, bare_name) is some(stated)
-      and not is_headed_by(old @scope, stated)
-  }
-
-  if found is some(cell) and layout.field(row, :town) is some(name) {
-    if @shows_style(cell, layout.field(row, :state)) {
-      @style.note_town(marks.without(name), is_alone)
-    } else {
-      @style.note_doubtful_town()
-    }
-  }
-
-  // A heading in the state column lasts until that column names another state. It may only have
-  // been a record that lacked its town.
-  if @is_from_state_column
-      and state_in_column(row, layout, bare_name) is some(state)
-      and not is_headed_by(@scope, state) {
-    @scope = :anywhere
-    @is_from_state_column = false
+fn Headings.note_town(edit self, cell: Town, is_alone: Bool, row: [Text], layout: Columns) {
+  if @shows_style(cell, layout.field(row, :state)) {
+    @style.note_town(town_text(row, layout), is_alone)
+  } else {
+    @style.note_doubtful_town()
   }
 }
 
@@ -285,6 +258,25 @@ fn Headings.shows_style(self, cell: Town, state_field: Text?) -> Bool {
   if @scope is :anywhere { return true }
   (allowed, _) = scopes.scope_of(state_field, cell.state_after, @scope)
   cell.candidates.any(one => allowed.allows(one.place.state))
+}
+
+// A heading in the state column lasts until that column names another state. It may only have been
+// a record that lacked its town.
+fn Headings.end_at_other_state(edit self, row: [Text], layout: Columns, subject: read Subject?) {
+  claim if @is_from_state_column { old @is_from_state_column }
+  claim if @scope != old @scope {
+    @scope is :anywhere
+      and old @is_from_state_column
+      and state_in_column(row, layout, subject) is some(stated)
+      and not is_headed_by(old @scope, stated)
+  }
+
+  if @is_from_state_column
+      and state_in_column(row, layout, subject) is some(state)
+      and not is_headed_by(@scope, state) {
+    @scope = :anywhere
+    @is_from_state_column = false
+  }
 }
 
 // A heading's own state is the first in its scope. Those of possible headings come after it.

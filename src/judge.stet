@@ -9,6 +9,7 @@ import ./rules
 import ./scopes
 import ./search { Index }
 import ./states { State }
+import ./subjects
 import ./tag { Basis, Tag }
 import ./town { Town }
 import ./worded
@@ -76,7 +77,7 @@ pub fn Judge.judge(edit self, row: [Text]) -> Verdict {
       row,
       @columns,
       town_of(row, @columns, @index),
-      bare_name_of(row, @columns, @index),
+      bare_name_of(row, @columns, town_of(row, @columns, @index), @index),
     )
     @headings == after and match line {
       :heading(_) => result is :heading(_)
@@ -88,7 +89,7 @@ pub fn Judge.judge(edit self, row: [Text]) -> Verdict {
   }
 
   found = if @columns.field(row, :town) is some(text) { @search(text) } else { none }
-  bare_name = if @headings is none { none } else { @find_bare_name(row) }
+  bare_name = if @headings is none { none } else { @find_bare_name(row, found?.value) }
   above = @heading_scope()
   edit seen = @headings else return judge_record(row, @columns, @as_of, found, above)
   match seen.read(row, @columns, found?.value, bare_name) {
@@ -172,8 +173,9 @@ pub spec fn town_of(row: [Text], layout: Columns, index: Index) -> Town? {
   town_in(try layout.field(row, :town), index)
 }
 
-spec fn bare_name_of(row: [Text], layout: Columns, index: Index) -> Text? {
-  text = try headings.field_without_town(row, layout)
+spec fn bare_name_of(row: [Text], layout: Columns, found: Town?, index: Index) -> Text? {
+  if found is some(named) { return named.as_state?.bare_name }
+  text = try subjects.field_without_town(row, layout)
   name = try worded.bare_name(text)
   if town_in(text, index) is some(cell) and cell.is_listed() { none } else { name }
 }
@@ -237,11 +239,13 @@ fn seems_cut_from_town(field: Str) -> Bool {
     or ((field.starts_with(" ") or field.ends_with(".")) and states.is_cut_short(written))
 }
 
-// Returns the state's name in a row with no town, if it has other words and isn't a listed place.
-fn Judge.find_bare_name(edit self, row: [Text]) -> Text? {
-  claim result == bare_name_of(row, @columns, @index)
+// Returns the state's name in the row's subject, if that has other words and isn't a listed place.
+fn Judge.find_bare_name(edit self, row: [Text], found: read Town?) -> Text? {
+  claim result == bare_name_of(row, @columns, found, @index)
 
-  text = try headings.field_without_town(row, @columns)
+  // A town's was found when it was read, and is remembered with it.
+  if found is some(named) { return named.as_state?.bare_name }
+  text = try subjects.field_without_town(row, @columns)
   name = try worded.bare_name(text)
   if @search(text) is some(cell) and cell.is_listed() { none } else { name }
 }
