@@ -4,6 +4,7 @@ import time { Date }
 import ./dates { Period }
 import ./places { Place }
 import ./postal { PostalCode }
+import ./row_dates { RowDate }
 import ./search { Candidate }
 import ./states { State }
 
@@ -14,13 +15,11 @@ pub fn Scope.allows(self, state: State) -> Bool {
   if self is :within(allowed) { allowed.has(state) } else { true }
 }
 
-pub type RowDate = undated | during(Period) | unreadable
-
 // What a row says, apart from its town.
 pub data Facts {
   scope: Scope = :anywhere,
-  date: RowDate = :undated,      // The date that it counts as being from.
-  own_date: RowDate = :undated,  // What its date field shows, even if `date` is the table's.
+  date: RowDate = :undated,  // The date that it counts as being from.
+  latest_day: Date? = none,  // The last day that its own date allows, which may be earlier.
   postal_code: PostalCode? = none,
 }
 
@@ -68,7 +67,11 @@ pub fn age(founded: Period?, date: RowDate) -> Age {
 
 // The table's date can't give a row a place that was plainly founded after its own.
 pub fn Facts.is_old_enough(self, place: Place) -> Bool {
-  age(place.founded, @date) is :old_enough and age(place.founded, @own_date) is not :too_young
+  age(place.founded, @date) is :old_enough and not @is_past_latest_day(place)
+}
+
+fn Facts.is_past_latest_day(self, place: Place) -> Bool {
+  place.founded is some(founding) and @latest_day is some(day) and founding.first > day
 }
 
 // What a reporter should know about a decision, apart from the state and the spelling.
@@ -203,5 +206,5 @@ pub fn Contest.winner(self) -> Candidate? {
 pub fn Contest.is_stopped_by_own_date(self) -> Bool {
   @finalists is [only]
     and age(only.place.founded, @facts.date) is :old_enough
-    and age(only.place.founded, @facts.own_date) is :too_young
+    and @facts.is_past_latest_day(only.place)
 }

@@ -1,10 +1,11 @@
 // Judges each row by its own fields and the heading above it.
 import ./columns { Columns, Role }
-import ./contest { Contest, Facts, RowDate, Scope }
+import ./contest { Contest, Facts, Scope }
 import ./dates { Period }
 import ./headings { Headings, Line }
 import ./places { Place }
 import ./postal
+import ./row_dates { RowDates }
 import ./rules
 import ./scopes
 import ./search { Index }
@@ -98,8 +99,9 @@ pub fn Judge.judge(edit self, row: [Text]) -> Verdict {
     :unreadable_heading => :possible_heading(Tag.remark("unreadable heading"))
     :heading_or_town(state) => {
       name = found?.as_state else panic("only a town can be mistaken for a heading")
-      date = date_of(read_date(@columns.field(row, :date)), @as_of)
-      facts = Facts { scope: @heading_scope(), date }
+
+      // Its shortlist only goes by the headings and the date.
+      facts = Facts { ..facts_of(row, @columns, @as_of, @heading_scope()), postal_code: none }
       :possible_heading(Tag.doubt(state, Contest(name.namesakes, facts)))
     }
   }
@@ -140,8 +142,8 @@ pub spec fn is_contest_for(
   opaque
 
   decided.facts.scope == scopes.scope_of(layout.field(row, :state), found.state_after, above).0
-    and decided.facts.own_date == own_date_of(layout.field(row, :date), as_of)
-    and decided.facts.date == date_of(read_date(layout.field(row, :date)), as_of)
+    and decided.facts.latest_day == RowDates(layout.field(row, :date), as_of).latest_day
+    and decided.facts.date == RowDates(layout.field(row, :date), as_of).date
     and decided.facts.postal_code == postal.read(layout.field(row, :postal) else "")
     and decided == Contest(found.candidates, decided.facts)
 }
@@ -207,15 +209,12 @@ fn judge_record(
   if has_split_field(row, layout) { return :skipped(Tag.remark("too many fields")) }
   found = searched else return :skipped(Tag.remark("no town"))
   (scope, basis) = scopes.scope_of(layout.field(row, :state), found.state_after, above)
-  date_field = layout.field(row, :date)
-  facts = Facts {
-    scope,
-    date: date_of(read_date(date_field), as_of),
-    own_date: own_date_of(date_field, as_of),
-    postal_code: postal.read(layout.field(row, :postal) else ""),
-  }
+  :contested(Contest(found.candidates, facts_of(row, layout, as_of, scope)), basis, found)
+}
 
-  :contested(Contest(found.candidates, facts), basis, found)
+fn facts_of(row: [Text], layout: Columns, as_of: Period?, take scope: Scope) -> Facts {
+  RowDates { date, latest_day } = RowDates(layout.field(row, :date), as_of)
+  Facts { scope, date, latest_day, postal_code: postal.read(layout.field(row, :postal) else "") }
 }
 
 // Returns whether a separator inside a field has probably moved the others out of their columns.
@@ -263,26 +262,4 @@ fn Judge.search(edit self, text: Str) -> Frozen<Town>? {
 // Returns none if the text names no town.
 fn town_in(text: Str, index: Index) -> Town? {
   if town.is_divider(text) { none } else { town.read(text, index) }
-}
-
-fn read_date(field: Text?) -> RowDate {
-  text = field else return :undated
-  if dates.read(text) is some(period) { :during(period) } else { :unreadable }
-}
-
-// Returns the date that still stops a younger place. Without a date for the table, one that can't
-// be read already lets no place with a founding date win.
-fn own_date_of(field: Text?, as_of: Period?) -> RowDate {
-  date = read_date(field)
-  if date is :unreadable and as_of is not none and dates.latest_year(field else "") is some(year) {
-    :during(year)
-  } else {
-    date
-  }
-}
-
-// Returns the date that a row counts as being from.
-fn date_of(own_date: RowDate, as_of: Period?) -> RowDate {
-  given = as_of else return own_date
-  if own_date is :during(period) and given.covers(period) { own_date } else { :during(given) }
 }

@@ -1,5 +1,6 @@
 // The three cells that a row is given.
 import ./contest { Contest, Facts }
+import ./dates { Period }
 import ./places { Place }
 import ./search { Candidate }
 import ./states { State }
@@ -85,7 +86,8 @@ pub fn Tag.new(decided: Contest, basis: Basis, town: Town) -> Tag {
   shortlist = if decided.finalists.is_empty() {
     fallbacks(decided.facts, town)
   } else if decided.is_stopped_by_own_date() and decided.passed_over.is_empty() {
-    fallbacks(Facts { ..decided.facts, date: decided.facts.own_date }, town)
+    day = decided.facts.latest_day else panic("only a latest day stops a place")
+    fallbacks(Facts { ..decided.facts, date: :during(Period { first: day, last: day }) }, town)
   } else {
     // If the neighbors' choice may be too young, the row may still mean one of its rivals.
     (decided.finalists + decided.passed_over).map(finalist => finalist.place)

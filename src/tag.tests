@@ -1,4 +1,3 @@
-import ./dates
 import ./samples { sample_places }
 import ./search { Index }
 import ./states { State }
