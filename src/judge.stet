@@ -9,12 +9,11 @@ import ./row_dates { RowDates }
 import ./rules
 import ./scopes
 import ./search { Index }
-import ./states { State }
+import ./split_fields
 import ./subjects
 import ./tag { Basis, Tag }
 import ./town { Town }
 import ./worded
-import ./words
 
 // Tables repeat their towns, so searches are remembered. This bounds the memory that it takes.
 const remembered_towns = 20_000
@@ -206,7 +205,7 @@ fn judge_record(
   claim result is :contested(_, _, _) | :skipped(_)
   claim is_verdict_for(result, row, layout, as_of, searched?.value, above)
 
-  if has_split_field(row, layout) { return :skipped(Tag.remark("too many fields")) }
+  if split_fields.has_split_field(row, layout) { return :skipped(Tag.remark("too many fields")) }
   found = searched else return :skipped(Tag.remark("no town"))
   (scope, basis) = scopes.scope_of(layout.field(row, :state), found.state_after, above)
   :contested(Contest(found.candidates, facts_of(row, layout, as_of, scope)), basis, found)
@@ -215,27 +214,6 @@ fn judge_record(
 fn facts_of(row: [Text], layout: Columns, as_of: Period?, take scope: Scope) -> Facts {
   RowDates { date, latest_day } = RowDates(layout.field(row, :date), as_of)
   Facts { scope, date, latest_day, postal_code: postal.read(layout.field(row, :postal) else "") }
-}
-
-// Returns whether a separator inside a field has probably moved the others out of their columns.
-// Empty extra fields may only be trailing separators, unless the state or the date is missing, or a
-// state seems cut off from its town.
-fn has_split_field(row: [Text], layout: Columns) -> Bool {
-  claim if result { row.size > layout.header.size }
-
-  width = layout.header.size
-  if row.size <= width { return false }
-  if row[width..].any(text => not text.is_blank()) { return true }
-  if layout.lacks(row, :state) or layout.lacks(row, :date) { return true }
-  next = (layout.position(:town) else panic("every table has a town column")) + 1
-  layout.position(:state) != next and seems_cut_from_town(row[next])
-}
-
-// Half a state only counts if it's written as it would be after a town, since "Sí" begins Sinaloa.
-fn seems_cut_from_town(field: Str) -> Bool {
-  written = words.split(field)
-  states.roughly_named(written) is not none
-    or ((field.starts_with(" ") or field.ends_with(".")) and states.is_cut_short(written))
 }
 
 // Returns the state's name in the row's subject, if that has other words and isn't a listed place.
