@@ -4,13 +4,14 @@ import io
 import system
 import ./answers { Answers, BadAnswers }
 import ./columns { BadHeader, Role }
+import ./counts { Counts }
 import ./dates { Period }
 import ./judge { Settings }
 import ./places { BadList }
 import ./questions
 import ./records { Record, Separator, Splitter, byte_order_mark }
 import ./search { Index }
-import ./tagger { Counts, Tagger }
+import ./tagger { Tagger }
 
 // Adds municipality codes to a table of Mexican records, and prints it.
 data Options {
@@ -113,7 +114,7 @@ fn tag_table(options: Options, print: fn([u8]) fails io.Error) -> Tagger {
   }
 
   tagger.finish(edit out)
-  if tagger.tally is some(tally) {
+  if tagger.doubts.tally is some(tally) {
     out.clear()
     tally.write(edit out)
   }
@@ -142,7 +143,7 @@ fn read_more(edit reader: io.Reader, edit splitter: Splitter) {
 // Returns the lines for standard error.
 fn summarize(tagger: Tagger) -> List<Text> {
   var lines = List<Text>()
-  if tagger.tally?.rows_left_out is some(count) and count > 0 {
+  if tagger.doubts.tally?.rows_left_out is some(count) and count > 0 {
     rows = if count == 1 { "1 row was" } else { "{count} rows were" }
     lines.push(
       "{rows} left out, as only the first {questions.most_kept.with_commas()} questions are kept"

@@ -32,7 +32,7 @@ pub fn questions_of(
 ) -> Text {
   (_, tagger) = run(input, places.load(list), settings, answer_file, counts_questions: true)
   var out = List<u8>()
-  (tagger.tally else panic("it counts questions")).write(edit out)
+  (tagger.doubts.tally else panic("it counts questions")).write(edit out)
   out.into_text() else panic("questions are ASCII")
 }
 

@@ -1,12 +1,12 @@
 // Guesses whether a row that has more fields than the header has had one of them split in two.
-import ./columns
+import ./columns { Columns }
 import ./states
 import ./words
 
 // Returns whether a separator inside a field has probably moved the others out of their columns.
 // Empty extra fields may only be trailing separators, unless the state or the date is missing, or a
 // state seems cut off from its town.
-pub fn has_split_field(row: [Text], layout: columns.Columns) -> Bool {
+pub fn has_split_field(row: [Text], layout: Columns) -> Bool {
   claim if result { row.size > layout.header.size }
 
   width = layout.header.size

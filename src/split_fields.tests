@@ -1,4 +1,5 @@
 import ./samples { tagged, tagged_rows }
+import ./states { State }
 
 test "a state that an unquoted comma split from its town isn't lost when the last field is empty" {
   expect tagged("town,n,note\nTonila, Chis.,2,\n").utf8_lossy().lines()[1]
@@ -6,7 +7,7 @@ test "a state that an unquoted comma split from its town isn't lost when the las
 }
 
 test "a town that's split from its state gets no code, whichever other fields are filled" (
-  state: states.State,
+  state: State,
   is_filled: [Bool; 3],
 ) {
   [id, number, note] = is_filled.map(has_text => if has_text { "1" } else { "" }) else return

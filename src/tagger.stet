@@ -4,15 +4,17 @@
 // behind it.
 import ./answers { Answers }
 import ./columns { Columns }
+import ./conclusions
 import ./contest { Contest, Scope }
+import ./counts { Counts }
 import ./dates { Period }
+import ./doubts { Doubts }
 import ./judge { Judge, Settings, Verdict }
 import ./neighbors { Anchor }
-import ./questions { Question, Tally }
+import ./questions { Question }
 import ./records { Record }
 import ./rules
 import ./search { Index }
-import ./spelling { SortKeys }
 import ./tag { Tag }
 import ./trail { Trail }
 import ./words
@@ -28,23 +30,10 @@ fn Waiting.is_tied(self) -> Bool {
   @verdict is some(:contested(decided, _, _)) and decided.finalists.size > 1
 }
 
-pub data Counts { coded: Int = 0, unsettled: Int = 0, headings: Int = 0 }
-
-fn Counts.add(edit self, verdict: Verdict, given: Tag) {
-  if verdict is :heading(_) {
-    @headings += 1
-  } else if given.code.is_empty() {
-    @unsettled += 1
-  } else {
-    @coded += 1
-  }
-}
-
 pub type Tagger {
   pub readonly judge: Judge,
   pub readonly counts: Counts = Counts {},
-  pub readonly tally: Tally?,  // With none, questions aren't counted.
-  answers: Answers,
+  pub readonly doubts: Doubts,
   trail: Trail = Trail(),
   waiting: Deque<Waiting> = Deque(),
   just_written: ProofOnly<List<Record>> = proof_only([]),  // By the latest `add` or `finish`.
@@ -88,8 +77,7 @@ pub fn Tagger.start(
 
   tagger = Tagger {
     judge: Judge(index, texts_of(header), settings),
-    tally: if counts_questions { Tally() } else { none },
-    answers,
+    doubts: Doubts(answers, counts_questions),
   }
 
   tagger.widened(header, tag.column_names).write(edit out)
@@ -98,10 +86,6 @@ pub fn Tagger.start(
 
 fn texts_of(record: Record) -> List<Text> {
   List.filled_by(record.cells.size, column => words.decode(record.value(column)))
-}
-
-fn town_field(record: Record, layout: Columns) -> Text {
-  words.decode(record.value(layout.position(:town) else panic("every table has a town column")))
 }
 
 // Writes every row that's now ready, which may be none.
@@ -140,7 +124,7 @@ spec fn Tagger.has_moved_on(self, queue: [Waiting]) -> Bool {
         @judge.columns,
         @judge.as_of,
         @judge.index,
-        @answers,
+        @doubts.answers,
       )
     })
     and every at in 0..@waiting.size { @waiting[at] == queue[gone + at] }
@@ -195,7 +179,7 @@ fn Tagger.dequeue(edit self, is_final: Bool) -> Record? {
   spec gone = if result is none { 0 } else { 1 }
   claim @waiting.size == (old @waiting).size - gone
   claim every at in 0..@waiting.size { @waiting[at] == (old @waiting)[at + gone] }
-  claim identical(@judge, old @judge) and identical(@answers, old @answers)
+  claim identical(@judge, old @judge) and identical(@doubts.answers, old @doubts.answers)
   claim @just_written == old @just_written
   claim if result is some(ready) {
     came = (old @waiting)[0].record
@@ -203,11 +187,18 @@ fn Tagger.dequeue(edit self, is_final: Bool) -> Record? {
   }
 
   claim if result is some(ready) {
-    is_output_for(ready, (old @waiting)[0], @judge.columns, @judge.as_of, @judge.index, @answers)
+    is_output_for(
+      ready,
+      (old @waiting)[0],
+      @judge.columns,
+      @judge.as_of,
+      @judge.index,
+      @doubts.answers,
+    )
   }
 
   // A row is settled once, as it leaves.
-  claim Tagger.settle.calls.size
+  claim Doubts.settle.calls.size
     == if result is not none and (old @waiting)[0].verdict is not none { 1 } else { 0 }
 
   // No row is held for ever.
@@ -225,13 +216,13 @@ fn Tagger.dequeue(edit self, is_final: Bool) -> Record? {
   prove every at in 0..@waiting.size { identical(@waiting[at], (old @waiting)[at + 1]) }
   @trail.advance_to(position)
   judged = verdict else return record
-  unanswered = @conclude(judged, position)
+  unanswered = conclusions.tag_for(judged, @trail, position)
   spec plain = unanswered
-  given = @settle(record, judged, unanswered)
+  given = @doubts.settle(record, @judge.columns, judged, unanswered)
   @counts.add(judged, given)
   tagged = @widened(record, given.texts())
   proof tag_makes_output(
-    tagged, given, plain, leaving, @judge.columns, @judge.as_of, @judge.index, @answers,
+    tagged, given, plain, leaving, @judge.columns, @judge.as_of, @judge.index, @doubts.answers,
   )
   tagged
 }
@@ -286,7 +277,7 @@ spec fn has_texts(tagged: Record, width: Size, texts: [Text]) -> Bool {
   }
 }
 
-spec fn follows(given: Tag, verdict: Verdict) -> Bool {
+pub spec fn follows(given: Tag, verdict: Verdict) -> Bool {
   match verdict {
     :heading(remark) | :possible_heading(remark) | :skipped(remark) => given == remark
     :contested(decided, _, _) => follows_contest(given, decided)
@@ -322,70 +313,19 @@ spec fn keeps_cells(tagged: Record, original: Record, width: Size) -> Bool {
     }
 }
 
-fn Tagger.conclude(self, verdict: Verdict, position: Int) -> Tag {
-  // Neighbors can't give a heading a code either.
-  claim if verdict is :heading(remark) | :possible_heading(remark) { result == remark }
-  claim follows(result, verdict)
-
-  // A tied row only gets a code if its neighbors point to that place.
-  claim if verdict is :contested(decided, _, found)
-      and decided.finalists.size > 1
-      and not result.code.is_empty() {
-    @trail.around(position).choose(decided.finalists, found.keys) is some((at, _))
-      and result.code == decided.finalists[at].place.code
-  }
-
-  match verdict {
-    :heading(remark) | :possible_heading(remark) | :skipped(remark) => remark
-    :contested(decided, basis, found) =>
-      Tag(@ask_neighbors(decided, found.keys, position), basis, found)
-  }
-}
-
-// If the row asks a question, this gives it the answer, or else counts it under that question. The
-// trail never hears of it, so an answer changes nothing for the row's neighbors.
-fn Tagger.settle(edit self, record: Record, verdict: Verdict, take unanswered: Tag) -> Tag {
-  claim follows_answer(result, old unanswered, record, verdict, @judge.columns, @answers)
-  claim identical(self, Tagger { ..old self, tally: @tally })
-
-  // A row is counted once, under the question whose answer would have reached it.
-  spec asked = question_of(record, verdict, old unanswered, old @judge.columns)
-  claim Tally.add.calls.size
-    == if old @tally is not none and asked is some(one) and @answers.get(one) is none {
-      1
-    } else {
-      0
-    }
-
-  claim before Tally.add(_, counted, _, _) { asked == counted }
-
-  if @answers.is_empty() and @tally is none { return unanswered }
-  :contested(decided, _, _) = verdict else return unanswered
-  town = town_field(record, @judge.columns)
-  question = questions.asked_by(town, decided.facts.scope, unanswered) else return unanswered
-  match @answers.get(question) {
-    some(:place(place)) => unanswered.answered_with(place, decided.facts)
-    some(:no_place) => Tag.remark("answered: none")
-    none => {
-      if edit @tally is some(tally) { tally.add(question, town, unanswered) }
-      unanswered
-    }
-  }
-}
-
-spec fn question_of(
+pub spec fn question_of(
   record: Record,
   verdict: Verdict,
   unanswered: Tag,
   layout: Columns,
 ) -> Question? {
   :contested(decided, _, _) = verdict else return none
-  questions.asked_by(town_field(record, layout), decided.facts.scope, unanswered)
+  questions.asked_by(doubts.town_field(record, layout), decided.facts.scope, unanswered)
 }
 
 // A tag only changes if its row asks an answered question. Then it has that answer's code, unless
 // the row's own facts are against it.
-spec fn follows_answer(
+pub spec fn follows_answer(
   given: Tag,
   unanswered: Tag,
   record: Record,
@@ -404,28 +344,6 @@ spec fn follows_answer(
       given.code.is_empty() and given.shortlist == unanswered.shortlist
     }
   }
-}
-
-fn Tagger.ask_neighbors(self, take decided: Contest, keys: SortKeys, position: Int) -> Contest {
-  // Neighbors only choose among the finalists, and leave the row's state and date in force.
-  claim result.facts == old decided.facts
-  claim every finalist in result.finalists { (old decided.finalists).has(finalist) }
-
-  // A tie stands unless they point to one place, and the others aren't forgotten.
-  claim result == old decided
-    or ((old decided.finalists).size > 1
-      and @trail.around(position).choose(old decided.finalists, keys) is some((at, _))
-      and result.finalists == [(old decided.finalists)[at]])
-  claim every one in old decided.finalists {
-    result.finalists.has(one) or result.passed_over.has(one)
-  }
-
-  if decided.finalists.size < 2 { return decided }
-  if @trail.around(position).choose(decided.finalists, keys) is some((at, clue)) {
-    decided.break_tie(at, clue)
-  }
-
-  decided
 }
 
 fn Tagger.width(self) -> Size { @judge.columns.header.size }
