@@ -1,9 +1,9 @@
 // Turns a row's verdict into its tag, once the rows around it can help with a tie.
 import ./contest { Contest }
 import ./judge { Verdict }
+import ./output { follows }
 import ./spelling { SortKeys }
 import ./tag { Tag }
-import ./tagger { follows }
 import ./trail { Trail }
 
 // `position` is the row's place in the trail.

@@ -2,10 +2,10 @@
 import ./answers { Answers }
 import ./columns { Columns }
 import ./judge { Verdict }
+import ./output { follows_answer, question_of }
 import ./questions { Tally }
 import ./records { Record }
 import ./tag { Tag }
-import ./tagger { follows_answer, question_of }
 import ./words
 
 pub type Doubts {

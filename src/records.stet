@@ -2,6 +2,7 @@
 //
 // The csv library wants UTF-8 and rewrites quotes. This keeps each cell's bytes as they were
 // written, so that a table in any of the usual encodings goes through unharmed.
+import ./words
 
 pub const byte_order_mark = "\u{feff}"
 
@@ -30,6 +31,11 @@ pub fn Record.value(self, column: Size) -> List<u8> {
   cell = @cells.get(column) else return []
   if not cell.starts_with("\"") { return cell }
   cell[1..cell.size - 1].replace("\"\"", "\"")
+}
+
+// Returns what each cell says, as text.
+pub fn Record.texts(self) -> List<Text> {
+  List.filled_by(@cells.size, column => words.decode(@value(column)))
 }
 
 // Puts `added` after the first `width` cells, so that they're in the same columns in every record.
