@@ -20,10 +20,7 @@ fn printed(town_field: Str) -> Text { copy words.without_accents(town_field).tri
 
 // Returns what a row asks, given its scope and the tag that it has without answers.
 pub fn asked_by(town_field: Str, scope: Scope, given: Tag) -> Question? {
-  if not ["tie", "no match", "misspelled"].any(start => given.reason.starts_with(start)) {
-    return none
-  }
-
+  if not given.asks_question { return none }
   Question(town_field, if scope is :within([only]) { only } else { none })
 }
 

@@ -17,6 +17,7 @@ pub type Tag {
   pub readonly code: Text = "",
   pub readonly reason: Text,
   pub readonly shortlist: List<Frozen<Place>> = [],
+  pub readonly asks_question: Bool = false,  // Whether a reporter's answer may replace it.
 }
   claim not @reason.is_empty()
 
@@ -58,6 +59,16 @@ pub table Basis      | label: Str {
   conflicting        | "conflicting states"
 }
 
+// Why a town has no code.
+table Problem     | label: Str        | asks_question: Bool {
+  tie             | "tie"             | true
+  no_match        | "no match"        | true
+  no_state        | "no state"        | false
+  too_early       | "too early"       | false
+  vague_date      | "vague date"      | false
+  unreadable_date | "unreadable date" | false
+}
+
 pub fn Tag.new(decided: Contest, basis: Basis, town: Town) -> Tag {
   claim if decided.winner() is some(chosen) {
     result.code == chosen.place.code
@@ -80,7 +91,9 @@ pub fn Tag.new(decided: Contest, basis: Basis, town: Town) -> Tag {
   }
 
   if decided.winner() is some(chosen) {
-    return Tag { code: chosen.place.code, reason: why_chosen(chosen, decided, basis) }
+    is_misspelled = chosen.likeness.typos is not none
+    reason = why_chosen(chosen, decided, basis)
+    return Tag { code: chosen.place.code, reason, asks_question: is_misspelled }
   }
 
   shortlist = if decided.finalists.is_empty() {
@@ -93,7 +106,9 @@ pub fn Tag.new(decided: Contest, basis: Basis, town: Town) -> Tag {
     (decided.finalists + decided.passed_over).map(finalist => finalist.place)
   }
 
-  Tag { reason: why_unsettled(decided, basis), shortlist }
+  (problem, detail) = why_unsettled(decided, basis)
+  reason = if detail is some(text) { "{problem.label}: {text}" } else { copy problem.label }
+  Tag { reason, shortlist, asks_question: problem.asks_question }
 }
 
 // Returns the tag that replaces this one when the reporter answers with a place.
@@ -124,25 +139,27 @@ fn why_chosen(chosen: Candidate, decided: Contest, basis: Basis) -> Text {
   reason
 }
 
-fn why_unsettled(decided: Contest, basis: Basis) -> Text {
+// Returns the problem, and any detail that follows its label.
+fn why_unsettled(decided: Contest, basis: Basis) -> (Problem, Text?) {
   if decided.finalists.size > 1 {
-    return "tie: {decided.finalists.size} places fit equally well"
+    return (:tie, "{decided.finalists.size} places fit equally well")
   }
 
   if decided.finalists.first() is some(only) {
-    if decided.is_stopped_by_own_date() { return "too early: {founding_of(only.place)}" }
-    problem = if decided.facts.date is :unreadable { "unreadable date" } else { "vague date" }
-    return "{problem}: {founding_of(only.place)}"
+    founding = founding_of(only.place)
+    if decided.is_stopped_by_own_date() { return (:too_early, founding) }
+    if decided.facts.date is :unreadable { return (:unreadable_date, founding) }
+    return (:vague_date, founding)
   }
 
-  if decided.too_young.first() is some(young) { return "too early: {founding_of(young.place)}" }
+  if decided.too_young.first() is some(young) { return (:too_early, founding_of(young.place)) }
   match decided.facts.scope {
     :anywhere if decided.facts.postal_state() is some(state) =>
-      "no match: the postal code is in {state.title}"
-    :anywhere => "no match"
-    :within([]) => "no state: {basis.label}"
+      (:no_match, "the postal code is in {state.title}")
+    :anywhere => (:no_match, none)
+    :within([]) => (:no_state, basis.label)
     :within(allowed) =>
-      "no match: not in {allowed.map(state => state.title).join(" or ")}; {basis.label}"
+      (:no_match, "not in {allowed.map(state => state.title).join(" or ")}; {basis.label}")
   }
 }
 
