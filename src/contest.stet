@@ -143,7 +143,10 @@ spec fn is_best(candidate: Candidate, candidates: [Candidate], facts: Facts) -> 
   }
 }
 
-fn lowest(candidates: [Candidate], score: fn(Candidate) -> Int) -> List<Candidate> {
+fn lowest<Score: Ordered + Equal>(
+  candidates: [Candidate],
+  score: fn(Candidate) -> Score,
+) -> List<Candidate> {
   best = candidates.min_by(score) else return []
   candidates.filter(candidate => score(candidate) == score(best))
 }

@@ -10,23 +10,45 @@ pub data Likeness {
   typos: Int? = none,            // With 0, it's spelled differently but sounds the same.
 }
 
-// Lower is better. Any number of harmless differences ranks above one misspelling.
-pub fn Likeness.distance(self) -> Int {
-  var total = 0
-  if @is_abbreviated { total += 4 }
-  if @typos is some(count) { total += 12 * (count + 1) }
+pub fn Likeness.is_exact(self) -> Bool { self == Likeness {} }
 
-  // It comes just ahead of a name that ends where the field was cut, but behind an exact one.
-  if @is_cut_off { return max(total - 1, 1) }
-  if @is_reworded { total += 2 }
-  if @is_shortened { total += 4 }
-  total
+// Lower is better, and each field only counts if those above it are equal. So any number of
+// harmless differences ranks above one misspelling.
+pub data Distance { is_inexact: Bool, is_misspelled: Bool, typos: Int, wording_rank: Int }
+
+Distance is Ordered
+
+pub fn Likeness.distance(self) -> Distance {
+  Distance {
+    is_inexact: not @is_exact(),
+    is_misspelled: @typos is not none,
+    typos: @typos else 0,
+    wording_rank: wording_rank(@is_cut_off, @is_abbreviated, @is_shortened, @is_reworded),
+  }
+}
+
+// Ranks the harmless differences, with the closest first. A name that goes on from where the field
+// was cut off comes just ahead of one that ends there.
+table wording_rank(
+  is_cut_off: Bool,
+  is_abbreviated: Bool,
+  is_shortened: Bool,
+  is_reworded: Bool,
+) -> Int {
+  true  | false | _     | _     => 1
+  false | false | false | false => 2
+  false | false | false | true  => 3
+  true  | true  | _     | _     => 4
+  false | true  | false | false => 5
+  false | false | true  | false => 5
+  false | true  | false | true  => 6
+  false | false | true  | true  => 6
+  false | true  | true  | false => 7
+  false | true  | true  | true  => 8
 }
 
 // Returns whether a name with an initial is the listed one, or is short for it.
-pub fn Likeness.fits_initial(self) -> Bool {
-  @typos is none and (@is_abbreviated or @distance() == 0)
-}
+pub fn Likeness.fits_initial(self) -> Bool { @typos is none and (@is_abbreviated or @is_exact()) }
 
 pub fn Likeness.label(self) -> Str {
   if @typos is not none { return "misspelled" }

@@ -62,6 +62,32 @@ test "closer spellings rank first" {
   expect every at in 0..4 { distances[at] < distances[at + 1] }
 }
 
+// Each group is closer than the next, and those in one are equally close. The letters stand for cut
+// off, abbreviated, shortened and reworded, and a digit is the number of typos.
+const ranking = """
+  -, cs csr, r, cas casr, a s, ar sr, as, asr,
+  cs0 csr0, 0, r0, cas0 casr0, a0 s0, ar0 sr0, as0, asr0,
+  cs1 csr1, 1, asr1, cs2, 2, asr2, cs3
+  """
+
+fn coded(code: Str) -> Likeness {
+  Likeness {
+    is_cut_off: code.has('c'),
+    is_abbreviated: code.has('a'),
+    is_shortened: code.has('s'),
+    is_reworded: code.has('r'),
+    typos: code.last_bytes(1).to_int(),
+  }
+}
+
+test "every mix of differences has its place in the ranking" {
+  groups = ranking.split(',').map(group => group.words().map(code => coded(code).distance()))
+  for at, group in groups {
+    expect group.all(distance => distance == group[0])
+    expect at == 0 or groups[at - 1][0] < group[0]
+  }
+}
+
 test "any name matches itself exactly, and any two can be compared" (one: Text, other: Text) {
   expect verdict(one, one) == "exact"
   _ = verdict(one, other)

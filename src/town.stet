@@ -113,7 +113,7 @@ fn state_alone(text: Str, namesakes: [Candidate]) -> StateName? {
 
   // A lone number is no state here, and Xalisco is a town and not a misspelled Jalisco.
   is_number = written.all(word => word.text.to_int() is not none)
-  if is_number or namesakes.any(one => one.likeness.distance() == 0) { return none }
+  if is_number or namesakes.any(one => one.likeness.is_exact()) { return none }
   StateName { state: try states.read_heading(text), namesakes }
 }
 
@@ -136,7 +136,7 @@ fn look_up(text: Str, index: Index) -> Lookup {
   // "Oaxaca" may be Oaxaca de Juárez.
   if states.named(written) is some(state) {
     found.candidates.retain(one => {
-      one.likeness.typos is none and (one.likeness.distance() == 0 or one.place.state == state)
+      one.likeness.typos is none and (one.likeness.is_exact() or one.place.state == state)
     })
   }
 
@@ -156,7 +156,7 @@ fn look_up_unpunctuated(written: [Word], index: Index) -> Lookup {
     spaced.contains("{last_words} ") or spaced.contains("{words.key(state.title)} ")
   })
 
-  if named_for_state.any(candidate => candidate.likeness.distance() == 0) { return whole }
+  if named_for_state.any(candidate => candidate.likeness.is_exact()) { return whole }
   state_after: StateAfter = if is_surname(last_words) {
     :stated_or_surname(state)
   } else {
