@@ -10,15 +10,17 @@ import ./states { State }
 // How many anchors are looked at on each side.
 pub const reach = 4
 
-// One town's run of rows, whose first and last may be written differently.
-pub data Anchor { state: State, sort_key: Text, first_written: Text, last_written: Text }
+// One town's run of rows. `sort_key` is the name that the table probably sorts it by.
+pub data Anchor { state: State, sort_key: Text, as_written: Spellings }
+
+// How the first and the last row of a run write their town.
+pub data Spellings { first: Text, last: Text }
 
 pub fn Anchor.new(chosen: Candidate, keys: SortKeys) -> Anchor {
   Anchor {
     state: chosen.place.state,
     sort_key: sort_key_of(chosen, keys),
-    first_written: keys.as_written,
-    last_written: keys.as_written,
+    as_written: Spellings { first: keys.as_written, last: keys.as_written },
   }
 }
 
@@ -42,9 +44,11 @@ pub fn Surroundings.choose(self, finalists: [Candidate], keys: SortKeys) -> (Siz
   }
 
   if @order() is some(order) {
+    gap = @gap_by_sort_key()
     fitting = only_one(finalists, finalist => {
       state = finalist.place.state
-      @fits(order, state, finalist.listed_key) or @fits(order, state, sort_key_of(finalist, keys))
+      gap.fits(order, state, finalist.listed_key)
+        or gap.fits(order, state, sort_key_of(finalist, keys))
     })
 
     if fitting is some(at) and not @could_be_rival(order, finalists, at, keys) {
@@ -106,25 +110,38 @@ fn Surroundings.could_be_rival(
     return false
   }
 
-  as_written = Surroundings {
-    ..self,
-    before: @before.map(anchor => Anchor { ..anchor, sort_key: anchor.last_written }),
-    after: @after.map(anchor => Anchor { ..anchor, sort_key: anchor.first_written }),
-  }
-
+  gap = @gap_as_written()
   any at, rival in finalists {
-    at != chosen and as_written.fits(order, rival.place.state, keys.as_written)
+    at != chosen and gap.fits(order, rival.place.state, keys.as_written)
   }
 }
 
-// Returns whether the table would still be in order with this state and key in the row's place.
-fn Surroundings.fits(self, order: Order, state: State, key: Str) -> Bool {
-  (previous, next) = (@before.last(), @after.first())
-  follows = if previous is some(anchor) { anchor.sort_key <= key } else { true }
-  precedes = if next is some(anchor) { key <= anchor.sort_key } else { true }
+// What a row lies between: the nearest anchor on each side, by one way of sorting them.
+data Gap { previous: Edge?, next: Edge? }
+data Edge { state: State, key: Text }
+
+fn Surroundings.gap_by_sort_key(self) -> Gap {
+  Gap {
+    previous: @before.last().map(anchor => Edge { state: anchor.state, key: anchor.sort_key }),
+    next: @after.first().map(anchor => Edge { state: anchor.state, key: anchor.sort_key }),
+  }
+}
+
+fn Surroundings.gap_as_written(self) -> Gap {
+  Gap {
+    previous: @before.last()
+      .map(anchor => Edge { state: anchor.state, key: anchor.as_written.last }),
+    next: @after.first().map(anchor => Edge { state: anchor.state, key: anchor.as_written.first }),
+  }
+}
+
+// Returns whether the table would still be in order with this state and key in the gap.
+fn Gap.fits(self, order: Order, state: State, key: Str) -> Bool {
+  follows = if @previous is some(edge) { edge.key <= key } else { true }
+  precedes = if @next is some(edge) { key <= edge.key } else { true }
   if order is :by_name { return follows and precedes }
 
-  (with_previous, with_next) = (previous?.state == state, next?.state == state)
+  (with_previous, with_next) = (@previous?.state == state, @next?.state == state)
   (with_previous or with_next) and (follows or not with_previous) and (precedes or not with_next)
 }
 

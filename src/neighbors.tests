@@ -11,8 +11,7 @@ fn anchors(text: Str) -> List<Anchor> {
     Anchor {
       state: states.read(state) else panic("it's a state"),
       sort_key: key,
-      first_written: key,
-      last_written: key,
+      as_written: Spellings { first: key, last: key },
     }
   })
 }

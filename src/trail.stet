@@ -33,7 +33,7 @@ pub fn Trail.add_anchor(edit self, take anchor: Anchor) {
       and edit @marks.last() is some(:anchor(last))
       and last.state == anchor.state
       and last.sort_key == anchor.sort_key {
-    last.last_written = anchor.last_written
+    last.as_written.last = anchor.as_written.last
     return
   }
 

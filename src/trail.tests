@@ -1,3 +1,4 @@
+import ./neighbors { Spellings }
 import ./places { Place }
 import ./samples { brief, outcomes, prefix_list, tagged, tagged_rows }
 
@@ -57,13 +58,8 @@ test "the trail keeps only what a later row can ask for" {
   var trail = Trail()
   for count in 0..100 {
     key = "{count}"
-    trail.add_anchor(Anchor {
-      state: :sonora,
-      sort_key: key,
-      first_written: key,
-      last_written: key,
-    })
-
+    as_written = Spellings { first: key, last: key }
+    trail.add_anchor(Anchor { state: :sonora, sort_key: key, as_written })
     trail.advance_to(trail.position())
   }
 
