@@ -57,7 +57,7 @@ pub fn Headings.read(
   // A record only ends a heading that was in the state column, by naming another state there.
   claim if result is :ordinary and @scope != old @scope {
     old @is_from_state_column
-      and state_in_column(row, layout, subject_of(row, layout, found, bare_name)) is some(stated)
+      and named_in_column(row, layout, found, bare_name) is some(stated)
       and if old @scope is :within([own, ..]) { stated != own }
   }
 
@@ -65,9 +65,9 @@ pub fn Headings.read(
   claim if @is_from_state_column {
     if result is :heading(_) | :unreadable_heading {
       layout.position(:state) is some(at)
-        and (not row[at].is_blank()
+        and (layout.position(:town) == at
           or layout.field(row, :state) is not none
-          or layout.position(:town) == at)
+          or not row[at].is_blank())
     } else {
       old @is_from_state_column
     }
@@ -86,7 +86,7 @@ pub fn Headings.read(
       and layout.field(row, :state) is none {
     result == :heading(name.state)
       or result == :heading_or_town(name.state)
-      or any one in cell.candidates { allows(old @scope, one.place.state) }
+      or any one in name.namesakes { allows(old @scope, one.place.state) }
   }
 
   // With other words beside it, it's never passed over for a town.
@@ -132,6 +132,14 @@ spec fn allows(scope: Scope, state: State) -> Bool {
   if scope is :within(allowed) { allowed.has(state) } else { true }
 }
 
+// The state that the state column names. A bare name is from there if the row has no other town.
+spec fn named_in_column(row: [Text], layout: Columns, found: Town?, bare_name: Text?) -> State? {
+  text = try layout.field(row, :state)
+  has_no_other_town = (found is none and layout.field(row, :town) is none)
+    or row.count(field => not field.is_blank()) == 1
+  states.read(if has_no_other_town { bare_name else text } else { text })
+}
+
 fn subject_of(row: [Text], layout: Columns, found: read Town?, bare_name: Text?) -> Subject? {
   // A town field such as "Nacional" is filled, though it names no town.
   has_town = found is not none or layout.field(row, :town) is not none
@@ -149,7 +157,7 @@ fn Headings.classify(
   text = if subject.is_in_town_column { subject.without_marks() } else { subject.text[..] }
 
   if found?.as_state is some(name) {
-    // 1. A town field with a state's name may be a heading, unless it has figures or an initial.
+    // 1. A state's name in the town field may be a heading if it's alone and has no initial.
     may_be_heading = is_alone and not name.has_initial
 
     // 2. If it fits no allowed town, it's a heading if it may be one, and is marked otherwise.

@@ -34,11 +34,8 @@ pub fn field_without_town(row: [Text], layout: Columns) -> Text? {
 
 fn town_or_state_column(row: [Text], layout: Columns, has_town: Bool) -> Size? {
   has_state = layout.field(row, :state) is not none
-  if has_town == has_state {
-    none
-  } else {
-    layout.position(if has_town { :town } else { :state })
-  }
+  if has_town == has_state { return none }
+  layout.position(if has_town { :town } else { :state }) else panic("a filled field has a column")
 }
 
 fn only_filled_column(row: [Text]) -> Size? {

@@ -67,6 +67,11 @@ pub fn read(text: Str, index: Index) -> Town {
 
   claim every candidate in result.candidates { index.lists(candidate.place) }
 
+  // With no other words, a state's name may be just the places that the cell matches.
+  claim if result.as_state is some(name) and name.bare_name is none {
+    name.namesakes == result.candidates
+  }
+
   unmarked = read_words(marks.without(text), index)
   bracketed = read_words(marks.through_brackets(text) else return unmarked, index)
 
@@ -84,6 +89,10 @@ fn read_words(text: Str, index: Index) -> Town {
   }
 
   claim every candidate in result.candidates { index.lists(candidate.place) }
+
+  claim if result.as_state is some(name) and name.bare_name is none {
+    name.namesakes == result.candidates
+  }
 
   found = look_up(text, index)
   as_state = state_among_other_words(text, found, index) else state_alone(text, found.candidates)
